@@ -1,0 +1,3 @@
+// An array where reads see the previous round, while proposals for the next one are collected.
+
+pub module
