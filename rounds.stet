@@ -1,3 +1,94 @@
 // An array where reads see the previous round, while proposals for the next one are collected.
+//
+// Each cell is empty or holds one item. Proposing something changes nothing that can be read.
+// Closing the round settles all of its proposals together, and the order in which they were made
+// has no effect on the result.
 
 pub module
+
+import ./settle/outcomes
+import ./settle/round { Proposals }
+import ./settle/writes { Write }
+
+pub type Outcome = outcomes.Outcome
+
+// Finds a proposal's outcome in its round's report. Nothing ties it to one array, so use it only
+// with the array that it came from.
+pub type Ticket { round: Size, number: Size }
+
+// What happened when a round was closed.
+pub type Report {
+  round: Size,
+  // The positions that hold something other than they did before, in ascending order.
+  pub readonly changed: List<Size>,
+  // The outcome of each proposal, in the order that they were made.
+  pub readonly outcomes: List<Outcome>,
+}
+
+pub fn Report.outcome(self, ticket: Ticket) -> Outcome {
+  require ticket.round == @round and ticket.number < @outcomes.size
+
+  @outcomes[ticket.number]
+}
+
+pub type RoundArray<T: Owned + Copy + Equal> {
+  // What the last round left.
+  pub readonly cells: List<T?>,
+  // The number of rounds that have been closed.
+  pub readonly round: Size = 0,
+  proposals: Proposals<T> = Proposals {},
+}
+
+// Makes an array of empty cells.
+pub fn RoundArray.new(size: Size) -> RoundArray<T> { RoundArray.of(List.filled(size, none)) }
+
+// Makes an array with a copy of the item in every cell.
+pub fn RoundArray.filled(size: Size, item: T) -> RoundArray<T> {
+  RoundArray.of(List.filled(size, some(item)))
+}
+
+pub fn RoundArray.of(take cells: List<T?>) -> RoundArray<T> { RoundArray { cells } }
+
+pub fn RoundArray.size(self) -> Size { @cells.size }
+
+// Returns the item that the last round left at a position, or none if that cell is empty.
+pub fn RoundArray.get(self, at: Int) -> read T? {
+  require 0 <= at < @cells.size
+
+  try @cells[at]
+}
+
+// Proposes to replace the item at a position, or to put a new one there if the cell is empty.
+pub fn RoundArray.write(edit self, at: Int, take item: T, priority: Int = 0) -> ignorable Ticket {
+  require 0 <= at < @cells.size
+
+  @propose_write(at, some(item), priority)
+}
+
+// Proposes to empty a cell. It competes just as a write does.
+pub fn RoundArray.clear(edit self, at: Int, priority: Int = 0) -> ignorable Ticket {
+  require 0 <= at < @cells.size
+
+  @propose_write(at, none, priority)
+}
+
+fn RoundArray.propose_write(edit self, at: Size, take value: T?, priority: Int) -> Ticket {
+  ticket = @next_ticket()
+  @proposals.writes.push(Write { number: ticket.number, at, value, priority })
+  ticket
+}
+
+fn RoundArray.next_ticket(self) -> Ticket { Ticket { round: @round, number: @proposals.count() } }
+
+// Settles the round's proposals by priority, and opens the next round.
+pub fn RoundArray.close(edit self) -> ignorable Report {
+  before = copy @cells
+  settled = round.settle(edit @cells, replace(edit @proposals, Proposals {}))
+  var changed = List<Size>()
+  for at, cell in @cells {
+    if cell != before[at] { changed.push(at) }
+  }
+
+  @round += 1
+  Report { round: @round - 1, changed, outcomes: settled }
+}

@@ -1,0 +1,8 @@
+// What became of a proposal.
+pub type Outcome =
+  // It took effect.
+  | applied
+  // A proposal with a higher priority wanted the same item or cell.
+  | outranked
+  // It had the highest priority, but so did one that asked for something else.
+  | tied
