@@ -6,6 +6,7 @@
 
 pub module
 
+import ./settle/moves { Move }
 import ./settle/outcomes
 import ./settle/round { Proposals }
 import ./settle/writes { Write }
@@ -58,18 +59,29 @@ pub fn RoundArray.get(self, at: Int) -> read T? {
   try @cells[at]
 }
 
-// Proposes to replace the item at a position, or to put a new one there if the cell is empty.
+// Proposes to replace the item at a position, or to put a new one there if the cell is empty. If
+// the item also moves in this round, it's the replacement that arrives.
 pub fn RoundArray.write(edit self, at: Int, take item: T, priority: Int = 0) -> ignorable Ticket {
   require 0 <= at < @cells.size
 
   @propose_write(at, some(item), priority)
 }
 
-// Proposes to empty a cell. It competes just as a write does.
+// Proposes to empty a cell. It competes just as a write does, and makes room for a move.
 pub fn RoundArray.clear(edit self, at: Int, priority: Int = 0) -> ignorable Ticket {
   require 0 <= at < @cells.size
 
   @propose_write(at, none, priority)
+}
+
+// Proposes to move the item at `from`. The cell at `to` has to be empty, or be vacated in this
+// round.
+pub fn RoundArray.move(edit self, from: Int, to: Int, priority: Int = 0) -> ignorable Ticket {
+  require 0 <= from < @cells.size, 0 <= to < @cells.size
+
+  ticket = @next_ticket()
+  @proposals.moves.push(Move { number: ticket.number, from, to, priority })
+  ticket
 }
 
 fn RoundArray.propose_write(edit self, at: Size, take value: T?, priority: Int) -> Ticket {

@@ -6,3 +6,7 @@ pub type Outcome =
   | outranked
   // It had the highest priority, but so did one that asked for something else.
   | tied
+  // It was a move into a cell whose occupant didn't make room for it.
+  | blocked
+  // There was no item for it to act on.
+  | no_item

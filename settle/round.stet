@@ -1,18 +1,40 @@
 // Runs the stages that settle a round.
 
+import ./chains
+import ./contest { Contest }
+import ./moves { Move }
 import ./outcomes { Outcome }
 import ./writes { Write }
 
 // Each proposal has a number, which is its place in the list of outcomes and decides nothing.
-pub data Proposals<T: Owned> { writes: List<Write<T>> = [] }
+pub data Proposals<T: Owned> { writes: List<Write<T>> = [], moves: List<Move> = [] }
 
-pub fn Proposals.count(self) -> Size { @writes.size }
+pub fn Proposals.count(self) -> Size { @writes.size + @moves.size }
 
 pub fn settle<T: Owned + Copy + Equal>(
   edit cells: [T?],
   take proposals: Proposals<T>,
 ) -> List<Outcome> {
   var outcomes = List.filled(proposals.count(), Outcome.applied)
-  writes.settle(edit cells, take proposals.writes, edit outcomes)
+
+  // A write to an item goes wherever that item does, so it doesn't compete with moves.
+  var to_items = List<Write<T>>(), to_gaps = List<Write<T>>()
+  for write in take proposals.writes {
+    if cells[write.at] is none { to_gaps.push(write) } else { to_items.push(write) }
+  }
+
+  writes.settle(edit cells, to_items, edit outcomes)
+
+  // A write to an empty cell does. It bids with that cell's own position, which no move comes from.
+  var arrivals = List.filled(cells.size, Contest.open)
+  for write in to_gaps { arrivals[write.at].bid(write.priority, write.at) }
+  targets = moves.settle(cells, take proposals.moves, edit arrivals, edit outcomes)
+  to_gaps.retain(write => {
+    outcomes[write.number] = arrivals[write.at].outcome(write.priority)
+    outcomes[write.number] is :applied
+  })
+
+  writes.settle(edit cells, to_gaps, edit outcomes)
+  chains.carry(edit cells, targets)
   outcomes
 }

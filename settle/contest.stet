@@ -1,0 +1,29 @@
+// Finds the highest of the bids for one item or cell, in a way that doesn't depend on their order.
+
+import ./outcomes { Outcome }
+
+// A bid's choice is a position: where an item should go, or where a cell's next item comes from.
+pub type Contest = open | won(priority: Int, choice: Size) | tied(priority: Int)
+
+pub fn Contest.with_bid(self, priority: Int, choice: Size) -> Contest {
+  match self {
+    :won(top, chosen) if priority == top and choice != chosen => :tied(top)
+    :won(top, _) | :tied(top) if priority <= top => self
+    else => :won(priority, choice)
+  }
+}
+
+pub fn Contest.bid(edit self, priority: Int, choice: Size) { self = @with_bid(priority, choice) }
+
+// What became of a bid that was made with this priority.
+pub fn Contest.outcome(self, priority: Int) -> Outcome {
+  match self {
+    :won(top, _) => if priority < top { :outranked } else { :applied }
+    :tied(top) => if priority < top { :outranked } else { :tied }
+    :open => panic("no bid was made")
+  }
+}
+
+pub fn Contest.winner(self) -> Size? {
+  if self is :won(_, choice) { choice } else { none }
+}
