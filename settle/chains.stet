@@ -1,6 +1,28 @@
 // Follows chains of moves. In this module, `targets` says where each cell's item is going, and is
 // none for a cell that's empty or whose item stays.
 
+// Says for each cell whether following the targets from it leads back to it.
+pub fn find_loops(targets: [Size?]) -> List<Bool> {
+  var waiting = List.filled(targets.size, 0)
+  for target in targets {
+    if target is some(to) { waiting[to] += 1 }
+  }
+
+  // A cell that nothing leads to isn't in a loop. Once all of those have been peeled away, along
+  // with the ones that this uncovers, only the loops are left.
+  var in_loop = List.filled(targets.size, true)
+  for start in 0..targets.size {
+    var at: Size = start
+    while in_loop[at] and waiting[at] == 0 {
+      in_loop[at] = false
+      at = targets[at] else break
+      waiting[at] -= 1
+    }
+  }
+
+  in_loop
+}
+
 // Cancels each move into a cell whose item stays, and then the whole chain behind it. No two moves
 // may have the same target.
 pub fn cancel_blocked<T: Owned>(cells: [T?], edit targets: [Size?]) {

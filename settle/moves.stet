@@ -26,6 +26,13 @@ pub fn settle<T: Owned>(
   for move in moves { departures[move.from].bid(move.priority, move.to) }
   sift(edit moves, edit outcomes, move => departures[move.from].outcome(move.priority))
 
+  // A loop only makes room by turning, which fills it again, so a move from outside can never get
+  // in. If that move were allowed to compete, winning would only jam the loop.
+  in_loop = chains.find_loops(targets_of(moves, cells.size))
+  sift(edit moves, edit outcomes, move => {
+    if in_loop[move.to] and not in_loop[move.from] { :blocked } else { :applied }
+  })
+
   // A cell can only take one item.
   for move in moves { arrivals[move.to].bid(move.priority, move.from) }
   sift(edit moves, edit outcomes, move => arrivals[move.to].outcome(move.priority))

@@ -77,6 +77,31 @@ test "a closed loop rotates" {
   expect array.close().outcomes == [:applied, :applied, :applied] and letters(array) == "cab"
 }
 
+test "a chain from outside can't enter a loop or jam it, whatever its priority" {
+  var array = row("abcde")
+  for at in 0..3 { array.move(at, (at + 1) % 3) }
+  array.move(3, 2, priority: each(-1, 0, 1))
+  array.move(4, 3)
+  expect array.close().outcomes == [:applied, :applied, :applied, :blocked, :blocked]
+  expect letters(array) == "cabde"
+}
+
+test "a loop isn't closed if one of its items goes elsewhere" {
+  var array = row("abc.")
+  for at in 0..3 { array.move(at, (at + 1) % 3) }
+  array.move(2, 3, priority: 1)
+  expect array.close().outcomes == [:applied, :applied, :outranked, :applied]
+  expect letters(array) == ".abc"
+}
+
+test "a move to its own cell holds an item in place" {
+  var array = row("ab.")
+  array.move(1, 1, priority: 1)
+  array.move(1, 2)
+  array.move(0, 1, priority: 9)
+  expect array.close().outcomes == [:applied, :outranked, :blocked] and letters(array) == "ab."
+}
+
 test "a cell that gets an equal item hasn't changed" {
   var array = row("aa.")
   array.move(0, 1)
