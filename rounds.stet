@@ -79,8 +79,26 @@ pub fn RoundArray.clear(edit self, at: Int, priority: Int = 0) -> ignorable Tick
 pub fn RoundArray.move(edit self, from: Int, to: Int, priority: Int = 0) -> ignorable Ticket {
   require 0 <= from < @cells.size, 0 <= to < @cells.size
 
+  @propose_move(from, to, priority, is_swap: false)
+}
+
+// Proposes to exchange the contents of two cells. It never happens by halves. If one of the cells
+// is empty, this is the same as a move into that one.
+pub fn RoundArray.swap(edit self, a: Int, b: Int, priority: Int = 0) -> ignorable Ticket {
+  require 0 <= a < @cells.size, 0 <= b < @cells.size
+
+  @propose_move(a, b, priority, is_swap: true)
+}
+
+fn RoundArray.propose_move(
+  edit self,
+  from: Size,
+  to: Size,
+  priority: Int,
+  is_swap: Bool,
+) -> Ticket {
   ticket = @next_ticket()
-  @proposals.moves.push(Move { number: ticket.number, from, to, priority })
+  @proposals.moves.push(Move { number: ticket.number, from, to, priority, is_swap })
   ticket
 }
 

@@ -5,7 +5,8 @@ import ./chains
 import ./contest { Contest }
 import ./outcomes { Outcome }
 
-pub data Move { number: Size, from: Size, to: Size, priority: Int }
+// A swap also moves the item at `to` back to `from`, and both halves happen or neither does.
+pub data Move { number: Size, from: Size, to: Size, priority: Int, is_swap: Bool }
 
 // Returns where each cell's item goes. `arrivals` has the contest for each cell, which may already
 // hold the bids of writes.
@@ -15,6 +16,7 @@ pub fn settle<T: Owned>(
   edit arrivals: [Contest],
   edit outcomes: [Outcome],
 ) -> List<Size?> {
+  for edit move in moves { move = without_empty_half(move, cells) }
   sift(edit moves, edit outcomes, move => if cells[move.from] is none {
     :no_item
   } else {
@@ -23,11 +25,16 @@ pub fn settle<T: Owned>(
 
   // An item can only go one way.
   var departures = List.filled(cells.size, Contest.open)
-  for move in moves { departures[move.from].bid(move.priority, move.to) }
-  sift(edit moves, edit outcomes, move => departures[move.from].outcome(move.priority))
+  for move in moves {
+    departures[move.from].bid(move.priority, move.to)
+    if move.is_swap { departures[move.to].bid(move.priority, move.from) }
+  }
+
+  sift(edit moves, edit outcomes, move => departure_outcome(move, departures))
 
   // A loop only makes room by turning, which fills it again, so a move from outside can never get
-  // in. If that move were allowed to compete, winning would only jam the loop.
+  // in. If that move were allowed to compete, winning would only jam the loop. A swap that has
+  // come this far is a loop of two, so nothing can stop half of it.
   in_loop = chains.find_loops(targets_of(moves, cells.size))
   sift(edit moves, edit outcomes, move => {
     if in_loop[move.to] and not in_loop[move.from] { :blocked } else { :applied }
@@ -47,6 +54,24 @@ pub fn settle<T: Owned>(
   targets
 }
 
+// A swap with an empty cell is just a move into that cell.
+fn without_empty_half<T: Owned>(move: Move, cells: [T?]) -> Move {
+  if not move.is_swap { return move }
+  if cells[move.from] is none {
+    return Move { ..move, from: move.to, to: move.from, is_swap: false }
+  }
+
+  Move { ..move, is_swap: cells[move.to] is not none }
+}
+
+// A swap has to win both of its items. The answer mustn't depend on which of them is named first.
+fn departure_outcome(move: Move, departures: [Contest]) -> Outcome {
+  there = departures[move.from].outcome(move.priority)
+  if not move.is_swap { return there }
+  back = departures[move.to].outcome(move.priority)
+  if there is :applied or back is :outranked { back } else { there }
+}
+
 // Records each move's outcome so far, and keeps only those that may still go ahead.
 fn sift(edit moves: List<Move>, edit outcomes: [Outcome], judge: fn(Move) -> Outcome) {
   moves.retain(move => {
@@ -58,6 +83,10 @@ fn sift(edit moves: List<Move>, edit outcomes: [Outcome], judge: fn(Move) -> Out
 
 fn targets_of(moves: [Move], size: Size) -> List<Size?> {
   var targets = List<Size?>.filled(size, none)
-  for move in moves { targets[move.from] = move.to }
+  for move in moves {
+    targets[move.from] = move.to
+    if move.is_swap { targets[move.to] = move.from }
+  }
+
   targets
 }
