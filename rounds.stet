@@ -6,6 +6,7 @@
 
 pub module
 
+import ./settle/merging { Merged }
 import ./settle/moves { Move }
 import ./settle/outcomes
 import ./settle/round { Proposals }
@@ -110,10 +111,34 @@ fn RoundArray.propose_write(edit self, at: Size, take value: T?, priority: Int) 
 
 fn RoundArray.next_ticket(self) -> Ticket { Ticket { round: @round, number: @proposals.count() } }
 
-// Settles the round's proposals by priority, and opens the next round.
+// Settles the round's proposals by priority, and opens the next round. Proposals that share the
+// highest priority are all cancelled, unless they ask for the same thing.
 pub fn RoundArray.close(edit self) -> ignorable Report {
+  @close_merging((edit values) => merging.by_agreement(values))
+}
+
+// Closes the round as `close` does, except that the writes which share a cell's highest priority
+// are combined. They're folded from the least to the greatest, so any function will do.
+pub fn RoundArray.close_combining<T: Owned + Copy + Ordered>(
+  edit self,
+  combine: pure fn(T, T) -> T,
+) -> ignorable Report {
+  @close_combining_by(item => item, combine)
+}
+
+// The same, for items that have no order of their own. The writes are folded in the order of their
+// keys. If two different ones have the same key, there's no such order, and the writes are tied.
+pub fn RoundArray.close_combining_by<T: Owned + Copy + Equal, K: Ordered>(
+  edit self,
+  key: pure fn(T) -> K,
+  combine: pure fn(T, T) -> T,
+) -> ignorable Report {
+  @close_merging((edit values) => merging.by_combining(edit values, key, combine))
+}
+
+fn RoundArray.close_merging(edit self, merge: fn(edit [T]) -> Merged<T>) -> Report {
   before = copy @cells
-  settled = round.settle(edit @cells, replace(edit @proposals, Proposals {}))
+  settled = round.settle(edit @cells, replace(edit @proposals, Proposals {}), merge)
   var changed = List<Size>()
   for at, cell in @cells {
     if cell != before[at] { changed.push(at) }

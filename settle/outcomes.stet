@@ -2,6 +2,8 @@
 pub type Outcome =
   // It took effect.
   | applied
+  // It was one of several writes that the combining function made into one.
+  | combined
   // A proposal with a higher priority wanted the same item or cell.
   | outranked
   // It had the highest priority, but so did one that asked for something else.

@@ -2,6 +2,7 @@
 
 import ./chains
 import ./contest { Contest }
+import ./merging { Merged }
 import ./moves { Move }
 import ./outcomes { Outcome }
 import ./writes { Write }
@@ -11,9 +12,10 @@ pub data Proposals<T: Owned> { writes: List<Write<T>> = [], moves: List<Move> = 
 
 pub fn Proposals.count(self) -> Size { @writes.size + @moves.size }
 
-pub fn settle<T: Owned + Copy + Equal>(
+pub fn settle<T: Owned + Copy>(
   edit cells: [T?],
   take proposals: Proposals<T>,
+  merge: fn(edit [T]) -> Merged<T>,
 ) -> List<Outcome> {
   var outcomes = List.filled(proposals.count(), Outcome.applied)
 
@@ -23,7 +25,7 @@ pub fn settle<T: Owned + Copy + Equal>(
     if cells[write.at] is none { to_gaps.push(write) } else { to_items.push(write) }
   }
 
-  writes.settle(edit cells, to_items, edit outcomes)
+  writes.settle(edit cells, to_items, merge, edit outcomes)
 
   // A write to an empty cell does. It bids with that cell's own position, which no move comes from.
   var arrivals = List.filled(cells.size, Contest.open)
@@ -34,7 +36,7 @@ pub fn settle<T: Owned + Copy + Equal>(
     outcomes[write.number] is :applied
   })
 
-  writes.settle(edit cells, to_gaps, edit outcomes)
+  writes.settle(edit cells, to_gaps, merge, edit outcomes)
   chains.carry(edit cells, targets)
   outcomes
 }
