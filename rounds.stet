@@ -6,6 +6,7 @@
 
 pub module
 
+import ./settle/additions { Addition }
 import ./settle/merging { Merged }
 import ./settle/moves { Move }
 import ./settle/outcomes
@@ -13,6 +14,7 @@ import ./settle/round { Proposals }
 import ./settle/writes { Write }
 
 pub type Outcome = outcomes.Outcome
+pub trait Adds<Amount> = additions.Adds<Amount>
 
 // Finds a proposal's outcome in its round's report. Nothing ties it to one array, so use it only
 // with the array that it came from.
@@ -33,23 +35,26 @@ pub fn Report.outcome(self, ticket: Ticket) -> Outcome {
   @outcomes[ticket.number]
 }
 
-pub type RoundArray<T: Owned + Copy + Equal> {
+// T is the type of the items, and Amount is the type of what can be added to one.
+pub type RoundArray<T: Owned + Copy + Equal, Amount: Owned + Copy = Int> {
   // What the last round left.
   pub readonly cells: List<T?>,
   // The number of rounds that have been closed.
   pub readonly round: Size = 0,
-  proposals: Proposals<T> = Proposals {},
+  proposals: Proposals<T, Amount> = Proposals {},
 }
 
 // Makes an array of empty cells.
-pub fn RoundArray.new(size: Size) -> RoundArray<T> { RoundArray.of(List.filled(size, none)) }
+pub fn RoundArray.new(size: Size) -> RoundArray<T, Amount> {
+  RoundArray.of(List.filled(size, none))
+}
 
 // Makes an array with a copy of the item in every cell.
-pub fn RoundArray.filled(size: Size, item: T) -> RoundArray<T> {
+pub fn RoundArray.filled(size: Size, item: T) -> RoundArray<T, Amount> {
   RoundArray.of(List.filled(size, some(item)))
 }
 
-pub fn RoundArray.of(take cells: List<T?>) -> RoundArray<T> { RoundArray { cells } }
+pub fn RoundArray.of(take cells: List<T?>) -> RoundArray<T, Amount> { RoundArray { cells } }
 
 pub fn RoundArray.size(self) -> Size { @cells.size }
 
@@ -73,6 +78,20 @@ pub fn RoundArray.clear(edit self, at: Int, priority: Int = 0) -> ignorable Tick
   require 0 <= at < @cells.size
 
   @propose_write(at, none, priority)
+}
+
+// Proposes to add an amount to the item at a position, after any write to it and wherever it moves.
+pub fn RoundArray.add<T: Owned + Copy + Equal + Adds<Amount>, Amount: Owned + Copy + Ordered>(
+  edit self,
+  at: Int,
+  take amount: Amount,
+) -> ignorable Ticket {
+  require 0 <= at < @cells.size
+
+  ticket = @next_ticket()
+  @proposals.additions.push(Addition { number: ticket.number, at, amount })
+  if @proposals.sum is none { @proposals.sum = additions.sum_up(_, _) }
+  ticket
 }
 
 // Proposes to move the item at `from`. The cell at `to` has to be empty, or be vacated in this
@@ -119,7 +138,7 @@ pub fn RoundArray.close(edit self) -> ignorable Report {
 
 // Closes the round as `close` does, except that the writes which share a cell's highest priority
 // are combined. They're folded from the least to the greatest, so any function will do.
-pub fn RoundArray.close_combining<T: Owned + Copy + Ordered>(
+pub fn RoundArray.close_combining<T: Owned + Copy + Ordered, Amount: Owned + Copy>(
   edit self,
   combine: pure fn(T, T) -> T,
 ) -> ignorable Report {
@@ -128,7 +147,7 @@ pub fn RoundArray.close_combining<T: Owned + Copy + Ordered>(
 
 // The same, for items that have no order of their own. The writes are folded in the order of their
 // keys. If two different ones have the same key, there's no such order, and the writes are tied.
-pub fn RoundArray.close_combining_by<T: Owned + Copy + Equal, K: Ordered>(
+pub fn RoundArray.close_combining_by<T: Owned + Copy + Equal, Amount: Owned + Copy, K: Ordered>(
   edit self,
   key: pure fn(T) -> K,
   combine: pure fn(T, T) -> T,

@@ -12,3 +12,5 @@ pub type Outcome =
   | blocked
   // There was no item for it to act on.
   | no_item
+  // It was an addition, and the item couldn't take the round's amounts.
+  | refused

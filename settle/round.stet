@@ -1,5 +1,6 @@
 // Runs the stages that settle a round.
 
+import ./additions { Addition }
 import ./chains
 import ./contest { Contest }
 import ./merging { Merged }
@@ -8,13 +9,19 @@ import ./outcomes { Outcome }
 import ./writes { Write }
 
 // Each proposal has a number, which is its place in the list of outcomes and decides nothing.
-pub data Proposals<T: Owned> { writes: List<Write<T>> = [], moves: List<Move> = [] }
+pub data Proposals<T: Owned, Amount: Owned> {
+  writes: List<Write<T>> = [],
+  moves: List<Move> = [],
+  additions: List<Addition<Amount>> = [],
+  // This comes with the first addition, so that an array needs no way to add unless it's asked to.
+  sum: (fn(T, edit [Amount]) -> T?)? = none,
+}
 
-pub fn Proposals.count(self) -> Size { @writes.size + @moves.size }
+pub fn Proposals.count(self) -> Size { @writes.size + @moves.size + @additions.size }
 
-pub fn settle<T: Owned + Copy>(
+pub fn settle<T: Owned + Copy, Amount: Owned + Copy>(
   edit cells: [T?],
-  take proposals: Proposals<T>,
+  take proposals: Proposals<T, Amount>,
   merge: fn(edit [T]) -> Merged<T>,
 ) -> List<Outcome> {
   var outcomes = List.filled(proposals.count(), Outcome.applied)
@@ -37,6 +44,12 @@ pub fn settle<T: Owned + Copy>(
   })
 
   writes.settle(edit cells, to_gaps, merge, edit outcomes)
+
+  // Nothing has moved yet, so each addition reaches the item that it was meant for.
+  if proposals.sum is some(sum) {
+    additions.settle(edit cells, take proposals.additions, sum, edit outcomes)
+  }
+
   chains.carry(edit cells, targets)
   outcomes
 }
