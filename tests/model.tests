@@ -1,0 +1,158 @@
+// A slow, plain version of the rules, which judges one proposal at a time by looking at all of the
+// others. It calls nothing of the package's.
+import rounds { Outcome }
+
+pub type Action = write(Int) | clear | add(Int) | move(Int) | swap(Int)
+pub data Proposal { at: Int, action: Action, priority: Int }
+pub data Result { cells: List<Int?>, changed: List<Int>, outcomes: List<Outcome> }
+
+// This is neither commutative nor associative, so any difference in order shows.
+pub fn mix(a: Int, b: Int) -> Int { (a * 3 + b) % 1009 }
+
+// One item's part in a move or a swap.
+data Step { from: Int, to: Int, priority: Int }
+
+data World { cells: List<Int?>, proposals: List<Proposal>, combines: Bool }
+
+pub fn settled(cells: [Int?], proposals: [Proposal], combines: Bool) -> Result {
+  world = World { cells, proposals, combines }
+  var after = List.filled_by(cells.size, at => world.item_to_carry(at))
+  taken = world.chosen_steps().filter(step => world.step_outcome(step) is :applied)
+  for step in taken { after[step.from] = none }
+  for step in taken { after[step.to] = world.item_to_carry(step.from) }
+
+  var changed = List<Int>()
+  for at in 0..cells.size {
+    if after[at] != cells[at] { changed.push(at) }
+  }
+
+  Result { cells: after, changed, outcomes: proposals.map(each_one => world.outcome(each_one)) }
+}
+
+fn World.outcome(self, proposal: Proposal) -> Outcome {
+  match proposal.action {
+    :write(_) | :clear => @write_outcome(proposal)
+    :add(_) => if @written(proposal.at) is none { :no_item } else { :applied }
+    :move(_) | :swap(_) => {
+      departure = @departure_outcome(proposal)
+      if departure is :applied { @step_outcome(@steps(proposal)[0]) } else { departure }
+    }
+  }
+}
+
+// Writes and additions.
+
+fn World.top_writes(self, at: Int) -> List<Proposal> {
+  writes = @proposals.filter(other => other.at == at and other.action is :write(_) | :clear)
+  writes.filter(write => writes.all(other => other.priority <= write.priority))
+}
+
+fn World.write_outcome(self, write: Proposal) -> Outcome {
+  top = @top_writes(write.at)
+  if not top.has(write) { return :outranked }
+  if @cells[write.at] is none {
+    entering = @chosen_steps().filter(step => step.to == write.at)
+    if entering.any(step => step.priority > write.priority) { return :outranked }
+    if entering.any(step => step.priority == write.priority) { return :tied }
+  }
+
+  @outcome_among(top)
+}
+
+fn World.outcome_among(self, top: [Proposal]) -> Outcome {
+  if @combines and top.size > 1 and top.all(write => write.action is :write(_)) { return :combined }
+  if top.all(write => write == top[0]) { :applied } else { :tied }
+}
+
+// What a cell would hold after its writes, if no move competed with them.
+fn World.after_writes(self, at: Int) -> Int? {
+  top = @top_writes(at)
+  if top.is_empty() or @outcome_among(top) is :tied { return @cells[at] }
+  values = top.filter_map(write => if write.action is :write(v) { some(v) } else { none }).sorted()
+  var value = try values.first()
+  if @combines {
+    for next in values[1..] { value = mix(value, next) }
+  }
+
+  value
+}
+
+fn World.written(self, at: Int) -> Int? {
+  is_beaten = @top_writes(at).any(write => @write_outcome(write) is :outranked | :tied)
+  if is_beaten { @cells[at] } else { @after_writes(at) }
+}
+
+fn World.item_to_carry(self, at: Int) -> Int? {
+  var item = try @written(at)
+  for proposal in @proposals {
+    if proposal.at == at and proposal.action is :add(amount) { item += amount }
+  }
+
+  item
+}
+
+// Moves and swaps.
+
+fn World.is_occupied(self, at: Int) -> Bool {
+  @cells[at] is not none and @after_writes(at) is not none
+}
+
+fn World.steps(self, proposal: Proposal) -> List<Step> {
+  Proposal { at, action, priority } = proposal
+  steps: List<Step> = match action {
+    :move(to) => [Step { from: at, to, priority }]
+    :swap(to) => [Step { from: at, to, priority }, Step { from: to, to: at, priority }]
+    else => []
+  }
+
+  steps.filter(step => @is_occupied(step.from))
+}
+
+fn World.departure_outcome(self, proposal: Proposal) -> Outcome {
+  own = @steps(proposal)
+  if own.is_empty() { return :no_item }
+
+  var is_tied = false
+  for step in own {
+    for rival in @proposals.flat_map(other => @steps(other)) {
+      if rival.from != step.from { continue }
+      if rival.priority > step.priority { return :outranked }
+      if rival.priority == step.priority and rival.to != step.to { is_tied = true }
+    }
+  }
+
+  if is_tied { :tied } else { :applied }
+}
+
+fn World.chosen_steps(self) -> List<Step> {
+  @proposals
+    .filter(each_one => @departure_outcome(each_one) is :applied)
+    .flat_map(each_one => @steps(each_one))
+}
+
+fn World.step_outcome(self, step: Step) -> Outcome {
+  chosen = @chosen_steps()
+  if is_in_loop(step.from, chosen) { return :applied }
+  if is_in_loop(step.to, chosen) { return :blocked }
+
+  var rivals = chosen
+    .filter(other => other.to == step.to and other.from != step.from)
+    .map(other => other.priority)
+  if @cells[step.to] is none { rivals += @top_writes(step.to).map(write => write.priority) }
+  if rivals.any(priority => priority > step.priority) { return :outranked }
+  if rivals.has(step.priority) { return :tied }
+
+  if not @is_occupied(step.to) { return :applied }
+  ahead = chosen.first_where(other => other.from == step.to) else return :blocked
+  if @step_outcome(ahead) is :applied { :applied } else { :blocked }
+}
+
+fn is_in_loop(start: Int, steps: [Step]) -> Bool {
+  var at = start
+  for _ in steps {
+    at = steps.first_where(step => step.from == at)?.to else return false
+    if at == start { return true }
+  }
+
+  false
+}

@@ -1,0 +1,137 @@
+// Tries the rules in NOTES.md on random rounds, and on every small one.
+import random
+import rounds { RoundArray }
+
+import ./model { Action, Proposal, Result }
+
+fn play(edit array: RoundArray<Int>, proposals: [Proposal], combines: Bool) -> Result {
+  before = copy array.cells
+  tickets = proposals.map(Proposal { at, action, priority } => match action {
+    :write(item) => array.write(at, item, priority)
+    :clear => array.clear(at, priority)
+    :add(amount) => array.add(at, amount)
+    :move(to) => array.move(at, to, priority)
+    :swap(other) => array.swap(at, other, priority)
+  })
+
+  expect array.cells == before
+  report = if combines { array.close_combining(model.mix) } else { array.close() }
+  expect tickets.map(ticket => report.outcome(ticket)) == report.outcomes
+  Result { cells: array.cells, changed: report.changed.map(Int), outcomes: report.outcomes }
+}
+
+fn played(cells: [Int?], proposals: [Proposal], combines: Bool) -> Result {
+  var array = RoundArray<Int>.of(cells)
+  play(edit array, proposals, combines)
+}
+
+fn random_cells(edit rng: random.Rng) -> List<Int?> {
+  List.filled_by(1 + rng.below(8), at => if rng.below(4) == 0 { none } else { some(at) })
+}
+
+// Few values and priorities make ties common. Some rounds are mostly moves, to get long chains.
+fn random_proposals(edit rng: random.Rng, size: Int) -> List<Proposal> {
+  kinds = [8, 8, 30][rng.below(3)]
+  List.filled_by(rng.below(2 * size + 3), _ => {
+    action: Action = match rng.below(kinds) {
+      0 | 1 => :write(rng.below(3))
+      2 => :clear
+      3 => :add(rng.below(3))
+      4 | 8 | 9 => :swap(rng.below(size))
+      else => :move(rng.below(size))
+    }
+
+    Proposal { at: rng.below(size), action, priority: rng.below(3) - 1 }
+  })
+}
+
+fn shuffled_indexes(edit rng: random.Rng, size: Int) -> List<Int> {
+  var indexes = List.filled_by(size, index => index)
+  rng.shuffle(edit indexes)
+  indexes
+}
+
+test "round after round agrees with the plain model" (seed: u64, combines: Bool) {
+  var rng = random.new(seed), array = RoundArray<Int>.of(random_cells(edit rng))
+  for _ in 0..12 {
+    proposals = random_proposals(edit rng, array.size())
+    expected = model.settled(array.cells, proposals, combines)
+    expect play(edit array, proposals, combines) == expected
+  }
+}
+
+test "the order of the proposals never affects the result" (seed: u64, combines: Bool) {
+  var rng = random.new(seed)
+  for _ in 0..20 {
+    cells = random_cells(edit rng)
+    proposals = random_proposals(edit rng, cells.size)
+    order = shuffled_indexes(edit rng, proposals.size)
+    first = played(cells, proposals, combines)
+    second = played(cells, order.map(index => proposals[index]), combines)
+    expect second == Result { ..first, outcomes: order.map(index => first.outcomes[index]) }
+  }
+}
+
+test "renumbering the cells gives none of them an advantage" (seed: u64, combines: Bool) {
+  var rng = random.new(seed)
+  for _ in 0..20 {
+    cells = random_cells(edit rng)
+    proposals = random_proposals(edit rng, cells.size)
+    places = shuffled_indexes(edit rng, cells.size)
+    var scattered = copy cells
+    for at, cell in cells { scattered[places[at]] = cell }
+    renumbered = proposals.map(Proposal { at, action, priority } => Proposal {
+      at: places[at],
+      action: match action {
+        :move(to) => :move(places[to])
+        :swap(other) => :swap(places[other])
+        else => action
+      },
+      priority,
+    })
+
+    first = played(cells, proposals, combines)
+    second = played(scattered, renumbered, combines)
+    expect second.outcomes == first.outcomes
+    expect places.map(place => second.cells[place]) == first.cells
+  }
+}
+
+// Each of four cells is empty, stays, or asks to move to any cell with either of two priorities.
+test "in every small round of moves, items are kept and only go where they asked" {
+  set_time_limit(120s)
+  for code in 0..10_000 {
+    var cells = List<Int?>(), moves = List<Proposal>()
+    for at in 0..4 {
+      digit = code / 10.pow(at) % 10
+      cells.push(if digit == 9 { none } else { some(at) })
+      if digit < 8 {
+        moves.push(Proposal { at, action: :move(digit / 2), priority: digit % 2 })
+      }
+    }
+
+    actual = played(cells, moves, false)
+    expect actual == model.settled(cells, moves, false)
+
+    // The rest looks only at where the items end up, in case the model shares a mistake.
+    Result { cells: after, outcomes, .. } = actual
+    expect after.filter_map(cell => cell).sorted() == cells.filter_map(cell => cell)
+    for at, cell in cells {
+      if cell is not none and moves.all(move => move.at != at) { expect after[at] == cell }
+    }
+
+    for index, move in moves {
+      :move(to) = move.action else panic("only moves were proposed")
+      if outcomes[index] is :applied {
+        expect after[to] == move.at
+        continue
+      }
+
+      // It stayed, so either its cell isn't free or a rival had at least its priority.
+      expect after[move.at] == move.at
+      expect after[to] is not none or moves.any(other => {
+        other.at != move.at and other.action == move.action and other.priority >= move.priority
+      })
+    }
+  }
+}
