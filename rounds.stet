@@ -11,6 +11,7 @@ import ./settle/merging { Merged }
 import ./settle/moves { Move }
 import ./settle/outcomes
 import ./settle/round { Proposals }
+import ./settle/sites { Sites }
 import ./settle/writes { Write }
 
 pub type Outcome = outcomes.Outcome
@@ -41,6 +42,8 @@ pub type RoundArray<T: Owned + Copy + Equal, Amount: Owned + Copy = Int> {
   pub readonly cells: List<T?>,
   // The number of rounds that have been closed.
   pub readonly round: Size = 0,
+  // Proposals refer to cells by their sites, and not by their positions.
+  sites: Sites,
   proposals: Proposals<T, Amount> = Proposals {},
 }
 
@@ -54,7 +57,9 @@ pub fn RoundArray.filled(size: Size, item: T) -> RoundArray<T, Amount> {
   RoundArray.of(List.filled(size, some(item)))
 }
 
-pub fn RoundArray.of(take cells: List<T?>) -> RoundArray<T, Amount> { RoundArray { cells } }
+pub fn RoundArray.of(take cells: List<T?>) -> RoundArray<T, Amount> {
+  RoundArray { sites: Sites.new(cells.size), cells }
+}
 
 pub fn RoundArray.size(self) -> Size { @cells.size }
 
@@ -89,7 +94,7 @@ pub fn RoundArray.add<T: Owned + Copy + Equal + Adds<Amount>, Amount: Owned + Co
   require 0 <= at < @cells.size
 
   ticket = @next_ticket()
-  @proposals.additions.push(Addition { number: ticket.number, at, amount })
+  @proposals.additions.push(Addition { number: ticket.number, at: @sites.at(at), amount })
   if @proposals.sum is none { @proposals.sum = additions.sum_up(_, _) }
   ticket
 }
@@ -118,13 +123,20 @@ fn RoundArray.propose_move(
   is_swap: Bool,
 ) -> Ticket {
   ticket = @next_ticket()
-  @proposals.moves.push(Move { number: ticket.number, from, to, priority, is_swap })
+  @proposals.moves.push(Move {
+    number: ticket.number,
+    from: @sites.at(from),
+    to: @sites.at(to),
+    priority,
+    is_swap,
+  })
+
   ticket
 }
 
 fn RoundArray.propose_write(edit self, at: Size, take value: T?, priority: Int) -> Ticket {
   ticket = @next_ticket()
-  @proposals.writes.push(Write { number: ticket.number, at, value, priority })
+  @proposals.writes.push(Write { number: ticket.number, at: @sites.at(at), value, priority })
   ticket
 }
 
@@ -156,13 +168,10 @@ pub fn RoundArray.close_combining_by<T: Owned + Copy + Equal, Amount: Owned + Co
 }
 
 fn RoundArray.close_merging(edit self, merge: fn(edit [T]) -> Merged<T>) -> Report {
-  before = copy @cells
-  settled = round.settle(edit @cells, replace(edit @proposals, Proposals {}), merge)
-  var changed = List<Size>()
-  for at, cell in @cells {
-    if cell != before[at] { changed.push(at) }
-  }
-
+  var named = @sites.gather(@cells)
+  settled = round.settle(edit named, replace(edit @proposals, Proposals {}), merge)
+  changed = @sites.scatter(named, edit @cells)
+  @sites.clear()
   @round += 1
   Report { round: @round - 1, changed, outcomes: settled }
 }

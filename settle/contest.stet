@@ -23,7 +23,3 @@ pub fn Contest.outcome(self, priority: Int) -> Outcome {
     :open => panic("no bid was made")
   }
 }
-
-pub fn Contest.winner(self) -> Size? {
-  if self is :won(_, choice) { choice } else { none }
-}

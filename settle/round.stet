@@ -1,4 +1,5 @@
-// Runs the stages that settle a round.
+// Runs the stages that settle a round. In all of them, `cells` has only the cells that some
+// proposal names, and a position is an index into that list.
 
 import ./additions { Addition }
 import ./chains
