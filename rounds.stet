@@ -11,7 +11,7 @@ import ./settle/merging { Merged }
 import ./settle/moves { Move }
 import ./settle/outcomes
 import ./settle/round { Proposals }
-import ./settle/sites { Sites }
+import ./settle/sites { Sites, is_exact_change }
 import ./settle/writes { Write }
 
 pub type Outcome = outcomes.Outcome
@@ -46,6 +46,11 @@ pub type RoundArray<T: Owned + Copy + Equal, Amount: Owned + Copy = Int> {
   sites: Sites,
   proposals: Proposals<T, Amount> = Proposals {},
 }
+  // Reads see the previous round until this one is closed.
+  claim every pub method except [close, close_combining, close_combining_by] {
+    identical(@cells, old @cells)
+  }
+  claim @sites.numbers.size == @cells.size
 
 // Makes an array of empty cells.
 pub fn RoundArray.new(size: Size) -> RoundArray<T, Amount> {
@@ -66,6 +71,7 @@ pub fn RoundArray.size(self) -> Size { @cells.size }
 // Returns the item that the last round left at a position, or none if that cell is empty.
 pub fn RoundArray.get(self, at: Int) -> read T? {
   require 0 <= at < @cells.size
+  claim identical(result, @cells[at])
 
   try @cells[at]
 }
@@ -94,8 +100,7 @@ pub fn RoundArray.add<T: Owned + Copy + Equal + Adds<Amount>, Amount: Owned + Co
   require 0 <= at < @cells.size
 
   ticket = @next_ticket()
-  @proposals.additions.push(Addition { number: ticket.number, at: @sites.at(at), amount })
-  if @proposals.sum is none { @proposals.sum = additions.sum_up(_, _) }
+  @proposals.add(Addition { number: ticket.number, at: @sites.at(at), amount })
   ticket
 }
 
@@ -168,6 +173,9 @@ pub fn RoundArray.close_combining_by<T: Owned + Copy + Equal, Amount: Owned + Co
 }
 
 fn RoundArray.close_merging(edit self, merge: fn(edit [T]) -> Merged<T>) -> Report {
+  claim is_exact_change(old @cells, @cells, result.changed)
+  claim if old @proposals.has_only_moves() { is_permutation(@cells, old @cells) }
+
   var named = @sites.gather(@cells)
   settled = round.settle(edit named, replace(edit @proposals, Proposals {}), merge)
   changed = @sites.scatter(named, edit @cells)

@@ -67,6 +67,8 @@ pub fn settle<T: Owned, Amount: Owned + Copy>(
   sum: fn(T, edit [Amount]) -> T?,
   edit outcomes: [Outcome],
 ) {
+  claim if old additions.size == 0 { identical(cells, old cells) }
+
   additions.sort_by_int(addition => addition.at)
   var amounts = List<Amount>()
   for group in additions.chunks_by(addition => addition.at) {

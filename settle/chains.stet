@@ -44,6 +44,8 @@ pub fn cancel_blocked<T: Owned>(cells: [T?], edit targets: [Size?]) {
 
 // Takes each item to its target. This only ever swaps two cells, so it can't copy or lose an item.
 pub fn carry<T: Owned>(edit cells: [T?], take targets: List<Size?>) {
+  claim is_permutation(cells, old cells)
+
   for at in 0..cells.size {
     // Each swap delivers one item, and brings here the one that it displaced, if there was one.
     while targets[at] is some(to) {

@@ -1,7 +1,7 @@
 // Runs the stages that settle a round. In all of them, `cells` has only the cells that some
 // proposal names, and a position is an index into that list.
 
-import ./additions { Addition }
+import ./additions { Addition, Adds }
 import ./chains
 import ./contest { Contest }
 import ./merging { Merged }
@@ -20,11 +20,23 @@ pub data Proposals<T: Owned, Amount: Owned> {
 
 pub fn Proposals.count(self) -> Size { @writes.size + @moves.size + @additions.size }
 
+pub fn Proposals.add<T: Owned + Adds<Amount>, Amount: Owned + Copy + Ordered>(
+  edit self,
+  take addition: Addition<Amount>,
+) {
+  @additions.push(addition)
+  if @sum is none { @sum = additions.sum_up(_, _) }
+}
+
+pub spec fn Proposals.has_only_moves(self) -> Bool { @writes.size == 0 and @additions.size == 0 }
+
 pub fn settle<T: Owned + Copy, Amount: Owned + Copy>(
   edit cells: [T?],
   take proposals: Proposals<T, Amount>,
   merge: fn(edit [T]) -> Merged<T>,
 ) -> List<Outcome> {
+  claim if (old proposals).has_only_moves() { is_permutation(cells, old cells) }
+
   var outcomes = List.filled(proposals.count(), Outcome.applied)
 
   // A write to an item goes wherever that item does, so it doesn't compete with moves.

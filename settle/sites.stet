@@ -6,8 +6,12 @@ pub type Sites {
   pub readonly positions: List<Size> = [],
   // The site at each position. An entry only counts if `positions` agrees with it, so the entries
   // that earlier rounds left never need clearing.
-  numbers: List<Size>,
+  pub readonly numbers: List<Size>,
 }
+  // No position has two sites.
+  claim every site, position in @positions {
+    position < @numbers.size and @numbers[position] == site
+  }
 
 pub fn Sites.new(array_size: Size) -> Sites { Sites { numbers: List.filled(array_size, 0) } }
 
@@ -33,8 +37,34 @@ pub fn Sites.scatter<T: Owned + Equal>(
   take settled: List<T?>,
   edit cells: [T?],
 ) -> List<Size> {
+  proved require settled.size == @positions.size and cells.size == @numbers.size
+  spec named = @positions.map(position => (old cells)[position])
+  claim if is_permutation(old settled, named) { is_permutation(cells, old cells) }
+  claim is_exact_change(old cells, cells, result)
+
   var changed = List<Size>()
   for site, cell in take settled {
+    invariant every later in site..@positions.size {
+      identical(cells[@positions[later]], named[later])
+    }
+
+    invariant every value: T? {
+      cells.count_of(value) + named[..site].count_of(value)
+        == (old cells).count_of(value) + (old settled)[..site].count_of(value)
+    }
+
+    invariant every at in changed {
+      at < cells.size and @numbers[at] < site and cells[at] != (old cells)[at]
+    }
+
+    invariant every at, now in cells {
+      changed.has(at) or now == (old cells)[at] or identical(now, (old cells)[at])
+    }
+
+    invariant every j in 0..changed.size {
+      every i in 0..j { changed[i] != changed[j] }
+    }
+
     position = @positions[site]
     if cell != cells[position] { changed.push(position) }
     cells[position] = cell
@@ -42,4 +72,14 @@ pub fn Sites.scatter<T: Owned + Equal>(
 
   changed.sort_by_int(position => position)
   changed
+}
+
+// The list has each position whose cell differs, in ascending order, and no others.
+pub spec fn is_exact_change<T: Exact + Equal>(before: [T?], after: [T?], changed: [Size]) -> Bool {
+  after.size == before.size
+    and (every at in changed { at < before.size and after[at] != before[at] })
+    and (every at, cell in after {
+      changed.has(at) or cell == before[at] or identical(cell, before[at])
+    })
+    and every i in 1..changed.size { changed[i - 1] < changed[i] }
 }

@@ -13,6 +13,8 @@ pub fn settle<T: Owned + Copy>(
   merge: fn(edit [T]) -> Merged<T>,
   edit outcomes: [Outcome],
 ) {
+  claim if old writes.size == 0 { identical(cells, old cells) }
+
   writes.sort_by_int(write => write.at)
   var values = List<T>()
   for rivals in writes.chunks_by(write => write.at) {
