@@ -68,6 +68,7 @@ pub fn settle<T: Owned, Amount: Owned + Copy>(
   edit outcomes: [Outcome],
 ) {
   claim if old additions.size == 0 { identical(cells, old cells) }
+  claim every at, cell in cells { (cell is none) == ((old cells)[at] is none) }
 
   additions.sort_by_int(addition => addition.at)
   var amounts = List<Amount>()

@@ -15,11 +15,8 @@ pub fn Contest.with_bid(self, priority: Int, choice: Size) -> Contest {
 
 pub fn Contest.bid(edit self, priority: Int, choice: Size) { self = @with_bid(priority, choice) }
 
-// What became of a bid that was made with this priority.
-pub fn Contest.outcome(self, priority: Int) -> Outcome {
-  match self {
-    :won(top, _) => if priority < top { :outranked } else { :applied }
-    :tied(top) => if priority < top { :outranked } else { :tied }
-    :open => panic("no bid was made")
-  }
+// What became of a bid that was made.
+pub fn Contest.outcome(self, priority: Int, choice: Size) -> Outcome {
+  if self == :won(priority, choice) { return :applied }
+  if self == :tied(priority) { :tied } else { :outranked }
 }

@@ -42,6 +42,9 @@ pub fn settle<T: Owned + Copy, Amount: Owned + Copy>(
   // A write to an item goes wherever that item does, so it doesn't compete with moves.
   var to_items = List<Write<T>>(), to_gaps = List<Write<T>>()
   for write in take proposals.writes {
+    invariant every gap in to_gaps { cells.get(gap.at) is some(none) }
+    invariant every item in to_items { cells.get(item.at) is some(some(_)) }
+
     if cells[write.at] is none { to_gaps.push(write) } else { to_items.push(write) }
   }
 
@@ -51,12 +54,17 @@ pub fn settle<T: Owned + Copy, Amount: Owned + Copy>(
   var arrivals = List.filled(cells.size, Contest.open)
   for write in to_gaps { arrivals[write.at].bid(write.priority, write.at) }
   targets = moves.settle(cells, take proposals.moves, edit arrivals, edit outcomes)
-  to_gaps.retain(write => {
-    outcomes[write.number] = arrivals[write.at].outcome(write.priority)
-    outcomes[write.number] is :applied
-  })
+  keep_winners(edit to_gaps, arrivals, edit outcomes)
+
+  // No cell is won by both a write and a move, so the moves still have room after these writes.
+  prove every write in to_gaps { cells.get(write.at) is some(none) }
+  prove every write in to_gaps {
+    every target in targets { target != write.at }
+  }
 
   writes.settle(edit cells, to_gaps, merge, edit outcomes)
+  prove chains.is_one_to_one(cells, targets)
+  prove chains.has_room(cells, targets)
 
   // Nothing has moved yet, so each addition reaches the item that it was meant for.
   if proposals.sum is some(sum) {
@@ -65,4 +73,24 @@ pub fn settle<T: Owned + Copy, Amount: Owned + Copy>(
 
   chains.carry(edit cells, targets)
   outcomes
+}
+
+// Records the outcome of each write's bid for its cell, and keeps only those that won.
+fn keep_winners<T: Owned>(
+  edit to_gaps: List<Write<T>>,
+  arrivals: [Contest],
+  edit outcomes: [Outcome],
+) {
+  claim to_gaps.size <= old to_gaps.size
+  claim every write in to_gaps {
+    (any earlier in old to_gaps { earlier.at == write.at })
+      and arrivals.get(write.at) is some(:won(_, winner))
+      and winner == write.at
+  }
+
+  to_gaps.retain(write => {
+    outcome = arrivals[write.at].outcome(write.priority, write.at)
+    outcomes[write.number] = outcome
+    outcome is :applied
+  })
 }

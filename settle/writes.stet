@@ -14,6 +14,9 @@ pub fn settle<T: Owned + Copy>(
   edit outcomes: [Outcome],
 ) {
   claim if old writes.size == 0 { identical(cells, old cells) }
+  claim every at, cell in cells {
+    identical(cell, (old cells)[at]) or any write in old writes { write.at == at }
+  }
 
   writes.sort_by_int(write => write.at)
   var values = List<T>()
