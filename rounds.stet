@@ -150,6 +150,9 @@ fn RoundArray.next_ticket(self) -> Ticket { Ticket { round: @round, number: @pro
 // Settles the round's proposals by priority, and opens the next round. Proposals that share the
 // highest priority are all cancelled, unless they ask for the same thing.
 pub fn RoundArray.close(edit self) -> ignorable Report {
+  claim is_exact_change(old @cells, @cells, result.changed)
+  claim if (old self).has_only_moves() { is_permutation(@cells, old @cells) }
+
   @close_merging((edit values) => merging.by_agreement(values))
 }
 
@@ -159,6 +162,9 @@ pub fn RoundArray.close_combining<T: Owned + Copy + Ordered, Amount: Owned + Cop
   edit self,
   combine: pure fn(T, T) -> T,
 ) -> ignorable Report {
+  claim is_exact_change(old @cells, @cells, result.changed)
+  claim if (old self).has_only_moves() { is_permutation(@cells, old @cells) }
+
   @close_combining_by(item => item, combine)
 }
 
@@ -169,12 +175,15 @@ pub fn RoundArray.close_combining_by<T: Owned + Copy + Equal, Amount: Owned + Co
   key: pure fn(T) -> K,
   combine: pure fn(T, T) -> T,
 ) -> ignorable Report {
+  claim is_exact_change(old @cells, @cells, result.changed)
+  claim if (old self).has_only_moves() { is_permutation(@cells, old @cells) }
+
   @close_merging((edit values) => merging.by_combining(edit values, key, combine))
 }
 
 fn RoundArray.close_merging(edit self, merge: fn(edit [T]) -> Merged<T>) -> Report {
   claim is_exact_change(old @cells, @cells, result.changed)
-  claim if old @proposals.has_only_moves() { is_permutation(@cells, old @cells) }
+  claim if (old self).has_only_moves() { is_permutation(@cells, old @cells) }
 
   var named = @sites.gather(@cells)
   settled = round.settle(edit named, replace(edit @proposals, Proposals {}), merge)
@@ -183,3 +192,6 @@ fn RoundArray.close_merging(edit self, merge: fn(edit [T]) -> Merged<T>) -> Repo
   @round += 1
   Report { round: @round - 1, changed, outcomes: settled }
 }
+
+// Whether the open round has no proposals but moves and swaps.
+pub spec fn RoundArray.has_only_moves(self) -> Bool { @proposals.has_only_moves() }
