@@ -14,6 +14,8 @@ pub fn find_loops(targets: [Size?]) -> List<Bool> {
   for start in 0..targets.size {
     var at: Size = start
     while in_loop[at] and waiting[at] == 0 {
+      decreases in_loop.count(may_be => may_be)
+
       in_loop[at] = false
       at = targets[at] else break
       waiting[at] -= 1
@@ -25,16 +27,17 @@ pub fn find_loops(targets: [Size?]) -> List<Bool> {
 
 // Cancels each move into a cell whose item stays, and then the whole chain behind it.
 pub fn cancel_blocked<T: Owned>(cells: [T?], edit targets: [Size?]) {
-  proved require is_one_to_one(cells, targets)
-  claim is_subset(targets, old targets) and has_room(cells, targets)
-  claim keeps_all_that_could_go(cells, old targets, targets)
+  spec is_sound = is_one_to_one(cells, old targets)
+  claim is_subset(targets, old targets)
+  claim if is_sound { has_room(cells, targets) }
+  claim if is_sound { keeps_all_that_could_go(cells, old targets, targets) }
 
   followers = followers_of(targets)
   for head, cell in cells {
     invariant is_subset(targets, old targets)
-    invariant keeps_all_that_could_go(cells, old targets, targets)
+    invariant if is_sound { keeps_all_that_could_go(cells, old targets, targets) }
     invariant every stuck in 0..cells.size {
-      if is_known_to_stay(cells, old targets, targets, head, stuck) {
+      if is_sound and is_known_to_stay(cells, old targets, targets, head, stuck) {
         followers[stuck] is not some(from) or targets[from] is none
       }
     }
@@ -43,11 +46,17 @@ pub fn cancel_blocked<T: Owned>(cells: [T?], edit targets: [Size?]) {
 
     var at: Size = head
     while followers[at] is some(follower) and targets[follower] is not none {
+      decreases targets.count(target => target is not none)
       invariant is_subset(targets, old targets)
-      invariant keeps_all_that_could_go(cells, old targets, targets)
-      invariant at < cells.size and cells[at] is not none and targets[at] is none
+      invariant if is_sound { keeps_all_that_could_go(cells, old targets, targets) }
+      invariant if is_sound {
+        at < cells.size and cells[at] is not none and targets[at] is none
+      }
+
       invariant every stuck in 0..cells.size {
-        if stuck != at and is_known_to_stay(cells, old targets, targets, head + 1, stuck) {
+        if is_sound
+            and stuck != at
+            and is_known_to_stay(cells, old targets, targets, head + 1, stuck) {
           followers[stuck] is not some(from) or targets[from] is none
         }
       }
@@ -79,26 +88,37 @@ fn followers_of(targets: [Size?]) -> List<Size?> {
 
 // Takes each item to its target. This only ever swaps two cells, so it can't copy or lose an item.
 pub fn carry<T: Owned>(edit cells: [T?], take targets: List<Size?>) {
-  proved require is_one_to_one(cells, targets) and has_room(cells, targets)
+  spec is_sound = is_one_to_one(old cells, old targets) and has_room(old cells, old targets)
   claim is_permutation(cells, old cells)
   claim every from, cell in old cells {
-    if cell is not none { identical(cells[(old targets)[from] else from], cell) }
+    if is_sound and cell is not none { identical(cells[(old targets)[from] else from], cell) }
   }
 
   // Where the item that started in each cell is now.
   spec var places = range_list(0, cells.size)
   for at in 0..cells.size {
     invariant is_permutation(cells, old cells)
-    invariant is_one_to_one(cells, targets) and has_room(cells, targets)
-    invariant is_on_its_way(old cells, old targets, cells, targets, places)
-    invariant every done in 0..at { targets[done] is none }
+    invariant if is_sound { is_one_to_one(cells, targets) and has_room(cells, targets) }
+    invariant if is_sound {
+      is_on_its_way(old cells, old targets, cells, targets, places)
+    }
+
+    invariant if is_sound {
+      every done in 0..at { targets[done] is none }
+    }
 
     // Each swap delivers one item, and brings here the one that it displaced, if there was one.
     while targets[at] is some(to) {
+      decreases targets.count(target => target is not none)
       invariant is_permutation(cells, old cells)
-      invariant is_one_to_one(cells, targets) and has_room(cells, targets)
-      invariant is_on_its_way(old cells, old targets, cells, targets, places)
-      invariant every done in 0..at { targets[done] is none }
+      invariant if is_sound { is_one_to_one(cells, targets) and has_room(cells, targets) }
+      invariant if is_sound {
+        is_on_its_way(old cells, old targets, cells, targets, places)
+      }
+
+      invariant if is_sound {
+        every done in 0..at { targets[done] is none }
+      }
 
       cells.swap(at, to)
       targets[at] = targets[to]

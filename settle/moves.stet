@@ -14,20 +14,26 @@ fn Move.reversed(self) -> Move { Move { ..self, from: @to, to: @from } }
 // hold the bids of writes.
 pub fn settle<T: Owned>(
   cells: [T?],
-  take moves: List<Move>,
+  proposed: [Move],
   edit arrivals: [Contest],
   edit outcomes: [Outcome],
 ) -> List<Size?> {
-  proved require arrivals.size == cells.size
+  require arrivals.size == cells.size
   claim is_one_to_one(cells, result) and has_room(cells, result)
   claim every from, target in result {
     if target is some(to) { arrivals.get(to) is some(:won(_, winner)) and winner == from }
   }
 
-  for edit move in moves { move = without_empty_half(move, cells) }
+  var moves = proposed.map(move => without_empty_half(move, cells))
   sift(edit moves, edit outcomes, move => {
     if cells[move.from] is none { :no_item } else { :applied }
   })
+
+  // From here on, every move has an item, and every swap has two.
+  prove every move in moves {
+    cells.get(move.from) is some(some(_))
+      and (not move.is_swap or cells.get(move.to) is some(some(_)))
+  }
 
   // An item can only go one way.
   var departures = List.filled(cells.size, Contest.open)
@@ -41,6 +47,8 @@ pub fn settle<T: Owned>(
   // A swap that has come this far is a loop of two, so nothing can stop half of it.
   moves.append(moves.filter_map(move => if move.is_swap { some(move.reversed()) } else { none }))
 
+  prove every move in moves { cells.get(move.from) is some(some(_)) }
+
   // A loop only makes room by turning, which fills it again, so a move from outside can never get
   // in. If that move were allowed to compete, winning would only jam the loop.
   in_loop = chains.find_loops(targets_of(moves, cells.size))
@@ -49,11 +57,21 @@ pub fn settle<T: Owned>(
   })
 
   // A cell can only take one item.
+  prove every move in moves { cells.get(move.from) is some(some(_)) }
   for move in moves { arrivals[move.to].bid(move.priority, move.from) }
   sift(edit moves, edit outcomes, move => arrivals[move.to].outcome(move.priority, move.from))
 
   // It can only take that one if its own item leaves.
   var targets = targets_of(moves, cells.size)
+
+  // Each of these moves won its cell, so no two of them have the same one.
+  prove every from, target in targets {
+    if target is some(to) {
+      cells[from] is not none and arrivals.get(to) is some(:won(_, winner)) and winner == from
+    }
+  }
+
+  prove is_one_to_one(cells, targets)
   chains.cancel_blocked(cells, edit targets)
   sift(edit moves, edit outcomes, move => {
     if targets[move.from] is none { :blocked } else { :applied }
@@ -64,6 +82,8 @@ pub fn settle<T: Owned>(
 
 // A swap with an empty cell is just a move into that cell.
 fn without_empty_half<T: Owned>(move: Move, cells: [T?]) -> Move {
+  claim if result.is_swap { cells.get(result.to) is some(some(_)) }
+
   if not move.is_swap { return move }
   if cells[move.from] is none { return Move { ..move.reversed(), is_swap: false } }
   Move { ..move, is_swap: cells[move.to] is not none }

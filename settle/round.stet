@@ -37,6 +37,11 @@ pub fn settle<T: Owned + Copy, Amount: Owned + Copy>(
 ) -> List<Outcome> {
   claim if (old proposals).has_only_moves() { is_permutation(cells, old cells) }
 
+  // No two items go to one cell, and none goes to a cell whose occupant stays.
+  claim before chains.carry<T>(items, targets) {
+    chains.is_one_to_one(items, targets) and chains.has_room(items, targets)
+  }
+
   var outcomes = List.filled(proposals.count(), Outcome.applied)
 
   // A write to an item goes wherever that item does, so it doesn't compete with moves.
@@ -53,7 +58,7 @@ pub fn settle<T: Owned + Copy, Amount: Owned + Copy>(
   // A write to an empty cell does. It bids with that cell's own position, which no move comes from.
   var arrivals = List.filled(cells.size, Contest.open)
   for write in to_gaps { arrivals[write.at].bid(write.priority, write.at) }
-  targets = moves.settle(cells, take proposals.moves, edit arrivals, edit outcomes)
+  targets = moves.settle(cells, proposals.moves, edit arrivals, edit outcomes)
   keep_winners(edit to_gaps, arrivals, edit outcomes)
 
   // No cell is won by both a write and a move, so the moves still have room after these writes.

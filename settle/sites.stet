@@ -37,7 +37,7 @@ pub fn Sites.scatter<T: Owned + Equal>(
   take settled: List<T?>,
   edit cells: [T?],
 ) -> List<Size> {
-  proved require settled.size == @positions.size and cells.size == @numbers.size
+  require settled.size == @positions.size and cells.size == @numbers.size
   spec named = @positions.map(position => (old cells)[position])
   claim if is_permutation(old settled, named) { is_permutation(cells, old cells) }
   claim is_exact_change(old cells, cells, result)
