@@ -34,20 +34,11 @@ pub fn cancel_blocked<T: Owned>(cells: [T?], edit targets: [Size?]) {
 
   followers = followers_of(targets)
   for head, cell in cells {
-    invariant is_subset(targets, old targets)
-    invariant if is_sound { keeps_all_that_could_go(cells, old targets, targets) }
-    invariant every stuck in 0..cells.size {
-      if is_sound and is_known_to_stay(cells, old targets, targets, head, stuck) {
-        followers[stuck] is not some(from) or targets[from] is none
-      }
-    }
-
     if cell is none or targets[head] is not none { continue }
 
     var at: Size = head
     while followers[at] is some(follower) and targets[follower] is not none {
       decreases targets.count(target => target is not none)
-      invariant is_subset(targets, old targets)
       invariant if is_sound { keeps_all_that_could_go(cells, old targets, targets) }
       invariant if is_sound {
         at < cells.size and cells[at] is not none and targets[at] is none
@@ -98,13 +89,8 @@ pub fn carry<T: Owned>(edit cells: [T?], take targets: List<Size?>) {
   spec var places = range_list(0, cells.size)
   for at in 0..cells.size {
     invariant is_permutation(cells, old cells)
-    invariant if is_sound { is_one_to_one(cells, targets) and has_room(cells, targets) }
     invariant if is_sound {
       is_on_its_way(old cells, old targets, cells, targets, places)
-    }
-
-    invariant if is_sound {
-      every done in 0..at { targets[done] is none }
     }
 
     // Each swap delivers one item, and brings here the one that it displaced, if there was one.

@@ -61,15 +61,15 @@ pub fn settle<T: Owned + Copy, Amount: Owned + Copy>(
   targets = moves.settle(cells, proposals.moves, edit arrivals, edit outcomes)
   keep_winners(edit to_gaps, arrivals, edit outcomes)
 
-  // No cell is won by both a write and a move, so the moves still have room after these writes.
+  // These writes only fill cells that are empty, so they can't take away a move's item.
   prove every write in to_gaps { cells.get(write.at) is some(none) }
+
+  // No cell is won by both a write and a move, so the moves still have room after these writes.
   prove every write in to_gaps {
     every target in targets { target != write.at }
   }
 
   writes.settle(edit cells, to_gaps, merge, edit outcomes)
-  prove chains.is_one_to_one(cells, targets)
-  prove chains.has_room(cells, targets)
 
   // Nothing has moved yet, so each addition reaches the item that it was meant for.
   if proposals.sum is some(sum) {
