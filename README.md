@@ -1,2 +1,88 @@
 # rounds
-An array that's updated in rounds. SPEC.md describes it, and NOTES.md has its rules.
+An array for simulations in which the cell that's updated first mustn't get an advantage. You read the previous round while you propose writes, additions, moves and swaps. Closing the round settles them all together, and tells you what changed and what became of each proposal.
+
+Add it with `stet add PATH/TO/THIS/FOLDER sim/rounds`, and then:
+
+```stet
+import sim/rounds { RoundArray }
+
+fn main() {
+  var road = RoundArray<Text>.of(["van", "car", none, "bus"])
+  road.move(0, 1)  // The van follows the car.
+  road.move(1, 2, priority: 1)
+  bus = road.move(3, 2)  // The bus wants the same cell as the car.
+  Console.print(road.get(0) else "empty")  // van, since nothing has moved yet
+
+  report = road.close()
+  Console.print("{road.cells}")  // [none, some("van"), some("car"), some("bus")]
+  Console.print("{report.changed}")  // [0, 1, 2]
+  Console.print("{report.outcome(bus)}")  // outranked
+
+  var heat = RoundArray<Int>.filled(2, 10)
+  heat.add(0, 5)
+  heat.add(0, -2)
+  heat.write(1, 30)
+  heat.write(1, 70)
+  heat.close_combining(max)
+  Console.print("{heat.cells}")  // [some(13), some(70)]
+}
+```
+
+`stet run demo/main.stet` shows people queueing for a door.
+
+## Calls
+Each cell is empty or holds one item, of any type that can be copied and compared. For a grid, use `y * width + x` as the position. A position outside the array panics, as it does in a list.
+
+| Call | What it does |
+|-|-|
+| `new(size)`, `filled(size, item)`, `of(cells)` | Makes an array. |
+| `get(at)`, `cells`, `size()`, `round` | Reads what the last round left, and how many have been closed. |
+| `write(at, item)`, `clear(at)` | Proposes to replace, create or remove an item. |
+| `add(at, amount)` | Proposes to add to an item. |
+| `move(from, to)`, `swap(a, b)` | Proposes to move an item, or to exchange two cells' contents. |
+| `close()` | Settles the round by priority, and returns a report. |
+| `close_combining(f)` | The same, but writes that tie are folded with `f`, from the least to the greatest. |
+| `close_combining_by(key, f)` | The same, for items that have no `<`. Different items need different keys. |
+| `report.changed` | The positions whose contents differ, in ascending order. |
+| `report.outcome(ticket)`, `report.outcomes` | One proposal's outcome, by the ticket that it returned, or all of them. |
+
+Every proposal but `add` takes a `priority`, which is 0 by default, and the highest wins. **If different proposals tie, none of them happens.** To have a winner every time, give them different priorities, such as an id or a random number for each item.
+
+Integers take `Int` amounts. For floats, name the amount's type too, as in `RoundArray<F64, F64>`. To add to a type of your own, give it the trait `Adds`, as `Sheep` has in tests/additions.tests.
+
+## How a round is settled
+1. **Writes change items.** Among a cell's writes and clears, the highest priority wins. A cleared item is gone, and makes room for a move.
+2. **Each item picks one way to go,** by the priority of its moves and swaps. A swap has to win both of its items.
+3. **Closed loops rotate,** and a swap is a loop of two. A move into a loop from outside is blocked.
+4. **Each other cell picks one arrival,** by priority. Writes to an empty cell compete here with the moves into it.
+5. **Blocked chains are cancelled.** A move into a cell whose item stays is blocked, and so is each move behind it.
+6. **Additions are applied, and the items move,** taking their writes and additions with them.
+
+A proposal that loses gets no second try, and its runner-up doesn't take its place.
+
+| Outcome | Meaning |
+|-|-|
+| `:applied` | It took effect. |
+| `:combined` | It was one of several writes that were folded into one. |
+| `:outranked` | A higher priority wanted the same item or cell. |
+| `:tied` | A different proposal had the same priority. |
+| `:blocked` | The cell's occupant didn't make room for this move. |
+| `:no_item` | There was no item to move or add to. |
+| `:refused` | The item couldn't take the round's additions, as when their total overflows. None of them was applied. |
+
+A round takes time and memory for its proposals, and not for the size of the array. A million proposals take about 0.1 s, or 0.3 s if they're moves to random cells (test/large.stet). Closing copies each item that a proposal names, so keep a large one in a `Frozen`.
+
+## What's proved
+- No proposal changes what can be read. Only closing the round does.
+- A round of moves and swaps leaves exactly the items that it began with, and so does any number of such rounds.
+- In every round, the moves that go ahead all go to different cells, and each of those cells is empty or is being vacated. Each of their items is delivered, and no other item is displaced.
+- Step 5 cancels no more than it has to. Any chain or loop that has room when it gets there goes ahead.
+- In one contest for an item or a cell (steps 2 and 4), the outcome depends only on which bids were made, and not on their order or on which position is lower.
+- `changed` has exactly the positions whose contents differ, in ascending order.
+
+The proofs are checked for items of `Int`, `F64` and `Text`, and for the combining functions that this project passes.
+
+## What's only tested
+That a whole round doesn't depend on the order of its proposals or on how its cells are numbered. That the right proposals enter each contest and the winners are the moves that go ahead, how loops are found, the values that writes, additions and combining leave, and each proposal's reported outcome. The tests compare these with a plain model, on random rounds and on 10,000 small ones that cover four cells with a move each.
+
+Positions, and that a ticket is from its report's round, are checked at run time.
