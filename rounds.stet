@@ -48,7 +48,7 @@ pub type RoundArray<T: Owned + Copy + Equal, Amount: Owned + Copy = Int> {
 }
   // Reads see the previous round until this one is closed.
   claim every pub method except [close, close_combining, close_combining_by] {
-    identical(@cells, old @cells)
+    identical(@cells, old @cells) and @round == old @round
   }
   claim @sites.numbers.size == @cells.size
 

@@ -17,6 +17,8 @@ pub fn Sites.new(array_size: Size) -> Sites { Sites { numbers: List.filled(array
 
 // Returns the site at a position, which is a new one if no proposal has named that position yet.
 pub fn Sites.at(edit self, position: Size) -> Size {
+  claim @positions.get(result) == position and (old @positions).is_prefix_of(@positions)
+
   known = @numbers[position]
   if known < @positions.size and @positions[known] == position { return known }
   @numbers[position] = @positions.size
@@ -41,6 +43,8 @@ pub fn Sites.scatter<T: Owned + Equal>(
   spec named = @positions.map(position => (old cells)[position])
   claim if is_permutation(old settled, named) { is_permutation(cells, old cells) }
   claim is_exact_change(old cells, cells, result)
+  claim every site, position in @positions { identical(cells[position], (old settled)[site]) }
+  claim every at, cell in cells { @positions.has(at) or identical(cell, (old cells)[at]) }
 
   var changed = List<Size>()
   for site, cell in take settled {
