@@ -1,0 +1,41 @@
+// A caller's mistake has to stop the call, since any answer to it would be a wrong one.
+import rounds { RoundArray }
+import sim
+import tasks
+
+fn panics(call: concurrent fn()) -> Bool {
+  sim.allow_panics(1)
+  tasks.isolated(call) catch _ { return true }
+  false
+}
+
+test "a report only takes the tickets of its own round" {
+  var array = RoundArray<Int>.new(1)
+  early = array.write(0, 1)
+  first = array.close()
+  late = array.write(0, 2)
+  second = array.close()
+  expect first.outcome(early) == :applied and second.outcome(late) == :applied
+  expect panics(() => { _ = first.outcome(late) })
+  expect panics(() => { _ = second.outcome(early) })
+}
+
+test "every call takes the positions inside the array, and no others" {
+  at = each(Int.min_value(), -1, 0, 2, 3, Int.max_value())
+  call = each(0..8)
+  is_refused = panics(() => {
+    var array = RoundArray<Int>.filled(3, 1)
+    match call {
+      0 => _ = array.get(at)
+      1 => array.write(at, 1)
+      2 => array.clear(at)
+      3 => array.add(at, 1)
+      4 => array.move(at, 1)
+      5 => array.move(1, at)
+      6 => array.swap(at, 1)
+      else => array.swap(1, at)
+    }
+  })
+
+  expect is_refused == (at is not 0..=2)
+}
