@@ -12,12 +12,13 @@ pub fn mix(a: Int, b: Int) -> Int { (a * 3 + b) % 1009 }
 // One item's part in a move or a swap.
 data Step { from: Int, to: Int, priority: Int }
 
-data World { cells: List<Int?>, proposals: List<Proposal>, combines: Bool }
+data World { cells: List<Int?>, proposals: List<Proposal>, combines: Bool, chosen: List<Step> = [] }
 
 pub fn settled(cells: [Int?], proposals: [Proposal], combines: Bool) -> Result {
-  world = World { cells, proposals, combines }
+  var world = World { cells, proposals, combines }
+  world.chosen = world.chosen_steps()
   var after = List.filled_by(cells.size, at => world.item_to_carry(at))
-  taken = world.chosen_steps().filter(step => world.step_outcome(step) is :applied)
+  taken = world.chosen.filter(step => world.step_outcome(step) is :applied)
   for step in taken { after[step.from] = none }
   for step in taken { after[step.to] = world.item_to_carry(step.from) }
 
@@ -51,7 +52,7 @@ fn World.write_outcome(self, write: Proposal) -> Outcome {
   top = @top_writes(write.at)
   if not top.has(write) { return :outranked }
   if @cells[write.at] is none {
-    entering = @chosen_steps().filter(step => step.to == write.at)
+    entering = @chosen.filter(step => step.to == write.at)
     if entering.any(step => step.priority > write.priority) { return :outranked }
     if entering.any(step => step.priority == write.priority) { return :tied }
   }
@@ -131,11 +132,10 @@ fn World.chosen_steps(self) -> List<Step> {
 }
 
 fn World.step_outcome(self, step: Step) -> Outcome {
-  chosen = @chosen_steps()
-  if is_in_loop(step.from, chosen) { return :applied }
-  if is_in_loop(step.to, chosen) { return :blocked }
+  if is_in_loop(step.from, @chosen) { return :applied }
+  if is_in_loop(step.to, @chosen) { return :blocked }
 
-  var rivals = chosen
+  var rivals = @chosen
     .filter(other => other.to == step.to and other.from != step.from)
     .map(other => other.priority)
   if @cells[step.to] is none { rivals += @top_writes(step.to).map(write => write.priority) }
@@ -143,7 +143,7 @@ fn World.step_outcome(self, step: Step) -> Outcome {
   if rivals.has(step.priority) { return :tied }
 
   if not @is_occupied(step.to) { return :applied }
-  ahead = chosen.first_where(other => other.from == step.to) else return :blocked
+  ahead = @chosen.first_where(other => other.from == step.to) else return :blocked
   if @step_outcome(ahead) is :applied { :applied } else { :blocked }
 }
 

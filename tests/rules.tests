@@ -4,7 +4,7 @@ import rounds { RoundArray }
 
 import ./model { Action, Proposal, Result }
 
-fn play(edit array: RoundArray<Int>, proposals: [Proposal], combines: Bool) -> Result {
+pub fn play(edit array: RoundArray<Int>, proposals: [Proposal], combines: Bool) -> Result {
   before = copy array.cells
   tickets = proposals.map(Proposal { at, action, priority } => match action {
     :write(item) => array.write(at, item, priority)
@@ -20,7 +20,7 @@ fn play(edit array: RoundArray<Int>, proposals: [Proposal], combines: Bool) -> R
   Result { cells: array.cells, changed: report.changed.map(Int), outcomes: report.outcomes }
 }
 
-fn played(cells: [Int?], proposals: [Proposal], combines: Bool) -> Result {
+pub fn played(cells: [Int?], proposals: [Proposal], combines: Bool) -> Result {
   var array = RoundArray<Int>.of(cells)
   play(edit array, proposals, combines)
 }
@@ -45,7 +45,7 @@ fn random_proposals(edit rng: random.Rng, size: Int) -> List<Proposal> {
   })
 }
 
-fn shuffled_indexes(edit rng: random.Rng, size: Int) -> List<Int> {
+pub fn shuffled_indexes(edit rng: random.Rng, size: Int) -> List<Int> {
   var indexes = List.filled_by(size, index => index)
   rng.shuffle(edit indexes)
   indexes

@@ -1,0 +1,151 @@
+// Tries the rules on rounds with long rings and chains, crowded cells and priorities of any size,
+// which the small rounds in rules.tests never have.
+import random
+import rounds { Outcome, Report, RoundArray }
+
+import ./model { Action, Proposal }
+import ./rules { play, shuffled_indexes }
+
+// Two neighbors from anywhere in Int's range, and two others, so that both ties and near misses
+// are common.
+fn random_priorities(edit rng: random.Rng) -> List<Int> {
+  near = (1 << rng.below(63)) * [-1, 1][rng.below(2)]
+  [near, near + 1, -near, [Int.min_value(), 0, Int.max_value()][rng.below(3)]]
+}
+
+// The moves follow a shuffle of the cells, which has long rings. The rest break some of those into
+// chains, and half of them fall on two cells.
+fn crowded_round(edit rng: random.Rng, size: Int) -> List<Proposal> {
+  priorities = random_priorities(edit rng)
+  var proposals = List<Proposal>()
+  for at, to in shuffled_indexes(edit rng, size) {
+    proposals.push(Proposal { at, action: :move(to), priority: priorities[rng.below(4)] })
+  }
+
+  hubs = [rng.below(size), rng.below(size)]
+  kinds = [2, 4, 8][rng.below(3)]
+  for _ in 0..rng.below([4, size, 4 * size][rng.below(3)]) {
+    places = hubs.map(hub => if rng.below(2) == 0 { hub } else { rng.below(size) })
+    action: Action = match rng.below(kinds) {
+      0 => :write(rng.below(50))
+      1 | 2 => :add(rng.below(50))
+      4 => :clear
+      5 => :swap(places[1])
+      else => :move(places[1])
+    }
+
+    proposals.push(Proposal { at: places[0], action, priority: priorities[rng.below(4)] })
+  }
+
+  proposals
+}
+
+fn mostly_full(edit rng: random.Rng, size: Int) -> List<Int?> {
+  odds = [4, size][rng.below(2)]
+  List.filled_by(size, at => if rng.below(odds) == 0 { none } else { some(at) })
+}
+
+test "crowded rounds agree with the plain model" (seed: u64, combines: Bool) {
+  var rng = random.new(seed)
+  size = 9 + rng.below(60)
+  var array = RoundArray<Int>.of(mostly_full(edit rng, size))
+  for _ in 0..3 {
+    proposals = crowded_round(edit rng, size)
+    expected = model.settled(array.cells, proposals, combines)
+    expect play(edit array, proposals, combines) == expected
+  }
+}
+
+// Plays one large round in two orders. `play_one` returns its report, and every bit of its cells.
+fn expect_no_trace_of_order(seed: u64, play_one: fn([Int?], [Proposal]) -> (Report, Text)) {
+  var rng = random.new(seed)
+  size = 9 + rng.below(1000)
+  cells = mostly_full(edit rng, size)
+  proposals = crowded_round(edit rng, size)
+  order = shuffled_indexes(edit rng, proposals.size)
+  (first, first_cells) = play_one(cells, proposals)
+  (second, second_cells) = play_one(cells, order.map(index => proposals[index]))
+  expect second_cells == first_cells and second.changed == first.changed
+  expect second.outcomes == order.map(index => first.outcomes[index])
+}
+
+// These differ so much in size that a sum of them rounds differently in nearly every order.
+fn uneven(n: Int) -> F64 { (-2.3).powi(n % 50) }
+
+test "a large round of floats ends the same in any order" (seed: u64, combines: Bool) {
+  expect_no_trace_of_order(seed, (cells, proposals) => {
+    var array = RoundArray<F64, F64>.of(cells.map(cell => cell.map(uneven)))
+    for Proposal { at, action, priority } in proposals {
+      match action {
+        :write(item) => array.write(at, uneven(item), priority)
+        :clear => array.clear(at, priority)
+        :add(amount) => array.add(at, uneven(amount))
+        :move(to) => array.move(at, to, priority)
+        :swap(other) => array.swap(at, other, priority)
+      }
+    }
+
+    report = if combines { array.close_combining((a, b) => a / 3.0 + b) } else { array.close() }
+    (report, "{array.cells.map(cell => cell?.bits())}")
+  })
+}
+
+test "a large round of texts ends the same in any order" (seed: u64) {
+  expect_no_trace_of_order(seed, (cells, proposals) => {
+    var array = RoundArray<Text>.of(cells.map(cell => cell.map(item => "{item}")))
+    for Proposal { at, action, priority } in proposals {
+      match action {
+        :write(item) | :add(item) => array.write(at, "{item}", priority)
+        :clear => array.clear(at, priority)
+        :move(to) => array.move(at, to, priority)
+        :swap(other) => array.swap(at, other, priority)
+      }
+    }
+
+    // Only "0" and "49" share a key, so some crowds are combined and some are tied.
+    report = array.close_combining_by(text => (text.to_int() else 0) % 49, (a, b) => "({a} {b})")
+    (report, "{array.cells}")
+  })
+}
+
+test "rings of any size rotate, while outsiders press on every one of their cells" {
+  (length, rings) = each((9, 1), (2, 5), (1, 300), (300, 2), (70_000, 1))
+  size = length * rings
+  var array = RoundArray<Int>.of(List.filled_by(2 * size, at => some(at)))
+  next = List.filled_by(size, at => at - at % length + (at + 1) % length)
+  for at, to in next { array.move(at, to) }
+  for at in 0..size { array.move(size + at, at, priority: 1) }
+  outcomes = array.close().outcomes
+  expect every at, to in next { array.get(to) == at and outcomes[at] is :applied }
+  expect every at in size..2 * size { array.get(at) == at and outcomes[at] is :blocked }
+}
+
+test "many amounts are added from the least to the greatest, and one NaN refuses them all" {
+  count = each(9, 40, 5000)
+  amounts = List.filled_by(count, n => uneven(n * 37))
+  var array = RoundArray<F64, F64>.filled(2, 0.0), total = 0.0
+  for amount in amounts.sorted() { total += amount }
+  for amount in amounts { array.add(0, amount) }
+  for index, amount in amounts {
+    array.add(1, if index == count - 2 { 0.0 / 0.0 } else { amount })
+  }
+
+  outcomes = array.close().outcomes
+  expect array.cells == [total, 0.0]
+  expect outcomes == List.filled(count, Outcome.applied) + List.filled(count, Outcome.refused)
+}
+
+test "a priority beats the one below it, anywhere in Int's range" {
+  low = each(Int.min_value(), -(1 << 31) - 1, -1002, 1001, (1 << 31) - 1, Int.max_value() - 1)
+  var array = RoundArray<Int>.of([0, none, 2, 3, 4, 5, 6, 7])
+  array.move(0, 1, low)
+  array.move(2, 1, low + 1)
+  array.swap(3, 4, low)
+  array.swap(4, 5, low + 1)
+  array.clear(6, low)
+  array.write(6, 9, low + 1)
+  array.write(7, 9, low)
+  array.clear(7, low + 1)
+  array.close()
+  expect array.cells == [0, 2, none, 3, 5, 4, 9, none]
+}
