@@ -20,3 +20,12 @@ pub fn Contest.outcome(self, priority: Int, choice: Size) -> Outcome {
   if self == :won(priority, choice) { return :applied }
   if self == :tied(priority) { :tied } else { :outranked }
 }
+
+// Making this bid would change nothing.
+pub spec fn Contest.has_heard(self, priority: Int, choice: Int) -> Bool {
+  match self {
+    :open => false
+    :won(top, chosen) => priority < top or (priority == top and choice == chosen)
+    :tied(top) => priority <= top
+  }
+}

@@ -42,6 +42,7 @@ pub fn settle<T: Owned + Copy, Amount: Owned + Copy>(
     chains.is_one_to_one(items, targets) and chains.has_room(items, targets)
   }
 
+  spec asked = proposals.moves
   var outcomes = List.filled(proposals.count(), Outcome.applied)
 
   // A write to an item goes wherever that item does, so it doesn't compete with moves.
@@ -58,7 +59,13 @@ pub fn settle<T: Owned + Copy, Amount: Owned + Copy>(
   // A write to an empty cell does. It bids with that cell's own position, which no move comes from.
   var arrivals = List.filled(cells.size, Contest.open)
   for write in to_gaps { arrivals[write.at].bid(write.priority, write.at) }
-  targets = moves.settle(cells, proposals.moves, edit arrivals, edit outcomes)
+  targets = moves.settle(
+    cells,
+    proposals.moves,
+    edit arrivals,
+    edit outcomes,
+    proof_only(moves.traffic_of(cells, arrivals, asked)),
+  )
   keep_winners(edit to_gaps, arrivals, edit outcomes)
 
   // These writes only fill cells that are empty, so they can't take away a move's item.

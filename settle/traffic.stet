@@ -1,0 +1,265 @@
+// The rules for moves and swaps, as claims use them. Nothing here runs. The rules only ask whether
+// some move was proposed, so they can't tell in which order that was.
+
+import ./chains { is_marked }
+import ./moves { Move }
+import ./outcomes { Outcome }
+
+// A cell, as the moves find it. One that's wanted is empty, and has writes of up to this priority.
+pub type Ground = occupied | empty | wanted(Int)
+
+pub spec data Traffic { cells: List<Ground>, moves: List<Move> }
+
+// One item's part in a move or a swap.
+pub data Step { from: Size, to: Size, priority: Int }
+
+pub spec fn forth(move: Move) -> Step {
+  Step { from: move.from, to: move.to, priority: move.priority }
+}
+
+pub spec fn back(move: Move) -> Step {
+  Step { from: move.to, to: move.from, priority: move.priority }
+}
+
+pub spec fn Traffic.ground(self, at: Int) -> Ground { @cells.get(at) else :empty }
+pub spec fn Traffic.has_item(self, at: Int) -> Bool { @ground(at) is :occupied }
+
+pub spec fn Traffic.is_in_bounds(self) -> Bool {
+  @cells.size <= 1 << 48
+    and every move in @moves { move.from < @cells.size and move.to < @cells.size }
+}
+
+pub spec fn Traffic.asks(self, move: Move, step: Step) -> Bool {
+  @has_item(step.from) and (step == forth(move) or (move.is_swap and step == back(move)))
+}
+
+pub spec fn Traffic.is_asked(self, step: Step) -> Bool {
+  any move in @moves { @asks(move, step) }
+}
+
+pub spec fn Traffic.is_exchange(self, move: Move) -> Bool {
+  move.is_swap and @has_item(move.from) and @has_item(move.to)
+}
+
+// A swap with an empty cell is a move into that cell.
+pub spec fn Traffic.first_step(self, move: Move) -> Step {
+  if move.is_swap and not @has_item(move.from) { back(move) } else { forth(move) }
+}
+
+// Each item picks one way to go.
+
+pub spec fn Traffic.departure(self, step: Step) -> Outcome {
+  opaque
+
+  claim result is :outranked | :tied | :applied
+
+  if any rival: Step {
+    @is_asked(rival) and rival.from == step.from and rival.priority > step.priority
+  } {
+    :outranked
+  } else if any rival: Step {
+    @is_asked(rival)
+      and rival.from == step.from
+      and rival.priority == step.priority
+      and rival.to != step.to
+  } {
+    :tied
+  } else {
+    :applied
+  }
+}
+
+// A swap has to win both of its items.
+pub spec fn Traffic.choice(self, move: Move) -> Outcome {
+  if not @has_item(@first_step(move).from) { return :no_item }
+  if not @is_exchange(move) { return @departure(@first_step(move)) }
+  match (@departure(forth(move)), @departure(back(move))) {
+    (:outranked, _) | (_, :outranked) => :outranked
+    (:tied, _) | (_, :tied) => :tied
+    else => :applied
+  }
+}
+
+pub spec fn Traffic.is_chosen(self, step: Step) -> Bool {
+  opaque
+  any move in @moves { @asks(move, step) and @choice(move) is :applied }
+}
+
+// A move from outside can't enter a closed loop.
+
+pub spec fn Traffic.are_loops(self, marks: [Bool]) -> Bool {
+  opaque
+  every at in 0..marks.size {
+    if marks[at] {
+      any step: Step {
+        @is_chosen(step) and step.to == at and is_marked(marks, step.from)
+      }
+    }
+  }
+}
+
+pub spec fn Traffic.is_in_loop(self, at: Int) -> Bool {
+  opaque
+  any marks: List<Bool> { @are_loops(marks) and is_marked(marks, at) }
+}
+
+pub spec fn Traffic.is_contender(self, step: Step) -> Bool {
+  @is_chosen(step) and (@is_in_loop(step.from) or not @is_in_loop(step.to))
+}
+
+// Each cell picks one arrival. A write to an empty cell counts as a step from that same cell.
+
+pub spec fn Traffic.is_arriving(self, step: Step) -> Bool {
+  @is_contender(step) or (step.from == step.to and @ground(step.to) == :wanted(step.priority))
+}
+
+pub spec fn Traffic.arrival(self, step: Step) -> Outcome {
+  opaque
+
+  claim result is :outranked | :tied | :applied
+
+  if any rival: Step {
+    @is_arriving(rival) and rival.to == step.to and rival.priority > step.priority
+  } {
+    :outranked
+  } else if any rival: Step {
+    @is_arriving(rival)
+      and rival.to == step.to
+      and rival.priority == step.priority
+      and rival.from != step.from
+  } {
+    :tied
+  } else {
+    :applied
+  }
+}
+
+pub spec fn Traffic.has_won(self, step: Step) -> Bool {
+  @is_contender(step) and @arrival(step) is :applied
+}
+
+// An item leaves if it's in any group of winners that would all have room, such as a loop or a
+// chain that ends at an empty cell.
+
+pub spec fn Traffic.can_all_go(self, marks: [Bool]) -> Bool {
+  opaque
+  every at in 0..marks.size {
+    if marks[at] {
+      any step: Step {
+        @has_won(step) and step.from == at and (not @has_item(step.to) or is_marked(marks, step.to))
+      }
+    }
+  }
+}
+
+pub spec fn Traffic.leaves(self, at: Int) -> Bool {
+  opaque
+  any marks: List<Bool> { @can_all_go(marks) and is_marked(marks, at) }
+}
+
+pub spec fn Traffic.is_taken(self, step: Step) -> Bool { @has_won(step) and @leaves(step.from) }
+
+// What becomes of a step that its item chose.
+pub spec fn Traffic.journey(self, step: Step) -> Outcome {
+  if not @is_contender(step) { return :blocked }
+  if @arrival(step) is not :applied { return @arrival(step) }
+  if @leaves(step.from) { :applied } else { :blocked }
+}
+
+pub spec fn Traffic.outcome(self, move: Move) -> Outcome {
+  if @choice(move) is :applied { @journey(@first_step(move)) } else { @choice(move) }
+}
+
+// What follows from the rules.
+
+// `targets` has each step that passes the test, and no others.
+pub spec fn lists_just(targets: [Size?], passes: fn(Step) -> Bool) -> Bool {
+  (every step: Step {
+    if passes(step) { step.from < targets.size and targets[step.from] == step.to }
+  })
+    and every from, target in targets {
+      if target is some(to) {
+        any step: Step { passes(step) and step.from == from and step.to == to }
+      }
+    }
+}
+
+pub proof fn a_cell_has_one_winner(traffic: Traffic) {
+  claim every step: Step {
+    every other: Step {
+      if traffic.has_won(step) and traffic.has_won(other) and step.to == other.to { step == other }
+    }
+  }
+}
+
+pub proof fn an_item_chooses_one_step(traffic: Traffic) {
+  require traffic.is_in_bounds()
+  claim every step: Step {
+    if traffic.is_chosen(step) { traffic.has_item(step.from) and step.to < traffic.cells.size }
+  }
+
+  claim every step: Step {
+    every other: Step {
+      if traffic.is_chosen(step) and traffic.is_chosen(other) and step.from == other.from {
+        step == other
+      }
+    }
+  }
+
+  prove every step: Step {
+    if traffic.is_chosen(step) {
+      traffic.is_asked(step) and traffic.departure(step) is :applied
+    }
+  }
+}
+
+pub spec fn Traffic.are_chosen(self, targets: [Size?]) -> Bool {
+  targets.size == @cells.size and lists_just(targets, step => @is_chosen(step))
+}
+
+// The loops that `find_loops` marks are the ones in the rules, and they all rotate.
+pub proof fn found_loops_rotate(traffic: Traffic, targets: [Size?], in_loop: [Bool]) {
+  require traffic.is_in_bounds(),
+    traffic.are_chosen(targets),
+    chains.are_all_loops(targets, in_loop)
+  claim every at, is_in in in_loop { is_in == traffic.is_in_loop(at) }
+  claim traffic.do_loops_rotate()
+
+  prove every marks: List<Bool> {
+    if traffic.are_loops(marks) { chains.are_loops(targets, marks) }
+  }
+
+  prove traffic.are_loops(in_loop)
+  prove every at: Size { is_marked(in_loop, at) == traffic.is_in_loop(at) }
+  prove every step: Step {
+    if traffic.is_chosen(step) and is_marked(in_loop, step.from) {
+      is_marked(in_loop, step.to) and traffic.has_won(step)
+    }
+  } by {
+    chains.loops_are_closed(targets, in_loop)
+    an_item_chooses_one_step(traffic)
+    prove is_marked(in_loop, step.to) and traffic.has_item(step.to)
+    prove every rival: Step {
+      if traffic.is_arriving(rival) and rival.to == step.to { rival == step }
+    }
+  }
+
+  prove traffic.can_all_go(in_loop) by { chains.loops_are_closed(targets, in_loop) }
+}
+
+pub spec fn Traffic.do_loops_rotate(self) -> Bool {
+  every step: Step {
+    if @is_chosen(step) and @is_in_loop(step.from) { @is_taken(step) }
+  }
+}
+
+// A swap that wins both of its items is a loop of two.
+pub proof fn an_exchange_is_a_loop(traffic: Traffic, move: Move) {
+  require traffic.is_in_bounds(), traffic.is_chosen(forth(move)), traffic.is_chosen(back(move))
+  claim traffic.is_in_loop(move.from) and traffic.is_in_loop(move.to)
+
+  an_item_chooses_one_step(traffic)
+  marks = range_list(0, traffic.cells.size).map(at => at == move.from or at == move.to)
+  prove traffic.are_loops(marks)
+  prove is_marked(marks, move.from) and is_marked(marks, move.to)
+}
