@@ -1,50 +1,155 @@
 // Settles the writes that compete for each cell.
 
+import ./groups
 import ./merging { Merged }
-import ./outcomes { Outcome }
+import ./outcomes { Outcome, Verdict }
 
 // A write of none clears its cell.
 pub data Write<T: Owned> { number: Size, at: Size, value: T?, priority: Int }
 
 // Priority comes first, and `merge` gets the values that share the highest.
-pub fn settle<T: Owned + Copy>(
+internal fn settle<T: Owned + Copy>(
   edit cells: [T?],
   take writes: List<Write<T>>,
   merge: fn(edit [T]) -> Merged<T>,
   edit outcomes: [Outcome],
 ) {
-  claim if old writes.size == 0 { identical(cells, old cells) }
+  proved require groups.is_ascending(writes, write => write.number)
+  proved require every write in writes { write.at < cells.size and write.number < outcomes.size }
+  spec asked = old writes
+  claim never panics
   claim every at, cell in cells {
-    identical(cell, (old cells)[at]) or any write in old writes { write.at == at }
+    identical(cell, verdict(asked, at, (old cells)[at], merge).item)
+  }
+
+  claim every write in asked {
+    outcomes[write.number] == outcome_of(asked, write, (old cells)[write.at], merge)
+  }
+
+  claim every number, outcome in outcomes {
+    outcome == (old outcomes)[number] or has_number(asked, number)
   }
 
   writes.sort_by_int(write => write.at)
+  proof groups.sorting_makes_groups(writes, asked, write => write.at, write => write.number)
   var values = List<T>()
-  for rivals in writes.chunks_by(write => write.at) {
-    var top = rivals[0].priority
-    for write in rivals { top = max(top, write.priority) }
+  runs = writes.chunks_by(write => write.at)
 
-    var is_cleared = false
-    values.clear()
-    for write in rivals {
-      if write.priority < top { continue }
-      if write.value is some(value) { values.push(value) } else { is_cleared = true }
+  // The cells before this one are settled.
+  spec var next = 0
+  for done, rivals in runs {
+    invariant every index, run in runs { (index < done) == (run[0].at < next) }
+    invariant every at, cell in cells {
+      identical(
+        cell,
+        if at < next { verdict(asked, at, (old cells)[at], merge).item } else { (old cells)[at] },
+      )
     }
 
-    outcome = settle_cell(edit cells[rivals[0].at], edit values, is_cleared, merge)
-    for write in rivals {
-      outcomes[write.number] = if write.priority < top { :outranked } else { outcome }
+    invariant every write in asked {
+      write.at >= next
+        or outcomes[write.number] == outcome_of(asked, write, (old cells)[write.at], merge)
     }
+
+    invariant every number, outcome in outcomes {
+      outcome == (old outcomes)[number] or has_number(asked, number)
+    }
+
+    at = rivals[0].at
+    prove every write in asked { write.at < next or write.at >= at }
+    settle_rivals(edit cells[at], at, rivals, edit values, merge, edit outcomes, proof_only(asked))
+    spec next = at + 1
+  }
+
+  prove every write in asked { write.at < next }
+}
+
+// Settles all of the writes to one cell. `values` is only passed in to reuse its memory.
+fn settle_rivals<T: Owned + Copy>(
+  edit cell: T?,
+  at: Size,
+  rivals: [Write<T>],
+  edit values: List<T>,
+  merge: fn(edit [T]) -> Merged<T>,
+  edit outcomes: [Outcome],
+  asked: ProofOnly<List<Write<T>>>,
+) {
+  proved require rivals.size > 0 and identical(rivals, asked.filter(write => write.at == at))
+  proved require groups.is_ascending(asked, write => write.number)
+  proved require every write in asked { write.number < outcomes.size }
+  claim never panics
+  claim identical(cell, verdict(asked, at, old cell, merge).item)
+  claim every write in asked {
+    outcomes[write.number]
+      == if write.at == at {
+        outcome_of(asked, write, old cell, merge)
+      } else {
+        (old outcomes)[write.number]
+      }
+  }
+
+  claim every number, outcome in outcomes {
+    outcome == (old outcomes)[number] or has_number(asked, number)
+  }
+
+  proof groups.filter_is_ascending(asked, write => write.at == at, write => write.number)
+  prove every write in rivals {
+    write.at == at and any other in asked { identical(other, write) }
+  }
+
+  prove every write in asked {
+    write.at != at or any other in rivals { identical(other, write) }
+  }
+
+  var top = rivals[0].priority
+  for done, write in rivals {
+    invariant (any other in rivals { other.priority == top })
+      and every index in 0..done { rivals[index].priority <= top }
+
+    top = max(top, write.priority)
+  }
+
+  prove top_priority(asked, at) == top
+
+  var is_cleared = false
+  values.clear()
+  for done, write in rivals {
+    invariant identical(values, values_at(rivals[..done], at, top))
+    invariant is_cleared == has_clear(rivals[..done], at, top)
+
+    if write.priority < top { continue }
+    if write.value is some(value) { values.push(value) } else { is_cleared = true }
+  }
+
+  proof groups.filter_keeps_picks(asked, write => write.at == at, write => value_at(write, at, top))
+  prove identical(values, values_at(asked, at, top)) and is_cleared == has_clear(asked, at, top)
+  outcome = settle_cell(edit cell, edit values, is_cleared, merge)
+  prove outcome == verdict(asked, at, old cell, merge).outcome
+  for done, write in rivals {
+    invariant every index in 0..done {
+      outcomes[rivals[index].number]
+        == if rivals[index].priority < top { :outranked } else { outcome }
+    }
+
+    invariant every number, now in outcomes {
+      now == (old outcomes)[number] or has_number(rivals, number)
+    }
+
+    outcomes[write.number] = if write.priority < top { :outranked } else { outcome }
   }
 }
 
 // Applies the writes that have a cell's highest priority, and returns the outcome that they share.
-fn settle_cell<T: Owned>(
+fn settle_cell<T: Owned + Copy>(
   edit cell: T?,
   edit values: List<T>,
   is_cleared: Bool,
   merge: fn(edit [T]) -> Merged<T>,
 ) -> Outcome {
+  spec due = verdict_on(old cell, old values, is_cleared, merge)
+  claim never panics
+  claim identical(cell, due.item) and result == due.outcome
+
   if is_cleared and not values.is_empty() { return :tied }
   if values.size <= 1 {
     cell = values.pop()
@@ -62,4 +167,112 @@ fn settle_cell<T: Owned>(
     }
     :conflict => :tied
   }
+}
+
+// The rules for writes, as claims use them.
+
+pub spec fn has_number<T: Owned>(writes: [Write<T>], number: Int) -> Bool {
+  any write in writes { write.number == number }
+}
+
+pub spec fn top_priority<T: Owned>(writes: [Write<T>], at: Int) -> Int? {
+  opaque
+
+  claim every write in writes {
+    write.at != at or (result is some(top) and write.priority <= top)
+  }
+
+  claim if result is some(top) {
+    any write in writes { write.at == at and write.priority == top }
+  }
+
+  last = try writes.last()
+  earlier = top_priority(writes[..writes.size - 1], at)
+  if last.at == at { max(last.priority, earlier else last.priority) } else { earlier }
+}
+
+pub spec fn value_at<T: Owned>(write: Write<T>, at: Int, priority: Int) -> T? {
+  if write.at == at and write.priority == priority { write.value } else { none }
+}
+
+pub spec fn values_at<T: Owned>(writes: [Write<T>], at: Int, priority: Int) -> List<T> {
+  writes.filter_map(write => value_at(write, at, priority))
+}
+
+pub spec fn has_clear<T: Owned>(writes: [Write<T>], at: Int, priority: Int) -> Bool {
+  any write in writes {
+    write.at == at and write.priority == priority and write.value is none
+  }
+}
+
+// The writes that share a cell's highest priority.
+pub spec data Top<T: Exact> { priority: Int, values: List<T>, is_cleared: Bool }
+
+pub spec fn top_of<T: Owned>(writes: [Write<T>], at: Int) -> Top<T>? {
+  opaque
+
+  claim result?.priority == top_priority(writes, at)
+
+  priority = try top_priority(writes, at)
+  Top {
+    priority,
+    values: values_at(writes, at, priority),
+    is_cleared: has_clear(writes, at, priority),
+  }
+}
+
+// Leaving out other writes doesn't change a cell's highest.
+pub proof fn filter_keeps_top<T: Owned>(writes: [Write<T>], keep: fn(Write<T>) -> Bool, at: Int) {
+  require every write in writes {
+    if write.at == at and top_priority(writes, at) == write.priority { keep(write) }
+  }
+
+  claim identical(top_of(writes.filter(keep), at), top_of(writes, at))
+
+  prove top_priority(writes.filter(keep), at) == top_priority(writes, at)
+
+  if top_priority(writes, at) is some(top) {
+    groups.filter_keeps_picks(writes, keep, write => value_at(write, at, top))
+    prove has_clear(writes.filter(keep), at, top) == has_clear(writes, at, top)
+  }
+}
+
+pub spec fn verdict_on<T: Owned + Copy>(
+  cell: T?,
+  values: [T],
+  is_cleared: Bool,
+  merge: fn(edit [T]) -> Merged<T>,
+) -> Verdict<T> {
+  opaque
+
+  claim if cell is not none { (result.item is none) == (values.size == 0) }
+
+  if is_cleared and values.size > 0 { return Verdict { item: cell, outcome: :tied } }
+  if values.size <= 1 { return Verdict { item: values.first(), outcome: :applied } }
+  match merging.result_of(values, merge) {
+    :agreed(value) => Verdict { item: some(value), outcome: :applied }
+    :combined(value) => Verdict { item: some(value), outcome: :combined }
+    :conflict => Verdict { item: cell, outcome: :tied }
+  }
+}
+
+// What the writes with the highest priority make of a cell.
+pub spec fn verdict<T: Owned + Copy>(
+  writes: [Write<T>],
+  at: Int,
+  cell: T?,
+  merge: fn(edit [T]) -> Merged<T>,
+) -> Verdict<T> {
+  top = top_of(writes, at) else return Verdict { item: cell, outcome: :applied }
+  verdict_on(cell, top.values, top.is_cleared, merge)
+}
+
+pub spec fn outcome_of<T: Owned + Copy>(
+  writes: [Write<T>],
+  write: Write<T>,
+  cell: T?,
+  merge: fn(edit [T]) -> Merged<T>,
+) -> Outcome {
+  if top_priority(writes, write.at) != write.priority { return :outranked }
+  verdict(writes, write.at, cell, merge).outcome
 }
