@@ -6,13 +6,11 @@
 
 pub module
 
-import ./settle/additions { Addition }
+import ./settle/additions
 import ./settle/merging { Merged }
-import ./settle/moves { Move }
+import ./settle/open_round { OpenRound }
 import ./settle/outcomes
-import ./settle/round { Proposals }
-import ./settle/sites { Sites, is_exact_change }
-import ./settle/writes { Write }
+import ./settle/sites { is_exact_change }
 
 pub type Outcome = outcomes.Outcome
 pub trait Adds<Amount> = additions.Adds<Amount>
@@ -42,15 +40,13 @@ pub type RoundArray<T: Owned + Copy + Equal, Amount: Owned + Copy = Int> {
   pub readonly cells: List<T?>,
   // The number of rounds that have been closed.
   pub readonly round: Size = 0,
-  // Proposals refer to cells by their sites, and not by their positions.
-  sites: Sites,
-  proposals: Proposals<T, Amount> = Proposals {},
+  open: OpenRound<T, Amount>,
 }
   // Reads see the previous round until this one is closed.
   claim every pub method except [close, close_combining, close_combining_by] {
     identical(@cells, old @cells) and @round == old @round
   }
-  claim @sites.numbers.size == @cells.size
+  claim @open.sites.numbers.size == @cells.size
 
 // Makes an array of empty cells.
 pub fn RoundArray.new(size: Size) -> RoundArray<T, Amount> {
@@ -63,7 +59,7 @@ pub fn RoundArray.filled(size: Size, item: T) -> RoundArray<T, Amount> {
 }
 
 pub fn RoundArray.of(take cells: List<T?>) -> RoundArray<T, Amount> {
-  RoundArray { sites: Sites.new(cells.size), cells }
+  RoundArray { open: OpenRound.new(cells.size), cells }
 }
 
 pub fn RoundArray.size(self) -> Size { @cells.size }
@@ -100,7 +96,7 @@ pub fn RoundArray.add<T: Owned + Copy + Equal + Adds<Amount>, Amount: Owned + Co
   require 0 <= at < @cells.size
 
   ticket = @next_ticket()
-  @proposals.add(Addition { number: ticket.number, at: @sites.at(at), amount })
+  @open.add(at, amount)
   ticket
 }
 
@@ -128,24 +124,17 @@ fn RoundArray.propose_move(
   is_swap: Bool,
 ) -> Ticket {
   ticket = @next_ticket()
-  @proposals.moves.push(Move {
-    number: ticket.number,
-    from: @sites.at(from),
-    to: @sites.at(to),
-    priority,
-    is_swap,
-  })
-
+  @open.move(from, to, priority, is_swap)
   ticket
 }
 
 fn RoundArray.propose_write(edit self, at: Size, take value: T?, priority: Int) -> Ticket {
   ticket = @next_ticket()
-  @proposals.writes.push(Write { number: ticket.number, at: @sites.at(at), value, priority })
+  @open.write(at, value, priority)
   ticket
 }
 
-fn RoundArray.next_ticket(self) -> Ticket { Ticket { round: @round, number: @proposals.count() } }
+fn RoundArray.next_ticket(self) -> Ticket { Ticket { round: @round, number: @open.count() } }
 
 // Settles the round's proposals by priority, and opens the next round. Proposals that share the
 // highest priority are all cancelled, unless they ask for the same thing.
@@ -185,13 +174,10 @@ fn RoundArray.close_merging(edit self, merge: fn(edit [T]) -> Merged<T>) -> Repo
   claim is_exact_change(old @cells, @cells, result.changed)
   claim if (old self).has_only_moves() { is_permutation(@cells, old @cells) }
 
-  var named = @sites.gather(@cells)
-  settled = round.settle(edit named, replace(edit @proposals, Proposals {}), merge)
-  changed = @sites.scatter(named, edit @cells)
-  @sites.clear()
+  (changed, settled) = @open.close(edit @cells, merge)
   @round += 1
   Report { round: @round - 1, changed, outcomes: settled }
 }
 
 // Whether the open round has no proposals but moves and swaps.
-pub spec fn RoundArray.has_only_moves(self) -> Bool { @proposals.has_only_moves() }
+pub spec fn RoundArray.has_only_moves(self) -> Bool { @open.has_only_moves() }

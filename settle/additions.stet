@@ -56,8 +56,33 @@ pub fn sum_up<T: Owned + Adds<Amount>, Amount: Owned + Copy + Ordered>(
   item: T,
   edit amounts: [Amount],
 ) -> T? {
+  claim never panics
+
   if not merging.sort_fully(edit amounts, amount => amount) { return none }
   item.plus(amounts)
+}
+
+// Gets `sum_up` with the first addition, so that an array needs no way to add unless it's asked to.
+pub type Adder<T: Owned, Amount: Owned + Copy> { sum: (fn(T, edit [Amount]) -> T?)? = none }
+
+pub fn Adder.new() -> Adder<T, Amount> { Adder {} }
+
+pub fn Adder.prepare<T: Owned + Adds<Amount>, Amount: Owned + Copy + Ordered>(edit self) {
+  if @sum is none { @sum = sum_up(_, _) }
+}
+
+fn Adder.sum_of(self, item: T, edit amounts: [Amount]) -> T? {
+  claim never panics
+  claim terminates
+
+  sum = try @sum
+  sum(item, edit amounts)
+}
+
+// A claim can't call a function that edits.
+fn Adder.sum_of_copy(self, item: T, amounts: [Amount]) -> T? {
+  var copied = copy amounts
+  @sum_of(item, edit copied)
 }
 
 pub data Addition<Amount: Owned> { number: Size, at: Size, amount: Amount }
@@ -65,7 +90,7 @@ pub data Addition<Amount: Owned> { number: Size, at: Size, amount: Amount }
 internal fn settle<T: Owned, Amount: Owned + Copy>(
   edit cells: [T?],
   take additions: List<Addition<Amount>>,
-  sum: fn(T, edit [Amount]) -> T?,
+  adder: Adder<T, Amount>,
   edit outcomes: [Outcome],
 ) {
   proved require groups.is_ascending(additions, addition => addition.number)
@@ -76,11 +101,12 @@ internal fn settle<T: Owned, Amount: Owned + Copy>(
   spec asked = old additions
   claim never panics
   claim every at, cell in cells {
-    identical(cell, verdict(asked, at, (old cells)[at], sum).item)
+    identical(cell, verdict(asked, at, (old cells)[at], adder).item)
   }
 
   claim every addition in asked {
-    outcomes[addition.number] == verdict(asked, addition.at, (old cells)[addition.at], sum).outcome
+    outcomes[addition.number]
+      == verdict(asked, addition.at, (old cells)[addition.at], adder).outcome
   }
 
   claim every number, outcome in outcomes {
@@ -104,14 +130,14 @@ internal fn settle<T: Owned, Amount: Owned + Copy>(
     invariant every at, cell in cells {
       identical(
         cell,
-        if at < next { verdict(asked, at, (old cells)[at], sum).item } else { (old cells)[at] },
+        if at < next { verdict(asked, at, (old cells)[at], adder).item } else { (old cells)[at] },
       )
     }
 
     invariant every addition in asked {
       addition.at >= next
         or outcomes[addition.number]
-          == verdict(asked, addition.at, (old cells)[addition.at], sum).outcome
+          == verdict(asked, addition.at, (old cells)[addition.at], adder).outcome
     }
 
     invariant every number, outcome in outcomes {
@@ -120,7 +146,7 @@ internal fn settle<T: Owned, Amount: Owned + Copy>(
 
     at = group[0].at
     prove every addition in asked { addition.at < next or addition.at >= at }
-    settle_group(edit cells[at], at, group, edit amounts, sum, edit outcomes, proof_only(asked))
+    settle_group(edit cells[at], at, group, edit amounts, adder, edit outcomes, proof_only(asked))
     spec next = at + 1
   }
 
@@ -133,14 +159,14 @@ fn settle_group<T: Owned, Amount: Owned + Copy>(
   at: Size,
   group: [Addition<Amount>],
   edit amounts: List<Amount>,
-  sum: fn(T, edit [Amount]) -> T?,
+  adder: Adder<T, Amount>,
   edit outcomes: [Outcome],
   asked: ProofOnly<List<Addition<Amount>>>,
 ) {
   proved require group.size > 0 and identical(group, asked.filter(addition => addition.at == at))
   proved require groups.is_ascending(asked, addition => addition.number)
   proved require every addition in asked { addition.number < outcomes.size }
-  spec due = verdict(asked, at, old cell, sum)
+  spec due = verdict(asked, at, old cell, adder)
   claim never panics
   claim identical(cell, due.item)
   claim every addition in asked {
@@ -173,7 +199,7 @@ fn settle_group<T: Owned, Amount: Owned + Copy>(
     addition => amount_at(addition, at),
   )
   prove identical(amounts, amounts_at(asked, at)) and amounts.size > 0
-  outcome = settle_cell(edit cell, edit amounts, sum)
+  outcome = settle_cell(edit cell, edit amounts, adder)
   for done, addition in group {
     invariant every index in 0..done { outcomes[group[index].number] == outcome }
     invariant every number, now in outcomes {
@@ -187,15 +213,15 @@ fn settle_group<T: Owned, Amount: Owned + Copy>(
 fn settle_cell<T: Owned, Amount: Owned + Copy>(
   edit cell: T?,
   edit amounts: [Amount],
-  sum: fn(T, edit [Amount]) -> T?,
+  adder: Adder<T, Amount>,
 ) -> Outcome {
   proved require amounts.size > 0
-  spec due = verdict_on(old cell, old amounts, sum)
+  spec due = verdict_on(old cell, old amounts, adder)
   claim never panics
   claim identical(cell, due.item) and result == due.outcome
 
   edit item = cell else return :no_item
-  item = sum(item, edit amounts) else return :refused
+  item = adder.sum_of(item, edit amounts) else return :refused
   :applied
 }
 
@@ -218,7 +244,7 @@ pub spec fn amounts_at<Amount: Owned>(additions: [Addition<Amount>], at: Int) ->
 pub spec fn verdict_on<T: Owned, Amount: Owned + Copy>(
   cell: T?,
   amounts: [Amount],
-  sum: fn(T, edit [Amount]) -> T?,
+  adder: Adder<T, Amount>,
 ) -> Verdict<T> {
   opaque
 
@@ -227,7 +253,7 @@ pub spec fn verdict_on<T: Owned, Amount: Owned + Copy>(
 
   item = cell else return Verdict { item: none, outcome: :no_item }
   if amounts.size == 0 { return Verdict { item: cell, outcome: :applied } }
-  if amounts.size <= 1 << 48 and sum_a_copy(item, amounts, sum) is some(some(summed)) {
+  if amounts.size <= 1 << 48 and adder.sum_of_copy(item, amounts) is some(summed) {
     Verdict { item: some(summed), outcome: :applied }
   } else {
     Verdict { item: cell, outcome: :refused }
@@ -239,17 +265,7 @@ pub spec fn verdict<T: Owned, Amount: Owned + Copy>(
   additions: [Addition<Amount>],
   at: Int,
   cell: T?,
-  sum: fn(T, edit [Amount]) -> T?,
+  adder: Adder<T, Amount>,
 ) -> Verdict<T> {
-  verdict_on(cell, amounts_at(additions, at), sum)
-}
-
-// A claim can't call a function that edits. To a proof, this is none if `sum` doesn't return.
-fn sum_a_copy<T: Owned, Amount: Owned + Copy>(
-  item: T,
-  amounts: [Amount],
-  sum: fn(T, edit [Amount]) -> T?,
-) -> T?? {
-  var copied = copy amounts
-  some(sum(item, edit copied))
+  verdict_on(cell, amounts_at(additions, at), adder)
 }

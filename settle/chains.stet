@@ -109,6 +109,11 @@ internal fn carry<T: Owned>(edit cells: [T?], take targets: List<Size?>) {
     if cell is not none { identical(cells[(old targets)[from] else from], cell) }
   }
 
+  claim every at, cell in cells {
+    cell is none
+      or any from, item in old cells { item is not none and ((old targets)[from] else from) == at }
+  }
+
   // Where the item that started in each cell is now.
   spec var places = range_list(0, cells.size)
   for at in 0..cells.size {
@@ -189,6 +194,9 @@ spec fn is_on_its_way<T: Exact>(
   places.size == start.size
     and goals.size == start.size
     and targets.size == cells.size
+    and (every at, cell in cells {
+      cell is none or any from, place in places { place == at and start[from] is not none }
+    })
     and every from, place in places {
       0 <= place < cells.size
         and if start[from] is not none {

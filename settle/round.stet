@@ -1,90 +1,227 @@
 // Runs the stages that settle a round. In all of them, `cells` has only the cells that some
 // proposal names, and a position is an index into that list.
 
-import ./additions { Addition, Adds }
+part proofs/round
+
+import ./additions { Adder, Addition, Adds }
 import ./chains
 import ./contest { Contest }
+import ./groups
 import ./merging { Merged }
 import ./moves { Move }
 import ./outcomes { Outcome }
+import ./rules { Round }
+import ./traffic { Step, Traffic }
 import ./writes { Write }
 
 // Each proposal has a number, which is its place in the list of outcomes and decides nothing.
-pub data Proposals<T: Owned, Amount: Owned> {
+pub data Proposals<T: Owned + Copy, Amount: Owned + Copy> {
   writes: List<Write<T>> = [],
   moves: List<Move> = [],
   additions: List<Addition<Amount>> = [],
-  // This comes with the first addition, so that an array needs no way to add unless it's asked to.
-  sum: (fn(T, edit [Amount]) -> T?)? = none,
+  adder: Adder<T, Amount>,
 }
+
+pub fn Proposals.new() -> Proposals<T, Amount> { Proposals { adder: Adder.new() } }
 
 pub fn Proposals.count(self) -> Size { @writes.size + @moves.size + @additions.size }
 
-pub fn Proposals.add<T: Owned + Adds<Amount>, Amount: Owned + Copy + Ordered>(
+pub fn Proposals.add<T: Owned + Copy + Adds<Amount>, Amount: Owned + Copy + Ordered>(
   edit self,
   take addition: Addition<Amount>,
 ) {
   @additions.push(addition)
-  if @sum is none { @sum = additions.sum_up(_, _) }
+  @adder.prepare()
 }
 
 pub spec fn Proposals.has_only_moves(self) -> Bool { @writes.size == 0 and @additions.size == 0 }
 
-pub fn settle<T: Owned + Copy, Amount: Owned + Copy>(
+pub spec fn Proposals.on(self, cells: [T?]) -> Round<T, Amount> {
+  Round { cells, writes: @writes, moves: @moves, additions: @additions, adder: @adder }
+}
+
+internal fn settle<T: Owned + Copy, Amount: Owned + Copy>(
   edit cells: [T?],
   take proposals: Proposals<T, Amount>,
   merge: fn(edit [T]) -> Merged<T>,
 ) -> List<Outcome> {
-  claim if (old proposals).has_only_moves() { is_permutation(cells, old cells) }
+  proved require proposals.on(cells).is_valid()
+  spec round = (old proposals).on(old cells)
+  claim never panics
+  claim terminates
+  claim round.ends_as(cells, result, merge)
+  claim is_permutation(cells, round.unmoved(merge))
 
-  // No two items go to one cell, and none goes to a cell whose occupant stays.
-  claim before chains.carry<T>(items, targets) {
-    chains.is_one_to_one(items, targets) and chains.has_room(items, targets)
-  }
-
-  spec asked = proposals.moves
   var outcomes = List.filled(proposals.count(), Outcome.applied)
+  to_gaps = write_to_items<T, Amount>(
+    edit cells,
+    take proposals.writes,
+    merge,
+    edit outcomes,
+    proof_only(round),
+  )
+  var arrivals = bid_for_gaps<T, Amount>(to_gaps, cells.size, proof_only(round))
+  targets =
+    moves.settle(cells, proposals.moves, edit arrivals, edit outcomes, proof_only(round.traffic()))
+  write_to_gaps<T, Amount>(edit cells, to_gaps, arrivals, merge, edit outcomes, proof_only(round))
 
-  // A write to an item goes wherever that item does, so it doesn't compete with moves.
+  // Nothing has moved yet, so each addition reaches the item that it was meant for.
+  spec written = cells
+  additions.settle(edit cells, take proposals.additions, proposals.adder, edit outcomes)
+  prove every at, cell in cells { (cell is none) == (written[at] is none) }
+  prove leaves_room(round.traffic(), cells)
+  prove every at, cell in cells { identical(cell, round.summed(at, merge).item) }
+  prove identical(cells, round.unmoved(merge))
+  prove round.reports(outcomes, merge)
+  deliver(edit cells, targets, proof_only(round.traffic()))
+  outcomes
+}
+
+// A write to an item goes wherever that item does, so it doesn't compete with moves. This returns
+// the other writes.
+fn write_to_items<T: Owned + Copy, Amount: Owned + Copy>(
+  edit cells: [T?],
+  take proposed: List<Write<T>>,
+  merge: fn(edit [T]) -> Merged<T>,
+  edit outcomes: [Outcome],
+  round: ProofOnly<Round<T, Amount>>,
+) -> List<Write<T>> {
+  proved require round.is_valid() and outcomes.size == round.count()
+  proved require identical(cells, round.cells) and identical(proposed, round.writes)
+  claim never panics
+  claim identical(result, gap_writes(round)) and moves.has_items_of(round.traffic(), cells)
+  claim are_items_written(round, cells, outcomes, merge)
+
   var to_items = List<Write<T>>(), to_gaps = List<Write<T>>()
-  for write in take proposals.writes {
-    invariant every gap in to_gaps { cells.get(gap.at) is some(none) }
-    invariant every item in to_items { cells.get(item.at) is some(some(_)) }
+  for done, write in take proposed {
+    invariant identical(to_gaps, round.writes[..done].filter(other => round.cell(other.at) is none))
+    invariant identical(
+      to_items,
+      round.writes[..done].filter(other => round.cell(other.at) is not none),
+    )
 
     if cells[write.at] is none { to_gaps.push(write) } else { to_items.push(write) }
   }
 
-  writes.settle(edit cells, to_items, merge, edit outcomes)
-
-  // A write to an empty cell does. It bids with that cell's own position, which no move comes from.
-  var arrivals = List.filled(cells.size, Contest.open)
-  for write in to_gaps { arrivals[write.at].bid(write.priority, write.at) }
-  targets = moves.settle(
-    cells,
-    proposals.moves,
-    edit arrivals,
-    edit outcomes,
-    proof_only(moves.traffic_of(cells, arrivals, asked)),
+  prove identical(to_items, round.writes.filter(write => round.cell(write.at) is not none))
+  proof groups.filter_is_ascending(
+    round.writes,
+    write => round.cell(write.at) is not none,
+    write => write.number,
   )
-  keep_winners(edit to_gaps, arrivals, edit outcomes)
+  prove every at, cell in cells {
+    identical(
+      writes.top_of(to_items, at),
+      if cell is none { none } else { writes.top_of(round.writes, at) },
+    )
+  } by {
+    if cell is not none {
+      writes.filter_keeps_top(round.writes, write => round.cell(write.at) is not none, at)
+    }
+  }
 
-  // These writes only fill cells that are empty, so they can't take away a move's item.
-  prove every write in to_gaps { cells.get(write.at) is some(none) }
+  prove every write in round.writes {
+    round.cell(write.at) is none or any other in to_items { identical(other, write) }
+  }
 
-  // No cell is won by both a write and a move, so the moves still have room after these writes.
+  writes.settle(edit cells, to_items, merge, edit outcomes)
+  to_gaps
+}
+
+// A write to an empty cell does compete with moves. It bids with that cell's own position, which no
+// move comes from.
+fn bid_for_gaps<T: Owned + Copy, Amount: Owned + Copy>(
+  to_gaps: [Write<T>],
+  size: Size,
+  round: ProofOnly<Round<T, Amount>>,
+) -> List<Contest> {
+  proved require round.is_valid()
+    and size == round.cells.size
+    and identical(to_gaps, gap_writes(round))
+  claim never panics
+  claim moves.has_bids_of_writes(round.traffic(), result)
+
+  var arrivals = List.filled(size, Contest.open)
+  for done, write in to_gaps {
+    invariant every at, contest in arrivals {
+      match contest {
+        :open => true
+        :won(top, choice) => choice == at
+          and any other in to_gaps { other.at == at and other.priority == top }
+        :tied(_) => false
+      }
+    }
+
+    invariant every index in 0..done {
+      arrivals[to_gaps[index].at].has_heard(to_gaps[index].priority, to_gaps[index].at)
+    }
+
+    arrivals[write.at].bid(write.priority, write.at)
+  }
+
+  prove every write in round.writes {
+    round.cell(write.at) is not none or arrivals[write.at].has_heard(write.priority, write.at)
+  }
+
+  arrivals
+}
+
+// Settles the writes to the empty cells that no move has won or tied for.
+fn write_to_gaps<T: Owned + Copy, Amount: Owned + Copy>(
+  edit cells: [T?],
+  take to_gaps: List<Write<T>>,
+  arrivals: [Contest],
+  merge: fn(edit [T]) -> Merged<T>,
+  edit outcomes: [Outcome],
+  round: ProofOnly<Round<T, Amount>>,
+) {
+  proved require round.is_valid()
+    and outcomes.size == round.count()
+    and identical(to_gaps, gap_writes(round))
+  proved require moves.has_items_of(round.traffic(), cells)
+    and are_items_written(round, cells, outcomes, merge)
+  proved require arrivals.size == cells.size and moves.has_all_bids(round.traffic(), arrivals)
+  claim never panics
+  claim every at, cell in cells { identical(cell, round.written(at, merge).item) }
+  claim every write in round.writes { outcomes[write.number] == round.write_outcome(write, merge) }
+  claim every number, outcome in outcomes {
+    outcome == (old outcomes)[number] or writes.has_number(round.writes, number)
+  }
+
+  claim leaves_room(round.traffic(), cells)
+
+  proof gap_writes_hear_their_outcomes(round, arrivals)
+  proof groups.filter_is_ascending(
+    round.writes,
+    write => round.cell(write.at) is none,
+    write => write.number,
+  )
   prove every write in to_gaps {
-    every target in targets { target != write.at }
+    round.cell(write.at) is none and any other in round.writes { identical(other, write) }
+  }
+
+  prove every write in round.writes {
+    if round.cell(write.at) is none {
+      any other in to_gaps { identical(other, write) }
+    } else {
+      not writes.has_number(to_gaps, write.number)
+    }
+  }
+
+  keep_winners(edit to_gaps, arrivals, edit outcomes)
+  proof filter_same(
+    gap_writes(round),
+    write => bid_outcome(write, arrivals) is :applied,
+    write => gap_outcome(round, write) is :applied,
+  )
+  proof winners_are_the_top(round, to_gaps)
+  prove every write in round.writes {
+    is_winner(round, write) or outcomes[write.number] == round.write_outcome(write, merge)
   }
 
   writes.settle(edit cells, to_gaps, merge, edit outcomes)
-
-  // Nothing has moved yet, so each addition reaches the item that it was meant for.
-  if proposals.sum is some(sum) {
-    additions.settle(edit cells, take proposals.additions, sum, edit outcomes)
-  }
-
-  chains.carry(edit cells, targets)
-  outcomes
+  prove every at, cell in cells { identical(cell, round.written(at, merge).item) }
+  proof no_cell_is_won_twice(round)
 }
 
 // Records the outcome of each write's bid for its cell, and keeps only those that won.
@@ -93,16 +230,39 @@ fn keep_winners<T: Owned>(
   arrivals: [Contest],
   edit outcomes: [Outcome],
 ) {
-  claim to_gaps.size <= old to_gaps.size
-  claim every write in to_gaps {
-    (any earlier in old to_gaps { earlier.at == write.at })
-      and arrivals.get(write.at) is some(:won(_, winner))
-      and winner == write.at
+  proved require groups.is_ascending(to_gaps, write => write.number)
+  proved require every write in to_gaps {
+    write.at < arrivals.size and write.number < outcomes.size
   }
 
-  to_gaps.retain(write => {
-    outcome = arrivals[write.at].outcome(write.priority, write.at)
-    outcomes[write.number] = outcome
-    outcome is :applied
-  })
+  claim never panics
+  claim identical(to_gaps, (old to_gaps).filter(write => bid_outcome(write, arrivals) is :applied))
+  claim every write in old to_gaps { outcomes[write.number] == bid_outcome(write, arrivals) }
+  claim every number, outcome in outcomes {
+    outcome == (old outcomes)[number] or writes.has_number(old to_gaps, number)
+  }
+
+  for done, write in to_gaps {
+    invariant every index in 0..done {
+      outcomes[to_gaps[index].number] == bid_outcome(to_gaps[index], arrivals)
+    }
+
+    invariant every number, outcome in outcomes {
+      outcome == (old outcomes)[number] or writes.has_number(to_gaps, number)
+    }
+
+    outcomes[write.number] = arrivals[write.at].outcome(write.priority, write.at)
+  }
+
+  to_gaps.retain(write => outcomes[write.number] is :applied)
+}
+
+fn deliver<T: Owned>(edit cells: [T?], take targets: List<Size?>, flow: ProofOnly<Traffic>) {
+  proved require flow.is_in_bounds() and moves.are_taken(flow, targets) and leaves_room(flow, cells)
+  claim never panics
+  claim terminates
+  claim flow.carries(old cells, cells) and is_permutation(cells, old cells)
+
+  proof taken_steps_are_sound(flow, cells, targets)
+  chains.carry(edit cells, targets)
 }

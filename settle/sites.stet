@@ -30,6 +30,8 @@ pub fn Sites.clear(edit self) { @positions.clear() }
 
 // Copies out what each site holds.
 pub fn Sites.gather<T: Owned + Copy>(self, cells: [T?]) -> List<T?> {
+  require cells.size == @numbers.size
+
   @positions.map(position => cells[position])
 }
 

@@ -170,6 +170,26 @@ pub spec fn Traffic.outcome(self, move: Move) -> Outcome {
   if @choice(move) is :applied { @journey(@first_step(move)) } else { @choice(move) }
 }
 
+// Each step that's taken delivers its item. Any other cell keeps its own, unless that has left.
+pub spec fn Traffic.carries<T: Exact>(self, before: [T?], after: [T?]) -> Bool {
+  before.size == @cells.size
+    and after.size == before.size
+    and (every step: Step {
+      if @is_taken(step) {
+        step.from < before.size
+          and step.to < after.size
+          and identical(after[step.to], before[step.from])
+      }
+    })
+    and every at, cell in after {
+      @is_entered(at) or identical(cell, if @leaves(at) { none } else { before[at] })
+    }
+}
+
+pub spec fn Traffic.is_entered(self, at: Int) -> Bool {
+  any step: Step { @is_taken(step) and step.to == at }
+}
+
 // What follows from the rules.
 
 // `targets` has each step that passes the test, and no others.
@@ -188,6 +208,18 @@ pub proof fn a_cell_has_one_winner(traffic: Traffic) {
   claim every step: Step {
     every other: Step {
       if traffic.has_won(step) and traffic.has_won(other) and step.to == other.to { step == other }
+    }
+  }
+}
+
+pub proof fn an_item_leaves_by_a_step(traffic: Traffic) {
+  claim every at: Size {
+    if traffic.leaves(at) {
+      any step: Step {
+        traffic.is_taken(step)
+          and step.from == at
+          and (not traffic.has_item(step.to) or traffic.leaves(step.to))
+      }
     }
   }
 }

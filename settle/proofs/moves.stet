@@ -215,16 +215,3 @@ proof fn the_unblocked_are_taken<T: Exact>(
 
   prove every at, target in kept { (target is not none) == traffic.leaves(at) }
 }
-
-pub spec fn traffic_of<T: Exact>(cells: [T?], arrivals: [Contest], moves: [Move]) -> Traffic {
-  grounds = range_list(0, cells.size).map(at => {
-    if cells.get(at) is some(some(_)) { return rules.Ground.occupied }
-    if arrivals.get(at) is some(:won(priority, _)) {
-      rules.Ground.wanted(priority)
-    } else {
-      rules.Ground.empty
-    }
-  })
-
-  Traffic { cells: grounds, moves }
-}

@@ -1,0 +1,146 @@
+// Why the stages add up to the rules in rules.stet.
+part of round
+
+spec fn gap_writes<T: Owned + Copy, Amount: Owned + Copy>(
+  round: Round<T, Amount>,
+) -> List<Write<T>> {
+  round.writes.filter(write => round.cell(write.at) is none)
+}
+
+spec fn are_items_written<T: Owned + Copy, Amount: Owned + Copy>(
+  round: Round<T, Amount>,
+  cells: [T?],
+  outcomes: [Outcome],
+  merge: fn(edit [T]) -> Merged<T>,
+) -> Bool {
+  cells.size <= 1 << 48
+    and (every at, cell in cells {
+      identical(cell, if round.cell(at) is none { none } else { round.written(at, merge).item })
+    })
+    and every write in round.writes {
+      round.cell(write.at) is none
+        or outcomes.get(write.number) == round.write_outcome(write, merge)
+    }
+}
+
+// The items that the moves saw are still there, and no new one is in a move's way.
+spec fn leaves_room<T: Exact>(flow: Traffic, cells: [T?]) -> Bool {
+  cells.size == flow.cells.size and every at, cell in cells {
+    if flow.has_item(at) { cell is not none } else { cell is none or not flow.is_entered(at) }
+  }
+}
+
+spec fn bid_outcome<T: Owned>(write: Write<T>, arrivals: [Contest]) -> Outcome {
+  (arrivals.get(write.at) else Contest.open).outcome(write.priority, write.at)
+}
+
+spec fn gap_outcome<T: Owned + Copy, Amount: Owned + Copy>(
+  round: Round<T, Amount>,
+  write: Write<T>,
+) -> Outcome {
+  if writes.top_priority(round.writes, write.at) == write.priority {
+    round.entry(write.at)
+  } else {
+    :outranked
+  }
+}
+
+spec fn is_winner<T: Owned + Copy, Amount: Owned + Copy>(
+  round: Round<T, Amount>,
+  write: Write<T>,
+) -> Bool {
+  round.cell(write.at) is none and gap_outcome(round, write) is :applied
+}
+
+proof fn gap_writes_hear_their_outcomes<T: Owned + Copy, Amount: Owned + Copy>(
+  round: Round<T, Amount>,
+  arrivals: [Contest],
+) {
+  require round.is_valid(), moves.has_all_bids(round.traffic(), arrivals)
+  claim every write in round.writes {
+    if round.cell(write.at) is none { bid_outcome(write, arrivals) == gap_outcome(round, write) }
+  } by {
+    prove round.traffic().ground(write.at) is :wanted(_)
+    if round.traffic().ground(write.at) is :wanted(priority) {
+      prove round.traffic().is_arriving(Step { from: write.at, to: write.at, priority })
+    }
+  }
+}
+
+proof fn winners_are_the_top<T: Owned + Copy, Amount: Owned + Copy>(
+  round: Round<T, Amount>,
+  winners: [Write<T>],
+) {
+  require round.is_valid()
+  require identical(
+    winners,
+    gap_writes(round).filter(write => gap_outcome(round, write) is :applied),
+  )
+  claim groups.is_ascending(winners, write => write.number)
+  claim every write in winners {
+    any other in round.writes { identical(other, write) }
+  }
+
+  claim every write in round.writes {
+    if is_winner(round, write) {
+      any other in winners { identical(other, write) }
+    } else {
+      not writes.has_number(winners, write.number)
+    }
+  }
+
+  claim every at: Size {
+    identical(
+      writes.top_of(winners, at),
+      if round.cell(at) is none and round.entry(at) is :applied {
+        writes.top_of(round.writes, at)
+      } else {
+        none
+      },
+    )
+  } by {
+    if round.cell(at) is none and round.entry(at) is :applied {
+      writes.filter_keeps_top(round.writes, write => round.cell(write.at) is none, at)
+      writes.filter_keeps_top(gap_writes(round), write => gap_outcome(round, write) is :applied, at)
+    }
+  }
+
+  groups.filter_is_ascending(
+    round.writes,
+    write => round.cell(write.at) is none,
+    write => write.number,
+  )
+  groups.filter_is_ascending(
+    gap_writes(round),
+    write => gap_outcome(round, write) is :applied,
+    write => write.number,
+  )
+  prove every write in winners {
+    is_winner(round, write) and any other in round.writes { identical(other, write) }
+  }
+}
+
+// No cell is won by both a write and a move.
+proof fn no_cell_is_won_twice<T: Owned + Copy, Amount: Owned + Copy>(round: Round<T, Amount>) {
+  require round.traffic().is_in_bounds()
+  claim every step: Step {
+    if round.traffic().is_taken(step) and round.traffic().ground(step.to) is :wanted(_) {
+      round.entry(step.to) is not :applied
+    }
+  } by {
+    traffic.an_item_chooses_one_step(round.traffic())
+    if round.traffic().ground(step.to) is :wanted(priority) {
+      prove round.traffic().is_arriving(Step { from: step.to, to: step.to, priority })
+    }
+  }
+}
+
+proof fn taken_steps_are_sound<T: Exact>(flow: Traffic, cells: [T?], targets: [Size?]) {
+  require flow.is_in_bounds(), moves.are_taken(flow, targets), leaves_room(flow, cells)
+  claim every at, target in targets { (target is not none) == flow.leaves(at) }
+  claim chains.is_one_to_one(cells, targets) and chains.has_room(cells, targets)
+
+  traffic.an_item_chooses_one_step(flow)
+  traffic.a_cell_has_one_winner(flow)
+  traffic.an_item_leaves_by_a_step(flow)
+}

@@ -1,0 +1,140 @@
+// The rules for a whole round, as claims use them. Nothing here runs.
+
+import ./additions { Adder, Addition }
+import ./groups { is_ascending }
+import ./merging { Merged }
+import ./moves { Move }
+import ./outcomes { Outcome, Verdict }
+import ./traffic { Ground, Step, Traffic }
+import ./writes { Write }
+
+// The cells as a round found them, and all that was proposed in it.
+pub spec data Round<T: Owned + Copy, Amount: Owned + Copy> {
+  cells: List<T?>,
+  writes: List<Write<T>>,
+  moves: List<Move>,
+  additions: List<Addition<Amount>>,
+  adder: Adder<T, Amount>,
+}
+
+pub spec fn Round.count(self) -> Int { @writes.size + @moves.size + @additions.size }
+
+// Each proposal names cells that exist, and has a number of its own.
+pub spec fn is_well_formed<T: Owned, Amount: Owned>(
+  size: Int,
+  all_writes: [Write<T>],
+  all_moves: [Move],
+  all_additions: [Addition<Amount>],
+) -> Bool {
+  count = all_writes.size + all_moves.size + all_additions.size
+  (every write in all_writes { write.at < size and write.number < count })
+    and (every move in all_moves { move.from < size and move.to < size and move.number < count })
+    and (every addition in all_additions { addition.at < size and addition.number < count })
+    and is_ascending(all_writes, write => write.number)
+    and is_ascending(all_moves, move => move.number)
+    and is_ascending(all_additions, addition => addition.number)
+    and (every write in all_writes { not moves.has_number(all_moves, write.number) })
+    and (every write in all_writes { not additions.has_number(all_additions, write.number) })
+    and every move in all_moves { not additions.has_number(all_additions, move.number) }
+}
+
+pub spec fn Round.is_valid(self) -> Bool {
+  @cells.size <= 1 << 48 and is_well_formed(@cells.size, @writes, @moves, @additions)
+}
+
+pub spec fn Round.cell(self, at: Int) -> T? {
+  if 0 <= at < @cells.size { @cells[at] } else { none }
+}
+
+// A cleared item is gone before the moves are settled, and a new one has to compete with them.
+pub spec fn Round.ground(self, at: Int) -> Ground {
+  top = writes.top_of(@writes, at) else return if @cell(at) is none { :empty } else { :occupied }
+  if @cell(at) is none { return :wanted(top.priority) }
+  if top.values.size == 0 { :empty } else { :occupied }
+}
+
+pub spec fn Round.traffic(self) -> Traffic {
+  opaque
+
+  claim result.moves == @moves and result.cells.size == @cells.size
+  claim every at, ground in result.cells { ground == @ground(at) }
+
+  Traffic { cells: range_list(0, @cells.size).map(at => @ground(at)), moves: @moves }
+}
+
+// How a cell's highest writes fare against the moves into it. They only meet if it's empty.
+pub spec fn Round.entry(self, at: Size) -> Outcome {
+  :wanted(priority) = @traffic().ground(at) else return :applied
+  @traffic().arrival(Step { from: at, to: at, priority })
+}
+
+pub spec fn Round.write_outcome(
+  self,
+  write: Write<T>,
+  merge: fn(edit [T]) -> Merged<T>,
+) -> Outcome {
+  if writes.top_priority(@writes, write.at) != write.priority { return :outranked }
+  @written(write.at, merge).outcome
+}
+
+// A cell after its writes.
+pub spec fn Round.written(self, at: Size, merge: fn(edit [T]) -> Merged<T>) -> Verdict<T> {
+  if @entry(at) is not :applied { return Verdict { item: @cell(at), outcome: @entry(at) } }
+  writes.verdict(@writes, at, @cell(at), merge)
+}
+
+// A cell after its writes and additions.
+pub spec fn Round.summed(self, at: Size, merge: fn(edit [T]) -> Merged<T>) -> Verdict<T> {
+  additions.verdict(@additions, at, @written(at, merge).item, @adder)
+}
+
+// The cells after their writes and additions, but before anything has moved.
+pub spec fn Round.unmoved(self, merge: fn(edit [T]) -> Merged<T>) -> List<T?> {
+  opaque
+
+  claim result.size == @cells.size
+  claim if @cells.size <= 1 << 48 {
+    every at, item in result { identical(item, @summed(at, merge).item) }
+  }
+
+  range_list(0, @cells.size)
+    .map(at => if 0 <= at <= 1 << 48 { @summed(at, merge).item } else { none })
+}
+
+// The one result that the rules allow.
+pub spec fn Round.ends_as(
+  self,
+  after: [T?],
+  outcomes: [Outcome],
+  merge: fn(edit [T]) -> Merged<T>,
+) -> Bool {
+  @is_valid()
+    and @reports(outcomes, merge)
+    and @traffic().carries(@unmoved(merge), after)
+    and @traffic().do_loops_rotate()
+}
+
+pub spec fn Round.reports(self, outcomes: [Outcome], merge: fn(edit [T]) -> Merged<T>) -> Bool {
+  outcomes.size == @count()
+    and (every write in @writes { outcomes.get(write.number) == @write_outcome(write, merge) })
+    and (every move in @moves { outcomes.get(move.number) == @traffic().outcome(move) })
+    and every addition in @additions {
+      outcomes.get(addition.number) == @summed(addition.at, merge).outcome
+    }
+}
+
+pub proof fn moves_change_no_item<T: Owned + Copy, Amount: Owned + Copy>(
+  round: Round<T, Amount>,
+  merge: fn(edit [T]) -> Merged<T>,
+) {
+  require round.is_valid()
+  claim if round.writes.size == 0 and round.additions.size == 0 {
+    identical(round.unmoved(merge), round.cells)
+  } by {
+    prove every at, cell in round.cells {
+      writes.top_of(round.writes, at) is none and round.entry(at) is :applied
+    }
+
+    prove every at, cell in round.cells { identical(round.summed(at, merge).item, cell) }
+  }
+}
