@@ -6,11 +6,14 @@
 
 pub module
 
-import ./settle/additions
+import ./settle/additions { Addition }
 import ./settle/merging { Merged }
+import ./settle/moves { Move }
 import ./settle/open_round { OpenRound }
 import ./settle/outcomes
+import ./settle/rules
 import ./settle/sites { is_exact_change }
+import ./settle/writes { Write }
 
 pub type Outcome = outcomes.Outcome
 pub trait Adds<Amount> = additions.Adds<Amount>
@@ -30,6 +33,7 @@ pub type Report {
 
 pub fn Report.outcome(self, ticket: Ticket) -> Outcome {
   require ticket.round == @round and ticket.number < @outcomes.size
+  claim ticket.round == @round and result == @outcomes[ticket.number]
 
   @outcomes[ticket.number]
 }
@@ -59,6 +63,8 @@ pub fn RoundArray.filled(size: Size, item: T) -> RoundArray<T, Amount> {
 }
 
 pub fn RoundArray.of(take cells: List<T?>) -> RoundArray<T, Amount> {
+  claim identical(result.cells, old cells) and result.proposed().count() == 0
+
   RoundArray { open: OpenRound.new(cells.size), cells }
 }
 
@@ -76,6 +82,12 @@ pub fn RoundArray.get(self, at: Int) -> read T? {
 // the item also moves in this round, it's the replacement that arrives.
 pub fn RoundArray.write(edit self, at: Int, take item: T, priority: Int = 0) -> ignorable Ticket {
   require 0 <= at < @cells.size
+  claim @has_added_write(old self, Write {
+    number: result.number,
+    at,
+    value: some(old item),
+    priority,
+  })
 
   @propose_write(at, some(item), priority)
 }
@@ -83,6 +95,7 @@ pub fn RoundArray.write(edit self, at: Int, take item: T, priority: Int = 0) -> 
 // Proposes to empty a cell. It competes just as a write does, and makes room for a move.
 pub fn RoundArray.clear(edit self, at: Int, priority: Int = 0) -> ignorable Ticket {
   require 0 <= at < @cells.size
+  claim @has_added_write(old self, Write { number: result.number, at, value: none, priority })
 
   @propose_write(at, none, priority)
 }
@@ -94,6 +107,7 @@ pub fn RoundArray.add<T: Owned + Copy + Equal + Adds<Amount>, Amount: Owned + Co
   take amount: Amount,
 ) -> ignorable Ticket {
   require 0 <= at < @cells.size
+  claim @has_added_addition(old self, Addition { number: result.number, at, amount: old amount })
 
   ticket = @next_ticket()
   @open.add(at, amount)
@@ -104,6 +118,13 @@ pub fn RoundArray.add<T: Owned + Copy + Equal + Adds<Amount>, Amount: Owned + Co
 // round.
 pub fn RoundArray.move(edit self, from: Int, to: Int, priority: Int = 0) -> ignorable Ticket {
   require 0 <= from < @cells.size, 0 <= to < @cells.size
+  claim @has_added_move(old self, Move {
+    number: result.number,
+    from,
+    to,
+    priority,
+    is_swap: false,
+  })
 
   @propose_move(from, to, priority, is_swap: false)
 }
@@ -112,6 +133,13 @@ pub fn RoundArray.move(edit self, from: Int, to: Int, priority: Int = 0) -> igno
 // is empty, this is the same as a move into that one.
 pub fn RoundArray.swap(edit self, a: Int, b: Int, priority: Int = 0) -> ignorable Ticket {
   require 0 <= a < @cells.size, 0 <= b < @cells.size
+  claim @has_added_move(old self, Move {
+    number: result.number,
+    from: a,
+    to: b,
+    priority,
+    is_swap: true,
+  })
 
   @propose_move(a, b, priority, is_swap: true)
 }
@@ -139,6 +167,9 @@ fn RoundArray.next_ticket(self) -> Ticket { Ticket { round: @round, number: @ope
 // Settles the round's proposals by priority, and opens the next round. Proposals that share the
 // highest priority are all cancelled, unless they ask for the same thing.
 pub fn RoundArray.close(edit self) -> ignorable Report {
+  claim never panics except [out_of_rounds]
+  claim terminates
+  claim (old self).proposed().reports_moves(result.outcomes)
   claim is_exact_change(old @cells, @cells, result.changed)
   claim if (old self).has_only_moves() { is_permutation(@cells, old @cells) }
 
@@ -151,6 +182,9 @@ pub fn RoundArray.close_combining<T: Owned + Copy + Ordered, Amount: Owned + Cop
   edit self,
   combine: pure fn(T, T) -> T,
 ) -> ignorable Report {
+  claim never panics except [out_of_rounds]
+  claim terminates
+  claim (old self).proposed().reports_moves(result.outcomes)
   claim is_exact_change(old @cells, @cells, result.changed)
   claim if (old self).has_only_moves() { is_permutation(@cells, old @cells) }
 
@@ -164,6 +198,9 @@ pub fn RoundArray.close_combining_by<T: Owned + Copy + Equal, Amount: Owned + Co
   key: pure fn(T) -> K,
   combine: pure fn(T, T) -> T,
 ) -> ignorable Report {
+  claim never panics except [out_of_rounds]
+  claim terminates
+  claim (old self).proposed().reports_moves(result.outcomes)
   claim is_exact_change(old @cells, @cells, result.changed)
   claim if (old self).has_only_moves() { is_permutation(@cells, old @cells) }
 
@@ -171,13 +208,63 @@ pub fn RoundArray.close_combining_by<T: Owned + Copy + Equal, Amount: Owned + Co
 }
 
 fn RoundArray.close_merging(edit self, merge: fn(edit [T]) -> Merged<T>) -> Report {
+  claim never panics except [out_of_rounds]
+  claim terminates
+  claim @has_closed(old self, result, merge)
   claim is_exact_change(old @cells, @cells, result.changed)
   claim if (old self).has_only_moves() { is_permutation(@cells, old @cells) }
 
   (changed, settled) = @open.close(edit @cells, merge)
-  @round += 1
+  @round = Size.of(@round + 1) else out_of_rounds()
   Report { round: @round - 1, changed, outcomes: settled }
 }
 
+fn out_of_rounds() -> never { panic("an array can only close 2^56 rounds") }
+
 // Whether the open round has no proposals but moves and swaps.
 pub spec fn RoundArray.has_only_moves(self) -> Bool { @open.has_only_moves() }
+
+// The cells, and all that has been proposed in the open round.
+internal spec fn RoundArray.proposed(self) -> rules.Round<T, Amount> { @open.on(@cells) }
+
+spec fn RoundArray.has_added_write(self, before: RoundArray<T, Amount>, write: Write<T>) -> Bool {
+  write.number == before.proposed().count() and @has_added(before, [write], [], [])
+}
+
+spec fn RoundArray.has_added_move(self, before: RoundArray<T, Amount>, move: Move) -> Bool {
+  move.number == before.proposed().count() and @has_added(before, [], [move], [])
+}
+
+spec fn RoundArray.has_added_addition(
+  self,
+  before: RoundArray<T, Amount>,
+  addition: Addition<Amount>,
+) -> Bool {
+  addition.number == before.proposed().count() and @has_added(before, [], [], [addition])
+}
+
+spec fn RoundArray.has_added(
+  self,
+  before: RoundArray<T, Amount>,
+  new_writes: [Write<T>],
+  new_moves: [Move],
+  new_additions: [Addition<Amount>],
+) -> Bool {
+  identical(@open.writes(), before.open.writes() + new_writes)
+    and @open.moves() == before.open.moves() + new_moves
+    and identical(@open.additions(), before.open.additions() + new_additions)
+}
+
+// The round ended by the rules, its moves kept every item, and the next one has no proposals.
+spec fn RoundArray.has_closed(
+  self,
+  before: RoundArray<T, Amount>,
+  report: Report,
+  merge: fn(edit [T]) -> Merged<T>,
+) -> Bool {
+  before.proposed().ends_as(@cells, report.outcomes, merge)
+    and is_permutation(@cells, before.proposed().unmoved(merge))
+    and @proposed().count() == 0
+    and report.round == before.round
+    and @round == before.round + 1
+}

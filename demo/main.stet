@@ -1,9 +1,13 @@
 // People in a corridor queue from both sides for the door in its middle. Each of them just asks to
 // step toward it, and the array works out who can.
-import rounds { RoundArray, Ticket }
+import rounds { Adds, RoundArray, Ticket }
 
 // The older of two people goes through the door first.
-data Person { name: Char, age: Int }
+data Person { name: Char, age: Int, waited: Int = 0 }
+
+Person is Adds<Int> {
+  fn plus(self, amounts: [Int]) -> Person? { Person { ..self, waited: try @waited.plus(amounts) } }
+}
 
 const door = 5
 
@@ -15,10 +19,11 @@ fn play_round(edit corridor: RoundArray<Person>) {
   // Reads don't see these proposals, so it doesn't matter which way this loop runs.
   var steps = Map<Char, Ticket>()
   for at in 0..corridor.size() {
-    Person { name, age } = corridor.get(at) else continue
+    Person { name, age, .. } = corridor.get(at) else continue
     if at == door {
       corridor.clear(at)
     } else {
+      corridor.add(at, 1)
       steps[name] = corridor.move(at, at + (door - at).sign(), priority: age)
     }
   }
@@ -30,6 +35,7 @@ fn play_round(edit corridor: RoundArray<Person>) {
     if outcome is not :applied { line.add("  {name} {outcome}") }
   }
 
+  if corridor.get(door) is some(next) { line.add("  {next.name} waited {next.waited}") }
   Console.print(line)
 }
 
@@ -41,5 +47,15 @@ fn main() {
 
   corridor.close()
   Console.print(picture(corridor))
-  while corridor.cells.any(cell => cell is not none) { play_round(edit corridor) }
+  var wear = RoundArray<Int>.filled(corridor.size(), 0)
+  while corridor.cells.any(cell => cell is not none) {
+    for at, cell in corridor.cells {
+      if cell is not none { wear.add(at, 1) }
+    }
+
+    wear.close()
+    play_round(edit corridor)
+  }
+
+  Console.print("rounds stood on each cell: {wear.cells.map(cell => cell else 0)}")
 }

@@ -4,8 +4,9 @@ import ./additions { Addition, Adds }
 import ./merging { Merged }
 import ./moves { Move }
 import ./outcomes { Outcome }
+import ./renumbering { Numbering }
 import ./round { Proposals }
-import ./rules
+import ./rules { Round }
 import ./sites { Sites, is_exact_change }
 import ./writes { Write }
 
@@ -19,16 +20,29 @@ pub type OpenRound<T: Owned + Copy + Equal, Amount: Owned + Copy> {
   )
 
 pub fn OpenRound.new(array_size: Size) -> OpenRound<T, Amount> {
+  claim result.count() == 0
+
   OpenRound { sites: Sites.new(array_size), proposals: Proposals.new() }
 }
 
 pub fn OpenRound.count(self) -> Size { @proposals.count() }
 
 pub fn OpenRound.write(edit self, at: Size, take value: T?, priority: Int) {
+  claim identical(
+    @writes(),
+    (old self).writes() + [Write { number: (old self).count(), at, value: old value, priority }],
+  )
+  claim @moves() == (old self).moves() and identical(@additions(), (old self).additions())
+
   @proposals.writes.push(Write { number: @count(), at: @sites.at(at), value, priority })
 }
 
 pub fn OpenRound.move(edit self, from: Size, to: Size, priority: Int, is_swap: Bool) {
+  claim @moves()
+    == (old self).moves() + [Move { number: (old self).count(), from, to, priority, is_swap }]
+  claim identical(@writes(), (old self).writes())
+    and identical(@additions(), (old self).additions())
+
   @proposals.moves.push(Move {
     number: @count(),
     from: @sites.at(from),
@@ -43,6 +57,12 @@ pub fn OpenRound.add<T: Owned + Copy + Equal + Adds<Amount>, Amount: Owned + Cop
   at: Size,
   take amount: Amount,
 ) {
+  claim identical(
+    @additions(),
+    (old self).additions() + [Addition { number: (old self).count(), at, amount: old amount }],
+  )
+  claim @moves() == (old self).moves() and identical(@writes(), (old self).writes())
+
   @proposals.add(Addition { number: @count(), at: @sites.at(at), amount })
 }
 
@@ -56,14 +76,48 @@ pub fn OpenRound.close(
   claim never panics
   claim terminates
   claim is_exact_change(old cells, cells, result.0)
+  claim (old self).on(old cells).ends_as(cells, result.1, merge) and @count() == 0
+  claim is_permutation(cells, (old self).on(old cells).unmoved(merge))
   claim if (old self).has_only_moves() { is_permutation(cells, old cells) }
 
   var named = @sites.gather(cells)
-  proof rules.moves_change_no_item(@proposals.on(named), merge)
+  spec by_site = @proposals.on(named)
+  spec by_position = @on(cells)
+  spec numbering = @numbering()
+  prove numbering.is_same_round(by_site, by_position)
+  proof rules.moves_change_no_item(by_site, merge)
   outcomes = round.settle(edit named, replace(edit @proposals, Proposals.new()), merge)
+  spec settled = named
   changed = @sites.scatter(named, edit cells)
+  prove numbering.is_spread(settled, by_position.cells, cells)
+  proof renumbering.ending_agrees(numbering, by_site, by_position, settled, cells, outcomes, merge)
   @sites.clear()
   (changed, outcomes)
 }
 
 pub spec fn OpenRound.has_only_moves(self) -> Bool { @proposals.has_only_moves() }
+
+spec fn OpenRound.numbering(self) -> Numbering {
+  Numbering { positions: @sites.positions, sites: @sites.numbers }
+}
+
+// These have the positions that the caller gave.
+pub spec fn OpenRound.writes(self) -> List<Write<T>> {
+  @numbering().placed_writes(@proposals.writes)
+}
+
+pub spec fn OpenRound.moves(self) -> List<Move> { @numbering().placed_moves(@proposals.moves) }
+
+pub spec fn OpenRound.additions(self) -> List<Addition<Amount>> {
+  @numbering().placed_additions(@proposals.additions)
+}
+
+pub spec fn OpenRound.on(self, cells: [T?]) -> Round<T, Amount> {
+  Round {
+    cells,
+    writes: @writes(),
+    moves: @moves(),
+    additions: @additions(),
+    adder: @proposals.adder,
+  }
+}

@@ -117,10 +117,14 @@ pub spec fn Round.ends_as(
 pub spec fn Round.reports(self, outcomes: [Outcome], merge: fn(edit [T]) -> Merged<T>) -> Bool {
   outcomes.size == @count()
     and (every write in @writes { outcomes.get(write.number) == @write_outcome(write, merge) })
-    and (every move in @moves { outcomes.get(move.number) == @traffic().outcome(move) })
+    and @reports_moves(outcomes)
     and every addition in @additions {
       outcomes.get(addition.number) == @summed(addition.at, merge).outcome
     }
+}
+
+pub spec fn Round.reports_moves(self, outcomes: [Outcome]) -> Bool {
+  every move in @moves { outcomes.get(move.number) == @traffic().outcome(move) }
 }
 
 pub proof fn moves_change_no_item<T: Owned + Copy, Amount: Owned + Copy>(
