@@ -73,16 +73,23 @@ A proposal that loses gets no second try, and its runner-up doesn't take its pla
 A round takes time and memory for its proposals, and not for the size of the array. A million proposals take about 0.1 s, or 0.3 s if they're moves to random cells (test/large.stet). Closing copies each item that a proposal names, so keep a large one in a `Frozen`.
 
 ## What's proved
-- No proposal changes what can be read. Only closing the round does.
-- A round of moves and swaps leaves exactly the items that it began with, and so does any number of such rounds.
-- In every round, the moves that go ahead all go to different cells, and each of those cells is empty or is being vacated. Each of their items is delivered, and no other item is displaced.
-- Step 5 cancels no more than it has to. Any chain or loop that has room when it gets there goes ahead.
-- In one contest for an item or a cell (steps 2 and 4), the outcome depends only on which bids were made, and not on their order or on which position is lower.
-- `changed` has exactly the positions whose contents differ, in ascending order.
+The six steps above are written out as rules in settle/rules.stet and settle/traffic.stet. Closing any round, of any size and any mix of proposals, is proved to give exactly the cells and outcomes that those rules do.
 
-The proofs are checked for items of `Int`, `F64` and `Text`, and for the combining functions that this project passes.
+- No proposal changes what can be read. Only closing the round does.
+- Each proposal is recorded with the positions, value and priority that you gave, and the next round starts with none.
+- The moves that go ahead deliver their items, with their writes and additions. Any other cell keeps its own item, or is empty if that has left.
+- Moves never duplicate or destroy an item. A round ends with exactly the items that its writes, clears and additions left, and any number of rounds of only moves and swaps keep the items that they began with.
+- The moves that go ahead all go to different cells, and each of those cells is empty or is being vacated.
+- A closed loop rotates whatever presses on it, and a chain of winners with room at its head advances.
+- What becomes of a move or a swap depends only on which ones were proposed, which cells hold items after the clears, and the highest write to each empty cell. It doesn't depend on their order, or on how the cells are numbered.
+- `changed` has exactly the positions whose contents differ, in ascending order.
+- Closing a round ends, and doesn't panic, unless memory runs out or the array has already closed 2^56 rounds. `stet add` may still count unproved guards and loops, since its count doesn't use claims.
+
+The proofs are checked for items of `Int`, `F64` and `Text`, and for the combining functions that this project passes. A `plus`, key or combining function of your own may still panic or never end.
 
 ## What's only tested
-That a whole round doesn't depend on the order of its proposals or on how its cells are numbered. That the right proposals enter each contest and the winners are the moves that go ahead, how loops are found, the values that writes, additions and combining leave, and each proposal's reported outcome. The tests compare these with a plain model, on random rounds and on 10,000 small ones that cover four cells with a move each.
+The proofs say which tied writes are merged, which amounts reach an item, and where the answers go. They stop at the merging and summing themselves. So it's only tested that tied writes agree or are folded from the least to the greatest, that amounts are sorted and totalled, and that **what writes and additions leave doesn't depend on their order**. NOTES.md has the one known exception, for items that are equal but can be told apart.
 
-Positions, and that a ticket is from its report's round, are checked at run time.
+The tests compare rounds of up to 68 cells with a plain model, with priorities from all over Int's range, as well as 10,000 rounds that cover four cells with a move each. They shuffle rounds of up to about 1,000 floats or texts and compare every bit. Speed is only measured.
+
+Positions, and that a ticket is from its report's round, are checked at run time. Nothing checks that a ticket is from the same array.
