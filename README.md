@@ -78,6 +78,7 @@ The six steps above are written out as rules in settle/rules.stet and settle/tra
 - No proposal changes what can be read. Only closing the round does.
 - Each proposal is recorded with the positions, value and priority that you gave, and the next round starts with none.
 - The moves that go ahead deliver their items, with their writes and additions. Any other cell keeps its own item, or is empty if that has left.
+- If a move is reported as applied, its item is at its target, and so are both items of an applied swap. An item that isn't cleared, and that no applied move or swap asked for, is still in its cell.
 - Moves never duplicate or destroy an item. A round ends with exactly the items that its writes, clears and additions left, and any number of rounds of only moves and swaps keep the items that they began with.
 - The moves that go ahead all go to different cells, and each of those cells is empty or is being vacated.
 - A closed loop rotates whatever presses on it, and a chain of winners with room at its head advances.

@@ -1,0 +1,80 @@
+// What a user relies on, as it follows from the rules that closing a round is proved to keep.
+
+import ./moves { Move }
+import ./renumbering { Numbering }
+import ./traffic { Step, Traffic, back, forth }
+
+spec fn has_all_moves_of(a: Traffic, b: Traffic) -> Bool {
+  every move in b.moves {
+    any other in a.moves {
+      forth(other) == forth(move) and other.is_swap == move.is_swap
+    }
+  }
+}
+
+// The same moves and swaps have the same outcomes in any order.
+pub proof fn order_of_moves_is_ignored(a: Traffic, b: Traffic) {
+  require a.is_in_bounds(), a.cells == b.cells, has_all_moves_of(a, b), has_all_moves_of(b, a)
+  claim every move in a.moves { a.outcome(move) == b.outcome(move) }
+
+  positions = range_list(0, a.cells.size).map(at => Size.of(at) else 0)
+  same = Numbering { positions, sites: positions }
+  prove every at, position in positions { position == at }
+  prove same.is_valid() and b.is_in_bounds()
+  prove every move in a.moves { same.is_same_move(move, move) }
+  prove same.has_same_moves(a, b)
+  renumbering.traffic_agrees(same, a, b)
+}
+
+// An applied move's item is at its target, and so are both items of an applied swap. Any item that
+// was in that cell has left it.
+pub proof fn applied_moves_arrive<T: Exact>(
+  flow: Traffic,
+  before: [T?],
+  after: [T?],
+  move: Move,
+  step: Step,
+) {
+  require flow.is_in_bounds(), flow.do_loops_rotate(), flow.carries(before, after)
+  require flow.moves.has(move), flow.asks(move, step), flow.outcome(move) is :applied
+  claim identical(after[step.to], before[step.from])
+  claim not flow.has_item(step.to) or flow.leaves(step.to)
+
+  prove flow.is_chosen(step)
+
+  if flow.is_exchange(move) {
+    prove flow.is_chosen(forth(move)) and flow.is_chosen(back(move))
+    traffic.an_exchange_is_a_loop(flow, move)
+  }
+
+  prove flow.is_taken(step)
+  traffic.an_item_chooses_one_step(flow)
+  traffic.an_item_leaves_by_a_step(flow)
+}
+
+// An item that no applied move or swap asked for is still in its cell.
+pub proof fn other_items_stay<T: Exact>(flow: Traffic, before: [T?], after: [T?], at: Size) {
+  require flow.is_in_bounds(), flow.carries(before, after), flow.has_item(at)
+  require every move in flow.moves {
+    if move.from == at or (move.is_swap and move.to == at) { flow.outcome(move) is not :applied }
+  }
+
+  require flow.do_loops_rotate()
+  claim identical(after[at], before[at])
+
+  prove every move in flow.moves {
+    if flow.is_exchange(move) and flow.choice(move) is :applied { flow.outcome(move) is :applied }
+  } by {
+    prove flow.is_chosen(forth(move)) and flow.is_chosen(back(move))
+    traffic.an_exchange_is_a_loop(flow, move)
+  }
+
+  prove every step: Step {
+    if flow.is_taken(step) { step.from != at }
+  }
+
+  traffic.an_item_chooses_one_step(flow)
+  traffic.an_item_leaves_by_a_step(flow)
+  prove not flow.leaves(at)
+  prove not flow.is_entered(at)
+}
