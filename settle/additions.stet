@@ -182,10 +182,6 @@ fn settle_group<T: Owned, Amount: Owned + Copy>(
     addition.at == at and any other in asked { identical(other, addition) }
   }
 
-  prove every addition in asked {
-    addition.at != at or any other in group { identical(other, addition) }
-  }
-
   amounts.clear()
   for done, addition in group {
     invariant identical(amounts, amounts_at(group[..done], at))

@@ -65,7 +65,6 @@ internal fn cancel_blocked<T: Owned>(cells: [T?], edit targets: [Size?]) {
     var at: Size = head
     while followers[at] is some(follower) and targets[follower] is not none {
       decreases targets.count(target => target is not none)
-      invariant keeps_all_that_could_go(cells, old targets, targets)
       invariant at < cells.size and cells[at] is not none and targets[at] is none
 
       invariant every stuck in 0..cells.size {
@@ -117,13 +116,9 @@ internal fn carry<T: Owned>(edit cells: [T?], take targets: List<Size?>) {
   // Where the item that started in each cell is now.
   spec var places = range_list(0, cells.size)
   for at in 0..cells.size {
-    invariant is_permutation(cells, old cells)
-    invariant is_on_its_way(old cells, old targets, cells, targets, places)
-
     // Each swap delivers one item, and brings here the one that it displaced, if there was one.
     while targets[at] is some(to) {
       decreases targets.count(target => target is not none)
-      invariant is_permutation(cells, old cells)
       invariant is_one_to_one(cells, targets) and has_room(cells, targets)
       invariant is_on_its_way(old cells, old targets, cells, targets, places)
 

@@ -64,18 +64,14 @@ pub proof fn sorting_makes_groups<T: Exact>(
     every i in 0..j {
       key(sorted[i]) != key(sorted[j]) or number(sorted[i]) < number(sorted[j])
     }
-  } by {
-    tied_items_kept_order(sorted, items, i, j, (a, b) => key(a) < key(b))
   }
 
   runs_are_groups(sorted, key)
-  permutation_has_same_items(sorted, items)
   prove every run in sorted.chunks_by(key) {
     identical(run, items.filter(item => key(item) == key(run[0])))
   } by {
     at = key(run[0])
     group = items.filter(item => key(item) == at)
-    permutation_filter(sorted, items, item => key(item) == at)
     group_is_ascending(sorted, key, at, number)
     group_is_ascending(items, key, at, number)
     permutation_sorted(run, group, (a, b) => number(a) < number(b))
@@ -95,8 +91,6 @@ proof fn group_is_ascending<T: Exact>(
   }
 
   claim is_ascending(items.filter(item => key(item) == at), number)
-
-  filter_is_ascending(items, item => key(item) == at, number)
 }
 
 pub proof fn filter_is_ascending<T: Exact>(items: [T], keep: fn(T) -> Bool, number: fn(T) -> Size) {

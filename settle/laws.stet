@@ -20,9 +20,6 @@ pub proof fn order_of_moves_is_ignored(a: Traffic, b: Traffic) {
   positions = range_list(0, a.cells.size).map(at => Size.of(at) else 0)
   same = Numbering { positions, sites: positions }
   prove every at, position in positions { position == at }
-  prove same.is_valid() and b.is_in_bounds()
-  prove every move in a.moves { same.is_same_move(move, move) }
-  prove same.has_same_moves(a, b)
   renumbering.traffic_agrees(same, a, b)
 }
 
@@ -40,16 +37,9 @@ pub proof fn applied_moves_arrive<T: Exact>(
   claim identical(after[step.to], before[step.from])
   claim not flow.has_item(step.to) or flow.leaves(step.to)
 
-  prove flow.is_chosen(step)
+  if flow.is_exchange(move) { traffic.an_exchange_is_a_loop(flow, move) }
 
-  if flow.is_exchange(move) {
-    prove flow.is_chosen(forth(move)) and flow.is_chosen(back(move))
-    traffic.an_exchange_is_a_loop(flow, move)
-  }
-
-  prove flow.is_taken(step)
   traffic.an_item_chooses_one_step(flow)
-  traffic.an_item_leaves_by_a_step(flow)
 }
 
 // An item that no applied move or swap asked for is still in its cell.
@@ -65,7 +55,6 @@ pub proof fn other_items_stay<T: Exact>(flow: Traffic, before: [T?], after: [T?]
   prove every move in flow.moves {
     if flow.is_exchange(move) and flow.choice(move) is :applied { flow.outcome(move) is :applied }
   } by {
-    prove flow.is_chosen(forth(move)) and flow.is_chosen(back(move))
     traffic.an_exchange_is_a_loop(flow, move)
   }
 
@@ -74,7 +63,4 @@ pub proof fn other_items_stay<T: Exact>(flow: Traffic, before: [T?], after: [T?]
   }
 
   traffic.an_item_chooses_one_step(flow)
-  traffic.an_item_leaves_by_a_step(flow)
-  prove not flow.leaves(at)
-  prove not flow.is_entered(at)
 }

@@ -136,12 +136,6 @@ fn shield_loops(
       and (not move.is_swap or traffic.is_chosen(back(move)))
   }
 
-  prove every step: Step {
-    if traffic.is_chosen(step) {
-      any move in moves { step == forth(move) or (move.is_swap and step == back(move)) }
-    }
-  }
-
   // A swap that has come this far is a loop of two, so nothing can stop half of it.
   spec whole = moves
   add_second_halves(edit moves)
@@ -150,14 +144,7 @@ fn shield_loops(
     rules.an_item_chooses_one_step(traffic)
   }
 
-  prove every step: Step {
-    if traffic.is_chosen(step) {
-      any move in moves { step == forth(move) }
-    }
-  }
-
   targets = targets_of(moves, size)
-  prove traffic.are_chosen(targets) by { rules.an_item_chooses_one_step(traffic) }
   in_loop = chains.find_loops(targets)
   proof rules.found_loops_rotate(traffic, targets, in_loop)
   prove every move in whole {
@@ -165,9 +152,6 @@ fn shield_loops(
   } by {
     rules.an_exchange_is_a_loop(traffic, move)
   }
-
-  prove is_pending(moves, outcomes, due)
-  prove every move in moves { due[move.number] == traffic.journey(forth(move)) }
 
   sift(edit moves, edit outcomes, due, move => {
     if in_loop[move.to] and not in_loop[move.from] { :blocked } else { :applied }
@@ -210,7 +194,6 @@ fn pick_arrivals(
       arrivals[moves[index].to].has_heard(moves[index].priority, moves[index].from)
     }
 
-    prove traffic.is_arriving(forth(move))
     arrivals[move.to].bid(move.priority, move.from)
   }
 
@@ -224,8 +207,6 @@ fn pick_arrivals(
     if traffic.is_arriving(step) {
       arrivals[step.to].outcome(step.priority, step.from) == traffic.arrival(step)
     }
-  } by {
-    arrival_is_fair(traffic, arrivals[step.to], step)
   }
 
   sift(edit moves, edit outcomes, due, move => arrivals[move.to].outcome(move.priority, move.from))
@@ -251,7 +232,6 @@ fn follow_chains<T: Owned>(
   var targets = targets_of(moves, cells.size)
   spec wanted = targets
   prove are_winners(traffic, wanted) by { rules.an_item_chooses_one_step(traffic) }
-  proof winners_are_one_to_one(traffic, cells, wanted)
   chains.cancel_blocked(cells, edit targets)
   proof the_unblocked_are_taken(traffic, cells, wanted, targets)
   sift(edit moves, edit outcomes, due, move => {

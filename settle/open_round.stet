@@ -84,12 +84,10 @@ pub fn OpenRound.close(
   spec by_site = @proposals.on(named)
   spec by_position = @on(cells)
   spec numbering = @numbering()
-  prove numbering.is_same_round(by_site, by_position)
   proof rules.moves_change_no_item(by_site, merge)
   outcomes = round.settle(edit named, replace(edit @proposals, Proposals.new()), merge)
   spec settled = named
   changed = @sites.scatter(named, edit cells)
-  prove numbering.is_spread(settled, by_position.cells, cells)
   proof renumbering.ending_agrees(numbering, by_site, by_position, settled, cells, outcomes, merge)
   @sites.clear()
   (changed, outcomes)

@@ -128,21 +128,13 @@ proof fn loops_agree(map: Numbering, small: Traffic, big: Traffic, site: Int) {
     if small.are_loops(marks) and is_marked(marks, site) { big.is_in_loop(map.position(site)) }
   } by {
     prove big.are_loops(map.placed_marks(marks))
-    prove is_marked(map.placed_marks(marks), map.position(site))
   }
 
   prove every marks: List<Bool> {
     if big.are_loops(marks) and is_marked(marks, map.position(site)) { small.is_in_loop(site) }
   } by {
     prove small.are_loops(map.marks_on_sites(marks))
-    prove is_marked(map.marks_on_sites(marks), site)
   }
-}
-
-proof fn arrivals_agree(map: Numbering, small: Traffic, big: Traffic, step: Step) {
-  require map.is_valid(), map.covers(step)
-  require map.agrees(other => small.is_arriving(other), other => big.is_arriving(other))
-  claim small.arrival(step) == big.arrival(map.placed(step))
 }
 
 proof fn leavers_agree(map: Numbering, small: Traffic, big: Traffic, site: Int) {
@@ -155,14 +147,12 @@ proof fn leavers_agree(map: Numbering, small: Traffic, big: Traffic, site: Int) 
     if small.can_all_go(marks) and is_marked(marks, site) { big.leaves(map.position(site)) }
   } by {
     prove big.can_all_go(map.placed_marks(marks))
-    prove is_marked(map.placed_marks(marks), map.position(site))
   }
 
   prove every marks: List<Bool> {
     if big.can_all_go(marks) and is_marked(marks, map.position(site)) { small.leaves(site) }
   } by {
     prove small.can_all_go(map.marks_on_sites(marks))
-    prove is_marked(map.marks_on_sites(marks), site)
   }
 }
 
@@ -173,9 +163,6 @@ pub proof fn traffic_agrees(map: Numbering, small: Traffic, big: Traffic) {
     every placed: Move {
       if map.is_same_move(move, placed) { small.outcome(move) == big.outcome(placed) }
     }
-  } by {
-    prove big.first_step(placed) == map.placed(small.first_step(move))
-    prove small.journey(small.first_step(move)) == big.journey(big.first_step(placed))
   }
 
   claim map.agrees(step => small.is_taken(step), step => big.is_taken(step))
@@ -193,22 +180,13 @@ pub proof fn traffic_agrees(map: Numbering, small: Traffic, big: Traffic) {
     loops_agree(map, small, big, site)
   }
 
-  prove map.agrees(step => small.is_contender(step), step => big.is_contender(step))
   prove map.agrees(step => small.is_arriving(step), step => big.is_arriving(step))
   prove every step: Step {
     if map.covers(step) { small.arrival(step) == big.arrival(map.placed(step)) }
-  } by {
-    arrivals_agree(map, small, big, step)
   }
 
-  prove map.agrees(step => small.has_won(step), step => big.has_won(step))
   prove every site, position in map.positions { small.leaves(site) == big.leaves(position) } by {
     leavers_agree(map, small, big, site)
-  }
-
-  prove map.agrees(step => small.is_taken(step), step => big.is_taken(step))
-  prove every step: Step {
-    if map.covers(step) { small.journey(step) == big.journey(map.placed(step)) }
   }
 }
 
@@ -278,12 +256,6 @@ proof fn amounts_agree<Amount: Owned>(map: Numbering, proposed: [Addition<Amount
   )
 
   if not map.is_named(position) { return }
-  groups.picks_agree(
-    proposed,
-    placed,
-    addition => additions.amount_at(addition, site),
-    addition => additions.amount_at(addition, position),
-  )
 }
 
 proof fn same_round_has_same_traffic<T: Owned + Copy, Amount: Owned + Copy>(
@@ -304,9 +276,6 @@ proof fn same_round_has_same_traffic<T: Owned + Copy, Amount: Owned + Copy>(
   } by {
     tops_agree(map, small.writes, position)
   }
-
-  prove every index, move in small.moves { map.is_same_move(move, big.moves[index]) }
-  prove map.has_same_moves(small.traffic(), big.traffic())
 }
 
 proof fn cell_agrees<T: Owned + Copy, Amount: Owned + Copy>(
@@ -362,12 +331,6 @@ proof fn carrying_agrees<T: Exact>(
   traffic_agrees(map, small, big)
   prove every position in 0..after.size {
     big.is_entered(position) == (map.is_named(position) and small.is_entered(map.site(position)))
-  }
-
-  prove every position in 0..after.size {
-    big.leaves(position) == (map.is_named(position) and small.leaves(map.site(position)))
-  } by {
-    traffic.an_item_leaves_by_a_step(big)
   }
 }
 
@@ -519,6 +482,5 @@ proof fn spreading_keeps_items<T: Exact>(
     and identical(whole_b, map.spread(b, rest, a.size))
   prove every item in whole_a + whole_b { whole_a.count_of(item) == whole_b.count_of(item) } by {
     spreading_counts(map, rest, a, b, a.size, item)
-    permutation_count_of(a, b, item)
   }
 }

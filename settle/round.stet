@@ -66,13 +66,8 @@ internal fn settle<T: Owned + Copy, Amount: Owned + Copy>(
   write_to_gaps<T, Amount>(edit cells, to_gaps, arrivals, merge, edit outcomes, proof_only(round))
 
   // Nothing has moved yet, so each addition reaches the item that it was meant for.
-  spec written = cells
   additions.settle(edit cells, take proposals.additions, proposals.adder, edit outcomes)
-  prove every at, cell in cells { (cell is none) == (written[at] is none) }
-  prove leaves_room(round.traffic(), cells)
-  prove every at, cell in cells { identical(cell, round.summed(at, merge).item) }
   prove identical(cells, round.unmoved(merge))
-  prove round.reports(outcomes, merge)
   deliver(edit cells, targets, proof_only(round.traffic()))
   outcomes
 }
@@ -191,11 +186,6 @@ fn write_to_gaps<T: Owned + Copy, Amount: Owned + Copy>(
   claim leaves_room(round.traffic(), cells)
 
   proof gap_writes_hear_their_outcomes(round, arrivals)
-  proof groups.filter_is_ascending(
-    round.writes,
-    write => round.cell(write.at) is none,
-    write => write.number,
-  )
   prove every write in to_gaps {
     round.cell(write.at) is none and any other in round.writes { identical(other, write) }
   }
@@ -220,8 +210,6 @@ fn write_to_gaps<T: Owned + Copy, Amount: Owned + Copy>(
   }
 
   writes.settle(edit cells, to_gaps, merge, edit outcomes)
-  prove every at, cell in cells { identical(cell, round.written(at, merge).item) }
-  proof no_cell_is_won_twice(round)
 }
 
 // Records the outcome of each write's bid for its cell, and keeps only those that won.
@@ -242,15 +230,7 @@ fn keep_winners<T: Owned>(
     outcome == (old outcomes)[number] or writes.has_number(old to_gaps, number)
   }
 
-  for done, write in to_gaps {
-    invariant every index in 0..done {
-      outcomes[to_gaps[index].number] == bid_outcome(to_gaps[index], arrivals)
-    }
-
-    invariant every number, outcome in outcomes {
-      outcome == (old outcomes)[number] or writes.has_number(to_gaps, number)
-    }
-
+  for write in to_gaps {
     outcomes[write.number] = arrivals[write.at].outcome(write.priority, write.at)
   }
 

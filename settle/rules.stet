@@ -134,11 +134,5 @@ pub proof fn moves_change_no_item<T: Owned + Copy, Amount: Owned + Copy>(
   require round.is_valid()
   claim if round.writes.size == 0 and round.additions.size == 0 {
     identical(round.unmoved(merge), round.cells)
-  } by {
-    prove every at, cell in round.cells {
-      writes.top_of(round.writes, at) is none and round.entry(at) is :applied
-    }
-
-    prove every at, cell in round.cells { identical(round.summed(at, merge).item, cell) }
   }
 }

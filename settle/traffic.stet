@@ -237,12 +237,6 @@ pub proof fn an_item_chooses_one_step(traffic: Traffic) {
       }
     }
   }
-
-  prove every step: Step {
-    if traffic.is_chosen(step) {
-      traffic.is_asked(step) and traffic.departure(step) is :applied
-    }
-  }
 }
 
 pub spec fn Traffic.are_chosen(self, targets: [Size?]) -> Bool {
@@ -262,7 +256,6 @@ pub proof fn found_loops_rotate(traffic: Traffic, targets: [Size?], in_loop: [Bo
   }
 
   prove traffic.are_loops(in_loop)
-  prove every at: Size { is_marked(in_loop, at) == traffic.is_in_loop(at) }
   prove every step: Step {
     if traffic.is_chosen(step) and is_marked(in_loop, step.from) {
       is_marked(in_loop, step.to) and traffic.has_won(step)
@@ -270,13 +263,12 @@ pub proof fn found_loops_rotate(traffic: Traffic, targets: [Size?], in_loop: [Bo
   } by {
     chains.loops_are_closed(targets, in_loop)
     an_item_chooses_one_step(traffic)
-    prove is_marked(in_loop, step.to) and traffic.has_item(step.to)
     prove every rival: Step {
       if traffic.is_arriving(rival) and rival.to == step.to { rival == step }
     }
   }
 
-  prove traffic.can_all_go(in_loop) by { chains.loops_are_closed(targets, in_loop) }
+  prove traffic.can_all_go(in_loop)
 }
 
 pub spec fn Traffic.do_loops_rotate(self) -> Bool {

@@ -229,8 +229,6 @@ pub proof fn filter_keeps_top<T: Owned>(writes: [Write<T>], keep: fn(Write<T>) -
 
   claim identical(top_of(writes.filter(keep), at), top_of(writes, at))
 
-  prove top_priority(writes.filter(keep), at) == top_priority(writes, at)
-
   if top_priority(writes, at) is some(top) {
     groups.filter_keeps_picks(writes, keep, write => value_at(write, at, top))
     prove has_clear(writes.filter(keep), at, top) == has_clear(writes, at, top)

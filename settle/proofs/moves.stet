@@ -134,17 +134,6 @@ spec fn has_only_arrivals(traffic: Traffic, to: Size, contest: Contest) -> Bool 
   }
 }
 
-proof fn arrival_is_fair(traffic: Traffic, contest: Contest, step: Step) {
-  require traffic.is_arriving(step), has_only_arrivals(traffic, step.to, contest)
-  require every rival: Step {
-    if traffic.is_arriving(rival) and rival.to == step.to {
-      contest.has_heard(rival.priority, rival.from)
-    }
-  }
-
-  claim contest.outcome(step.priority, step.from) == traffic.arrival(step)
-}
-
 pub spec fn has_bids_of_writes(traffic: Traffic, arrivals: [Contest]) -> Bool {
   arrivals.size == traffic.cells.size and every at, contest in arrivals {
     match contest {
@@ -171,14 +160,6 @@ spec fn are_winners(traffic: Traffic, targets: [Size?]) -> Bool {
 
 pub spec fn are_taken(traffic: Traffic, targets: [Size?]) -> Bool {
   targets.size == traffic.cells.size and rules.lists_just(targets, step => traffic.is_taken(step))
-}
-
-proof fn winners_are_one_to_one<T: Exact>(traffic: Traffic, cells: [T?], wanted: [Size?]) {
-  require traffic.is_in_bounds(), has_items_of(traffic, cells), are_winners(traffic, wanted)
-  claim is_one_to_one(cells, wanted)
-
-  rules.an_item_chooses_one_step(traffic)
-  rules.a_cell_has_one_winner(traffic)
 }
 
 proof fn the_unblocked_are_taken<T: Exact>(

@@ -60,7 +60,6 @@ proof fn gap_writes_hear_their_outcomes<T: Owned + Copy, Amount: Owned + Copy>(
   claim every write in round.writes {
     if round.cell(write.at) is none { bid_outcome(write, arrivals) == gap_outcome(round, write) }
   } by {
-    prove round.traffic().ground(write.at) is :wanted(_)
     if round.traffic().ground(write.at) is :wanted(priority) {
       prove round.traffic().is_arriving(Step { from: write.at, to: write.at, priority })
     }
@@ -104,43 +103,10 @@ proof fn winners_are_the_top<T: Owned + Copy, Amount: Owned + Copy>(
       writes.filter_keeps_top(gap_writes(round), write => gap_outcome(round, write) is :applied, at)
     }
   }
-
-  groups.filter_is_ascending(
-    round.writes,
-    write => round.cell(write.at) is none,
-    write => write.number,
-  )
-  groups.filter_is_ascending(
-    gap_writes(round),
-    write => gap_outcome(round, write) is :applied,
-    write => write.number,
-  )
-  prove every write in winners {
-    is_winner(round, write) and any other in round.writes { identical(other, write) }
-  }
-}
-
-// No cell is won by both a write and a move.
-proof fn no_cell_is_won_twice<T: Owned + Copy, Amount: Owned + Copy>(round: Round<T, Amount>) {
-  require round.traffic().is_in_bounds()
-  claim every step: Step {
-    if round.traffic().is_taken(step) and round.traffic().ground(step.to) is :wanted(_) {
-      round.entry(step.to) is not :applied
-    }
-  } by {
-    traffic.an_item_chooses_one_step(round.traffic())
-    if round.traffic().ground(step.to) is :wanted(priority) {
-      prove round.traffic().is_arriving(Step { from: step.to, to: step.to, priority })
-    }
-  }
 }
 
 proof fn taken_steps_are_sound<T: Exact>(flow: Traffic, cells: [T?], targets: [Size?]) {
   require flow.is_in_bounds(), moves.are_taken(flow, targets), leaves_room(flow, cells)
   claim every at, target in targets { (target is not none) == flow.leaves(at) }
   claim chains.is_one_to_one(cells, targets) and chains.has_room(cells, targets)
-
-  traffic.an_item_chooses_one_step(flow)
-  traffic.a_cell_has_one_winner(flow)
-  traffic.an_item_leaves_by_a_step(flow)
 }
