@@ -170,7 +170,7 @@ pub fn RoundArray.close(edit self) -> ignorable Report {
   claim never panics except [out_of_rounds]
   claim terminates
   claim (old self).proposed().reports_moves(result.outcomes)
-  claim is_exact_change(old @cells, @cells, result.changed)
+  claim @has_listed_changes(old self, result)
   claim if (old self).has_only_moves() { is_permutation(@cells, old @cells) }
 
   @close_merging((edit values) => merging.by_agreement(values))
@@ -185,7 +185,7 @@ pub fn RoundArray.close_combining<T: Owned + Copy + Ordered, Amount: Owned + Cop
   claim never panics except [out_of_rounds]
   claim terminates
   claim (old self).proposed().reports_moves(result.outcomes)
-  claim is_exact_change(old @cells, @cells, result.changed)
+  claim @has_listed_changes(old self, result)
   claim if (old self).has_only_moves() { is_permutation(@cells, old @cells) }
 
   @close_combining_by(item => item, combine)
@@ -201,7 +201,7 @@ pub fn RoundArray.close_combining_by<T: Owned + Copy + Equal, Amount: Owned + Co
   claim never panics except [out_of_rounds]
   claim terminates
   claim (old self).proposed().reports_moves(result.outcomes)
-  claim is_exact_change(old @cells, @cells, result.changed)
+  claim @has_listed_changes(old self, result)
   claim if (old self).has_only_moves() { is_permutation(@cells, old @cells) }
 
   @close_merging((edit values) => merging.by_combining(edit values, key, combine))
@@ -211,7 +211,7 @@ fn RoundArray.close_merging(edit self, merge: fn(edit [T]) -> Merged<T>) -> Repo
   claim never panics except [out_of_rounds]
   claim terminates
   claim @has_closed(old self, result, merge)
-  claim is_exact_change(old @cells, @cells, result.changed)
+  claim @has_listed_changes(old self, result)
   claim if (old self).has_only_moves() { is_permutation(@cells, old @cells) }
 
   (changed, settled) = @open.close(edit @cells, merge)
@@ -253,6 +253,13 @@ spec fn RoundArray.has_added(
   identical(@open.writes(), before.open.writes() + new_writes)
     and @open.moves() == before.open.moves() + new_moves
     and identical(@open.additions(), before.open.additions() + new_additions)
+}
+
+// The report lists the cells that differ. A NaN differs even from itself, so that isn't enough: no
+// cell may be listed unless some proposal took effect on it.
+spec fn RoundArray.has_listed_changes(self, before: RoundArray<T, Amount>, report: Report) -> Bool {
+  is_exact_change(before.cells, @cells, report.changed)
+    and every at in report.changed { before.proposed().acts_on(at, report.outcomes) }
 }
 
 // The round ended by the rules, its moves kept every item, and the next one has no proposals.

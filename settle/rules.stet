@@ -127,6 +127,19 @@ pub spec fn Round.reports_moves(self, outcomes: [Outcome]) -> Bool {
   every move in @moves { outcomes.get(move.number) == @traffic().outcome(move) }
 }
 
+// Some proposal took effect on this cell. A move to its own cell only holds an item in place.
+pub spec fn Round.acts_on(self, at: Int, outcomes: [Outcome]) -> Bool {
+  (any write in @writes { write.at == at and took_effect(outcomes, write.number) })
+    or (any addition in @additions { addition.at == at and took_effect(outcomes, addition.number) })
+    or any move in @moves {
+      (move.from == at) != (move.to == at) and took_effect(outcomes, move.number)
+    }
+}
+
+pub spec fn took_effect(outcomes: [Outcome], number: Int) -> Bool {
+  outcomes.get(number) is some(:applied | :combined)
+}
+
 pub proof fn moves_change_no_item<T: Owned + Copy, Amount: Owned + Copy>(
   round: Round<T, Amount>,
   merge: fn(edit [T]) -> Merged<T>,
