@@ -29,4 +29,4 @@ SPEC.md is a short brief. These were decided without the owner.
 - An addition to an empty cell goes to an item that's written there, but not to one that moves there.
 - An integer refuses its additions only if their whole total doesn't fit. Floats may overflow to infinity.
 - A cell that ends up with an equal item isn't listed as changed.
-- A NaN can be written, but ties with any other write of its priority, even with a combining function, unless that goes by a key which leaves the NaN out. As an amount it's refused. An item with a NaN in it is listed as changed whenever a proposal names its cell.
+- A NaN can be written, but ties with any other write of its priority, even with a combining function, unless that goes by a key which leaves the NaN out. As an amount it's refused. An item with a NaN in it isn't equal to itself, so its cell is listed as changed whenever a proposal takes effect there, even a write of the same item.

@@ -83,7 +83,7 @@ The six steps above are written out as rules in settle/rules.stet and settle/tra
 - The moves that go ahead all go to different cells, and each of those cells is empty or is being vacated.
 - A closed loop rotates whatever presses on it, and a chain of winners with room at its head advances.
 - What becomes of a move or a swap depends only on which ones were proposed, which cells hold items after the clears, and the highest write to each empty cell. It doesn't depend on their order, or on how the cells are numbered.
-- `changed` has exactly the positions whose contents differ, in ascending order.
+- `changed` has the positions whose contents differ by `==`, in ascending order, and never one that no proposal took effect on. A NaN that's written over a NaN counts as a change, and -0.0 over 0.0 doesn't.
 - Closing a round ends, and doesn't panic, unless memory runs out or the array has already closed 2^56 rounds. `stet add` may still count unproved guards and loops, since its count doesn't use claims.
 
 The proofs are checked for items of `Int`, `F64` and `Text`, and for the combining functions that this project passes. A `plus`, key or combining function of your own may still panic or never end.

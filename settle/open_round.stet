@@ -1,6 +1,7 @@
 // Collects a round's proposals, and closes it on just the cells that they name.
 
 import ./additions { Addition, Adds }
+import ./aims
 import ./merging { Merged }
 import ./moves { Move }
 import ./outcomes { Outcome }
@@ -76,6 +77,7 @@ pub fn OpenRound.close(
   claim never panics
   claim terminates
   claim is_exact_change(old cells, cells, result.0)
+  claim every at in result.0 { (old self).on(old cells).acts_on(at, result.1) }
   claim (old self).on(old cells).ends_as(cells, result.1, merge) and @count() == 0
   claim is_permutation(cells, (old self).on(old cells).unmoved(merge))
   claim if (old self).has_only_moves() { is_permutation(cells, old cells) }
@@ -85,9 +87,26 @@ pub fn OpenRound.close(
   spec by_position = @on(cells)
   spec numbering = @numbering()
   proof rules.moves_change_no_item(by_site, merge)
+  spec proposed = @proposals
+
+  // Unless some item has a NaN in it, comparing them is enough to find the changes.
+  aimed = if named.any(cell => cell != cell) { some(aims.of(@proposals)) } else { none }
   outcomes = round.settle(edit named, replace(edit @proposals, Proposals.new()), merge)
   spec settled = named
-  changed = @sites.scatter(named, edit cells)
+  proof aims.reaching_is_acting(proposed, by_site.cells, outcomes)
+  prove every site, cell in named {
+    by_site.acts_on(site, outcomes) or identical(cell, by_site.cells[site])
+  } by {
+    rules.other_cells_are_untouched(by_site, named, outcomes, merge, site)
+  }
+
+  may_differ = match aimed {
+    some(all) => aims.reached(all, outcomes, named.size)
+    none => List.filled(named.size, true)
+  }
+
+  changed = @sites.scatter(named, may_differ, edit cells)
+  proof renumbering.acting_agrees(numbering, by_site, by_position, outcomes)
   proof renumbering.ending_agrees(numbering, by_site, by_position, settled, cells, outcomes, merge)
   @sites.clear()
   (changed, outcomes)

@@ -423,6 +423,18 @@ proof fn reports_agree<T: Owned + Copy, Amount: Owned + Copy>(
   }
 }
 
+pub proof fn acting_agrees<T: Owned + Copy, Amount: Owned + Copy>(
+  map: Numbering,
+  small: Round<T, Amount>,
+  big: Round<T, Amount>,
+  outcomes: [Outcome],
+) {
+  require map.is_same_round(small, big)
+  claim every site, position in map.positions {
+    if small.acts_on(site, outcomes) { big.acts_on(position, outcomes) }
+  }
+}
+
 // Puts the first few of `named` at their positions.
 spec fn Numbering.spread<T: Exact>(self, named: [T], rest: [T], count: Int) -> List<T> {
   require @is_valid(),

@@ -140,6 +140,34 @@ pub spec fn took_effect(outcomes: [Outcome], number: Int) -> Bool {
   outcomes.get(number) is some(:applied | :combined)
 }
 
+// A cell that no proposal took effect on ends the round just as it began.
+pub proof fn other_cells_are_untouched<T: Owned + Copy, Amount: Owned + Copy>(
+  round: Round<T, Amount>,
+  after: [T?],
+  outcomes: [Outcome],
+  merge: fn(edit [T]) -> Merged<T>,
+  at: Size,
+) {
+  require round.ends_as(after, outcomes, merge), at < round.cells.size
+  claim round.acts_on(at, outcomes) or identical(after[at], round.cells[at])
+
+  if round.acts_on(at, outcomes) { return }
+  flow = round.traffic()
+  prove identical(round.written(at, merge).item, round.cells[at])
+  prove identical(round.summed(at, merge).item, round.cells[at])
+  prove every move in flow.moves {
+    if flow.is_exchange(move) and flow.choice(move) is :applied { flow.outcome(move) is :applied }
+  } by {
+    traffic.an_exchange_is_a_loop(flow, move)
+  }
+
+  prove every step: Step {
+    if flow.is_taken(step) { (step.from == at) == (step.to == at) }
+  }
+
+  traffic.an_item_leaves_by_a_step(flow)
+}
+
 pub proof fn moves_change_no_item<T: Owned + Copy, Amount: Owned + Copy>(
   round: Round<T, Amount>,
   merge: fn(edit [T]) -> Merged<T>,

@@ -36,15 +36,25 @@ pub fn Sites.gather<T: Owned + Copy>(self, cells: [T?]) -> List<T?> {
 }
 
 // Puts back what each site holds now, and returns the positions that changed, in ascending order.
-pub fn Sites.scatter<T: Owned + Equal>(
+// It only looks for those among the sites that may differ.
+internal fn Sites.scatter<T: Owned + Equal>(
   self,
   take settled: List<T?>,
+  may_differ: [Bool],
   edit cells: [T?],
 ) -> List<Size> {
   require settled.size == @positions.size and cells.size == @numbers.size
+  proved require may_differ.size == settled.size and every site, position in @positions {
+    may_differ[site] or identical(settled[site], cells[position])
+  }
+
   spec named = @positions.map(position => (old cells)[position])
   claim if is_permutation(old settled, named) { is_permutation(cells, old cells) }
   claim is_exact_change(old cells, cells, result)
+  claim every at in result {
+    @positions.get(@numbers[at]) == at and may_differ[@numbers[at]]
+  }
+
   claim every site, position in @positions { identical(cells[position], (old settled)[site]) }
   claim every at, cell in cells { @positions.has(at) or identical(cell, (old cells)[at]) }
 
@@ -63,6 +73,7 @@ pub fn Sites.scatter<T: Owned + Equal>(
       at < cells.size and @numbers[at] < site and cells[at] != (old cells)[at]
     }
 
+    invariant every at in changed { @positions[@numbers[at]] == at and may_differ[@numbers[at]] }
     invariant every at, now in cells {
       changed.has(at) or now == (old cells)[at] or identical(now, (old cells)[at])
     }
@@ -72,7 +83,7 @@ pub fn Sites.scatter<T: Owned + Equal>(
     }
 
     position = @positions[site]
-    if cell != cells[position] { changed.push(position) }
+    if may_differ[site] and cell != cells[position] { changed.push(position) }
     cells[position] = cell
   }
 

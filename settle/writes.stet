@@ -244,6 +244,7 @@ pub spec fn verdict_on<T: Owned + Copy>(
   opaque
 
   claim if cell is not none { (result.item is none) == (values.size == 0) }
+  claim result.outcome is :applied | :combined or identical(result.item, cell)
 
   if is_cleared and values.size > 0 { return Verdict { item: cell, outcome: :tied } }
   if values.size <= 1 { return Verdict { item: values.first(), outcome: :applied } }

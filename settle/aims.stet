@@ -1,0 +1,65 @@
+// Finds the cells that some proposal took effect on. Only those can have changed, and comparing
+// items isn't enough to tell, since one with a NaN in it differs even from itself.
+
+import ./outcomes { Outcome }
+import ./round { Proposals }
+import ./rules { took_effect }
+
+// The cells that a proposal would alter. Only a move or a swap has two.
+pub data Aim { number: Size, first: Size, second: Size }
+
+// A move to its own cell alters nothing, so it's left out.
+pub fn of<T: Owned + Copy, Amount: Owned + Copy>(proposals: Proposals<T, Amount>) -> List<Aim> {
+  proposals.writes.map(write => Aim { number: write.number, first: write.at, second: write.at })
+    + proposals.additions.map(addition => Aim {
+      number: addition.number,
+      first: addition.at,
+      second: addition.at,
+    })
+    + proposals.moves
+      .filter(move => move.from != move.to)
+      .map(move => Aim { number: move.number, first: move.from, second: move.to })
+}
+
+// Says for each cell whether a proposal took effect on it.
+internal fn reached(aims: [Aim], outcomes: [Outcome], size: Size) -> List<Bool> {
+  proved require are_in_bounds(aims, outcomes.size, size)
+  claim never panics
+  claim result.size == size and every at, mark in result { mark == reaches(aims, outcomes, at) }
+
+  var is_reached = List.filled(size, false)
+  for done, aim in aims {
+    invariant every at, mark in is_reached { mark == reaches(aims[..done], outcomes, at) }
+
+    if outcomes[aim.number] is :applied | :combined {
+      is_reached[aim.first] = true
+      is_reached[aim.second] = true
+    }
+  }
+
+  is_reached
+}
+
+pub spec fn are_in_bounds(aims: [Aim], count: Int, size: Int) -> Bool {
+  every aim in aims {
+    aim.number < count and aim.first < size and aim.second < size
+  }
+}
+
+pub spec fn reaches(aims: [Aim], outcomes: [Outcome], at: Int) -> Bool {
+  any aim in aims {
+    (aim.first == at or aim.second == at) and took_effect(outcomes, aim.number)
+  }
+}
+
+pub proof fn reaching_is_acting<T: Owned + Copy, Amount: Owned + Copy>(
+  proposals: Proposals<T, Amount>,
+  cells: [T?],
+  outcomes: [Outcome],
+) {
+  require proposals.on(cells).is_valid()
+  claim are_in_bounds(of(proposals), proposals.on(cells).count(), cells.size)
+  claim every at in 0..cells.size {
+    reaches(of(proposals), outcomes, at) == proposals.on(cells).acts_on(at, outcomes)
+  }
+}
