@@ -28,9 +28,7 @@ internal fn reached(aims: [Aim], outcomes: [Outcome], size: Size) -> List<Bool> 
   claim result.size == size and every at, mark in result { mark == reaches(aims, outcomes, at) }
 
   var is_reached = List.filled(size, false)
-  for done, aim in aims {
-    invariant every at, mark in is_reached { mark == reaches(aims[..done], outcomes, at) }
-
+  for aim in aims {
     if outcomes[aim.number] is :applied | :combined {
       is_reached[aim.first] = true
       is_reached[aim.second] = true

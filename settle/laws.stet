@@ -37,8 +37,6 @@ pub proof fn applied_moves_arrive<T: Exact>(
   claim identical(after[step.to], before[step.from])
   claim not flow.has_item(step.to) or flow.leaves(step.to)
 
-  if flow.is_exchange(move) { traffic.an_exchange_is_a_loop(flow, move) }
-
   traffic.an_item_chooses_one_step(flow)
 }
 

@@ -199,11 +199,6 @@ fn write_to_gaps<T: Owned + Copy, Amount: Owned + Copy>(
   }
 
   keep_winners(edit to_gaps, arrivals, edit outcomes)
-  proof filter_same(
-    gap_writes(round),
-    write => bid_outcome(write, arrivals) is :applied,
-    write => gap_outcome(round, write) is :applied,
-  )
   proof winners_are_the_top(round, to_gaps)
   prove every write in round.writes {
     is_winner(round, write) or outcomes[write.number] == round.write_outcome(write, merge)

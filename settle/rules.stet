@@ -152,9 +152,12 @@ pub proof fn other_cells_are_untouched<T: Owned + Copy, Amount: Owned + Copy>(
   claim round.acts_on(at, outcomes) or identical(after[at], round.cells[at])
 
   if round.acts_on(at, outcomes) { return }
-  flow = round.traffic()
-  prove identical(round.written(at, merge).item, round.cells[at])
+
+  // Its writes and additions left it alone.
   prove identical(round.summed(at, merge).item, round.cells[at])
+
+  // No move or swap took an item out of it, or brought one in.
+  flow = round.traffic()
   prove every move in flow.moves {
     if flow.is_exchange(move) and flow.choice(move) is :applied { flow.outcome(move) is :applied }
   } by {
@@ -164,8 +167,6 @@ pub proof fn other_cells_are_untouched<T: Owned + Copy, Amount: Owned + Copy>(
   prove every step: Step {
     if flow.is_taken(step) { (step.from == at) == (step.to == at) }
   }
-
-  traffic.an_item_leaves_by_a_step(flow)
 }
 
 pub proof fn moves_change_no_item<T: Owned + Copy, Amount: Owned + Copy>(
