@@ -60,6 +60,14 @@ test "each integer type keeps to its own range" {
   expect has_room(u64(1) << 63, Int.min_value(), Int.max_value())
 }
 
+test "a Size or an i128 can be added to" {
+  var counts = RoundArray<Size>.filled(1, 5), totals = RoundArray<i128>.filled(1, 5)
+  counts.add(0, -2)
+  totals.add(0, -7)
+  expect counts.close().outcomes == [:applied] and counts.get(0) == 3
+  expect totals.close().outcomes == [:applied] and totals.get(0) == -2
+}
+
 test "floats are added with the same rounding in any order" {
   var wide = RoundArray<F64, F64>.filled(1, 0.5), narrow = RoundArray<F32, F32>.filled(1, 0.5)
   for amount in each([1e17, 1.0, -1e17], [1e17, -1e17, 1.0], [1.0, 1e17, -1e17]) {
