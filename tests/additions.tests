@@ -53,11 +53,24 @@ fn has_room<T: Owned + Copy + Equal + Adds<Int>>(item: T, least: Int, most: Int)
   report.outcomes[..4] == [:refused, :applied, :applied, :refused] and report.changed == [1, 2]
 }
 
+// These are all of the language's integer types, and Size.
 test "each integer type keeps to its own range" {
   expect has_room(i8(1), -129, 126) and has_room(u8(1), -1, 254)
   expect has_room(i16(1), -32_769, 32_766) and has_room(u16(1), -1, 65_534)
   expect has_room(i32(0), -(1 << 31), (1 << 31) - 1) and has_room(u32(1), -1, (1 << 32) - 2)
   expect has_room(u64(1) << 63, Int.min_value(), Int.max_value())
+  expect has_room(Int(0), Int.min_value(), Int.max_value())
+  expect has_room<Size>(1, -1, (1 << 56) - 1)
+  expect has_room_at_one_end(i128.max_value() - 5, 5, 1)
+  expect has_room_at_one_end(i128.min_value() + 5, -5, -1)
+}
+
+// No one amount can cross the range of an i128.
+fn has_room_at_one_end(item: i128, room: Int, beyond: Int) -> Bool {
+  var array = RoundArray<i128>.filled(2, item)
+  for at in 0..2 { array.add(at, room) }
+  array.add(1, beyond)
+  array.close().outcomes == [:applied, :refused, :refused] and array.cells == [item + room, item]
 }
 
 test "a Size or an i128 can be added to" {
