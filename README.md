@@ -48,7 +48,7 @@ Each cell is empty or holds one item, of any type that can be copied and compare
 
 Every proposal but `add` takes a `priority`, which is 0 by default, and the highest wins. **If different proposals tie, none of them happens.** To have a winner every time, give them different priorities, such as an id or a random number for each item.
 
-Integers take `Int` amounts. For floats, name the amount's type too, as in `RoundArray<F64, F64>`. To add to a type of your own, give it the trait `Adds`, as `Sheep` has in tests/additions.tests.
+Integers take `Int` amounts. For floats, name the amount's type too, as in `RoundArray<F64, F64>`. To add to a type of your own, even a ranged Int or a Decimal, give it the trait `Adds`, as `Sheep` has in tests/additions.tests.
 
 ## How a round is settled
 1. **Writes change items.** Among a cell's writes and clears, the highest priority wins. A cleared item is gone, and makes room for a move.

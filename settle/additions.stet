@@ -13,6 +13,14 @@ Int is Adds<Int> {
   fn plus(self, amounts: [Int]) -> Int? { Int.of(self + total(amounts)) }
 }
 
+Size is Adds<Int> {
+  fn plus(self, amounts: [Int]) -> Size? { Size.of(self + total(amounts)) }
+}
+
+i128 is Adds<Int> {
+  fn plus(self, amounts: [Int]) -> i128? { @checked_add(total(amounts)) }
+}
+
 i32 is Adds<Int> {
   fn plus(self, amounts: [Int]) -> i32? { i32.of(self + total(amounts)) }
 }
