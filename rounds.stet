@@ -54,11 +54,15 @@ pub type RoundArray<T: Owned + Copy + Equal, Amount: Owned + Copy = Int> {
 
 // Makes an array of empty cells.
 pub fn RoundArray.new(size: Size) -> RoundArray<T, Amount> {
+  claim result.size() == size and every cell in result.cells { cell is none }
+
   RoundArray.of(List.filled(size, none))
 }
 
 // Makes an array with a copy of the item in every cell.
 pub fn RoundArray.filled(size: Size, item: T) -> RoundArray<T, Amount> {
+  claim result.size() == size and every cell in result.cells { identical(cell, some(item)) }
+
   RoundArray.of(List.filled(size, some(item)))
 }
 
@@ -82,6 +86,7 @@ pub fn RoundArray.get(self, at: Int) -> read T? {
 // the item also moves in this round, it's the replacement that arrives.
 pub fn RoundArray.write(edit self, at: Int, take item: T, priority: Int = 0) -> ignorable Ticket {
   require 0 <= at < @cells.size
+  claim result.round == @round
   claim @has_added_write(old self, Write {
     number: result.number,
     at,
@@ -95,6 +100,7 @@ pub fn RoundArray.write(edit self, at: Int, take item: T, priority: Int = 0) -> 
 // Proposes to empty a cell. It competes just as a write does, and makes room for a move.
 pub fn RoundArray.clear(edit self, at: Int, priority: Int = 0) -> ignorable Ticket {
   require 0 <= at < @cells.size
+  claim result.round == @round
   claim @has_added_write(old self, Write { number: result.number, at, value: none, priority })
 
   @propose_write(at, none, priority)
@@ -107,6 +113,7 @@ pub fn RoundArray.add<T: Owned + Copy + Equal + Adds<Amount>, Amount: Owned + Co
   take amount: Amount,
 ) -> ignorable Ticket {
   require 0 <= at < @cells.size
+  claim result.round == @round
   claim @has_added_addition(old self, Addition { number: result.number, at, amount: old amount })
 
   ticket = @next_ticket()
@@ -118,6 +125,7 @@ pub fn RoundArray.add<T: Owned + Copy + Equal + Adds<Amount>, Amount: Owned + Co
 // round.
 pub fn RoundArray.move(edit self, from: Int, to: Int, priority: Int = 0) -> ignorable Ticket {
   require 0 <= from < @cells.size, 0 <= to < @cells.size
+  claim result.round == @round
   claim @has_added_move(old self, Move {
     number: result.number,
     from,
@@ -133,6 +141,7 @@ pub fn RoundArray.move(edit self, from: Int, to: Int, priority: Int = 0) -> igno
 // is empty, this is the same as a move into that one.
 pub fn RoundArray.swap(edit self, a: Int, b: Int, priority: Int = 0) -> ignorable Ticket {
   require 0 <= a < @cells.size, 0 <= b < @cells.size
+  claim result.round == @round
   claim @has_added_move(old self, Move {
     number: result.number,
     from: a,
