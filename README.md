@@ -48,13 +48,15 @@ Each cell is empty or holds one item, of any type that can be copied and compare
 
 Every proposal but `add` takes a `priority`, which is 0 by default, and the highest wins. **If different proposals tie, none of them happens.** To have a winner every time, give them different priorities, such as an id or a random number for each item.
 
+**Order can show if tied writes are `==` but not the same,** as 0.0 and -0.0 are, or two Sets that were filled in different orders. `close` keeps the first of them, and a combining function gets them as they came. If that matters, make them the same before you write them, or use a key that tells them apart, as in `close_combining_by(x => (x, x.bits()), f)`.
+
 Integers take `Int` amounts. For floats, name the amount's type too, as in `RoundArray<F64, F64>`. To add to a type of your own, even a ranged Int or a Decimal, give it the trait `Adds`, as `Sheep` has in tests/additions.tests.
 
 ## How a round is settled
 1. **Writes change items.** Among a cell's writes and clears, the highest priority wins. A cleared item is gone, and makes room for a move.
 2. **Each item picks one way to go,** by the priority of its moves and swaps. A swap has to win both of its items.
 3. **Closed loops rotate,** and a swap is a loop of two. A move into a loop from outside is blocked.
-4. **Each other cell picks one arrival,** by priority. Writes to an empty cell compete here with the moves into it.
+4. **Each other cell picks one arrival,** by priority. Writes to an empty cell compete here with the moves into it, and so do clears of it.
 5. **Blocked chains are cancelled.** A move into a cell whose item stays is blocked, and so is each move behind it.
 6. **Additions are applied, and the items move,** taking their writes and additions with them.
 
@@ -70,7 +72,7 @@ A proposal that loses gets no second try, and its runner-up doesn't take its pla
 | `:no_item` | There was no item to move or add to. |
 | `:refused` | The item couldn't take the round's additions, as when their total overflows. None of them was applied. |
 
-A round takes time and memory for its proposals, and not for the size of the array. A million proposals take about 0.1 s, or 0.3 s if they're moves to random cells (test/large.stet). Closing copies each item that a proposal names, so keep a large one in a `Frozen`.
+A round takes time and memory for its proposals, and not for the size of the array. A million proposals take about 0.1 s, or 0.3 s if they're moves to random cells (test/large.stet). Closing copies and compares each item that a proposal names. Keeping a large one in a `Frozen` saves the copy.
 
 ## What's proved
 The six steps above are written out as rules in settle/rules.stet and settle/traffic.stet. Closing any round, of any size and any mix of proposals, is proved to give exactly the cells and outcomes that those rules do.

@@ -2,7 +2,8 @@
 //
 // Each cell is empty or holds one item. Proposing something changes nothing that can be read.
 // Closing the round settles all of its proposals together, and the order in which they were made
-// has no effect on the result.
+// has no effect on the result, unless tied values are equal but can be told apart, as 0.0 and -0.0
+// can.
 
 pub module
 
@@ -97,7 +98,8 @@ pub fn RoundArray.write(edit self, at: Int, take item: T, priority: Int = 0) -> 
   @propose_write(at, some(item), priority)
 }
 
-// Proposes to empty a cell. It competes just as a write does, and makes room for a move.
+// Proposes to empty a cell. It competes just as a write does. Clearing an item makes room for a
+// move, but clearing a cell that's already empty keeps out any move that doesn't outrank it.
 pub fn RoundArray.clear(edit self, at: Int, priority: Int = 0) -> ignorable Ticket {
   require 0 <= at < @cells.size
   claim result.round == @round

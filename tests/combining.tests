@@ -1,3 +1,4 @@
+import math
 import rounds { RoundArray }
 
 test "writes that tie are combined, without the old item or those that were outranked" {
@@ -28,6 +29,14 @@ test "floats are combined with the same rounding in any order" {
 
   array.close_combining((a, b) => a + b)
   expect array.get(0) == 0.0
+}
+
+// This is the key that README.md recommends, since `==` and `<` take the two zeros for one.
+test "a key with a float's bits keeps the order of 0.0 and -0.0 out of the result" {
+  var array = RoundArray<F64>.new(1)
+  for value in each([0.0, -0.0], [-0.0, 0.0]) { array.write(0, value) }
+  report = array.close_combining_by(x => (x, x.bits()), (a, b) => a.atan2(b))
+  expect report.outcomes == [:combined, :combined] and array.get(0) == math.pi
 }
 
 test "a NaN has no place in the order, so it ties" {

@@ -127,6 +127,15 @@ test "a cleared item makes room, and can't get away" {
   expect array.close().outcomes == [:applied, :applied, :no_item] and letters(array) == ".a."
 }
 
+test "a clear of a cell that's already empty only lets in a move with a higher priority" {
+  (priority, after) = each((-1, ".a"), (0, "a."), (1, "a."))
+  var array = row("a.")
+  array.move(0, 1)
+  array.clear(1, priority)
+  array.close()
+  expect letters(array) == after
+}
+
 test "a write and a move compete for an empty cell" {
   (priority, after) = each((-1, ".a"), (0, "a."), (1, "ax"))
   var array = row("a.")
