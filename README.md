@@ -75,10 +75,10 @@ A proposal that loses gets no second try, and its runner-up doesn't take its pla
 A round takes time and memory for its proposals, and not for the size of the array. A million proposals take about 0.1 s, or 0.3 s if they're moves to random cells (test/large.stet). Closing copies and compares each item that a proposal names. Keeping a large one in a `Frozen` saves the copy.
 
 ## What's proved
-The six steps above are written out as rules in settle/rules.stet and settle/traffic.stet. Closing any round, of any size and any mix of proposals, is proved to give exactly the cells and outcomes that those rules do.
+The six steps above are written out as rules in settle/rules.stet and settle/traffic.stet. The function that all three ways to close call is proved to follow those rules, for a round of any size and any mix of proposals.
 
 - No proposal changes what can be read. Only closing the round does.
-- Each proposal is recorded with the positions, value and priority that you gave, and the next round starts with none.
+- A new array has the cells that you asked for. Each proposal is recorded with the positions, value and priority that you gave, and the next round starts with none.
 - The moves that go ahead deliver their items, with their writes and additions. Any other cell keeps its own item, or is empty if that has left.
 - If a move is reported as applied, its item is at its target, and so are both items of an applied swap. An item that isn't cleared, and that no applied move or swap asked for, is still in its cell.
 - Moves never duplicate or destroy an item. A round ends with exactly the items that its writes, clears and additions left, and any number of rounds of only moves and swaps keep the items that they began with.
@@ -86,13 +86,15 @@ The six steps above are written out as rules in settle/rules.stet and settle/tra
 - A closed loop rotates whatever presses on it, and a chain of winners with room at its head advances.
 - What becomes of a move or a swap depends only on which ones were proposed, which cells hold items after the clears, and the highest write to each empty cell. It doesn't depend on their order, or on how the cells are numbered.
 - `changed` has the positions whose contents differ by `==`, in ascending order, and never one that no proposal took effect on. A NaN that's written over a NaN counts as a change, and -0.0 over 0.0 doesn't.
-- Closing a round ends, and doesn't panic, unless memory runs out or the array has already closed 2^56 rounds. `stet add` may still count unproved guards and loops, since its count doesn't use claims.
+- Closing a round ends, and doesn't panic, unless memory runs out or the array has already closed 2^56 rounds. `stet add` still counts unproved guards and loops, and a program that says `must not panic` can't use the package.
 
 The proofs are checked for items of `Int`, `F64` and `Text`, and for the combining functions that this project passes. A `plus`, key or combining function of your own may still panic or never end.
 
 ## What's only tested
-The proofs say which tied writes are merged, which amounts reach an item, and where the answers go. They stop at the merging and summing themselves. So it's only tested that tied writes agree or are folded from the least to the greatest, that amounts are sorted and totalled, and that **what writes and additions leave doesn't depend on their order**. NOTES.md has the one known exception, for items that are equal but can be told apart.
+The proofs say which tied writes are merged, which amounts reach an item, and where the answers go. They stop at the merging and summing themselves. So it's only tested that tied writes agree or are folded from the least to the greatest, that amounts are sorted and totalled, and that **what writes and additions leave doesn't depend on their order**. The one known exception is above, for values that are `==` but not the same.
+
+The three public ways to close are one line each. Their own claims cover the outcomes of moves and swaps, `changed`, ending without a panic, and keeping every item in a round of only moves and swaps. That they pass on the rest of the proved result is only tested.
 
 The tests compare rounds of up to 68 cells with a plain model, with priorities from all over Int's range, as well as 10,000 rounds that cover four cells with a move each. They shuffle rounds of up to about 1,000 floats or texts and compare every bit. Speed is only measured.
 
-Positions, and that a ticket is from its report's round, are checked at run time. Nothing checks that a ticket is from the same array.
+Positions, and that a ticket is from its report's round, are checked at run time. Nothing checks that a ticket is from the same array, and one that isn't may give another proposal's outcome.
