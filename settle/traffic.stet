@@ -287,3 +287,39 @@ pub proof fn an_exchange_is_a_loop(traffic: Traffic, move: Move) {
   prove traffic.are_loops(marks)
   prove is_marked(marks, move.from) and is_marked(marks, move.to)
 }
+
+// Each cell of a loop has an item that goes on to the next.
+pub proof fn a_loop_has_no_gap(traffic: Traffic, at: Size) {
+  require traffic.is_in_bounds(), not traffic.has_item(at)
+  claim not traffic.is_in_loop(at)
+
+  an_item_chooses_one_step(traffic)
+  cells = range_list(0, traffic.cells.size)
+  targets = cells.map(from => traffic.chosen_target(from))
+  prove traffic.are_chosen(targets)
+  prove every marks: List<Bool> {
+    if traffic.are_loops(marks) { not is_marked(marks, at) }
+  } by {
+    fitted = cells.map(cell => is_marked(marks, cell))
+    prove chains.are_loops(targets, fitted)
+    chains.loops_are_closed(targets, fitted)
+  }
+}
+
+spec fn Traffic.chosen_target(self, from: Int) -> Size? {
+  opaque
+
+  claim every step: Step {
+    if @is_chosen(step) and step.from == from { result is not none }
+  }
+
+  claim if result is some(to) {
+    any step: Step { @is_chosen(step) and step.from == from and step.to == to }
+  }
+
+  if @moves.first_where(move => move.from == from and @is_chosen(forth(move))) is some(found) {
+    return found.to
+  }
+
+  @moves.first_where(move => move.to == from and @is_chosen(back(move)))?.from
+}

@@ -97,6 +97,55 @@ test "renumbering the cells gives none of them an advantage" (seed: u64, combine
   }
 }
 
+fn is_write_or_clear(proposal: Proposal, at: Int) -> Bool {
+  proposal.at == at and proposal.action is :write(_) | :clear
+}
+
+// The clear is only just high enough to win, so the moves into its cell fall on both sides of it.
+fn add_winning_clear(edit rng: random.Rng, edit proposals: List<Proposal>, at: Int) {
+  rivals = proposals.filter(other => other.at == at and other.action is :write(_))
+  priority = rivals.map(write => write.priority + 1).max() else (rng.below(5) - 2)
+  proposals.insert(rng.below(proposals.size + 1), Proposal { at, action: :clear, priority })
+}
+
+test "if a clear wins a cell, it doesn't matter whether that held an item" (
+  seed: u64,
+  combines: Bool,
+) {
+  var rng = random.new(seed)
+  for _ in 0..20 {
+    var cells = random_cells(edit rng), proposals = random_proposals(edit rng, cells.size)
+    at = rng.below(cells.size)
+    add_winning_clear(edit rng, edit proposals, at)
+    cells[at] = 99
+    from_full = played(cells, proposals, combines)
+    cells[at] = none
+    from_empty = played(cells, proposals, combines)
+    expect from_empty.cells == from_full.cells and from_empty.outcomes == from_full.outcomes
+  }
+}
+
+test "a cell that a clear wins is as free as an empty one that nobody writes to" (
+  seed: u64,
+  combines: Bool,
+) {
+  var rng = random.new(seed)
+  for _ in 0..20 {
+    var cells = random_cells(edit rng), proposals = random_proposals(edit rng, cells.size)
+    at = rng.below(cells.size)
+    add_winning_clear(edit rng, edit proposals, at)
+    cleared = played(cells, proposals, combines)
+
+    cells[at] = none
+    others = List
+      .filled_by(proposals.size, index => index)
+      .filter(index => not is_write_or_clear(proposals[index], at))
+    free = played(cells, others.map(index => proposals[index]), combines)
+    expect cleared.cells == free.cells
+    expect others.map(index => cleared.outcomes[index]) == free.outcomes
+  }
+}
+
 // Each of four cells is empty, stays, or asks to move to any cell with either of two priorities.
 test "in every small round of moves, items are kept and only go where they asked" {
   set_time_limit(120s)
