@@ -8,8 +8,7 @@ SPEC.md is a short brief. These were decided without the owner.
 3. **What if an item is written to and moved in one round?** The write or addition changes the item, and the move then carries it. If the write stayed with the cell, the item would be copied whenever it moved, and overwritten whenever it was blocked.
 4. **Can a move from outside break a closed loop?** No, whatever its priority. It could only get in if the loop turned, so letting it win would stop everyone, itself included.
 5. **Should tied values that are `==` be told apart?** They aren't, and this breaks the spec's rule that order never matters. Of 0.0 and -0.0, or two Sets or Maps with their entries in different orders, `close` keeps the one that was submitted first. A combining function or a `plus` gets them as they were submitted, so its answer can differ outright: `atan2` gives π or 0. The alternative is a trait that compares items part by part. That needs an experimental feature of Stet, callers' generic code would have to name it, and it couldn't see into a record with private fields until that opted in.
-6. **Should clearing an empty cell keep a move out?** It does, as a write would, unless the move outranks it. So if you clear an exit in every round at the movers' priority, nobody ever reaches it. The alternative is that a clear always makes room, and then an empty cell can't be held by one.
-7. **Should a ticket from another array be refused?** It isn't, if that array is in the same round: you get some other proposal's outcome, with no warning. To tell arrays apart, each would need an id from its caller or from a source of random numbers.
+6. **Should a ticket from another array be refused?** It isn't, if that array is in the same round: you get some other proposal's outcome, with no warning. To tell arrays apart, each would need an id from its caller or from a source of random numbers.
 
 ## Rules that must always hold
 1. Until I close the round, I read exactly what the last round left.
@@ -19,9 +18,11 @@ SPEC.md is a short brief. These were decided without the owner.
 5. A move isn't cancelled without a reason: a chain with room at its head advances, and a closed loop rotates.
 6. No cell has an advantage because of its position. Priority or my combining function settles a collision.
 7. The report is true: it lists exactly the positions that changed, and says what became of each proposal.
+8. A clear that wins always makes room. If one wins a cell, the round leaves the same cells and gives the same outcomes, whether or not that cell held an item.
 
 ## Other rules
 - Proposals that share the highest priority and ask for the same thing all succeed, and happen once. With a combining function, equal writes are each counted.
+- A clear wins if it outranks every write to its cell and no clear outranks it, so several may win together. It's applied whatever moves in, and the cell's writes and lower clears keep nothing out. So a clear can't hold a cell empty.
 - A clear and a write that share the highest priority are tied, even with a combining function. Moves are never combined.
 - The combining function gets only the tied writes, and not the item that they replace.
 - A swap with one empty cell is a move into that cell, and a swap of two empty cells has no item.

@@ -53,10 +53,10 @@ Every proposal but `add` takes a `priority`, which is 0 by default, and the high
 Integers take `Int` amounts. For floats, name the amount's type too, as in `RoundArray<F64, F64>`. To add to a type of your own, even a ranged Int or a Decimal, give it the trait `Adds`, as `Sheep` has in tests/additions.tests.
 
 ## How a round is settled
-1. **Writes change items.** Among a cell's writes and clears, the highest priority wins. A cleared item is gone, and makes room for a move.
+1. **Writes change items.** Among a cell's writes and clears, the highest priority wins. **A clear that wins always makes room,** for a move of any priority, whether or not the cell held an item. It wins if it has the highest priority and no write shares that.
 2. **Each item picks one way to go,** by the priority of its moves and swaps. A swap has to win both of its items.
 3. **Closed loops rotate,** and a swap is a loop of two. A move into a loop from outside is blocked.
-4. **Each other cell picks one arrival,** by priority. Writes to an empty cell compete here with the moves into it, and so do clears of it.
+4. **Each other cell picks one arrival,** by priority. Writes to an empty cell compete here with the moves into it, along with any clear that ties with them. If a clear has won the cell, the moves into it compete only with each other.
 5. **Blocked chains are cancelled.** A move into a cell whose item stays is blocked, and so is each move behind it.
 6. **Additions are applied, and the items move,** taking their writes and additions with them.
 
@@ -84,7 +84,8 @@ The six steps above are written out as rules in settle/rules.stet and settle/tra
 - Moves never duplicate or destroy an item. A round ends with exactly the items that its writes, clears and additions left, and any number of rounds of only moves and swaps keep the items that they began with.
 - The moves that go ahead all go to different cells, and each of those cells is empty or is being vacated.
 - A closed loop rotates whatever presses on it, and a chain of winners with room at its head advances.
-- What becomes of a move or a swap depends only on which ones were proposed, which cells hold items after the clears, and the highest write to each empty cell. It doesn't depend on their order, or on how the cells are numbered.
+- A clear that wins is applied, and its cell's writes and lower clears are outranked. Only another move or swap can then keep an item out of that cell. The round leaves the same cells and gives the same outcomes, whether or not the cell held an item.
+- What becomes of a move or a swap depends only on which ones were proposed, which cells hold items after the clears, and the highest write to each empty cell that no clear wins. It doesn't depend on their order, or on how the cells are numbered.
 - `changed` has the positions whose contents differ by `==`, in ascending order, and never one that no proposal took effect on. A NaN that's written over a NaN counts as a change, and -0.0 over 0.0 doesn't.
 - Closing a round ends, and doesn't panic, unless memory runs out or the array has already closed 2^56 rounds. `stet add` still counts unproved guards and loops, and a program that says `must not panic` can't use the package.
 

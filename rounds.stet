@@ -98,8 +98,8 @@ pub fn RoundArray.write(edit self, at: Int, take item: T, priority: Int = 0) -> 
   @propose_write(at, some(item), priority)
 }
 
-// Proposes to empty a cell. It competes just as a write does. Clearing an item makes room for a
-// move, but clearing a cell that's already empty keeps out any move that doesn't outrank it.
+// Proposes to empty a cell. The highest clears win if they outrank every write to that cell. They
+// then make room for a move of any priority, whether or not the cell held an item.
 pub fn RoundArray.clear(edit self, at: Int, priority: Int = 0) -> ignorable Ticket {
   require 0 <= at < @cells.size
   claim result.round == @round

@@ -61,9 +61,18 @@ internal fn settle<T: Owned + Copy, Amount: Owned + Copy>(
     proof_only(round),
   )
   var arrivals = bid_for_gaps<T, Amount>(to_gaps, cells.size, proof_only(round))
+  is_cleared = make_room<T, Amount>(to_gaps, edit arrivals, proof_only(round))
   targets =
     moves.settle(cells, proposals.moves, edit arrivals, edit outcomes, proof_only(round.traffic()))
-  write_to_gaps<T, Amount>(edit cells, to_gaps, arrivals, merge, edit outcomes, proof_only(round))
+  write_to_gaps<T, Amount>(
+    edit cells,
+    to_gaps,
+    arrivals,
+    is_cleared,
+    merge,
+    edit outcomes,
+    proof_only(round),
+  )
 
   // Nothing has moved yet, so each addition reaches the item that it was meant for.
   additions.settle(edit cells, take proposals.additions, proposals.adder, edit outcomes)
@@ -123,8 +132,8 @@ fn write_to_items<T: Owned + Copy, Amount: Owned + Copy>(
   to_gaps
 }
 
-// A write to an empty cell does compete with moves. It bids with that cell's own position, which no
-// move comes from.
+// A write of an item to an empty cell does compete with moves. It bids with that cell's own
+// position, which no move comes from.
 fn bid_for_gaps<T: Owned + Copy, Amount: Owned + Copy>(
   to_gaps: [Write<T>],
   size: Size,
@@ -134,38 +143,82 @@ fn bid_for_gaps<T: Owned + Copy, Amount: Owned + Copy>(
     and size == round.cells.size
     and identical(to_gaps, gap_writes(round))
   claim never panics
-  claim moves.has_bids_of_writes(round.traffic(), result)
+  claim result.size == size and are_bids_of_items(to_gaps, result)
 
   var arrivals = List.filled(size, Contest.open)
   for done, write in to_gaps {
-    invariant every at, contest in arrivals {
-      match contest {
-        :open => true
-        :won(top, choice) => choice == at
-          and any other in to_gaps { other.at == at and other.priority == top }
-        :tied(_) => false
-      }
-    }
+    invariant every at, contest in arrivals { has_only_items(to_gaps, at, contest) }
+    invariant every index in 0..done { has_bid(to_gaps[index], arrivals) }
 
-    invariant every index in 0..done {
-      arrivals[to_gaps[index].at].has_heard(to_gaps[index].priority, to_gaps[index].at)
-    }
-
-    arrivals[write.at].bid(write.priority, write.at)
-  }
-
-  prove every write in round.writes {
-    round.cell(write.at) is not none or arrivals[write.at].has_heard(write.priority, write.at)
+    if write.value is not none { arrivals[write.at].bid(write.priority, write.at) }
   }
 
   arrivals
 }
 
-// Settles the writes to the empty cells that no move has won or tied for.
+// A clear that outranks every write to an empty cell leaves it open to the moves. This says for
+// each cell whether that happened.
+fn make_room<T: Owned + Copy, Amount: Owned + Copy>(
+  to_gaps: [Write<T>],
+  edit arrivals: [Contest],
+  round: ProofOnly<Round<T, Amount>>,
+) -> List<Bool> {
+  proved require round.is_valid() and identical(to_gaps, gap_writes(round))
+  proved require arrivals.size == round.cells.size and are_bids_of_items(to_gaps, arrivals)
+  claim never panics
+  claim moves.has_bids_of_writes(round.traffic(), arrivals) and are_cleared_gaps(round, result)
+
+  var is_cleared = List.filled(arrivals.size, false)
+  for done, write in to_gaps {
+    invariant is_cleared.size == arrivals.size
+    invariant every at, contest in arrivals {
+      contest == if is_cleared[at] { Contest.open } else { (old arrivals)[at] }
+    }
+
+    invariant every at, mark in is_cleared {
+      mark == any index in 0..done {
+        to_gaps[index].at == at and is_clear_above(to_gaps[index], (old arrivals)[at])
+      }
+    }
+
+    if is_clear_above(write, arrivals[write.at]) {
+      arrivals[write.at] = :open
+      is_cleared[write.at] = true
+    }
+  }
+
+  prove every write in to_gaps {
+    round.cell(write.at) is none and any other in round.writes { identical(other, write) }
+  }
+
+  prove every write in round.writes {
+    round.cell(write.at) is not none or any other in to_gaps { identical(other, write) }
+  }
+
+  prove every at, contest in arrivals {
+    is_cleared[at] == is_cleared_gap(round, at)
+      and if round.ground(at) is :wanted(priority) {
+        contest == :won(priority, at)
+      } else {
+        contest is :open
+      }
+  } by {
+    writes.top_has_an_item(round.writes, at)
+  }
+
+  is_cleared
+}
+
+fn is_clear_above<T: Owned>(write: Write<T>, contest: Contest) -> Bool {
+  write.value is none and not (contest is :won(top, _) and top >= write.priority)
+}
+
+// Settles the writes to each empty cell, unless a move has beaten them or tied with them.
 fn write_to_gaps<T: Owned + Copy, Amount: Owned + Copy>(
   edit cells: [T?],
   take to_gaps: List<Write<T>>,
   arrivals: [Contest],
+  is_cleared: [Bool],
   merge: fn(edit [T]) -> Merged<T>,
   edit outcomes: [Outcome],
   round: ProofOnly<Round<T, Amount>>,
@@ -176,6 +229,7 @@ fn write_to_gaps<T: Owned + Copy, Amount: Owned + Copy>(
   proved require moves.has_items_of(round.traffic(), cells)
     and are_items_written(round, cells, outcomes, merge)
   proved require arrivals.size == cells.size and moves.has_all_bids(round.traffic(), arrivals)
+  proved require are_cleared_gaps(round, is_cleared)
   claim never panics
   claim every at, cell in cells { identical(cell, round.written(at, merge).item) }
   claim every write in round.writes { outcomes[write.number] == round.write_outcome(write, merge) }
@@ -185,7 +239,7 @@ fn write_to_gaps<T: Owned + Copy, Amount: Owned + Copy>(
 
   claim leaves_room(round.traffic(), cells)
 
-  proof gap_writes_hear_their_outcomes(round, arrivals)
+  proof gap_writes_hear_their_outcomes(round, arrivals, is_cleared)
   prove every write in to_gaps {
     round.cell(write.at) is none and any other in round.writes { identical(other, write) }
   }
@@ -198,7 +252,7 @@ fn write_to_gaps<T: Owned + Copy, Amount: Owned + Copy>(
     }
   }
 
-  keep_winners(edit to_gaps, arrivals, edit outcomes)
+  keep_winners(edit to_gaps, arrivals, is_cleared, edit outcomes)
   proof winners_are_the_top(round, to_gaps)
   prove every write in round.writes {
     is_winner(round, write) or outcomes[write.number] == round.write_outcome(write, merge)
@@ -207,26 +261,39 @@ fn write_to_gaps<T: Owned + Copy, Amount: Owned + Copy>(
   writes.settle(edit cells, to_gaps, merge, edit outcomes)
 }
 
-// Records the outcome of each write's bid for its cell, and keeps only those that won.
+// Records how each write fared against the moves, and keeps only those that won. The writes to a
+// cleared cell never met the moves, so they're all kept, to be settled among themselves.
 fn keep_winners<T: Owned>(
   edit to_gaps: List<Write<T>>,
   arrivals: [Contest],
+  is_cleared: [Bool],
   edit outcomes: [Outcome],
 ) {
   proved require groups.is_ascending(to_gaps, write => write.number)
+  proved require is_cleared.size == arrivals.size
   proved require every write in to_gaps {
     write.at < arrivals.size and write.number < outcomes.size
   }
 
   claim never panics
-  claim identical(to_gaps, (old to_gaps).filter(write => bid_outcome(write, arrivals) is :applied))
-  claim every write in old to_gaps { outcomes[write.number] == bid_outcome(write, arrivals) }
+  claim identical(
+    to_gaps,
+    (old to_gaps).filter(write => bid_outcome(write, arrivals, is_cleared) is :applied),
+  )
+  claim every write in old to_gaps {
+    outcomes[write.number] == bid_outcome(write, arrivals, is_cleared)
+  }
+
   claim every number, outcome in outcomes {
     outcome == (old outcomes)[number] or writes.has_number(old to_gaps, number)
   }
 
   for write in to_gaps {
-    outcomes[write.number] = arrivals[write.at].outcome(write.priority, write.at)
+    outcomes[write.number] = if is_cleared[write.at] {
+      :applied
+    } else {
+      arrivals[write.at].outcome(write.priority, write.at)
+    }
   }
 
   to_gaps.retain(write => outcomes[write.number] is :applied)

@@ -46,11 +46,12 @@ pub spec fn Round.cell(self, at: Int) -> T? {
   if 0 <= at < @cells.size { @cells[at] } else { none }
 }
 
-// A cleared item is gone before the moves are settled, and a new one has to compete with them.
+// A clear that wins makes room for the moves, whatever the cell held. A new item has to compete
+// with them.
 pub spec fn Round.ground(self, at: Int) -> Ground {
   top = writes.top_of(@writes, at) else return if @cell(at) is none { :empty } else { :occupied }
-  if @cell(at) is none { return :wanted(top.priority) }
-  if top.values.size == 0 { :empty } else { :occupied }
+  if top.values.size == 0 { return :empty }
+  if @cell(at) is none { :wanted(top.priority) } else { :occupied }
 }
 
 pub spec fn Round.traffic(self) -> Traffic {
@@ -62,7 +63,7 @@ pub spec fn Round.traffic(self) -> Traffic {
   Traffic { cells: range_list(0, @cells.size).map(at => @ground(at)), moves: @moves }
 }
 
-// How a cell's highest writes fare against the moves into it. They only meet if it's empty.
+// How a cell's highest writes fare against the moves into it. They only meet if it's wanted.
 pub spec fn Round.entry(self, at: Size) -> Outcome {
   :wanted(priority) = @traffic().ground(at) else return :applied
   @traffic().arrival(Step { from: at, to: at, priority })

@@ -5,7 +5,8 @@ import ./chains { is_marked }
 import ./moves { Move }
 import ./outcomes { Outcome }
 
-// A cell, as the moves find it. One that's wanted is empty, and has writes of up to this priority.
+// A cell, as the moves find it. One that's wanted is empty, and an item is written to it at this
+// priority, which none of its other writes or clears outranks.
 pub type Ground = occupied | empty | wanted(Int)
 
 pub spec data Traffic { cells: List<Ground>, moves: List<Move> }
@@ -107,7 +108,7 @@ pub spec fn Traffic.is_contender(self, step: Step) -> Bool {
   @is_chosen(step) and (@is_in_loop(step.from) or not @is_in_loop(step.to))
 }
 
-// Each cell picks one arrival. A write to an empty cell counts as a step from that same cell.
+// Each cell picks one arrival. A write to a wanted cell counts as a step from that same cell.
 
 pub spec fn Traffic.is_arriving(self, step: Step) -> Bool {
   @is_contender(step) or (step.from == step.to and @ground(step.to) == :wanted(step.priority))

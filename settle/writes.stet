@@ -221,6 +221,14 @@ pub spec fn top_of<T: Owned>(writes: [Write<T>], at: Int) -> Top<T>? {
   }
 }
 
+pub proof fn top_has_an_item<T: Owned>(writes: [Write<T>], at: Int) {
+  claim if top_of(writes, at) is some(top) {
+    (top.values.size > 0) == any write in writes {
+      write.at == at and write.priority == top.priority and write.value is not none
+    }
+  }
+}
+
 // Leaving out other writes doesn't change a cell's highest.
 pub proof fn filter_keeps_top<T: Owned>(writes: [Write<T>], keep: fn(Write<T>) -> Bool, at: Int) {
   require every write in writes {
@@ -244,6 +252,7 @@ pub spec fn verdict_on<T: Owned + Copy>(
   opaque
 
   claim if cell is not none { (result.item is none) == (values.size == 0) }
+  claim if values.size == 0 { result.item is none and result.outcome is :applied }
   claim result.outcome is :applied | :combined or identical(result.item, cell)
 
   if is_cleared and values.size > 0 { return Verdict { item: cell, outcome: :tied } }

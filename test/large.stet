@@ -52,6 +52,16 @@ fn write_everywhere(edit array: RoundArray<Int>) -> Report {
   array.close()
 }
 
+// Every other cell is an empty exit, and the item behind it steps in.
+fn clear_every_exit(edit array: RoundArray<Int>) -> Report {
+  for at in 0..size by 2 {
+    array.move(at, at + 1)
+    array.clear(at + 1)
+  }
+
+  array.close()
+}
+
 fn add_everywhere(edit array: RoundArray<Int>) -> Report {
   for at in 0..size { array.add(at, 1) }
   array.close()
@@ -101,6 +111,18 @@ fn main() {
     (array, _) => array.get(0) == size / 2 - 2,
   )
   measure("a write to every cell", full, write_everywhere, (array, _) => total(array) == -size)
+  measure(
+    "a write to every empty cell",
+    RoundArray.new(size),
+    write_everywhere,
+    (array, _) => total(array) == -size,
+  )
+  measure(
+    "moves into cleared cells",
+    numbered(2),
+    clear_every_exit,
+    (array, report) => report.changed.size == size and total(array) == total(numbered(2)),
+  )
   measure(
     "an addition to every cell",
     full,

@@ -48,10 +48,24 @@ fn World.top_writes(self, at: Int) -> List<Proposal> {
   writes.filter(write => writes.all(other => other.priority <= write.priority))
 }
 
+// Its priority is higher than that of every write to its cell, or the cell has no write.
+fn World.has_winning_clear(self, at: Int) -> Bool {
+  writes = @proposals.filter(other => other.at == at and other.action is :write(_))
+  @proposals.any(clear => {
+    clear.at == at
+      and clear.action is :clear
+      and writes.all(write => write.priority < clear.priority)
+  })
+}
+
+fn World.do_writes_meet_moves(self, at: Int) -> Bool {
+  @cells[at] is none and not @has_winning_clear(at)
+}
+
 fn World.write_outcome(self, write: Proposal) -> Outcome {
   top = @top_writes(write.at)
   if not top.has(write) { return :outranked }
-  if @cells[write.at] is none {
+  if @do_writes_meet_moves(write.at) {
     entering = @chosen.filter(step => step.to == write.at)
     if entering.any(step => step.priority > write.priority) { return :outranked }
     if entering.any(step => step.priority == write.priority) { return :tied }
@@ -138,7 +152,7 @@ fn World.step_outcome(self, step: Step) -> Outcome {
   var rivals = @chosen
     .filter(other => other.to == step.to and other.from != step.from)
     .map(other => other.priority)
-  if @cells[step.to] is none { rivals += @top_writes(step.to).map(write => write.priority) }
+  if @do_writes_meet_moves(step.to) { rivals += @top_writes(step.to).map(write => write.priority) }
   if rivals.any(priority => priority > step.priority) { return :outranked }
   if rivals.has(step.priority) { return :tied }
 

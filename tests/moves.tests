@@ -127,13 +127,12 @@ test "a cleared item makes room, and can't get away" {
   expect array.close().outcomes == [:applied, :applied, :no_item] and letters(array) == ".a."
 }
 
-test "a clear of a cell that's already empty only lets in a move with a higher priority" {
-  (priority, after) = each((-1, ".a"), (0, "a."), (1, "a."))
+test "a clear of a cell that's already empty keeps no move out" {
   var array = row("a.")
   array.move(0, 1)
-  array.clear(1, priority)
+  array.clear(1, priority: each(-1, 0, 1))
   array.close()
-  expect letters(array) == after
+  expect letters(array) == ".a"
 }
 
 test "a write and a move compete for an empty cell" {

@@ -30,7 +30,44 @@ spec fn leaves_room<T: Exact>(flow: Traffic, cells: [T?]) -> Bool {
   }
 }
 
-spec fn bid_outcome<T: Owned>(write: Write<T>, arrivals: [Contest]) -> Outcome {
+// Whatever leads the contest for this cell is a write of an item to it.
+spec fn has_only_items<T: Owned>(to_gaps: [Write<T>], at: Int, contest: Contest) -> Bool {
+  match contest {
+    :open => true
+    :won(top, choice) => choice == at and any write in to_gaps {
+      write.at == at and write.priority == top and write.value is not none
+    }
+    :tied(_) => false
+  }
+}
+
+spec fn has_bid<T: Owned>(write: Write<T>, arrivals: [Contest]) -> Bool {
+  write.at < arrivals.size
+    and (write.value is none or arrivals[write.at].has_heard(write.priority, write.at))
+}
+
+spec fn are_bids_of_items<T: Owned>(to_gaps: [Write<T>], arrivals: [Contest]) -> Bool {
+  (every at, contest in arrivals { has_only_items(to_gaps, at, contest) })
+    and every write in to_gaps { has_bid(write, arrivals) }
+}
+
+// The cell was empty, and a clear has won it.
+spec fn is_cleared_gap<T: Owned + Copy, Amount: Owned + Copy>(
+  round: Round<T, Amount>,
+  at: Int,
+) -> Bool {
+  round.cell(at) is none and writes.top_of(round.writes, at) is some(top) and top.values.size == 0
+}
+
+spec fn are_cleared_gaps<T: Owned + Copy, Amount: Owned + Copy>(
+  round: Round<T, Amount>,
+  marks: [Bool],
+) -> Bool {
+  marks.size == round.cells.size and every at, mark in marks { mark == is_cleared_gap(round, at) }
+}
+
+spec fn bid_outcome<T: Owned>(write: Write<T>, arrivals: [Contest], is_cleared: [Bool]) -> Outcome {
+  if chains.is_marked(is_cleared, write.at) { return :applied }
   (arrivals.get(write.at) else Contest.open).outcome(write.priority, write.at)
 }
 
@@ -38,6 +75,7 @@ spec fn gap_outcome<T: Owned + Copy, Amount: Owned + Copy>(
   round: Round<T, Amount>,
   write: Write<T>,
 ) -> Outcome {
+  if is_cleared_gap(round, write.at) { return :applied }
   if writes.top_priority(round.writes, write.at) == write.priority {
     round.entry(write.at)
   } else {
@@ -55,10 +93,14 @@ spec fn is_winner<T: Owned + Copy, Amount: Owned + Copy>(
 proof fn gap_writes_hear_their_outcomes<T: Owned + Copy, Amount: Owned + Copy>(
   round: Round<T, Amount>,
   arrivals: [Contest],
+  is_cleared: [Bool],
 ) {
   require round.is_valid(), moves.has_all_bids(round.traffic(), arrivals)
+  require are_cleared_gaps(round, is_cleared)
   claim every write in round.writes {
-    if round.cell(write.at) is none { bid_outcome(write, arrivals) == gap_outcome(round, write) }
+    if round.cell(write.at) is none {
+      bid_outcome(write, arrivals, is_cleared) == gap_outcome(round, write)
+    }
   } by {
     if round.traffic().ground(write.at) is :wanted(priority) {
       prove round.traffic().is_arriving(Step { from: write.at, to: write.at, priority })
