@@ -39,6 +39,13 @@ test "a key with a float's bits keeps the order of 0.0 and -0.0 out of the resul
   expect report.outcomes == [:combined, :combined] and array.get(0) == math.pi
 }
 
+test "a key with a Set's members keeps the order of equal Sets out of the result" {
+  var array = RoundArray<Set<Int>>.new(1)
+  for members in each([[1, 2], [2, 1]], [[2, 1], [1, 2]]) { array.write(0, Set.of(members)) }
+  report = array.close_combining_by(set => set.keys(), (a, _) => a)
+  expect report.outcomes == [:combined, :combined] and array.get(0)?.keys() == [1, 2]
+}
+
 test "a NaN has no place in the order, so it ties" {
   var array = RoundArray<F64>.filled(1, 5.0)
   for value in each([0.0 / 0.0, 1.0], [1.0, 0.0 / 0.0]) { array.write(0, value) }

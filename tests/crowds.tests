@@ -15,7 +15,7 @@ fn random_priorities(edit rng: random.Rng) -> List<Int> {
 
 // The moves follow a shuffle of the cells, which has long rings. The rest break some of those into
 // chains, and half of them fall on two cells.
-fn crowded_round(edit rng: random.Rng, size: Int) -> List<Proposal> {
+pub fn crowded_round(edit rng: random.Rng, size: Int) -> List<Proposal> {
   priorities = random_priorities(edit rng)
   var proposals = List<Proposal>()
   for at, to in shuffled_indexes(edit rng, size) {
@@ -40,7 +40,7 @@ fn crowded_round(edit rng: random.Rng, size: Int) -> List<Proposal> {
   proposals
 }
 
-fn mostly_full(edit rng: random.Rng, size: Int) -> List<Int?> {
+pub fn mostly_full(edit rng: random.Rng, size: Int) -> List<Int?> {
   odds = [4, size][rng.below(2)]
   List.filled_by(size, at => if rng.below(odds) == 0 { none } else { some(at) })
 }

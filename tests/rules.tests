@@ -25,12 +25,12 @@ pub fn played(cells: [Int?], proposals: [Proposal], combines: Bool) -> Result {
   play(edit array, proposals, combines)
 }
 
-fn random_cells(edit rng: random.Rng) -> List<Int?> {
+pub fn random_cells(edit rng: random.Rng) -> List<Int?> {
   List.filled_by(1 + rng.below(8), at => if rng.below(4) == 0 { none } else { some(at) })
 }
 
 // Few values and priorities make ties common. Some rounds are mostly moves, to get long chains.
-fn random_proposals(edit rng: random.Rng, size: Int) -> List<Proposal> {
+pub fn random_proposals(edit rng: random.Rng, size: Int) -> List<Proposal> {
   kinds = [8, 8, 30][rng.below(3)]
   List.filled_by(rng.below(2 * size + 3), _ => {
     action: Action = match rng.below(kinds) {

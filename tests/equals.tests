@@ -1,0 +1,123 @@
+// Values that are `==` count as one, even if they can be told apart. The order of the proposals may
+// decide which of them is kept, but nothing else.
+import random
+import rounds { Adds, Report, RoundArray }
+
+import ./crowds { crowded_round, mostly_full }
+import ./model { Proposal }
+import ./rules { random_cells, random_proposals, shuffled_indexes }
+
+test "writes of 0.0 and -0.0 agree" {
+  var array = RoundArray<F64>.filled(1, 5.0)
+  for value in each([0.0, -0.0], [-0.0, 0.0]) { array.write(0, value) }
+  report = array.close()
+  expect report.outcomes == [:applied, :applied] and array.get(0) == 0.0 and report.changed == [0]
+}
+
+test "writes of a Set that was filled in different orders agree" {
+  var array = RoundArray<Set<Int>>.new(1)
+  for members in each([[1, 2], [2, 1]], [[2, 1], [1, 2]]) { array.write(0, Set.of(members)) }
+  expect array.close().outcomes == [:applied, :applied]
+  expect array.get(0) == Set.of([1, 2]) and array.get(0) == Set.of([2, 1])
+}
+
+// Makes the proposals, with `item` and `amount` to say what their numbers stand for.
+fn proposed<T: Owned + Copy + Equal + Adds<Amount>, Amount: Owned + Copy + Ordered>(
+  cells: [Int?],
+  proposals: [Proposal],
+  item: fn(Int) -> T,
+  amount: fn(Int) -> Amount,
+) -> RoundArray<T, Amount> {
+  var array = RoundArray<T, Amount>.of(cells.map(cell => cell.map(item)))
+  for Proposal { at, action, priority } in proposals {
+    match action {
+      :write(number) => array.write(at, item(number), priority)
+      :clear => array.clear(at, priority)
+      :add(number) => array.add(at, amount(number))
+      :move(to) => array.move(at, to, priority)
+      :swap(other) => array.swap(at, other, priority)
+    }
+  }
+
+  array
+}
+
+// Plays many small rounds and a crowded one, each in two orders.
+fn expect_equal_in_any_order<T: Owned + Equal>(
+  seed: u64,
+  play: fn([Int?], [Proposal]) -> (Report, List<T?>),
+) {
+  var rng = random.new(seed)
+  for round in 0..20 {
+    cells = if round == 0 { mostly_full(edit rng, 100) } else { random_cells(edit rng) }
+    proposals = if round == 0 {
+      crowded_round(edit rng, cells.size)
+    } else {
+      random_proposals(edit rng, cells.size)
+    }
+
+    order = shuffled_indexes(edit rng, proposals.size)
+    (first, first_cells) = play(cells, proposals)
+    (second, second_cells) = play(cells, order.map(index => proposals[index]))
+    expect second_cells == first_cells and second.changed == first.changed
+    expect second.outcomes == order.map(index => first.outcomes[index])
+  }
+}
+
+// A coarse key is shared by some values that differ, so those are tied.
+type Closing = by_priority | combining | by_key | by_coarse_key
+
+fn float(number: Int) -> F64 { [0.0, -0.0, 1.5, 0.0, -0.0, -1.5][number % 6] }
+
+// This depends on the order of its arguments, and its zeros depend on their signs.
+fn mix(a: F64, b: F64) -> F64 { a / 3.0 + b }
+
+test "a round with both zeros ends equal in any order" (seed: u64, closing: Closing) {
+  expect_equal_in_any_order(seed, (cells, proposals) => {
+    var array = proposed(cells, proposals, float, float)
+    report = match closing {
+      :by_priority => array.close()
+      :combining => array.close_combining(mix)
+      :by_key => array.close_combining_by(x => (0.0 * x, -x), mix)
+      :by_coarse_key => array.close_combining_by(x => x * x, mix)
+    }
+
+    (report, array.cells)
+  })
+}
+
+data Bag { members: Set<Int> }
+
+// An amount joins the Set, and the order in which that was filled is kept.
+Bag is Adds<Int> {
+  fn plus(self, amounts: [Int]) -> Bag? {
+    if @members.size > 3 { none } else { Bag { members: @members.union(Set.of(amounts)) } }
+  }
+}
+
+fn bag(number: Int) -> Bag {
+  fillings: List<List<Int>> = [[1, 2], [2, 1], [1, 3], [3, 1], [1, 2, 3], [3, 1, 2]]
+  Bag { members: Set.of(fillings[number % 6]) }
+}
+
+// This depends on the order of its arguments, and keeps the order of the first one's members.
+fn pour(a: Bag, b: Bag) -> Bag {
+  Bag { members: Set.of(a.members.keys() + b.members.map(member => member + 1)) }
+}
+
+// Sets have no `<`, so they can't be combined without a key.
+test "a round with equal Sets that were filled differently ends equal in any order" (
+  seed: u64,
+  closing: Closing,
+) {
+  expect_equal_in_any_order(seed, (cells, proposals) => {
+    var array = proposed(cells, proposals, bag, number => number % 4)
+    report = match closing {
+      :by_priority => array.close()
+      :combining | :by_key => array.close_combining_by(item => item.members.keys().sorted(), pour)
+      :by_coarse_key => array.close_combining_by(item => item.members.size, pour)
+    }
+
+    (report, array.cells)
+  })
+}
