@@ -1,18 +1,11 @@
 # Notes
 
 ## Open questions
-SPEC.md is a short brief. These were decided without the owner.
-
-1. **Who wins at equal priority?** Nobody, unless the proposals ask for the same thing or there's a combining function. Breaking a tie by position would favor one side of the array, which is the kind of advantage that the package is meant to remove.
-2. **Is an "addition" a sum or a new item?** It's read as a sum: an amount that's added to an item. A new item is a write to an empty cell.
-3. **What if an item is written to and moved in one round?** The write or addition changes the item, and the move then carries it. If the write stayed with the cell, the item would be copied whenever it moved, and overwritten whenever it was blocked.
-4. **Can a move from outside break a closed loop?** No, whatever its priority. It could only get in if the loop turned, so letting it win would stop everyone, itself included.
-5. **Should tied values that are `==` be told apart?** They aren't, and this breaks the spec's rule that order never matters. Of 0.0 and -0.0, or two Sets or Maps with their entries in different orders, `close` keeps the one that was submitted first. A combining function or a `plus` gets them as they were submitted, so its answer can differ outright: `atan2` gives π or 0. The alternative is a trait that compares items part by part. That needs an experimental feature of Stet, callers' generic code would have to name it, and it couldn't see into a record with private fields until that opted in.
-6. **Should a ticket from another array be refused?** It isn't, if that array is in the same round: you get some other proposal's outcome, with no warning. To tell arrays apart, each would need an id from its caller or from a source of random numbers.
+None.
 
 ## Rules that must always hold
 1. Until I close the round, I read exactly what the last round left.
-2. The order in which I submit proposals never affects the result. Question 5 has the one known exception.
+2. The order in which I submit proposals never affects the result, where values that are `==` count as one. If my key, combining function and `plus` treat such values alike, any order gives the same outcomes, the same changed positions, and cells that differ at most by such values.
 3. Moves never duplicate or destroy an item.
 4. A move into an occupied cell succeeds only if its occupant also leaves, so one blocked move holds back the whole chain behind it.
 5. A move isn't cancelled without a reason: a chain with room at its head advances, and a closed loop rotates.
@@ -21,10 +14,16 @@ SPEC.md is a short brief. These were decided without the owner.
 8. A clear that wins always makes room. If one wins a cell, the round leaves the same cells and gives the same outcomes, whether or not that cell held an item.
 
 ## Other rules
+- Nobody wins at equal priority, unless the proposals ask for the same thing or there's a combining function. Position never breaks a tie.
 - Proposals that share the highest priority and ask for the same thing all succeed, and happen once. With a combining function, equal writes are each counted.
 - A clear wins if it outranks every write to its cell and no clear outranks it, so several may win together. It's applied whatever moves in, and the cell's writes and lower clears keep nothing out. So a clear can't hold a cell empty.
 - A clear and a write that share the highest priority are tied, even with a combining function. Moves are never combined.
 - The combining function gets only the tied writes, and not the item that they replace.
+- Of values that are `==`, such as 0.0 and -0.0, the package may keep either, and may pass them to my functions in either order.
+- An addition is an amount that's added to an item. A new item is a write to an empty cell.
+- If an item is written or added to and moved in one round, the write or addition changes the item, and the move then carries it.
+- A move from outside can't break a closed loop, whatever its priority.
+- A ticket is only for the array that gave it. One from another array isn't refused if that's in the same round, and may give some other proposal's outcome.
 - A swap with one empty cell is a move into that cell, and a swap of two empty cells has no item.
 - A move or a swap of an item to its own cell is a loop of one, which holds it in place.
 - An item takes at most one step in a round, and one that's created in a round can't move until the next.

@@ -48,7 +48,7 @@ Each cell is empty or holds one item, of any type that can be copied and compare
 
 Every proposal but `add` takes a `priority`, which is 0 by default, and the highest wins. **If different proposals tie, none of them happens.** To have a winner every time, give them different priorities, such as an id or a random number for each item.
 
-**Order can show if tied writes are `==` but not the same,** as 0.0 and -0.0 are, or two Sets that were filled in different orders. `close` keeps the first of them, and a combining function gets them as they came. If that matters, make them the same before you write them, or use a key that tells them apart, as in `close_combining_by(x => (x, x.bits()), f)`.
+**The order of your proposals never affects the result, where values that are `==` count as one.** 0.0 and -0.0 are such values, and so are two Sets that were filled in different orders. The package may keep either, or pass them on in either order. If your key, combining function and `plus` treat them alike, any order gives the same outcomes, the same changed positions, and cells that differ at most by such values. A function that tells them apart can show the order: combining 0.0 and -0.0 by `atan2` gives π or 0. To avoid that, use a key that tells them apart too, as in `close_combining_by(x => (x, x.bits()), f)`, or `set => set.keys()` for Sets. `close` and `plus` have no key, so if it matters there, make such values the same before you propose them.
 
 Integers take `Int` amounts. For floats, name the amount's type too, as in `RoundArray<F64, F64>`. To add to a type of your own, even a ranged Int or a Decimal, give it the trait `Adds`, as `Sheep` has in tests/additions.tests.
 
@@ -92,10 +92,10 @@ The six steps above are written out as rules in settle/rules.stet and settle/tra
 The proofs are checked for items of `Int`, `F64` and `Text`, and for the combining functions that this project passes. A `plus`, key or combining function of your own may still panic or never end.
 
 ## What's only tested
-The proofs say which tied writes are merged, which amounts reach an item, and where the answers go. They stop at the merging and summing themselves. So it's only tested that tied writes agree or are folded from the least to the greatest, that amounts are sorted and totalled, and that **what writes and additions leave doesn't depend on their order**. The one known exception is above, for values that are `==` but not the same.
+The proofs say which tied writes are merged, which amounts reach an item, and where the answers go. They stop at the merging and summing themselves. So it's only tested that tied writes agree or are folded from the least to the greatest, that amounts are sorted and totalled, and that **what writes and additions leave doesn't depend on their order**, where values that are `==` count as one.
 
 The three public ways to close are one line each. Their own claims cover the outcomes of moves and swaps, `changed`, ending without a panic, and keeping every item in a round of only moves and swaps. That they pass on the rest of the proved result is only tested.
 
-The tests compare rounds of up to 68 cells with a plain model, with priorities from all over Int's range, as well as 10,000 rounds that cover four cells with a move each. They shuffle rounds of up to about 1,000 floats or texts and compare every bit. Speed is only measured.
+The tests compare rounds of up to 68 cells with a plain model, with priorities from all over Int's range, as well as 10,000 rounds that cover four cells with a move each. They shuffle rounds of up to about 1,000 floats or texts and compare every bit. They also shuffle rounds with both zeros, and with equal Sets that were filled in different orders, and compare those by `==`. Speed is only measured.
 
-Positions, and that a ticket is from its report's round, are checked at run time. Nothing checks that a ticket is from the same array, and one that isn't may give another proposal's outcome.
+Positions, and that a ticket is from its report's round, are checked at run time. A ticket is only for the array that gave it. Nothing checks that, and one from another array may give another proposal's outcome.

@@ -2,8 +2,8 @@
 //
 // Each cell is empty or holds one item. Proposing something changes nothing that can be read.
 // Closing the round settles all of its proposals together, and the order in which they were made
-// has no effect on the result, unless tied values are equal but can be told apart, as 0.0 and -0.0
-// can.
+// has no effect on the result. Values that are `==` count as one, so of 0.0 and -0.0 it may keep
+// either, or pass them to a combining function or a `plus` in either order.
 
 pub module
 

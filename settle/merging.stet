@@ -1,5 +1,6 @@
 // The ways to make one value of several that were written to a cell with the same priority. The
-// values come in the order that they were submitted, which mustn't show in the result.
+// values come in the order that they were submitted, which mustn't show in the result. Values that
+// are `==` count as one.
 
 pub type Merged<T: Owned> = agreed(T) | combined(T) | conflict
 
