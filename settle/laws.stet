@@ -165,11 +165,8 @@ pub proof fn a_cleared_item_leaves_no_trace<T: Owned + Copy, Amount: Owned + Cop
   }
 
   only_clears_are_on_top(round.writes, at)
-  prove round.traffic().cells == other.traffic().cells
   prove identical(round.traffic(), other.traffic())
   prove every position: Size {
     identical(round.written(position, merge), other.written(position, merge))
   }
-
-  prove identical(round.unmoved(merge), other.unmoved(merge))
 }

@@ -146,10 +146,7 @@ fn bid_for_gaps<T: Owned + Copy, Amount: Owned + Copy>(
   claim result.size == size and are_bids_of_items(to_gaps, result)
 
   var arrivals = List.filled(size, Contest.open)
-  for done, write in to_gaps {
-    invariant every at, contest in arrivals { has_only_items(to_gaps, at, contest) }
-    invariant every index in 0..done { has_bid(to_gaps[index], arrivals) }
-
+  for write in to_gaps {
     if write.value is not none { arrivals[write.at].bid(write.priority, write.at) }
   }
 
@@ -170,7 +167,6 @@ fn make_room<T: Owned + Copy, Amount: Owned + Copy>(
 
   var is_cleared = List.filled(arrivals.size, false)
   for done, write in to_gaps {
-    invariant is_cleared.size == arrivals.size
     invariant every at, contest in arrivals {
       contest == if is_cleared[at] { Contest.open } else { (old arrivals)[at] }
     }
@@ -185,10 +181,6 @@ fn make_room<T: Owned + Copy, Amount: Owned + Copy>(
       arrivals[write.at] = :open
       is_cleared[write.at] = true
     }
-  }
-
-  prove every write in to_gaps {
-    round.cell(write.at) is none and any other in round.writes { identical(other, write) }
   }
 
   prove every write in round.writes {

@@ -302,7 +302,6 @@ pub proof fn a_loop_has_no_gap(traffic: Traffic, at: Size) {
     if traffic.are_loops(marks) { not is_marked(marks, at) }
   } by {
     fitted = cells.map(cell => is_marked(marks, cell))
-    prove chains.are_loops(targets, fitted)
     chains.loops_are_closed(targets, fitted)
   }
 }
