@@ -60,7 +60,7 @@ internal fn settle<T: Owned + Copy, Amount: Owned + Copy>(
     edit outcomes,
     proof_only(round),
   )
-  var arrivals = bid_for_gaps<T, Amount>(to_gaps, cells.size, proof_only(round))
+  var arrivals = bid_for_gaps(to_gaps, cells.size)
   is_cleared = make_room<T, Amount>(to_gaps, edit arrivals, proof_only(round))
   targets =
     moves.settle(cells, proposals.moves, edit arrivals, edit outcomes, proof_only(round.traffic()))
@@ -134,14 +134,8 @@ fn write_to_items<T: Owned + Copy, Amount: Owned + Copy>(
 
 // A write of an item to an empty cell does compete with moves. It bids with that cell's own
 // position, which no move comes from.
-fn bid_for_gaps<T: Owned + Copy, Amount: Owned + Copy>(
-  to_gaps: [Write<T>],
-  size: Size,
-  round: ProofOnly<Round<T, Amount>>,
-) -> List<Contest> {
-  proved require round.is_valid()
-    and size == round.cells.size
-    and identical(to_gaps, gap_writes(round))
+fn bid_for_gaps<T: Owned>(to_gaps: [Write<T>], size: Size) -> List<Contest> {
+  proved require size <= 1 << 48 and every write in to_gaps { write.at < size }
   claim never panics
   claim result.size == size and are_bids_of_items(to_gaps, result)
 
