@@ -14,7 +14,7 @@ None.
 8. A clear that wins always makes room. If one wins a cell, the round leaves the same cells and gives the same outcomes, whether or not that cell held an item.
 
 ## Other rules
-- Nobody wins at equal priority, unless the proposals ask for the same thing or there's a combining function. Position never breaks a tie.
+- Of proposals that compete at equal priority, none wins, unless they ask for the same thing or there's a combining function. Position never breaks a tie.
 - Proposals that share the highest priority and ask for the same thing all succeed, and happen once. With a combining function, equal writes are each counted.
 - A clear wins if it outranks every write to its cell and no clear outranks it, so several may win together. It's applied whatever moves in, and the cell's writes and lower clears keep nothing out. So a clear can't hold a cell empty.
 - A clear and a write that share the highest priority are tied, even with a combining function. Moves are never combined.

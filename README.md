@@ -89,13 +89,13 @@ The six steps above are written out as rules in settle/rules.stet and settle/tra
 - `changed` has the positions whose contents differ by `==`, in ascending order, and never one that no proposal took effect on. A NaN that's written over a NaN counts as a change, and -0.0 over 0.0 doesn't.
 - Closing a round ends, and doesn't panic, unless memory runs out or the array has already closed 2^56 rounds. `stet add` still counts unproved guards and loops, and a program that says `must not panic` can't use the package.
 
-The proofs are checked for items of `Int`, `F64` and `Text`, and for the combining functions that this project passes. A `plus`, key or combining function of your own may still panic or never end.
+The proofs are checked for items of `Int`, `F64` and `Text`, and for the combining functions that this project passes. That the rules give what's said above about a clear that wins is only checked for `Int`. A `plus`, key or combining function of your own may still panic or never end.
 
 ## What's only tested
 The proofs say which tied writes are merged, which amounts reach an item, and where the answers go. They stop at the merging and summing themselves. So it's only tested that tied writes agree or are folded from the least to the greatest, that amounts are sorted and totalled, and that **what writes and additions leave doesn't depend on their order**, where values that are `==` count as one.
 
 The three public ways to close are one line each. Their own claims cover the outcomes of moves and swaps, `changed`, ending without a panic, and keeping every item in a round of only moves and swaps. That they pass on the rest of the proved result is only tested.
 
-The tests compare rounds of up to 68 cells with a plain model, with priorities from all over Int's range, as well as 10,000 rounds that cover four cells with a move each. They shuffle rounds of up to about 1,000 floats or texts and compare every bit. They also shuffle rounds with both zeros, and with equal Sets that were filled in different orders, and compare those by `==`. Speed is only measured.
+The tests compare rounds of up to 68 cells with a plain model, with priorities from all over Int's range, as well as 10,000 rounds that cover four cells with a move each. They shuffle rounds of up to about 1,000 floats or texts and compare every bit. They also shuffle smaller rounds with both zeros, and with equal Sets that were filled in different orders, and compare those by `==`. Speed is only measured.
 
 Positions, and that a ticket is from its report's round, are checked at run time. A ticket is only for the array that gave it. Nothing checks that, and one from another array may give another proposal's outcome.
