@@ -1,17 +1,20 @@
 # Notes
 
 ## Open questions
-None.
+1. Should rule 8 cover a clear that only wins once a group is withdrawn? It can't with the ticket's steps, since what the cell held may already have decided which groups are left. Say that a lone proposal clears 0, A writes to 0, and B moves 1 to 0 at priority 1. The clear is applied in the end from both `x m` and `. m`, but B only happens from `. m`. I followed the ticket, and read rule 8 as being about each settling.
 
 ## Rules that must always hold
 1. Until I close the round, I read exactly what the last round left.
 2. The order in which I submit proposals never affects the result, where values that are `==` count as one. If my key, combining function and `plus` treat such values alike, any order gives the same outcomes, the same changed positions, and cells that differ at most by such values.
 3. Moves never duplicate or destroy an item.
 4. A move into an occupied cell succeeds only if its occupant also leaves, so one blocked move holds back the whole chain behind it.
-5. A move isn't cancelled without a reason: a chain with room at its head advances, and a closed loop rotates.
+5. A move isn't cancelled without a reason: a chain with room at its head advances, and a closed loop rotates. A move that's withdrawn with its group is no part of either.
 6. No cell has an advantage because of its position. Priority or my combining function settles a collision.
 7. The report is true: it lists exactly the positions that changed, and says what became of each proposal.
-8. A clear that wins always makes room. If one wins a cell, the round leaves the same cells and gives the same outcomes, whether or not that cell held an item.
+8. A clear that wins always makes room. If one wins a cell, the round leaves the same cells and gives the same outcomes, whether or not that cell held an item. With groups, that's true of each settling, and so of the round if a clear wins the cell in all of them.
+9. A group happens wholly or not at all, and is only withdrawn if one of its members failed.
+10. Withdrawn groups leave no trace. The cells, the changed positions and all other outcomes are those of a round in which none of them was proposed.
+11. Neither the order of my proposals and groups, nor how the cells are numbered, gives anything an advantage.
 
 ## Other rules
 - Of proposals that compete at equal priority, none wins, unless they ask for the same thing or there's a combining function. Position never breaks a tie.
@@ -23,7 +26,10 @@ None.
 - An addition is an amount that's added to an item. A new item is a write to an empty cell.
 - If an item is written or added to and moved in one round, the write or addition changes the item, and the move then carries it.
 - A move from outside can't break a closed loop, whatever its priority.
-- A ticket is only for the array that gave it. One from another array isn't refused if that's in the same round, and may give some other proposal's outcome.
+- A ticket or a group is only for the array that gave it. One from another array isn't refused if that's in the same round, and may stand for some other proposal or group.
+- Each settling treats every proposal as lone. So a group's members can compete with each other, and proposals that ask for the same thing succeed together, even from different groups.
+- All the groups that fail in a settling are withdrawn at once, and none gets a second try, even if it only lost to another of them.
+- A withdrawn group's members that failed keep their outcomes from the settling that withdrew it, even if what they lost to is withdrawn too.
 - A swap with one empty cell is a move into that cell, and a swap of two empty cells has no item.
 - A move or a swap of an item to its own cell is a loop of one, which holds it in place.
 - An item takes at most one step in a round, and one that's created in a round can't move until the next.
