@@ -1,6 +1,6 @@
 // Applies the additions to each item. They don't compete, so they all count or none does.
 
-import ./groups
+import ./lists
 import ./merging
 import ./outcomes { Outcome, Verdict }
 
@@ -101,7 +101,7 @@ internal fn settle<T: Owned, Amount: Owned + Copy>(
   adder: Adder<T, Amount>,
   edit outcomes: [Outcome],
 ) {
-  proved require groups.is_ascending(additions, addition => addition.number)
+  proved require lists.is_ascending(additions, addition => addition.number)
   proved require every addition in additions {
     addition.at < cells.size and addition.number < outcomes.size
   }
@@ -122,7 +122,7 @@ internal fn settle<T: Owned, Amount: Owned + Copy>(
   }
 
   additions.sort_by_int(addition => addition.at)
-  proof groups.sorting_makes_groups(
+  proof lists.sorting_makes_groups(
     additions,
     asked,
     addition => addition.at,
@@ -172,7 +172,7 @@ fn settle_group<T: Owned, Amount: Owned + Copy>(
   asked: ProofOnly<List<Addition<Amount>>>,
 ) {
   proved require group.size > 0 and identical(group, asked.filter(addition => addition.at == at))
-  proved require groups.is_ascending(asked, addition => addition.number)
+  proved require lists.is_ascending(asked, addition => addition.number)
   proved require every addition in asked { addition.number < outcomes.size }
   spec due = verdict(asked, at, old cell, adder)
   claim never panics
@@ -197,7 +197,7 @@ fn settle_group<T: Owned, Amount: Owned + Copy>(
     amounts.push(addition.amount)
   }
 
-  proof groups.filter_keeps_picks(
+  proof lists.filter_keeps_picks(
     asked,
     addition => addition.at == at,
     addition => amount_at(addition, at),

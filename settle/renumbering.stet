@@ -3,7 +3,7 @@
 
 import ./additions { Addition }
 import ./chains { is_marked }
-import ./groups
+import ./lists
 import ./merging { Merged }
 import ./moves { Move }
 import ./outcomes { Outcome }
@@ -235,7 +235,7 @@ proof fn tops_agree<T: Owned>(map: Numbering, proposed: [Write<T>], position: In
   if not map.is_named(position) { return }
   prove writes.top_priority(placed, position) == writes.top_priority(proposed, site)
   if writes.top_priority(proposed, site) is some(top) {
-    groups.picks_agree(
+    lists.picks_agree(
       proposed,
       placed,
       write => writes.value_at(write, site, top),

@@ -6,7 +6,7 @@ part proofs/round
 import ./additions { Adder, Addition, Adds }
 import ./chains
 import ./contest { Contest }
-import ./groups
+import ./lists
 import ./merging { Merged }
 import ./moves { Move }
 import ./outcomes { Outcome }
@@ -108,7 +108,7 @@ fn write_to_items<T: Owned + Copy, Amount: Owned + Copy>(
   }
 
   prove identical(to_items, round.writes.filter(write => round.cell(write.at) is not none))
-  proof groups.filter_is_ascending(
+  proof lists.filter_is_ascending(
     round.writes,
     write => round.cell(write.at) is not none,
     write => write.number,
@@ -255,7 +255,7 @@ fn keep_winners<T: Owned>(
   is_cleared: [Bool],
   edit outcomes: [Outcome],
 ) {
-  proved require groups.is_ascending(to_gaps, write => write.number)
+  proved require lists.is_ascending(to_gaps, write => write.number)
   proved require is_cleared.size == arrivals.size
   proved require every write in to_gaps {
     write.at < arrivals.size and write.number < outcomes.size

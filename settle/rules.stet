@@ -1,7 +1,7 @@
 // The rules for a whole round, as claims use them. Nothing here runs.
 
 import ./additions { Adder, Addition }
-import ./groups { is_ascending }
+import ./lists { is_ascending }
 import ./merging { Merged }
 import ./moves { Move }
 import ./outcomes { Outcome, Verdict }

@@ -1,6 +1,6 @@
 // Settles the writes that compete for each cell.
 
-import ./groups
+import ./lists
 import ./merging { Merged }
 import ./outcomes { Outcome, Verdict }
 
@@ -14,7 +14,7 @@ internal fn settle<T: Owned + Copy>(
   merge: fn(edit [T]) -> Merged<T>,
   edit outcomes: [Outcome],
 ) {
-  proved require groups.is_ascending(writes, write => write.number)
+  proved require lists.is_ascending(writes, write => write.number)
   proved require every write in writes { write.at < cells.size and write.number < outcomes.size }
   spec asked = old writes
   claim never panics
@@ -31,7 +31,7 @@ internal fn settle<T: Owned + Copy>(
   }
 
   writes.sort_by_int(write => write.at)
-  proof groups.sorting_makes_groups(writes, asked, write => write.at, write => write.number)
+  proof lists.sorting_makes_groups(writes, asked, write => write.at, write => write.number)
   var values = List<T>()
   runs = writes.chunks_by(write => write.at)
 
@@ -75,7 +75,7 @@ fn settle_rivals<T: Owned + Copy>(
   asked: ProofOnly<List<Write<T>>>,
 ) {
   proved require rivals.size > 0 and identical(rivals, asked.filter(write => write.at == at))
-  proved require groups.is_ascending(asked, write => write.number)
+  proved require lists.is_ascending(asked, write => write.number)
   proved require every write in asked { write.number < outcomes.size }
   claim never panics
   claim identical(cell, verdict(asked, at, old cell, merge).item)
@@ -92,7 +92,7 @@ fn settle_rivals<T: Owned + Copy>(
     outcome == (old outcomes)[number] or has_number(asked, number)
   }
 
-  proof groups.filter_is_ascending(asked, write => write.at == at, write => write.number)
+  proof lists.filter_is_ascending(asked, write => write.at == at, write => write.number)
   prove every write in rivals {
     write.at == at and any other in asked { identical(other, write) }
   }
@@ -121,7 +121,7 @@ fn settle_rivals<T: Owned + Copy>(
     if write.value is some(value) { values.push(value) } else { is_cleared = true }
   }
 
-  proof groups.filter_keeps_picks(asked, write => write.at == at, write => value_at(write, at, top))
+  proof lists.filter_keeps_picks(asked, write => write.at == at, write => value_at(write, at, top))
   prove identical(values, values_at(asked, at, top)) and is_cleared == has_clear(asked, at, top)
   outcome = settle_cell(edit cell, edit values, is_cleared, merge)
   prove outcome == verdict(asked, at, old cell, merge).outcome
@@ -238,7 +238,7 @@ pub proof fn filter_keeps_top<T: Owned>(writes: [Write<T>], keep: fn(Write<T>) -
   claim identical(top_of(writes.filter(keep), at), top_of(writes, at))
 
   if top_priority(writes, at) is some(top) {
-    groups.filter_keeps_picks(writes, keep, write => value_at(write, at, top))
+    lists.filter_keeps_picks(writes, keep, write => value_at(write, at, top))
     prove has_clear(writes.filter(keep), at, top) == has_clear(writes, at, top)
   }
 }

@@ -117,7 +117,7 @@ proof fn winners_are_the_top<T: Owned + Copy, Amount: Owned + Copy>(
     winners,
     gap_writes(round).filter(write => gap_outcome(round, write) is :applied),
   )
-  claim groups.is_ascending(winners, write => write.number)
+  claim lists.is_ascending(winners, write => write.number)
   claim every write in winners {
     any other in round.writes { identical(other, write) }
   }
