@@ -68,7 +68,7 @@ pub fn RoundArray.filled(size: Size, item: T) -> RoundArray<T, Amount> {
 }
 
 pub fn RoundArray.of(take cells: List<T?>) -> RoundArray<T, Amount> {
-  claim identical(result.cells, old cells) and result.proposed().count() == 0
+  claim identical(result.cells, old cells) and result.proposed().count == 0
 
   RoundArray { open: OpenRound.new(cells.size), cells }
 }
@@ -239,11 +239,11 @@ pub spec fn RoundArray.has_only_moves(self) -> Bool { @open.has_only_moves() }
 internal spec fn RoundArray.proposed(self) -> rules.Round<T, Amount> { @open.on(@cells) }
 
 spec fn RoundArray.has_added_write(self, before: RoundArray<T, Amount>, write: Write<T>) -> Bool {
-  write.number == before.proposed().count() and @has_added(before, [write], [], [])
+  write.number == before.proposed().count and @has_added(before, [write], [], [])
 }
 
 spec fn RoundArray.has_added_move(self, before: RoundArray<T, Amount>, move: Move) -> Bool {
-  move.number == before.proposed().count() and @has_added(before, [], [move], [])
+  move.number == before.proposed().count and @has_added(before, [], [move], [])
 }
 
 spec fn RoundArray.has_added_addition(
@@ -251,7 +251,7 @@ spec fn RoundArray.has_added_addition(
   before: RoundArray<T, Amount>,
   addition: Addition<Amount>,
 ) -> Bool {
-  addition.number == before.proposed().count() and @has_added(before, [], [], [addition])
+  addition.number == before.proposed().count and @has_added(before, [], [], [addition])
 }
 
 spec fn RoundArray.has_added(
@@ -282,7 +282,7 @@ spec fn RoundArray.has_closed(
 ) -> Bool {
   before.proposed().ends_as(@cells, report.outcomes, merge)
     and is_permutation(@cells, before.proposed().unmoved(merge))
-    and @proposed().count() == 0
+    and @proposed().count == 0
     and report.round == before.round
     and @round == before.round + 1
 }

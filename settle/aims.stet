@@ -55,9 +55,9 @@ pub proof fn reaching_is_acting<T: Owned + Copy, Amount: Owned + Copy>(
   cells: [T?],
   outcomes: [Outcome],
 ) {
-  require proposals.on(cells).is_valid()
-  claim are_in_bounds(of(proposals), proposals.on(cells).count(), cells.size)
+  require proposals.on(cells, outcomes.size).is_valid()
+  claim are_in_bounds(of(proposals), outcomes.size, cells.size)
   claim every at in 0..cells.size {
-    reaches(of(proposals), outcomes, at) == proposals.on(cells).acts_on(at, outcomes)
+    reaches(of(proposals), outcomes, at) == proposals.on(cells, outcomes.size).acts_on(at, outcomes)
   }
 }

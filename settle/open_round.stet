@@ -17,7 +17,11 @@ pub type OpenRound<T: Owned + Copy + Equal, Amount: Owned + Copy> {
   proposals: Proposals<T, Amount>,
 }
   claim rules.is_well_formed(
-    @sites.positions.size, @proposals.writes, @proposals.moves, @proposals.additions,
+    @sites.positions.size,
+    @proposals.count(),
+    @proposals.writes,
+    @proposals.moves,
+    @proposals.additions,
   )
 
 pub fn OpenRound.new(array_size: Size) -> OpenRound<T, Amount> {
@@ -83,7 +87,7 @@ pub fn OpenRound.close(
   claim if (old self).has_only_moves() { is_permutation(cells, old cells) }
 
   var named = @sites.gather(cells)
-  spec by_site = @proposals.on(named)
+  spec by_site = @proposals.on(named, @count())
   spec by_position = @on(cells)
   spec numbering = @numbering()
   proof rules.moves_change_no_item(by_site, merge)
@@ -91,7 +95,8 @@ pub fn OpenRound.close(
 
   // Unless some item has a NaN in it, comparing them is enough to find the changes.
   aimed = if named.any(cell => cell != cell) { some(aims.of(@proposals)) } else { none }
-  outcomes = round.settle(edit named, replace(edit @proposals, Proposals.new()), merge)
+  var outcomes = List.filled(@count(), Outcome.applied)
+  round.settle(edit named, replace(edit @proposals, Proposals.new()), merge, edit outcomes)
   spec settled = named
   proof aims.reaching_is_acting(proposed, by_site.cells, outcomes)
   prove every site, cell in named {
@@ -136,5 +141,6 @@ pub spec fn OpenRound.on(self, cells: [T?]) -> Round<T, Amount> {
     moves: @moves(),
     additions: @additions(),
     adder: @proposals.adder,
+    count: @count(),
   }
 }

@@ -205,6 +205,7 @@ pub spec fn Numbering.is_same_round<T: Owned + Copy, Amount: Owned + Copy>(
     and big.moves == @placed_moves(small.moves)
     and identical(big.additions, @placed_additions(small.additions))
     and identical(big.adder, small.adder)
+    and big.count == small.count
 }
 
 pub spec fn Numbering.placed_writes<T: Owned>(self, proposed: [Write<T>]) -> List<Write<T>> {

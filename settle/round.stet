@@ -36,23 +36,27 @@ pub fn Proposals.add<T: Owned + Copy + Adds<Amount>, Amount: Owned + Copy + Orde
 
 pub spec fn Proposals.has_only_moves(self) -> Bool { @writes.size == 0 and @additions.size == 0 }
 
-pub spec fn Proposals.on(self, cells: [T?]) -> Round<T, Amount> {
-  Round { cells, writes: @writes, moves: @moves, additions: @additions, adder: @adder }
+pub spec fn Proposals.on(self, cells: [T?], count: Int) -> Round<T, Amount> {
+  Round { cells, writes: @writes, moves: @moves, additions: @additions, adder: @adder, count }
 }
 
+// Puts each proposal's outcome at its number, and leaves any other outcomes alone.
 internal fn settle<T: Owned + Copy, Amount: Owned + Copy>(
   edit cells: [T?],
   take proposals: Proposals<T, Amount>,
   merge: fn(edit [T]) -> Merged<T>,
-) -> List<Outcome> {
-  proved require proposals.on(cells).is_valid()
-  spec round = (old proposals).on(old cells)
+  edit outcomes: [Outcome],
+) {
+  proved require proposals.on(cells, outcomes.size).is_valid()
+  spec round = (old proposals).on(old cells, outcomes.size)
   claim never panics
   claim terminates
-  claim round.ends_as(cells, result, merge)
+  claim round.ends_as(cells, outcomes, merge)
   claim is_permutation(cells, round.unmoved(merge))
+  claim every number, outcome in outcomes {
+    outcome == (old outcomes)[number] or round.has_number(number)
+  }
 
-  var outcomes = List.filled(proposals.count(), Outcome.applied)
   to_gaps = write_to_items<T, Amount>(
     edit cells,
     take proposals.writes,
@@ -78,7 +82,6 @@ internal fn settle<T: Owned + Copy, Amount: Owned + Copy>(
   additions.settle(edit cells, take proposals.additions, proposals.adder, edit outcomes)
   prove identical(cells, round.unmoved(merge))
   deliver(edit cells, targets, proof_only(round.traffic()))
-  outcomes
 }
 
 // A write to an item goes wherever that item does, so it doesn't compete with moves. This returns
@@ -90,11 +93,14 @@ fn write_to_items<T: Owned + Copy, Amount: Owned + Copy>(
   edit outcomes: [Outcome],
   round: ProofOnly<Round<T, Amount>>,
 ) -> List<Write<T>> {
-  proved require round.is_valid() and outcomes.size == round.count()
+  proved require round.is_valid() and outcomes.size == round.count
   proved require identical(cells, round.cells) and identical(proposed, round.writes)
   claim never panics
   claim identical(result, gap_writes(round)) and moves.has_items_of(round.traffic(), cells)
   claim are_items_written(round, cells, outcomes, merge)
+  claim every number, outcome in outcomes {
+    outcome == (old outcomes)[number] or writes.has_number(round.writes, number)
+  }
 
   var to_items = List<Write<T>>(), to_gaps = List<Write<T>>()
   for done, write in take proposed {
@@ -210,7 +216,7 @@ fn write_to_gaps<T: Owned + Copy, Amount: Owned + Copy>(
   round: ProofOnly<Round<T, Amount>>,
 ) {
   proved require round.is_valid()
-    and outcomes.size == round.count()
+    and outcomes.size == round.count
     and identical(to_gaps, gap_writes(round))
   proved require moves.has_items_of(round.traffic(), cells)
     and are_items_written(round, cells, outcomes, merge)

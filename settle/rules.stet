@@ -15,18 +15,24 @@ pub spec data Round<T: Owned + Copy, Amount: Owned + Copy> {
   moves: List<Move>,
   additions: List<Addition<Amount>>,
   adder: Adder<T, Amount>,
+  // How many numbers were given out. If some proposals are left out, the rest keep theirs.
+  count: Int,
 }
 
-pub spec fn Round.count(self) -> Int { @writes.size + @moves.size + @additions.size }
+pub spec fn Round.has_number(self, number: Int) -> Bool {
+  writes.has_number(@writes, number)
+    or moves.has_number(@moves, number)
+    or additions.has_number(@additions, number)
+}
 
 // Each proposal names cells that exist, and has a number of its own.
 pub spec fn is_well_formed<T: Owned, Amount: Owned>(
   size: Int,
+  count: Int,
   all_writes: [Write<T>],
   all_moves: [Move],
   all_additions: [Addition<Amount>],
 ) -> Bool {
-  count = all_writes.size + all_moves.size + all_additions.size
   (every write in all_writes { write.at < size and write.number < count })
     and (every move in all_moves { move.from < size and move.to < size and move.number < count })
     and (every addition in all_additions { addition.at < size and addition.number < count })
@@ -39,7 +45,7 @@ pub spec fn is_well_formed<T: Owned, Amount: Owned>(
 }
 
 pub spec fn Round.is_valid(self) -> Bool {
-  @cells.size <= 1 << 48 and is_well_formed(@cells.size, @writes, @moves, @additions)
+  @cells.size <= 1 << 48 and is_well_formed(@cells.size, @count, @writes, @moves, @additions)
 }
 
 pub spec fn Round.cell(self, at: Int) -> T? {
@@ -116,7 +122,7 @@ pub spec fn Round.ends_as(
 }
 
 pub spec fn Round.reports(self, outcomes: [Outcome], merge: fn(edit [T]) -> Merged<T>) -> Bool {
-  outcomes.size == @count()
+  outcomes.size == @count
     and (every write in @writes { outcomes.get(write.number) == @write_outcome(write, merge) })
     and @reports_moves(outcomes)
     and every addition in @additions {
