@@ -4,6 +4,8 @@
 // Closing the round settles all of its proposals together, and the order in which they were made
 // has no effect on the result. Values that are `==` count as one, so of 0.0 and -0.0 it may keep
 // either, or pass them to a combining function or a `plus` in either order.
+//
+// Proposals can be put in a group, and then they all take effect or none of them does.
 
 pub module
 
@@ -23,6 +25,10 @@ pub trait Adds<Amount> = additions.Adds<Amount>
 // with the array that it came from.
 pub type Ticket { round: Size, number: Size }
 
+// Some proposals of one round, which happen wholly or not at all. As with a ticket, use it only
+// with the array that it came from.
+pub type Group { round: Size, number: Size }
+
 // What happened when a round was closed.
 pub type Report {
   round: Size,
@@ -30,6 +36,8 @@ pub type Report {
   pub readonly changed: List<Size>,
   // The outcome of each proposal, in the order that they were made.
   pub readonly outcomes: List<Outcome>,
+  // Whether each group happened, in the order that they were started.
+  groups: List<Bool>,
 }
 
 pub fn Report.outcome(self, ticket: Ticket) -> Outcome {
@@ -37,6 +45,14 @@ pub fn Report.outcome(self, ticket: Ticket) -> Outcome {
   claim ticket.round == @round and result == @outcomes[ticket.number]
 
   @outcomes[ticket.number]
+}
+
+// Returns true if every member of the group took effect, and false if it was withdrawn.
+pub fn Report.happened(self, group: Group) -> Bool {
+  require group.round == @round and group.number < @groups.size
+  claim group.round == @round and result == @groups[group.number]
+
+  @groups[group.number]
 }
 
 // T is the type of the items, and Amount is the type of what can be added to one.
@@ -83,10 +99,23 @@ pub fn RoundArray.get(self, at: Int) -> read T? {
   try @cells[at]
 }
 
+// Starts an empty group in the open round. To put a proposal in it, pass it as that call's `group`.
+// If a member is neither applied nor combined, the group is withdrawn and the round is settled
+// afresh without it. So a key, a combining function or a `plus` may be called for nothing.
+pub fn RoundArray.start_group(edit self) -> Group {
+  Group { round: @round, number: @open.start_group() }
+}
+
 // Proposes to replace the item at a position, or to put a new one there if the cell is empty. If
 // the item also moves in this round, it's the replacement that arrives.
-pub fn RoundArray.write(edit self, at: Int, take item: T, priority: Int = 0) -> ignorable Ticket {
-  require 0 <= at < @cells.size
+pub fn RoundArray.write(
+  edit self,
+  at: Int,
+  take item: T,
+  priority: Int = 0,
+  group: Group? = none,
+) -> ignorable Ticket {
+  require 0 <= at < @cells.size, @is_open(group)
   claim result.round == @round
   claim @has_added_write(old self, Write {
     number: result.number,
@@ -95,17 +124,22 @@ pub fn RoundArray.write(edit self, at: Int, take item: T, priority: Int = 0) -> 
     priority,
   })
 
-  @propose_write(at, some(item), priority)
+  @propose_write(at, some(item), priority, group)
 }
 
 // Proposes to empty a cell. The highest clears win if they outrank every write to that cell. They
 // then make room for a move of any priority, whether or not the cell held an item.
-pub fn RoundArray.clear(edit self, at: Int, priority: Int = 0) -> ignorable Ticket {
-  require 0 <= at < @cells.size
+pub fn RoundArray.clear(
+  edit self,
+  at: Int,
+  priority: Int = 0,
+  group: Group? = none,
+) -> ignorable Ticket {
+  require 0 <= at < @cells.size, @is_open(group)
   claim result.round == @round
   claim @has_added_write(old self, Write { number: result.number, at, value: none, priority })
 
-  @propose_write(at, none, priority)
+  @propose_write(at, none, priority, group)
 }
 
 // Proposes to add an amount to the item at a position, after any write to it and wherever it moves.
@@ -113,20 +147,28 @@ pub fn RoundArray.add<T: Owned + Copy + Equal + Adds<Amount>, Amount: Owned + Co
   edit self,
   at: Int,
   take amount: Amount,
+  group: Group? = none,
 ) -> ignorable Ticket {
-  require 0 <= at < @cells.size
+  require 0 <= at < @cells.size, @is_open(group)
   claim result.round == @round
   claim @has_added_addition(old self, Addition { number: result.number, at, amount: old amount })
 
   ticket = @next_ticket()
   @open.add(at, amount)
+  @join(group)
   ticket
 }
 
 // Proposes to move the item at `from`. The cell at `to` has to be empty, or be vacated in this
 // round.
-pub fn RoundArray.move(edit self, from: Int, to: Int, priority: Int = 0) -> ignorable Ticket {
-  require 0 <= from < @cells.size, 0 <= to < @cells.size
+pub fn RoundArray.move(
+  edit self,
+  from: Int,
+  to: Int,
+  priority: Int = 0,
+  group: Group? = none,
+) -> ignorable Ticket {
+  require 0 <= from < @cells.size, 0 <= to < @cells.size, @is_open(group)
   claim result.round == @round
   claim @has_added_move(old self, Move {
     number: result.number,
@@ -136,13 +178,19 @@ pub fn RoundArray.move(edit self, from: Int, to: Int, priority: Int = 0) -> igno
     is_swap: false,
   })
 
-  @propose_move(from, to, priority, is_swap: false)
+  @propose_move(from, to, priority, is_swap: false, group)
 }
 
 // Proposes to exchange the contents of two cells. It never happens by halves. If one of the cells
 // is empty, this is the same as a move into that one.
-pub fn RoundArray.swap(edit self, a: Int, b: Int, priority: Int = 0) -> ignorable Ticket {
-  require 0 <= a < @cells.size, 0 <= b < @cells.size
+pub fn RoundArray.swap(
+  edit self,
+  a: Int,
+  b: Int,
+  priority: Int = 0,
+  group: Group? = none,
+) -> ignorable Ticket {
+  require 0 <= a < @cells.size, 0 <= b < @cells.size, @is_open(group)
   claim result.round == @round
   claim @has_added_move(old self, Move {
     number: result.number,
@@ -152,7 +200,7 @@ pub fn RoundArray.swap(edit self, a: Int, b: Int, priority: Int = 0) -> ignorabl
     is_swap: true,
   })
 
-  @propose_move(a, b, priority, is_swap: true)
+  @propose_move(a, b, priority, is_swap: true, group)
 }
 
 fn RoundArray.propose_move(
@@ -161,19 +209,37 @@ fn RoundArray.propose_move(
   to: Size,
   priority: Int,
   is_swap: Bool,
+  group: Group?,
 ) -> Ticket {
   ticket = @next_ticket()
   @open.move(from, to, priority, is_swap)
+  @join(group)
   ticket
 }
 
-fn RoundArray.propose_write(edit self, at: Size, take value: T?, priority: Int) -> Ticket {
+fn RoundArray.propose_write(
+  edit self,
+  at: Size,
+  take value: T?,
+  priority: Int,
+  group: Group?,
+) -> Ticket {
   ticket = @next_ticket()
   @open.write(at, value, priority)
+  @join(group)
   ticket
 }
 
 fn RoundArray.next_ticket(self) -> Ticket { Ticket { round: @round, number: @open.count() } }
+
+// A lone proposal has no group, and any other needs one that was started in this round.
+fn RoundArray.is_open(self, group: Group?) -> Bool {
+  group is not some(given) or (given.round == @round and given.number < @open.groups.count)
+}
+
+fn RoundArray.join(edit self, group: Group?) {
+  if group is some(given) { @open.join(given.number) }
+}
 
 // Settles the round's proposals by priority, and opens the next round. Proposals that share the
 // highest priority are all cancelled, unless they ask for the same thing.
@@ -225,9 +291,9 @@ fn RoundArray.close_merging(edit self, merge: fn(edit [T]) -> Merged<T>) -> Repo
   claim @has_listed_changes(old self, result)
   claim if (old self).has_only_moves() { is_permutation(@cells, old @cells) }
 
-  (changed, settled) = @open.close(edit @cells, merge)
+  (changed, settled, happened) = @open.close(edit @cells, merge)
   @round = Size.of(@round + 1) else out_of_rounds()
-  Report { round: @round - 1, changed, outcomes: settled }
+  Report { round: @round - 1, changed, outcomes: settled, groups: happened }
 }
 
 fn out_of_rounds() -> never { panic("an array can only close 2^56 rounds") }

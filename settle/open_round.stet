@@ -2,6 +2,7 @@
 
 import ./additions { Addition, Adds }
 import ./aims
+import ./groups { Groups }
 import ./merging { Merged }
 import ./moves { Move }
 import ./outcomes { Outcome }
@@ -15,6 +16,7 @@ import ./writes { Write }
 pub type OpenRound<T: Owned + Copy + Equal, Amount: Owned + Copy> {
   pub readonly sites: Sites,
   proposals: Proposals<T, Amount>,
+  pub readonly groups: Groups,
 }
   claim rules.is_well_formed(
     @sites.positions.size,
@@ -27,10 +29,15 @@ pub type OpenRound<T: Owned + Copy + Equal, Amount: Owned + Copy> {
 pub fn OpenRound.new(array_size: Size) -> OpenRound<T, Amount> {
   claim result.count() == 0
 
-  OpenRound { sites: Sites.new(array_size), proposals: Proposals.new() }
+  OpenRound { sites: Sites.new(array_size), proposals: Proposals.new(), groups: Groups.new() }
 }
 
 pub fn OpenRound.count(self) -> Size { @proposals.count() }
+
+pub fn OpenRound.start_group(edit self) -> Size { @groups.start() }
+
+// Puts the latest proposal in a group.
+pub fn OpenRound.join(edit self, group: Size) { @groups.join(@count() - 1, group) }
 
 pub fn OpenRound.write(edit self, at: Size, take value: T?, priority: Int) {
   claim identical(
@@ -71,12 +78,13 @@ pub fn OpenRound.add<T: Owned + Copy + Equal + Adds<Amount>, Amount: Owned + Cop
   @proposals.add(Addition { number: @count(), at: @sites.at(at), amount })
 }
 
-// Returns the positions that changed and each proposal's outcome, and opens the next round.
+// Returns the positions that changed, each proposal's outcome and whether each group happened, and
+// opens the next round.
 pub fn OpenRound.close(
   edit self,
   edit cells: [T?],
   merge: fn(edit [T]) -> Merged<T>,
-) -> (List<Size>, List<Outcome>) {
+) -> (List<Size>, List<Outcome>, List<Bool>) {
   require cells.size == @sites.numbers.size
   claim never panics
   claim terminates
@@ -96,7 +104,9 @@ pub fn OpenRound.close(
   // Unless some item has a NaN in it, comparing them is enough to find the changes.
   aimed = if named.any(cell => cell != cell) { some(aims.of(@proposals)) } else { none }
   var outcomes = List.filled(@count(), Outcome.applied)
-  round.settle(edit named, replace(edit @proposals, Proposals.new()), merge, edit outcomes)
+  groups = replace(edit @groups, Groups.new())
+  happened =
+    groups.settle(edit named, replace(edit @proposals, Proposals.new()), merge, edit outcomes)
   spec settled = named
   proof aims.reaching_is_acting(proposed, by_site.cells, outcomes)
   prove every site, cell in named {
@@ -114,7 +124,7 @@ pub fn OpenRound.close(
   proof renumbering.acting_agrees(numbering, by_site, by_position, outcomes)
   proof renumbering.ending_agrees(numbering, by_site, by_position, settled, cells, outcomes, merge)
   @sites.clear()
-  (changed, outcomes)
+  (changed, outcomes, happened)
 }
 
 pub spec fn OpenRound.has_only_moves(self) -> Bool { @proposals.has_only_moves() }

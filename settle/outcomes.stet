@@ -14,6 +14,8 @@ pub type Outcome =
   | no_item
   // It was an addition, and the item couldn't take the round's amounts.
   | refused
+  // It would have taken effect, but another member of its group failed.
+  | withdrawn
 
 // What a cell's writes or additions leave in it, and the outcome that they share.
 pub spec data Verdict<T: Exact> { item: T?, outcome: Outcome }

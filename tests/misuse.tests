@@ -39,3 +39,35 @@ test "every call takes the positions inside the array, and no others" {
 
   expect is_refused == (at is not 0..=2)
 }
+
+test "a report only takes the groups of its own round" {
+  var array = RoundArray<Int>.new(1)
+  early = array.start_group()
+  first = array.close()
+  late = array.start_group()
+  second = array.close()
+  expect first.happened(early) and second.happened(late)
+  expect panics(() => { _ = first.happened(late) })
+  expect panics(() => { _ = second.happened(early) })
+}
+
+test "every proposal takes the groups of the open round, and no others" {
+  is_old = each(false, true)
+  call = each(0..5)
+  is_refused = panics(() => {
+    var array = RoundArray<Int>.filled(3, 1)
+    early = array.start_group()
+    array.close()
+    late = array.start_group()
+    group = if is_old { early } else { late }
+    match call {
+      0 => array.write(0, 1, group: group)
+      1 => array.clear(0, group: group)
+      2 => array.add(0, 1, group: group)
+      3 => array.move(0, 1, group: group)
+      else => array.swap(0, 1, group: group)
+    }
+  })
+
+  expect is_refused == is_old
+}

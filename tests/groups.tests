@@ -1,0 +1,206 @@
+// Groups happen wholly or not at all. Each round here is played in every order of its proposals and
+// of starting its groups, and is closed in every way that it's meant for.
+import rounds { Group, Outcome, RoundArray }
+
+type Proposal = write(Int, u8) | clear(Int) | add(Int, Int) | move(Int, Int) | swap(Int, Int)
+type Closing = by_priority | summing | summing_by_key
+type Owner = a | b | c | lone
+
+// A proposal, and what should become of it.
+data Due { owner: Owner, proposal: Proposal, outcome: Outcome, priority: Int }
+
+fn due(owner: Owner, proposal: Proposal, outcome: Outcome, priority: Int = 0) -> Due {
+  Due { owner, proposal, outcome, priority }
+}
+
+// A dot is an empty cell, and a letter stands for its byte.
+fn cells_of(words: Str) -> List<u8?> {
+  words.words().map(word => if word == "." { none } else { some(u8(word.to_int() else word[0])) })
+}
+
+fn in_each_order<T: Owned>(take left: List<T>) -> List<T> {
+  var picked = List<T>()
+  while not left.is_empty() { picked.push(left.remove(each(0..left.size))) }
+  picked
+}
+
+fn expect_round(
+  before: Str,
+  take proposals: List<Due>,
+  happened: [Owner],
+  after: Str,
+  changed: [Size],
+  closings: [Closing] = Closing.all,
+) {
+  var array = RoundArray<u8>.of(cells_of(before)), groups = Map<Owner, Group>()
+  owners = Owner.all.filter(owner => owner is not :lone and proposals.any(p => p.owner == owner))
+  for owner in in_each_order(owners) { groups[owner] = array.start_group() }
+
+  ordered = in_each_order(proposals)
+  tickets = ordered.map(Due { owner, proposal, priority, .. } => {
+    group = groups.get(owner)
+    match proposal {
+      :write(at, item) => array.write(at, item, priority, group)
+      :clear(at) => array.clear(at, priority, group)
+      :add(at, amount) => array.add(at, amount, group)
+      :move(from, to) => array.move(from, to, priority, group)
+      :swap(one, other) => array.swap(one, other, priority, group)
+    }
+  })
+
+  expect array.cells == cells_of(before)
+  for closing in closings {
+    var closed = copy array
+    report = match closing {
+      :by_priority => closed.close()
+      :summing => closed.close_combining((x, y) => x + y)
+      :summing_by_key => closed.close_combining_by(item => -Int(item), (x, y) => x + y)
+    }
+
+    expect report.outcomes == ordered.map(proposal => proposal.outcome)
+    expect tickets.map(ticket => report.outcome(ticket)) == report.outcomes
+    expect closed.cells == cells_of(after) and report.changed == changed
+    for owner, group in groups { expect report.happened(group) == happened.has(owner) }
+  }
+}
+
+fn transfer(owner: Owner, amount: Int, from: Int, to: Int, can_pay: Bool) -> List<Due> {
+  [
+    due(owner, :add(from, -amount), if can_pay { :applied } else { :refused }),
+    due(owner, :add(to, amount), if can_pay { :applied } else { :withdrawn }),
+  ]
+}
+
+fn gifts_to_neighbors(can_pay: Bool) -> List<Due> {
+  transfer(:a, 4, 1, 0, can_pay)
+    + transfer(:b, 4, 1, 2, can_pay)
+    + [due(:lone, :add(1, 1), :applied)]
+}
+
+test "a cell that can't pay both of its neighbors pays neither" {
+  expect_round("0 5 0", gifts_to_neighbors(can_pay: false), [], "0 6 0", [1])
+}
+
+test "a cell that can pay both of its neighbors does" {
+  expect_round("0 8 0", gifts_to_neighbors(can_pay: true), [:a, :b], "4 1 4", [0, 1, 2])
+}
+
+test "a sheep survives two wolves that tie" {
+  proposals: List<Due> = [
+    due(:a, :clear(1), :withdrawn),
+    due(:a, :move(0, 1), :tied),
+    due(:b, :clear(1), :withdrawn),
+    due(:b, :move(2, 1), :tied),
+  ]
+  expect_round("w s v", proposals, [], "w s v", [])
+}
+
+test "the wolf with the higher priority gets the sheep" {
+  proposals: List<Due> = [
+    due(:a, :clear(1), :applied),
+    due(:a, :move(0, 1), :applied, priority: 1),
+    due(:b, :clear(1), :withdrawn),
+    due(:b, :move(2, 1), :outranked),
+  ]
+  expect_round("w s v", proposals, [:a], ". w v", [0, 1])
+}
+
+test "a truck that's half blocked stays, and holds back the car behind it" {
+  proposals: List<Due> = [
+    due(:a, :move(1, 2), :withdrawn),
+    due(:a, :move(4, 5), :blocked),
+    due(:lone, :move(0, 1), :blocked),
+  ]
+  expect_round("c t . . u r", proposals, [], "c t . . u r", [])
+}
+
+test "a truck with room for both halves moves, and the car follows" {
+  proposals: List<Due> = [
+    due(:a, :move(1, 2), :applied),
+    due(:a, :move(4, 5), :applied),
+    due(:lone, :move(0, 1), :applied),
+  ]
+  expect_round("c t . . u .", proposals, [:a], ". c t . . u", [0, 1, 2, 4, 5])
+}
+
+fn there_and_back() -> List<Due> {
+  [due(:a, :move(0, 1), :withdrawn, priority: 5), due(:a, :move(1, 0), :no_item)]
+}
+
+test "a lone proposal that lost to a withdrawn group wins" {
+  expect_round("a . b", there_and_back() + [due(:lone, :move(2, 1), :applied)], [], "a b .", [1, 2])
+}
+
+test "a group that lost to a withdrawn group gets no second try" {
+  expect_round("a . b", there_and_back() + [due(:b, :move(2, 1), :outranked)], [], "a . b", [])
+}
+
+fn relay(can_pay: Bool) -> List<Due> {
+  transfer(:a, 3, 0, 1, can_pay) + transfer(:b, 3, 1, 2, can_pay) + transfer(:c, 3, 2, 3, can_pay)
+}
+
+test "transfers that each rely on the one before are withdrawn in turn" {
+  expect_round("0 0 0 0", relay(can_pay: false), [], "0 0 0 0", [])
+}
+
+test "transfers that each rely on the one before all happen if the first can" {
+  expect_round("3 0 0 0", relay(can_pay: true), [:a, :b, :c], "0 0 0 3", [0, 3])
+}
+
+test "a withdrawn write is left out of what's combined" {
+  proposals: List<Due> = [
+    due(:a, :write(0, 10), :withdrawn),
+    due(:a, :add(1, 1), :no_item),
+    due(:b, :write(0, 20), :combined),
+    due(:lone, :write(0, 30), :combined),
+  ]
+  expect_round("1 .", proposals, [:b], "50 .", [0], [:summing, :summing_by_key])
+}
+
+test "a lone write that only tied with withdrawn groups is applied" {
+  proposals: List<Due> = [
+    due(:a, :write(0, 10), :tied),
+    due(:a, :add(1, 1), :no_item),
+    due(:b, :write(0, 20), :tied),
+    due(:lone, :write(0, 30), :applied),
+  ]
+  expect_round("1 .", proposals, [], "30 .", [0], [:by_priority])
+}
+
+test "members of one group can tie, and the loop that it was part of then stands still" {
+  proposals: List<Due> = [
+    due(:a, :move(0, 1), :withdrawn),
+    due(:a, :write(0, 'x'), :tied),
+    due(:a, :write(0, 'y'), :tied),
+    due(:lone, :move(1, 2), :blocked),
+    due(:lone, :move(2, 0), :blocked),
+  ]
+  expect_round("a b c", proposals, [], "a b c", [], [:by_priority])
+}
+
+test "a group can be part of a loop" {
+  proposals: List<Due> = [
+    due(:a, :move(0, 1), :applied),
+    due(:a, :write(0, 'x'), :applied),
+    due(:lone, :move(1, 2), :applied),
+    due(:lone, :move(2, 0), :applied),
+  ]
+  expect_round("a b c", proposals, [:a], "c x b", [0, 1, 2])
+}
+
+test "a swap that two groups ask for happens if either group does" {
+  proposals: List<Due> = [
+    due(:a, :swap(0, 1), :withdrawn),
+    due(:a, :swap(2, 3), :no_item),
+    due(:b, :swap(1, 0), :applied),
+  ]
+  expect_round("a b . .", proposals, [:b], "b a . .", [0, 1])
+}
+
+test "an empty group happens" {
+  var array = RoundArray<u8>.of(cells_of("1 ."))
+  empty = array.start_group()
+  if each(false, true) { array.add(1, 1, array.start_group()) }
+  report = array.close()
+  expect report.happened(empty) and report.changed == [] and array.cells == cells_of("1 .")
+}
