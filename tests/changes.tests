@@ -34,3 +34,14 @@ test "one item with a NaN in it can take the place of another, which is a change
   array.write(3, Ball { number: 4 })
   expect array.close().changed == [0, 1, 3]
 }
+
+test "an item with a NaN in it hasn't changed if what happened to it was withdrawn" {
+  var array = balls()
+  group = array.start_group()
+  array.swap(0, 1, group: group)
+  array.write(3, Ball { number: 4 }, group: group)
+  array.move(2, 0, group: group)
+  array.write(2, Ball { number: 2 })
+  report = array.close()
+  expect report.outcomes == [:withdrawn, :withdrawn, :no_item, :applied] and report.changed == [2]
+}

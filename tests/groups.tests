@@ -197,6 +197,21 @@ test "a swap that two groups ask for happens if either group does" {
   expect_round("a b . .", proposals, [:b], "b a . .", [0, 1])
 }
 
+// The open question in NOTES.md.
+test "a clear that only wins once a group is withdrawn is too late for one that was blocked" {
+  is_held = each(false, true)
+  proposals: List<Due> = [
+    due(:lone, :clear(0), :applied),
+    due(:a, :write(0, 'y'), if is_held { :tied } else { :outranked }),
+    due(:b, :move(1, 0), if is_held { :blocked } else { :applied }, priority: 1),
+  ]
+  if is_held {
+    expect_round("x m", proposals, [], ". m", [0])
+  } else {
+    expect_round(". m", proposals, [:b], "m .", [0, 1])
+  }
+}
+
 test "an empty group happens" {
   var array = RoundArray<u8>.of(cells_of("1 ."))
   empty = array.start_group()

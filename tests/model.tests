@@ -170,3 +170,35 @@ fn is_in_loop(start: Int, steps: [Step]) -> Bool {
 
   false
 }
+
+// Groups.
+
+// `owners` has each proposal's group, or none if it's lone.
+pub data Plan { proposals: List<Proposal>, owners: List<Int?>, groups: Int }
+
+pub fn Plan.indexes(self, is_wanted: fn(Int?) -> Bool) -> List<Int> {
+  List.filled_by(@owners.size, index => index).filter(index => is_wanted(@owners[index]))
+}
+
+// Returns the round's result, and whether each group happened.
+pub fn settled_in_groups(cells: [Int?], plan: Plan, combines: Bool) -> (Result, List<Bool>) {
+  var withdrawn = Set<Int>(), outcomes = List.filled(plan.proposals.size, Outcome.withdrawn)
+  loop {
+    left = plan.indexes(owner => owner is not some(group) or not withdrawn.has(group))
+    result = settled(cells, left.map(index => plan.proposals[index]), combines)
+    var has_failure = false
+    for place, index in left {
+      if plan.owners[index] is some(group)
+          and result.outcomes[place] is not (:applied | :combined) {
+        outcomes[index] = result.outcomes[place]
+        withdrawn.add(group)
+        has_failure = true
+      }
+    }
+
+    if has_failure { continue }
+    for place, index in left { outcomes[index] = result.outcomes[place] }
+    happened = List.filled_by(plan.groups, group => not withdrawn.has(group))
+    return (Result { ..result, outcomes }, happened)
+  }
+}

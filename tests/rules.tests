@@ -51,6 +51,18 @@ pub fn shuffled_indexes(edit rng: random.Rng, size: Int) -> List<Int> {
   indexes
 }
 
+pub fn renumbered(proposal: Proposal, places: [Int]) -> Proposal {
+  Proposal {
+    at: places[proposal.at],
+    action: match proposal.action {
+      :move(to) => :move(places[to])
+      :swap(other) => :swap(places[other])
+      else => proposal.action
+    },
+    priority: proposal.priority,
+  }
+}
+
 test "round after round agrees with the plain model" (seed: u64, combines: Bool) {
   var rng = random.new(seed), array = RoundArray<Int>.of(random_cells(edit rng))
   for _ in 0..12 {
@@ -80,18 +92,8 @@ test "renumbering the cells gives none of them an advantage" (seed: u64, combine
     places = shuffled_indexes(edit rng, cells.size)
     var scattered = copy cells
     for at, cell in cells { scattered[places[at]] = cell }
-    renumbered = proposals.map(Proposal { at, action, priority } => Proposal {
-      at: places[at],
-      action: match action {
-        :move(to) => :move(places[to])
-        :swap(other) => :swap(places[other])
-        else => action
-      },
-      priority,
-    })
-
     first = played(cells, proposals, combines)
-    second = played(scattered, renumbered, combines)
+    second = played(scattered, proposals.map(each_one => renumbered(each_one, places)), combines)
     expect second.outcomes == first.outcomes
     expect places.map(place => second.cells[place]) == first.cells
   }

@@ -1,0 +1,165 @@
+// Tries the rules for groups on random rounds.
+import random
+import rounds { RoundArray }
+
+import ./crowds { crowded_round, mostly_full }
+import ./model { Plan, Proposal, Result }
+import ./rules { random_cells, random_proposals, renumbered, shuffled_indexes }
+
+// Returns the round's result, and whether each group happened.
+fn play(edit array: RoundArray<Int>, plan: Plan, combines: Bool) -> (Result, List<Bool>) {
+  groups = List.filled_by(plan.groups, _ => array.start_group())
+  for index, Proposal { at, action, priority } in plan.proposals {
+    group = plan.owners[index].map(owner => groups[owner])
+    match action {
+      :write(item) => array.write(at, item, priority, group)
+      :clear => array.clear(at, priority, group)
+      :add(amount) => array.add(at, amount, group)
+      :move(to) => array.move(at, to, priority, group)
+      :swap(other) => array.swap(at, other, priority, group)
+    }
+  }
+
+  report = if combines { array.close_combining(model.mix) } else { array.close() }
+  result = Result {
+    cells: array.cells,
+    changed: report.changed.map(Int),
+    outcomes: report.outcomes,
+  }
+
+  (result, groups.map(group => report.happened(group)))
+}
+
+fn played(cells: [Int?], plan: Plan, combines: Bool) -> (Result, List<Bool>) {
+  var array = RoundArray<Int>.of(cells)
+  play(edit array, plan, combines)
+}
+
+// Small groups often last until a later settling, and some get no members at all.
+fn random_plan(edit rng: random.Rng, proposals: [Proposal]) -> Plan {
+  groups = 1 + rng.below(proposals.size + 1)
+  odds = [2, 4, 20][rng.below(3)]
+  owners = proposals.map(_ => if rng.below(odds) == 0 { none } else { some(rng.below(groups)) })
+  Plan { proposals, owners, groups }
+}
+
+// Tries many small rounds and a crowded one.
+fn with_random_rounds(seed: u64, check: fn(edit random.Rng, [Int?], Plan)) {
+  var rng = random.new(seed)
+  for round in 0..30 {
+    cells = if round == 0 { mostly_full(edit rng, 40) } else { random_cells(edit rng) }
+    proposals = if round == 0 {
+      crowded_round(edit rng, cells.size)
+    } else {
+      random_proposals(edit rng, cells.size)
+    }
+
+    plan = random_plan(edit rng, proposals)
+    check(edit rng, cells, plan)
+  }
+}
+
+test "round after round, with groups or without, agrees with the plain model" (
+  seed: u64,
+  combines: Bool,
+) {
+  var rng = random.new(seed), array = RoundArray<Int>.of(random_cells(edit rng))
+  for _ in 0..20 {
+    proposals = random_proposals(edit rng, array.size())
+    plan = if rng.below(4) == 0 {
+      Plan { proposals, owners: List.filled(proposals.size, none), groups: 0 }
+    } else {
+      random_plan(edit rng, proposals)
+    }
+
+    expected = model.settled_in_groups(array.cells, plan, combines)
+    expect play(edit array, plan, combines) == expected
+  }
+}
+
+test "crowded rounds with groups agree with the plain model" (seed: u64, combines: Bool) {
+  var rng = random.new(seed)
+  cells = mostly_full(edit rng, 9 + rng.below(30))
+  proposals = crowded_round(edit rng, cells.size)
+  plan = random_plan(edit rng, proposals)
+  expect played(cells, plan, combines) == model.settled_in_groups(cells, plan, combines)
+}
+
+test "a group happens wholly, or not at all because a member failed" (seed: u64, combines: Bool) {
+  with_random_rounds(seed, (edit _, cells, plan) => {
+    (result, happened) = played(cells, plan, combines)
+    for group, did_happen in happened {
+      outcomes = plan.indexes(owner => owner == group).map(index => result.outcomes[index])
+      expect outcomes.all(outcome => (outcome is :applied | :combined) == did_happen)
+      expect did_happen or outcomes.any(outcome => outcome is not :withdrawn)
+    }
+  })
+}
+
+test "withdrawn groups leave no trace" (seed: u64, combines: Bool) {
+  with_random_rounds(seed, (edit _, cells, plan) => {
+    (result, happened) = played(cells, plan, combines)
+    left = plan.indexes(owner => owner is not some(group) or happened[group])
+    expect rules.played(cells, left.map(index => plan.proposals[index]), combines)
+      == Result { ..result, outcomes: left.map(index => result.outcomes[index]) }
+  })
+}
+
+test "no order of proposals, groups or cells gives an advantage" (seed: u64, combines: Bool) {
+  with_random_rounds(seed, (edit rng, cells, plan) => {
+    order = shuffled_indexes(edit rng, plan.proposals.size)
+    numbers = shuffled_indexes(edit rng, plan.groups)
+    places = shuffled_indexes(edit rng, cells.size)
+    var scattered = copy cells
+    for at, cell in cells { scattered[places[at]] = cell }
+    shuffled = Plan {
+      proposals: order.map(index => renumbered(plan.proposals[index], places)),
+      owners: order.map(index => plan.owners[index].map(owner => numbers[owner])),
+      groups: plan.groups,
+    }
+
+    (first, first_happened) = played(cells, plan, combines)
+    (second, second_happened) = played(scattered, shuffled, combines)
+    expect second.outcomes == order.map(index => first.outcomes[index])
+    expect places.map(place => second.cells[place]) == first.cells
+    expect second.changed == first.changed.map(at => places[at]).sorted()
+    expect numbers.map(number => second_happened[number]) == first_happened
+  })
+}
+
+test "a lone clear that outranks every write makes room in every settling" (
+  seed: u64,
+  combines: Bool,
+) {
+  with_random_rounds(seed, (edit rng, cells, plan) => {
+    at = rng.below(cells.size)
+    var cleared = copy plan, start = copy cells
+    for edit proposal in cleared.proposals { proposal.priority = proposal.priority.clamp(-1, 1) }
+    cleared.proposals.push(Proposal { at, action: :clear, priority: 2 })
+    cleared.owners.push(none)
+    start[at] = 99
+    (from_full, happened) = played(start, cleared, combines)
+    start[at] = none
+    (from_empty, also_happened) = played(start, cleared, combines)
+    expect from_empty.cells == from_full.cells and from_empty.outcomes == from_full.outcomes
+    expect also_happened == happened
+  })
+}
+
+// Debits and credits are both refused here, since the amounts are near a byte's limits.
+test "transfers in groups never make or lose anything" (seed: u64) {
+  var rng = random.new(seed)
+  var array = RoundArray<u8>.of(List.filled_by(12, at => u8.of(at * 25)))
+  total = array.cells.sum(cell => Int(cell else 0))
+  for _ in 0..30 {
+    for _ in 0..rng.below(16) {
+      (transfer, amount) = (array.start_group(), rng.below(150))
+      array.add(rng.below(12), -amount, group: transfer)
+      array.add(rng.below(12), amount, group: transfer)
+    }
+
+    array.move(rng.below(12), rng.below(12))
+    array.close()
+    expect array.cells.sum(cell => Int(cell else 0)) == total
+  }
+}
