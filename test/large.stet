@@ -1,6 +1,6 @@
 // Times rounds of the shapes that are likeliest to be slow, and checks what each of them leaves.
 import random
-import rounds { Report, RoundArray }
+import rounds { Outcome, Report, RoundArray }
 
 const size = 1_000_000
 
@@ -15,11 +15,11 @@ fn numbered(gap: Int) -> RoundArray<Int> {
   RoundArray.of(List.filled_by(size, at => if (at + 1) % gap == 0 { none } else { some(at) }))
 }
 
-fn measure(
+fn measure<T: Owned + Copy + Equal>(
   shape: Str,
-  take array: RoundArray<Int>,
-  play: fn(edit RoundArray<Int>) -> Report,
-  is_right: fn(RoundArray<Int>, Report) -> Bool,
+  take array: RoundArray<T>,
+  play: fn(edit RoundArray<T>) -> Report,
+  is_right: fn(RoundArray<T>, Report) -> Bool,
 ) {
   start = Clock.monotonic()
   report = play(edit array)
@@ -74,6 +74,59 @@ fn many_small_rounds(edit array: RoundArray<Int>) -> Report {
   }
 
   array.close()
+}
+
+// Each transfer passes on what the one before it brings, and the first has nothing to pass on. So
+// they're withdrawn one at a time, and the round takes one more settling than there are steps.
+fn propose_cascade(edit array: RoundArray<u8>, steps: Int) {
+  for at in 0..steps { propose_transfer(edit array, at, at + 1) }
+}
+
+fn propose_transfer(edit array: RoundArray<u8>, from: Int, to: Int) {
+  group = array.start_group()
+  array.add(from, -1, group)
+  array.add(to, 1, group)
+}
+
+// The first five cells have nothing, for a cascade of four steps, and the others have plenty.
+fn accounts() -> RoundArray<u8> {
+  RoundArray.of(List.filled_by(size, at => some(u8(if at < 5 { 0 } else { 100 }))))
+}
+
+// All but four of the groups go through all five settlings.
+fn transfer_at_random(edit array: RoundArray<u8>) -> Report {
+  var rng = random.new(1)
+  propose_cascade(edit array, 4)
+  for _ in 4..size / 2 {
+    propose_transfer(edit array, 5 + rng.below(size - 5), 5 + rng.below(size - 5))
+  }
+
+  array.close()
+}
+
+// Each group moves two items of one long loop, which goes through the cells in a random order.
+fn rotate_in_pairs(edit array: RoundArray<u8>) -> Report {
+  var rng = random.new(1), stops = List.filled_by(size - 8, at => at + 8)
+  rng.shuffle(edit stops)
+  propose_cascade(edit array, 4)
+  for first in 0..stops.size by 2 {
+    group = array.start_group()
+    for stop in first..first + 2 {
+      array.move(stops[stop], stops[(stop + 1) % stops.size], group: group)
+    }
+  }
+
+  array.close()
+}
+
+fn long_cascade(edit array: RoundArray<u8>) -> Report {
+  propose_cascade(edit array, 2000)
+  array.close()
+}
+
+fn is_only_cascade_withdrawn(report: Report, steps: Int) -> Bool {
+  report.outcomes[..2 * steps].chunks(2).all(pair => pair == [Outcome.refused, :withdrawn])
+    and report.outcomes[2 * steps..].all(outcome => outcome is :applied)
 }
 
 fn total(array: RoundArray<Int>) -> Int { array.cells.sum(cell => cell else 0) }
@@ -134,5 +187,24 @@ fn main() {
     full,
     many_small_rounds,
     (array, _) => array.get(99_999) == 0,
+  )
+  measure(
+    "transfers between random cells, in five settlings",
+    accounts(),
+    transfer_at_random,
+    (array, report) => is_only_cascade_withdrawn(report, 4)
+      and array.cells.sum(cell => Int(cell else 0)) == 100 * (size - 5),
+  )
+  measure(
+    "pairs of moves to random cells, in five settlings",
+    accounts(),
+    rotate_in_pairs,
+    (_, report) => is_only_cascade_withdrawn(report, 4),
+  )
+  measure(
+    "a cascade of 2,000 groups",
+    RoundArray<u8>.filled(size, 0),
+    long_cascade,
+    (_, report) => is_only_cascade_withdrawn(report, 2000) and report.changed == [],
   )
 }
