@@ -108,7 +108,7 @@ pub fn RoundArray.start_group(edit self) -> Group {
 
 // Proposes to replace the item at a position, or to put a new one there if the cell is empty. If
 // the item also moves in this round, it's the replacement that arrives.
-pub fn RoundArray.write(
+pub inline fn RoundArray.write(
   edit self,
   at: Int,
   take item: T,
@@ -129,7 +129,7 @@ pub fn RoundArray.write(
 
 // Proposes to empty a cell. The highest clears win if they outrank every write to that cell. They
 // then make room for a move of any priority, whether or not the cell held an item.
-pub fn RoundArray.clear(
+pub inline fn RoundArray.clear(
   edit self,
   at: Int,
   priority: Int = 0,
@@ -143,7 +143,7 @@ pub fn RoundArray.clear(
 }
 
 // Proposes to add an amount to the item at a position, after any write to it and wherever it moves.
-pub fn RoundArray.add<T: Owned + Copy + Equal + Adds<Amount>, Amount: Owned + Copy + Ordered>(
+pub inline fn RoundArray.add<T: Owned + Copy + Equal + Adds<Amount>, Amount: Owned + Copy + Ordered>(
   edit self,
   at: Int,
   take amount: Amount,
@@ -161,7 +161,7 @@ pub fn RoundArray.add<T: Owned + Copy + Equal + Adds<Amount>, Amount: Owned + Co
 
 // Proposes to move the item at `from`. The cell at `to` has to be empty, or be vacated in this
 // round.
-pub fn RoundArray.move(
+pub inline fn RoundArray.move(
   edit self,
   from: Int,
   to: Int,
@@ -183,7 +183,7 @@ pub fn RoundArray.move(
 
 // Proposes to exchange the contents of two cells. It never happens by halves. If one of the cells
 // is empty, this is the same as a move into that one.
-pub fn RoundArray.swap(
+pub inline fn RoundArray.swap(
   edit self,
   a: Int,
   b: Int,
@@ -203,7 +203,7 @@ pub fn RoundArray.swap(
   @propose_move(a, b, priority, is_swap: true, group)
 }
 
-fn RoundArray.propose_move(
+inline fn RoundArray.propose_move(
   edit self,
   from: Size,
   to: Size,
@@ -217,7 +217,7 @@ fn RoundArray.propose_move(
   ticket
 }
 
-fn RoundArray.propose_write(
+inline fn RoundArray.propose_write(
   edit self,
   at: Size,
   take value: T?,
@@ -237,7 +237,8 @@ fn RoundArray.is_open(self, group: Group?) -> Bool {
   group is not some(given) or (given.round == @round and given.number < @open.groups.count)
 }
 
-fn RoundArray.join(edit self, group: Group?) {
+// This and the calls that lead to it are inlined, so that a lone proposal pays nothing for groups.
+inline fn RoundArray.join(edit self, group: Group?) {
   if group is some(given) { @open.join(given.number) }
 }
 
