@@ -1,21 +1,26 @@
 // This file is only here for the proofs, and the package's users can't import it.
-import ./rounds { Report, RoundArray }
+import ./rounds { Group, Report, RoundArray }
 import ./settle/contest { Contest }
 
-pub type Step = move(Int, Int, Int) | swap(Int, Int, Int) | close
+pub type Step = move(Int, Int, Int) | swap(Int, Int, Int) | start_group | close
 
 // However many rounds of moves and swaps are played, the array has the items that it began with.
+// Each of them is in the last group that its round has started, if there is one.
 pub fn play(cells: [Text?], steps: [Step]) -> RoundArray<Text> {
   claim is_permutation(result.cells, cells)
 
-  var array = RoundArray<Text>.of(cells)
+  var array = RoundArray<Text>.of(cells), group: Group? = none
   for step in steps {
     invariant array.has_only_moves() and is_permutation(array.cells, cells)
 
     match step {
-      :move(from, to, priority) => array.move(from, to, priority)
-      :swap(a, b, priority) => array.swap(a, b, priority)
-      :close => array.close()
+      :move(from, to, priority) => array.move(from, to, priority, group)
+      :swap(a, b, priority) => array.swap(a, b, priority, group)
+      :start_group => group = array.start_group()
+      :close => {
+        array.close()
+        group = none
+      }
     }
   }
 
@@ -83,6 +88,6 @@ fn use_all<T: Owned + Copy + Ordered, Amount: Owned + Copy>(
   array.clear(at)
   array.close_combining((a, _) => a)
   array.move(0, at)
-  array.swap(0, at)
+  array.swap(0, at, group: array.start_group())
   array.close()
 }

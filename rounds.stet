@@ -16,6 +16,7 @@ import ./settle/open_round { OpenRound }
 import ./settle/outcomes
 import ./settle/rules
 import ./settle/sites { is_exact_change }
+import ./settle/withdrawals { Grouping }
 import ./settle/writes { Write }
 
 pub type Outcome = outcomes.Outcome
@@ -85,6 +86,7 @@ pub fn RoundArray.filled(size: Size, item: T) -> RoundArray<T, Amount> {
 
 pub fn RoundArray.of(take cells: List<T?>) -> RoundArray<T, Amount> {
   claim identical(result.cells, old cells) and result.proposed().count == 0
+  claim result.grouping().count == 0
 
   RoundArray { open: OpenRound.new(cells.size), cells }
 }
@@ -103,6 +105,10 @@ pub fn RoundArray.get(self, at: Int) -> read T? {
 // If a member is neither applied nor combined, the group is withdrawn and the round is settled
 // afresh without it. So a key, a combining function or a `plus` may be called for nothing.
 pub fn RoundArray.start_group(edit self) -> Group {
+  claim result.round == @round and result.number == (old self).grouping().count
+  claim identical(@grouping(), Grouping { ..(old self).grouping(), count: result.number + 1 })
+  claim identical(@proposed(), (old self).proposed())
+
   Group { round: @round, number: @open.start_group() }
 }
 
@@ -116,7 +122,7 @@ pub inline fn RoundArray.write(
   group: Group? = none,
 ) -> ignorable Ticket {
   require 0 <= at < @cells.size, @is_open(group)
-  claim result.round == @round
+  claim result.round == @round and @has_joined(old self, result, group)
   claim @has_added_write(old self, Write {
     number: result.number,
     at,
@@ -136,7 +142,7 @@ pub inline fn RoundArray.clear(
   group: Group? = none,
 ) -> ignorable Ticket {
   require 0 <= at < @cells.size, @is_open(group)
-  claim result.round == @round
+  claim result.round == @round and @has_joined(old self, result, group)
   claim @has_added_write(old self, Write { number: result.number, at, value: none, priority })
 
   @propose_write(at, none, priority, group)
@@ -150,7 +156,7 @@ pub inline fn RoundArray.add<T: Owned + Copy + Equal + Adds<Amount>, Amount: Own
   group: Group? = none,
 ) -> ignorable Ticket {
   require 0 <= at < @cells.size, @is_open(group)
-  claim result.round == @round
+  claim result.round == @round and @has_joined(old self, result, group)
   claim @has_added_addition(old self, Addition { number: result.number, at, amount: old amount })
 
   ticket = @next_ticket()
@@ -169,7 +175,7 @@ pub inline fn RoundArray.move(
   group: Group? = none,
 ) -> ignorable Ticket {
   require 0 <= from < @cells.size, 0 <= to < @cells.size, @is_open(group)
-  claim result.round == @round
+  claim result.round == @round and @has_joined(old self, result, group)
   claim @has_added_move(old self, Move {
     number: result.number,
     from,
@@ -191,7 +197,7 @@ pub inline fn RoundArray.swap(
   group: Group? = none,
 ) -> ignorable Ticket {
   require 0 <= a < @cells.size, 0 <= b < @cells.size, @is_open(group)
-  claim result.round == @round
+  claim result.round == @round and @has_joined(old self, result, group)
   claim @has_added_move(old self, Move {
     number: result.number,
     from: a,
@@ -247,7 +253,8 @@ inline fn RoundArray.join(edit self, group: Group?) {
 pub fn RoundArray.close(edit self) -> ignorable Report {
   claim never panics except [out_of_rounds]
   claim terminates
-  claim (old self).proposed().reports_moves(result.outcomes)
+  claim (old self).left_by(result).reports_moves(result.outcomes)
+  claim (old self).grouping().is_all_or_nothing(result.outcomes, result.groups)
   claim @has_listed_changes(old self, result)
   claim if (old self).has_only_moves() { is_permutation(@cells, old @cells) }
 
@@ -262,7 +269,8 @@ pub fn RoundArray.close_combining<T: Owned + Copy + Ordered, Amount: Owned + Cop
 ) -> ignorable Report {
   claim never panics except [out_of_rounds]
   claim terminates
-  claim (old self).proposed().reports_moves(result.outcomes)
+  claim (old self).left_by(result).reports_moves(result.outcomes)
+  claim (old self).grouping().is_all_or_nothing(result.outcomes, result.groups)
   claim @has_listed_changes(old self, result)
   claim if (old self).has_only_moves() { is_permutation(@cells, old @cells) }
 
@@ -278,7 +286,8 @@ pub fn RoundArray.close_combining_by<T: Owned + Copy + Equal, Amount: Owned + Co
 ) -> ignorable Report {
   claim never panics except [out_of_rounds]
   claim terminates
-  claim (old self).proposed().reports_moves(result.outcomes)
+  claim (old self).left_by(result).reports_moves(result.outcomes)
+  claim (old self).grouping().is_all_or_nothing(result.outcomes, result.groups)
   claim @has_listed_changes(old self, result)
   claim if (old self).has_only_moves() { is_permutation(@cells, old @cells) }
 
@@ -304,6 +313,26 @@ pub spec fn RoundArray.has_only_moves(self) -> Bool { @open.has_only_moves() }
 
 // The cells, and all that has been proposed in the open round.
 internal spec fn RoundArray.proposed(self) -> rules.Round<T, Amount> { @open.on(@cells) }
+
+internal spec fn RoundArray.grouping(self) -> Grouping { @open.groups.grouping() }
+
+// The same round, without the groups that the report says were withdrawn.
+internal spec fn RoundArray.left_by(self, report: Report) -> rules.Round<T, Amount> {
+  @grouping().left_of(@proposed(), report.groups)
+}
+
+// The proposal is in the group that it was given, if any, and no other has changed its group.
+spec fn RoundArray.has_joined(
+  self,
+  before: RoundArray<T, Amount>,
+  ticket: Ticket,
+  group: Group?,
+) -> Bool {
+  @grouping().count == before.grouping().count and every number: Int {
+    @grouping().group_of(number)
+      == if number == ticket.number { group?.number } else { before.grouping().group_of(number) }
+  }
+}
 
 spec fn RoundArray.has_added_write(self, before: RoundArray<T, Amount>, write: Write<T>) -> Bool {
   write.number == before.proposed().count and @has_added(before, [write], [], [])
@@ -340,16 +369,16 @@ spec fn RoundArray.has_listed_changes(self, before: RoundArray<T, Amount>, repor
     and every at in report.changed { before.proposed().acts_on(at, report.outcomes) }
 }
 
-// The round ended by the rules, its moves kept every item, and the next one has no proposals.
+// The round ended by the rules, its moves kept every item, and the next one is empty.
 spec fn RoundArray.has_closed(
   self,
   before: RoundArray<T, Amount>,
   report: Report,
   merge: fn(edit [T]) -> Merged<T>,
 ) -> Bool {
-  before.proposed().ends_as(@cells, report.outcomes, merge)
-    and is_permutation(@cells, before.proposed().unmoved(merge))
+  before.grouping().ends_as(before.proposed(), @cells, report.outcomes, report.groups, merge)
     and @proposed().count == 0
+    and @grouping().count == 0
     and report.round == before.round
     and @round == before.round + 1
 }

@@ -253,6 +253,7 @@ pub spec fn verdict_on<T: Owned, Amount: Owned + Copy>(
   opaque
 
   claim (result.item is none) == (cell is none)
+  claim result.outcome is not :withdrawn
   claim if amounts.size == 0 or result.outcome is not :applied { identical(result.item, cell) }
 
   item = cell else return Verdict { item: none, outcome: :no_item }

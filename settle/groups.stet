@@ -1,17 +1,26 @@
 // Makes each group of proposals happen wholly or not at all, by settling the round afresh until no
 // group fails. The stages that settle it know nothing of groups.
 
+import ./chains { is_marked }
+import ./lists
 import ./merging { Merged }
 import ./outcomes { Outcome }
 import ./round { Proposals }
+import ./rules { took_effect }
+import ./withdrawals { Grouping, Settling }
 
 pub type Groups {
   // How many have been started.
   pub readonly count: Size = 0,
   // The group of each proposal, by its number. This stops at the last one that's in a group, so a
   // round without groups pays nothing for it.
-  members: List<Size?> = [],
+  pub readonly members: List<Size?> = [],
 }
+  claim every member in @members {
+    if member is some(group) { group < @count }
+  }
+
+pub spec fn Groups.grouping(self) -> Grouping { Grouping { count: @count, members: @members } }
 
 pub fn Groups.new() -> Groups { Groups {} }
 
@@ -22,7 +31,14 @@ pub fn Groups.start(edit self) -> Size {
 }
 
 // Puts the latest proposal in a group.
-pub fn Groups.join(edit self, number: Size, group: Size) {
+internal fn Groups.join(edit self, number: Size, group: Size) {
+  proved require @members.size <= number and group < @count
+  claim @count == old @count and @members.size == number + 1
+  claim every other: Int {
+    @grouping().group_of(other)
+      == if other == number { some(group) } else { (old self).grouping().group_of(other) }
+  }
+
   @members.grow_to(number, none)
   @members.push(group)
 }
@@ -35,23 +51,61 @@ internal fn Groups.settle<T: Owned + Copy, Amount: Owned + Copy>(
   merge: fn(edit [T]) -> Merged<T>,
   edit outcomes: [Outcome],
 ) -> List<Bool> {
+  proved require proposals.on(cells, outcomes.size).is_valid() and @members.size <= outcomes.size
+  proved require every outcome in outcomes { outcome is :applied }
+  spec whole = (old proposals).on(old cells, outcomes.size)
+  spec grouping = @grouping()
+  claim never panics
+  claim terminates
+  claim grouping.ends_as(whole, cells, outcomes, result, merge)
+
   var standing = List.filled(@count, true)
+  proof withdrawals.all_is_left(grouping, whole, standing)
 
   // If no group can fail, there's no need to keep the cells and the proposals for another settling.
   if @members.is_empty() {
     round.settle(edit cells, proposals, merge, edit outcomes)
+    proof rules.settling_withdraws_nothing(whole, outcomes, merge)
+    proof withdrawals.settle_again(
+      grouping,
+      whole,
+      [],
+      Settling { standing, outcomes: old outcomes },
+      outcomes,
+      merge,
+    )
     return standing
   }
 
+  spec var earlier = List<Settling>()
   loop {
+    decreases standing.count(stands => stands)
+    invariant identical(cells, whole.cells)
+      and outcomes.size == whole.count
+      and standing.size == @count
+    invariant identical(proposals.on(cells, outcomes.size), grouping.left_of(whole, standing))
+    invariant grouping.are_settlings(whole, earlier, merge)
+    invariant grouping.comes_after(earlier, Settling { standing, outcomes })
+    invariant grouping.accounts_for(outcomes, standing)
+
+    spec before = Settling { standing, outcomes }
+    proof withdrawals.what_is_left_is_valid(grouping, whole, standing)
     var settled = copy cells
     round.settle(edit settled, proposals, merge, edit outcomes)
+    proof withdrawals.settle_again(grouping, whole, earlier, before, outcomes, merge)
+    spec earlier = earlier + [Settling { standing, outcomes }]
     left = @survivors(outcomes)
+    prove every group, stands in left {
+      if stands { standing[group] }
+    }
+
     if left == standing {
       cells = settled
       return standing
     }
 
+    proof withdrawals.withdrawals_add_up(grouping, whole, standing, left)
+    proof lists.fewer_marks(standing, left)
     standing = left
     @withdraw(standing, edit proposals, edit outcomes)
   }
@@ -60,6 +114,11 @@ internal fn Groups.settle<T: Owned + Copy, Amount: Owned + Copy>(
 // Says for each group whether all of its members took effect. One that was withdrawn earlier still
 // has the outcome that it failed with, so it never comes back.
 fn Groups.survivors(self, outcomes: [Outcome]) -> List<Bool> {
+  proved require @members.size <= outcomes.size
+  claim never panics
+  claim result.size == @count
+  claim every group, survives in result { survives == not @grouping().has_failed(group, outcomes) }
+
   var survives = List.filled(@count, true)
   for number, member in @members {
     if member is some(group) and outcomes[number] is not (:applied | :combined) {
@@ -77,6 +136,18 @@ fn Groups.withdraw<T: Owned + Copy, Amount: Owned + Copy>(
   edit proposals: Proposals<T, Amount>,
   edit outcomes: [Outcome],
 ) {
+  proved require @members.size <= outcomes.size and standing.size == @count
+  claim never panics
+  claim identical(proposals.on([], 0), @grouping().left_of((old proposals).on([], 0), standing))
+  claim every number, outcome in outcomes {
+    outcome
+      == if not @grouping().is_left(number, standing) and took_effect(old outcomes, number) {
+        :withdrawn
+      } else {
+        (old outcomes)[number]
+      }
+  }
+
   proposals.writes.retain(write => @is_left(write.number, standing))
   proposals.moves.retain(move => @is_left(move.number, standing))
   proposals.additions.retain(addition => @is_left(addition.number, standing))
@@ -88,5 +159,8 @@ fn Groups.withdraw<T: Owned + Copy, Amount: Owned + Copy>(
 }
 
 fn Groups.is_left(self, number: Size, standing: [Bool]) -> Bool {
+  require standing.size == @count
+  claim result == @grouping().is_left(number, standing)
+
   if @members.get(number) is some(some(group)) { standing[group] } else { true }
 }

@@ -129,3 +129,24 @@ pub proof fn filter_keeps_picks<T: Exact, V: Exact>(
 
   if items.size > 0 { filter_keeps_picks(items[..items.size - 1], keep, pick) }
 }
+
+pub proof fn filter_twice<T: Exact>(items: [T], wide: fn(T) -> Bool, narrow: fn(T) -> Bool) {
+  require every item in items { wide(item) or not narrow(item) }
+  claim identical(items.filter(wide).filter(narrow), items.filter(narrow))
+
+  if items.size > 0 { filter_twice(items[..items.size - 1], wide, narrow) }
+}
+
+pub proof fn filter_agrees<T: Exact>(items: [T], change: fn(T) -> T, keep: fn(T) -> Bool) {
+  require every item in items { keep(change(item)) == keep(item) }
+  claim identical(items.map(change).filter(keep), items.filter(keep).map(change))
+
+  if items.size > 0 { filter_agrees(items[..items.size - 1], change, keep) }
+}
+
+pub proof fn fewer_marks(more: [Bool], fewer: [Bool]) {
+  require fewer.size == more.size, every index, mark in fewer { more[index] or not mark }
+  claim fewer == more or fewer.count(mark => mark) < more.count(mark => mark)
+
+  if more.size > 0 { fewer_marks(more[..more.size - 1], fewer[..more.size - 1]) }
+}

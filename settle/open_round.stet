@@ -10,6 +10,7 @@ import ./renumbering { Numbering }
 import ./round { Proposals }
 import ./rules { Round }
 import ./sites { Sites, is_exact_change }
+import ./withdrawals
 import ./writes { Write }
 
 // Proposals refer to cells by their sites, and not by their positions.
@@ -25,6 +26,7 @@ pub type OpenRound<T: Owned + Copy + Equal, Amount: Owned + Copy> {
     @proposals.moves,
     @proposals.additions,
   )
+  claim @groups.members.size <= @proposals.count()
 
 pub fn OpenRound.new(array_size: Size) -> OpenRound<T, Amount> {
   claim result.count() == 0
@@ -37,7 +39,11 @@ pub fn OpenRound.count(self) -> Size { @proposals.count() }
 pub fn OpenRound.start_group(edit self) -> Size { @groups.start() }
 
 // Puts the latest proposal in a group.
-pub fn OpenRound.join(edit self, group: Size) { @groups.join(@count() - 1, group) }
+pub fn OpenRound.join(edit self, group: Size) {
+  require @groups.members.size < @count(), group < @groups.count
+
+  @groups.join(@count() - 1, group)
+}
 
 pub fn OpenRound.write(edit self, at: Size, take value: T?, priority: Int) {
   claim identical(
@@ -90,15 +96,15 @@ pub fn OpenRound.close(
   claim terminates
   claim is_exact_change(old cells, cells, result.0)
   claim every at in result.0 { (old self).on(old cells).acts_on(at, result.1) }
-  claim (old self).on(old cells).ends_as(cells, result.1, merge) and @count() == 0
-  claim is_permutation(cells, (old self).on(old cells).unmoved(merge))
+  claim (old @groups).grouping().ends_as((old self).on(old cells), cells, result.1, result.2, merge)
+  claim @count() == 0 and @groups.count == 0
   claim if (old self).has_only_moves() { is_permutation(cells, old cells) }
 
   var named = @sites.gather(cells)
   spec by_site = @proposals.on(named, @count())
   spec by_position = @on(cells)
   spec numbering = @numbering()
-  proof rules.moves_change_no_item(by_site, merge)
+  spec grouping = @groups.grouping()
   spec proposed = @proposals
 
   // Unless some item has a NaN in it, comparing them is enough to find the changes.
@@ -108,11 +114,13 @@ pub fn OpenRound.close(
   happened =
     groups.settle(edit named, replace(edit @proposals, Proposals.new()), merge, edit outcomes)
   spec settled = named
+  spec left = grouping.left_of(by_site, happened)
+  proof rules.moves_change_no_item(left, merge)
   proof aims.reaching_is_acting(proposed, by_site.cells, outcomes)
   prove every site, cell in named {
     by_site.acts_on(site, outcomes) or identical(cell, by_site.cells[site])
   } by {
-    rules.other_cells_are_untouched(by_site, named, outcomes, merge, site)
+    rules.other_cells_are_untouched(left, named, outcomes, merge, site)
   }
 
   may_differ = match aimed {
@@ -122,7 +130,9 @@ pub fn OpenRound.close(
 
   changed = @sites.scatter(named, may_differ, edit cells)
   proof renumbering.acting_agrees(numbering, by_site, by_position, outcomes)
-  proof renumbering.ending_agrees(numbering, by_site, by_position, settled, cells, outcomes, merge)
+  proof withdrawals.ending_agrees(
+    grouping, numbering, by_site, by_position, settled, cells, outcomes, happened, merge,
+  )
   @sites.clear()
   (changed, outcomes, happened)
 }

@@ -391,7 +391,7 @@ proof fn unmoved_agree<T: Owned + Copy, Amount: Owned + Copy>(
   }
 }
 
-proof fn reports_agree<T: Owned + Copy, Amount: Owned + Copy>(
+pub proof fn reports_agree<T: Owned + Copy, Amount: Owned + Copy>(
   map: Numbering,
   small: Round<T, Amount>,
   big: Round<T, Amount>,

@@ -147,6 +147,18 @@ pub spec fn took_effect(outcomes: [Outcome], number: Int) -> Bool {
   outcomes.get(number) is some(:applied | :combined)
 }
 
+// Only a group's failure withdraws a proposal.
+pub proof fn settling_withdraws_nothing<T: Owned + Copy, Amount: Owned + Copy>(
+  round: Round<T, Amount>,
+  outcomes: [Outcome],
+  merge: fn(edit [T]) -> Merged<T>,
+) {
+  require round.reports(outcomes, merge)
+  claim every number, outcome in outcomes {
+    outcome is not :withdrawn or not round.has_number(number)
+  }
+}
+
 // A cell that no proposal took effect on ends the round just as it began.
 pub proof fn other_cells_are_untouched<T: Owned + Copy, Amount: Owned + Copy>(
   round: Round<T, Amount>,

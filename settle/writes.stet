@@ -254,6 +254,7 @@ pub spec fn verdict_on<T: Owned + Copy>(
   claim if cell is not none { (result.item is none) == (values.size == 0) }
   claim if values.size == 0 { result.item is none and result.outcome is :applied }
   claim result.outcome is :applied | :combined or identical(result.item, cell)
+  claim result.outcome is not :withdrawn
 
   if is_cleared and values.size > 0 { return Verdict { item: cell, outcome: :tied } }
   if values.size <= 1 { return Verdict { item: values.first(), outcome: :applied } }

@@ -1,0 +1,329 @@
+// The rules for groups, as claims use them. Nothing here runs.
+
+import ./additions { Addition }
+import ./chains { is_marked }
+import ./lists
+import ./merging { Merged }
+import ./moves { Move }
+import ./outcomes { Outcome }
+import ./renumbering { Numbering }
+import ./rules { Round, took_effect }
+import ./writes { Write }
+
+// How many groups there are, and the group of each proposal by its number. Any past the end of the
+// list are lone.
+pub spec data Grouping { count: Int, members: List<Size?> }
+
+// The groups that took part in a settling, and every proposal's outcome after it.
+pub spec data Settling { standing: List<Bool>, outcomes: List<Outcome> }
+
+spec data History { settlings: List<Settling> }
+
+pub spec fn Grouping.group_of(self, number: Int) -> Size? {
+  if 0 <= number < @members.size { @members[number] } else { none }
+}
+
+pub spec fn Grouping.is_left(self, number: Int, standing: [Bool]) -> Bool {
+  @group_of(number) is not some(group) or is_marked(standing, group)
+}
+
+// The round with only its lone proposals and the members of the groups that are standing.
+pub spec fn Grouping.left_of<T: Owned + Copy, Amount: Owned + Copy>(
+  self,
+  round: Round<T, Amount>,
+  standing: [Bool],
+) -> Round<T, Amount> {
+  Round {
+    ..round,
+    writes: round.writes.filter(write => @is_left(write.number, standing)),
+    moves: round.moves.filter(move => @is_left(move.number, standing)),
+    additions: round.additions.filter(addition => @is_left(addition.number, standing)),
+  }
+}
+
+pub spec fn Grouping.has_failed(self, group: Int, outcomes: [Outcome]) -> Bool {
+  any number, member in @members { member == group and not took_effect(outcomes, number) }
+}
+
+// Every group takes part in the first settling.
+pub spec fn Grouping.is_first(self, standing: [Bool]) -> Bool {
+  standing.size == @count and every stands in standing { stands }
+}
+
+// The groups that failed are withdrawn at once, for good. Their members that failed keep that
+// outcome.
+pub spec fn Grouping.leads_to(self, before: Settling, next: Settling) -> Bool {
+  next.standing.size == @count
+    and next.outcomes.size == before.outcomes.size
+    and (every group, stands in next.standing {
+      stands == (is_marked(before.standing, group) and not @has_failed(group, before.outcomes))
+    })
+    and every number, outcome in next.outcomes {
+      @is_left(number, next.standing)
+        or outcome
+          == if took_effect(before.outcomes, number) { :withdrawn } else { before.outcomes[number] }
+    }
+}
+
+// Each settling starts from the same cells, and follows the rules for lone proposals.
+pub spec fn Grouping.are_settlings<T: Owned + Copy, Amount: Owned + Copy>(
+  self,
+  round: Round<T, Amount>,
+  settlings: [Settling],
+  merge: fn(edit [T]) -> Merged<T>,
+) -> Bool {
+  (every settling in settlings {
+    @left_of(round, settling.standing).reports(settling.outcomes, merge)
+  })
+    and (settlings.size == 0 or @is_first(settlings[0].standing))
+    and every index in 1..settlings.size { @leads_to(settlings[index - 1], settlings[index]) }
+}
+
+pub spec fn Grouping.reaches<T: Owned + Copy, Amount: Owned + Copy>(
+  self,
+  round: Round<T, Amount>,
+  last: Settling,
+  merge: fn(edit [T]) -> Merged<T>,
+) -> Bool {
+  any history: History {
+    @are_settlings(round, history.settlings, merge)
+      and identical(history.settlings.last(), some(last))
+  }
+}
+
+// This is about the report alone, whatever the steps were. A member took effect just if its group
+// happened.
+pub spec fn Grouping.is_all_or_nothing(self, outcomes: [Outcome], happened: [Bool]) -> Bool {
+  @accounts_for(outcomes, happened) and every number, member in @members {
+    if member is some(group) { took_effect(outcomes, number) == is_marked(happened, group) }
+  }
+}
+
+// A group that isn't standing has no member that took effect, and one that says why. Nothing else
+// is withdrawn.
+pub spec fn Grouping.accounts_for(self, outcomes: [Outcome], standing: [Bool]) -> Bool {
+  standing.size == @count
+    and (every group, stands in standing {
+      stands or any number, member in @members {
+        member == group
+          and outcomes.get(number) is some(:outranked | :tied | :blocked | :no_item | :refused)
+      }
+    })
+    and every number, outcome in outcomes {
+      if @is_left(number, standing) {
+        outcome is not :withdrawn
+      } else {
+        outcome is not (:applied | :combined)
+      }
+    }
+}
+
+// The one result that the rules allow. It's that of a round in which the withdrawn groups were
+// never proposed.
+pub spec fn Grouping.ends_as<T: Owned + Copy, Amount: Owned + Copy>(
+  self,
+  round: Round<T, Amount>,
+  after: [T?],
+  outcomes: [Outcome],
+  happened: [Bool],
+  merge: fn(edit [T]) -> Merged<T>,
+) -> Bool {
+  @reaches(round, Settling { standing: happened, outcomes }, merge)
+    and @is_all_or_nothing(outcomes, happened)
+    and @left_of(round, happened).ends_as(after, outcomes, merge)
+    and is_permutation(after, @left_of(round, happened).unmoved(merge))
+}
+
+// If no group is withdrawn, as when there are none, the whole round is left.
+pub proof fn all_is_left<T: Owned + Copy, Amount: Owned + Copy>(
+  grouping: Grouping,
+  round: Round<T, Amount>,
+  standing: [Bool],
+) {
+  require every member in grouping.members {
+    if member is some(group) { is_marked(standing, group) }
+  }
+
+  claim identical(grouping.left_of(round, standing), round)
+
+  filter_all(round.writes, write => grouping.is_left(write.number, standing))
+  filter_all(round.moves, move => grouping.is_left(move.number, standing))
+  filter_all(round.additions, addition => grouping.is_left(addition.number, standing))
+}
+
+pub proof fn what_is_left_is_valid<T: Owned + Copy, Amount: Owned + Copy>(
+  grouping: Grouping,
+  round: Round<T, Amount>,
+  standing: [Bool],
+) {
+  require round.is_valid()
+
+  spec left = grouping.left_of(round, standing)
+  claim left.is_valid()
+  claim every number: Int {
+    if left.has_number(number) { grouping.is_left(number, standing) }
+  }
+
+  lists.filter_is_ascending(
+    round.writes,
+    write => grouping.is_left(write.number, standing),
+    write => write.number,
+  )
+  lists.filter_is_ascending(
+    round.moves,
+    move => grouping.is_left(move.number, standing),
+    move => move.number,
+  )
+  lists.filter_is_ascending(
+    round.additions,
+    addition => grouping.is_left(addition.number, standing),
+    addition => addition.number,
+  )
+}
+
+pub spec fn Grouping.comes_after(self, earlier: [Settling], next: Settling) -> Bool {
+  if earlier.last() is some(last) { @leads_to(last, next) } else { @is_first(next.standing) }
+}
+
+// Settling what's left gives the next settling, since it leaves the withdrawn outcomes alone.
+pub proof fn settle_again<T: Owned + Copy, Amount: Owned + Copy>(
+  grouping: Grouping,
+  round: Round<T, Amount>,
+  earlier: [Settling],
+  before: Settling,
+  outcomes: [Outcome],
+  merge: fn(edit [T]) -> Merged<T>,
+) {
+  spec left = grouping.left_of(round, before.standing)
+  spec next = Settling { ..before, outcomes }
+
+  require round.is_valid(), grouping.are_settlings(round, earlier, merge)
+  require grouping.comes_after(earlier, before),
+    grouping.accounts_for(before.outcomes, before.standing)
+  require left.reports(outcomes, merge), outcomes.size == before.outcomes.size
+  require every number, outcome in outcomes {
+    outcome == before.outcomes[number] or left.has_number(number)
+  }
+
+  claim grouping.are_settlings(round, earlier + [next], merge)
+    and grouping.reaches(round, next, merge)
+  claim grouping.accounts_for(outcomes, before.standing)
+
+  what_is_left_is_valid(grouping, round, before.standing)
+  rules.settling_withdraws_nothing(left, outcomes, merge)
+  prove every number, outcome in outcomes {
+    grouping.is_left(number, before.standing) or outcome == before.outcomes[number]
+  }
+
+  prove grouping.comes_after(earlier, next)
+  history = History { settlings: earlier + [next] }
+  prove grouping.are_settlings(round, history.settlings, merge)
+}
+
+// Withdrawing some groups and then some more is the same as withdrawing them all at once.
+pub proof fn withdrawals_add_up<T: Owned + Copy, Amount: Owned + Copy>(
+  grouping: Grouping,
+  round: Round<T, Amount>,
+  more: [Bool],
+  fewer: [Bool],
+) {
+  require every group, stands in fewer {
+    if stands { is_marked(more, group) }
+  }
+
+  claim identical(
+    grouping.left_of(grouping.left_of(round, more), fewer),
+    grouping.left_of(round, fewer),
+  )
+
+  lists.filter_twice(
+    round.writes,
+    write => grouping.is_left(write.number, more),
+    write => grouping.is_left(write.number, fewer),
+  )
+  lists.filter_twice(
+    round.moves,
+    move => grouping.is_left(move.number, more),
+    move => grouping.is_left(move.number, fewer),
+  )
+  lists.filter_twice(
+    round.additions,
+    addition => grouping.is_left(addition.number, more),
+    addition => grouping.is_left(addition.number, fewer),
+  )
+}
+
+pub proof fn what_is_left_agrees<T: Owned + Copy, Amount: Owned + Copy>(
+  grouping: Grouping,
+  map: Numbering,
+  small: Round<T, Amount>,
+  big: Round<T, Amount>,
+  standing: [Bool],
+) {
+  require map.is_same_round(small, big)
+  claim map.is_same_round(grouping.left_of(small, standing), grouping.left_of(big, standing))
+
+  what_is_left_is_valid(grouping, small, standing)
+  lists.filter_agrees(
+    small.writes,
+    write => Write { ..write, at: map.position(write.at) },
+    write => grouping.is_left(write.number, standing),
+  )
+  lists.filter_agrees(
+    small.moves,
+    move => Move { ..move, from: map.position(move.from), to: map.position(move.to) },
+    move => grouping.is_left(move.number, standing),
+  )
+  lists.filter_agrees(
+    small.additions,
+    addition => Addition { ..addition, at: map.position(addition.at) },
+    addition => grouping.is_left(addition.number, standing),
+  )
+}
+
+// Settling the sites by these rules, and putting them back, settles the whole array by them.
+pub proof fn ending_agrees<T: Owned + Copy, Amount: Owned + Copy>(
+  grouping: Grouping,
+  map: Numbering,
+  small: Round<T, Amount>,
+  big: Round<T, Amount>,
+  named: [T?],
+  after: [T?],
+  outcomes: [Outcome],
+  happened: [Bool],
+  merge: fn(edit [T]) -> Merged<T>,
+) {
+  require map.is_same_round(small, big), map.is_spread(named, big.cells, after)
+  require grouping.ends_as(small, named, outcomes, happened, merge)
+  claim grouping.ends_as(big, after, outcomes, happened, merge)
+
+  prove every history: History {
+    if grouping.are_settlings(small, history.settlings, merge) {
+      grouping.are_settlings(big, history.settlings, merge)
+    }
+  } by {
+    prove every settling in history.settlings {
+      grouping.left_of(big, settling.standing).reports(settling.outcomes, merge)
+    } by {
+      what_is_left_agrees(grouping, map, small, big, settling.standing)
+      renumbering.reports_agree(
+        map,
+        grouping.left_of(small, settling.standing),
+        grouping.left_of(big, settling.standing),
+        settling.outcomes,
+        merge,
+      )
+    }
+  }
+
+  what_is_left_agrees(grouping, map, small, big, happened)
+  renumbering.ending_agrees(
+    map,
+    grouping.left_of(small, happened),
+    grouping.left_of(big, happened),
+    named,
+    after,
+    outcomes,
+    merge,
+  )
+}
