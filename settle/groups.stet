@@ -1,8 +1,6 @@
 // Makes each group of proposals happen wholly or not at all, by settling the round afresh until no
 // group fails. The stages that settle it know nothing of groups.
 
-import ./chains { is_marked }
-import ./lists
 import ./merging { Merged }
 import ./outcomes { Outcome }
 import ./round { Proposals }
@@ -65,7 +63,6 @@ internal fn Groups.settle<T: Owned + Copy, Amount: Owned + Copy>(
   // If no group can fail, there's no need to keep the cells and the proposals for another settling.
   if @members.is_empty() {
     round.settle(edit cells, proposals, merge, edit outcomes)
-    proof rules.settling_withdraws_nothing(whole, outcomes, merge)
     proof withdrawals.settle_again(
       grouping,
       whole,
@@ -80,13 +77,12 @@ internal fn Groups.settle<T: Owned + Copy, Amount: Owned + Copy>(
   spec var earlier = List<Settling>()
   loop {
     decreases standing.count(stands => stands)
-    invariant identical(cells, whole.cells)
-      and outcomes.size == whole.count
-      and standing.size == @count
     invariant identical(proposals.on(cells, outcomes.size), grouping.left_of(whole, standing))
+
+    // The settlings so far followed the rules, and this is the one that they lead to.
     invariant grouping.are_settlings(whole, earlier, merge)
-    invariant grouping.comes_after(earlier, Settling { standing, outcomes })
-    invariant grouping.accounts_for(outcomes, standing)
+      and grouping.comes_after(earlier, Settling { standing, outcomes })
+      and grouping.accounts_for(outcomes, standing)
 
     spec before = Settling { standing, outcomes }
     proof withdrawals.what_is_left_is_valid(grouping, whole, standing)
@@ -105,7 +101,6 @@ internal fn Groups.settle<T: Owned + Copy, Amount: Owned + Copy>(
     }
 
     proof withdrawals.withdrawals_add_up(grouping, whole, standing, left)
-    proof lists.fewer_marks(standing, left)
     standing = left
     @withdraw(standing, edit proposals, edit outcomes)
   }
@@ -138,6 +133,8 @@ fn Groups.withdraw<T: Owned + Copy, Amount: Owned + Copy>(
 ) {
   proved require @members.size <= outcomes.size and standing.size == @count
   claim never panics
+
+  // What's left doesn't depend on the cells or the count, so any will do.
   claim identical(proposals.on([], 0), @grouping().left_of((old proposals).on([], 0), standing))
   claim every number, outcome in outcomes {
     outcome

@@ -143,10 +143,3 @@ pub proof fn filter_agrees<T: Exact>(items: [T], change: fn(T) -> T, keep: fn(T)
 
   if items.size > 0 { filter_agrees(items[..items.size - 1], change, keep) }
 }
-
-pub proof fn fewer_marks(more: [Bool], fewer: [Bool]) {
-  require fewer.size == more.size, every index, mark in fewer { more[index] or not mark }
-  claim fewer == more or fewer.count(mark => mark) < more.count(mark => mark)
-
-  if more.size > 0 { fewer_marks(more[..more.size - 1], fewer[..more.size - 1]) }
-}

@@ -17,6 +17,7 @@ pub spec data Grouping { count: Int, members: List<Size?> }
 // The groups that took part in a settling, and every proposal's outcome after it.
 pub spec data Settling { standing: List<Bool>, outcomes: List<Outcome> }
 
+// A claim can't range over lists of any length unless they're in a record.
 spec data History { settlings: List<Settling> }
 
 pub spec fn Grouping.group_of(self, number: Int) -> Size? {
@@ -79,6 +80,7 @@ pub spec fn Grouping.are_settlings<T: Owned + Copy, Amount: Owned + Copy>(
     and every index in 1..settlings.size { @leads_to(settlings[index - 1], settlings[index]) }
 }
 
+// The round's settlings lead to this one.
 pub spec fn Grouping.reaches<T: Owned + Copy, Amount: Owned + Copy>(
   self,
   round: Round<T, Amount>,
@@ -134,6 +136,8 @@ pub spec fn Grouping.ends_as<T: Owned + Copy, Amount: Owned + Copy>(
     and is_permutation(after, @left_of(round, happened).unmoved(merge))
 }
 
+// What follows from the rules.
+
 // If no group is withdrawn, as when there are none, the whole round is left.
 pub proof fn all_is_left<T: Owned + Copy, Amount: Owned + Copy>(
   grouping: Grouping,
@@ -145,10 +149,6 @@ pub proof fn all_is_left<T: Owned + Copy, Amount: Owned + Copy>(
   }
 
   claim identical(grouping.left_of(round, standing), round)
-
-  filter_all(round.writes, write => grouping.is_left(write.number, standing))
-  filter_all(round.moves, move => grouping.is_left(move.number, standing))
-  filter_all(round.additions, addition => grouping.is_left(addition.number, standing))
 }
 
 pub proof fn what_is_left_is_valid<T: Owned + Copy, Amount: Owned + Copy>(
@@ -163,22 +163,6 @@ pub proof fn what_is_left_is_valid<T: Owned + Copy, Amount: Owned + Copy>(
   claim every number: Int {
     if left.has_number(number) { grouping.is_left(number, standing) }
   }
-
-  lists.filter_is_ascending(
-    round.writes,
-    write => grouping.is_left(write.number, standing),
-    write => write.number,
-  )
-  lists.filter_is_ascending(
-    round.moves,
-    move => grouping.is_left(move.number, standing),
-    move => move.number,
-  )
-  lists.filter_is_ascending(
-    round.additions,
-    addition => grouping.is_left(addition.number, standing),
-    addition => addition.number,
-  )
 }
 
 pub spec fn Grouping.comes_after(self, earlier: [Settling], next: Settling) -> Bool {
@@ -209,15 +193,10 @@ pub proof fn settle_again<T: Owned + Copy, Amount: Owned + Copy>(
     and grouping.reaches(round, next, merge)
   claim grouping.accounts_for(outcomes, before.standing)
 
-  what_is_left_is_valid(grouping, round, before.standing)
   rules.settling_withdraws_nothing(left, outcomes, merge)
   prove every number, outcome in outcomes {
     grouping.is_left(number, before.standing) or outcome == before.outcomes[number]
   }
-
-  prove grouping.comes_after(earlier, next)
-  history = History { settlings: earlier + [next] }
-  prove grouping.are_settlings(round, history.settlings, merge)
 }
 
 // Withdrawing some groups and then some more is the same as withdrawing them all at once.
@@ -316,7 +295,6 @@ pub proof fn ending_agrees<T: Owned + Copy, Amount: Owned + Copy>(
     }
   }
 
-  what_is_left_agrees(grouping, map, small, big, happened)
   renumbering.ending_agrees(
     map,
     grouping.left_of(small, happened),
