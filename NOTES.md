@@ -27,8 +27,6 @@
 - If an item is written or added to and moved in one round, the write or addition changes the item, and the move then carries it.
 - A move from outside can't break a closed loop, whatever its priority.
 - A ticket or a group is only for the array that gave it. One from another array isn't refused if that's in the same round, and may stand for some other proposal or group.
-- Each settling treats every proposal as lone. So a group's members can compete with each other, and proposals that ask for the same thing succeed together, even from different groups.
-- All the groups that fail in a settling are withdrawn at once, and none gets a second try, even if it only lost to another of them.
 - A withdrawn group's members that failed keep their outcomes from the settling that withdrew it, even if what they lost to is withdrawn too.
 - A swap with one empty cell is a move into that cell, and a swap of two empty cells has no item.
 - A move or a swap of an item to its own cell is a loop of one, which holds it in place.

@@ -40,11 +40,13 @@ Each cell is empty or holds one item, of any type that can be copied and compare
 | `write(at, item)`, `clear(at)` | Proposes to replace, create or remove an item. |
 | `add(at, amount)` | Proposes to add to an item. |
 | `move(from, to)`, `swap(a, b)` | Proposes to move an item, or to exchange two cells' contents. |
+| `start_group()` | Starts a group of proposals that happen wholly or not at all. |
 | `close()` | Settles the round by priority, and returns a report. |
 | `close_combining(f)` | The same, but writes that tie are folded with `f`, from the least to the greatest. |
 | `close_combining_by(key, f)` | The same, for items that have no `<`. Different items need different keys. |
 | `report.changed` | The positions whose contents differ, in ascending order. |
 | `report.outcome(ticket)`, `report.outcomes` | One proposal's outcome, by the ticket that it returned, or all of them. |
+| `report.happened(group)` | Whether a group happened. An empty one did. |
 
 Every proposal but `add` takes a `priority`, which is 0 by default, and the highest wins. **If different proposals tie, none of them happens.** To have a winner every time, give them different priorities, such as an id or a random number for each item.
 
@@ -60,7 +62,7 @@ Integers take `Int` amounts. For floats, name the amount's type too, as in `Roun
 5. **Blocked chains are cancelled.** A move into a cell whose item stays is blocked, and so is each move behind it.
 6. **Additions are applied, and the items move,** taking their writes and additions with them.
 
-A proposal that loses gets no second try, and its runner-up doesn't take its place.
+A proposal that loses gets no second try, and its runner-up doesn't take its place, unless a group is withdrawn (see Groups).
 
 | Outcome | Meaning |
 |-|-|
@@ -71,14 +73,65 @@ A proposal that loses gets no second try, and its runner-up doesn't take its pla
 | `:blocked` | The cell's occupant didn't make room for this move. |
 | `:no_item` | There was no item to move or add to. |
 | `:refused` | The item couldn't take the round's additions, as when their total overflows. None of them was applied. |
+| `:withdrawn` | It would have taken effect, but another member of its group failed. |
 
 A round takes time and memory for its proposals, and not for the size of the array. A million proposals take about 0.1 s, or 0.3 s if they're moves to random cells (test/large.stet). Closing copies and compares each item that a proposal names. Keeping a large one in a `Frozen` saves the copy.
 
+## Groups
+If one act is several proposals, put them in a group, so that half of it can't happen. Every kind of proposal takes a `group`. One without it is *lone*.
+
+```stet
+import sim/rounds { Group, RoundArray }
+
+fn transfer(edit water: RoundArray<u8>, from: Int, to: Int, amount: Int) -> Group {
+  group = water.start_group()
+  water.add(from, -amount, group: group)
+  water.add(to, amount, group: group)
+  group
+}
+
+fn main() {
+  var water = RoundArray<u8>.of([0, 5, 0])
+  left = transfer(edit water, 1, 0, 4)
+  right = transfer(edit water, 1, 2, 4)  // The middle cell can't pay for both.
+  report = water.close()
+  Console.print("{report.happened(left)} {report.happened(right)}")  // false false
+  Console.print("{report.outcomes}")  // [refused, withdrawn, refused, withdrawn]
+  Console.print("{water.cells}")  // [some(0), some(5), some(0)]
+
+  alone = transfer(edit water, 1, 0, 4)
+  Console.print("{water.close().happened(alone)}")  // true
+  Console.print("{water.cells}")  // [some(4), some(1), some(0)]
+}
+```
+
+1. The round is settled by the six steps above, as if every proposal were lone. So a group's members can compete with each other.
+2. A group fails if any member is neither applied nor combined. All the groups that fail are **withdrawn** at once, and get no second try, even if they only lost to each other.
+3. If any were withdrawn, the round is settled afresh from the same cells without them, until no group fails. Only that last settling takes effect.
+
+So a lone proposal that lost to a withdrawn group may win after all, and one that relied on it may fail. A clear that only wins then is too late for any group that has already failed for lack of room. Your key, combining function and `plus` may be called for settlings that are thrown away. In a withdrawn group, the members that failed keep their outcomes, so that you can see why, and the others are `:withdrawn`. All other outcomes are from the last settling. A group has no priority, and groups don't nest.
+
+**Proposals that ask for the same thing succeed together, even from different groups.** If two wolves each have a group that clears one sheep and adds to that wolf's energy, both clears are applied, and one sheep feeds both. To stop that, give the clears different priorities, such as each wolf's id. The lower clear is then outranked, and its wolf's meal is withdrawn with it. If the wolves also move onto the sheep, give the moves those priorities too, or they tie and neither eats.
+
+A group is only for the round and the array that it was started in. Using it in another round, or with another round's report, panics, as an old ticket does.
+
+**Each settling can cost as much as the whole round would without groups,** and copies the proposals and the items that they name. If each group only fails once the one before it is withdrawn, every step of that cascade takes a settling, so n groups can take n + 1 of them. The size of the array still doesn't matter.
+
+| Round | Settlings | Time |
+|-|-:|-:|
+| A million proposals in groups of two, to random cells (test/large.stet) | 5 | 0.3 s |
+| A cascade of 2,000 transfers (test/large.stet) | 2,001 | 0.05 s |
+| A cascade of 20,000 transfers | 20,001 | 5 s |
+| A cascade of 100 transfers, beside a million lone additions | 101 | 2 s |
+| A cascade of 2,000 transfers, beside a million lone additions | 2,001 | 36 s |
+
 ## What's proved
-The six steps above are written out as rules in settle/rules.stet and settle/traffic.stet. The function that all three ways to close call is proved to follow those rules, for a round of any size and any mix of proposals.
+The six steps above are written out as rules in settle/rules.stet and settle/traffic.stet, and the three for groups in settle/withdrawals.stet. The function that all three ways to close call is proved to follow those rules, for a round of any size and any mix of proposals and groups.
 
 - No proposal changes what can be read. Only closing the round does.
-- A new array has the cells that you asked for. Each proposal is recorded with the positions, value and priority that you gave, and the next round starts with none.
+- A new array has the cells that you asked for. Each proposal is recorded with the positions, value, priority and group that you gave, and the next round starts with no proposals or groups.
+- If a group happened, all of its members are applied or combined. If it didn't, none is, and one of them failed in the settling that withdrew it, and has that outcome. Only members of withdrawn groups are `:withdrawn`.
+- Withdrawn groups leave no trace. The cells and all other outcomes are what the rules give for a round without them. What follows about moves and clears is about that round.
 - The moves that go ahead deliver their items, with their writes and additions. Any other cell keeps its own item, or is empty if that has left.
 - If a move is reported as applied, its item is at its target, and so are both items of an applied swap. An item that isn't cleared, and that no applied move or swap asked for, is still in its cell.
 - Moves never duplicate or destroy an item. A round ends with exactly the items that its writes, clears and additions left, and any number of rounds of only moves and swaps keep the items that they began with.
@@ -92,10 +145,10 @@ The six steps above are written out as rules in settle/rules.stet and settle/tra
 The proofs are checked for items of `Int`, `F64` and `Text`, and for the combining functions that this project passes. That the rules give what's said above about a clear that wins is only checked for `Int`. A `plus`, key or combining function of your own may still panic or never end.
 
 ## What's only tested
-The proofs say which tied writes are merged, which amounts reach an item, and where the answers go. They stop at the merging and summing themselves. So it's only tested that tied writes agree or are folded from the least to the greatest, that amounts are sorted and totalled, and that **what writes and additions leave doesn't depend on their order**, where values that are `==` count as one.
+The proofs say which tied writes are merged, which amounts reach an item, and where the answers go. They stop at the merging and summing themselves. So it's only tested that tied writes agree or are folded from the least to the greatest, that amounts are sorted and totalled, and that **what writes and additions leave doesn't depend on their order**, where values that are `==` count as one. It's also only tested that the same groups happen in any order of the proposals and groups, and however the cells are numbered.
 
-The three public ways to close are one line each. Their own claims cover the outcomes of moves and swaps, `changed`, ending without a panic, and keeping every item in a round of only moves and swaps. That they pass on the rest of the proved result is only tested.
+The three public ways to close are one line each. Their own claims cover the outcomes of the moves and swaps outside the withdrawn groups, that each group happened wholly or not at all, `changed`, ending without a panic, and keeping every item in a round of only moves and swaps. That they pass on the rest of the proved result is only tested.
 
-The tests compare rounds of up to 68 cells with a plain model, with priorities from all over Int's range, as well as 10,000 rounds that cover four cells with a move each. They shuffle rounds of up to about 1,000 floats or texts and compare every bit. They also shuffle smaller rounds with both zeros, and with equal Sets that were filled in different orders, and compare those by `==`. Speed is only measured.
+The tests compare rounds of up to 68 cells with a plain model, with priorities from all over Int's range, as well as 10,000 rounds that cover four cells with a move each. They shuffle rounds of up to about 1,000 floats or texts and compare every bit. They also shuffle smaller rounds with both zeros, and with equal Sets that were filled in different orders, and compare those by `==`. Rounds with groups, of up to about 40 cells, are compared with the model, shuffled, and played again without their withdrawn groups. test/readme.sh runs this page's transfer. Speed is only measured.
 
-Positions, and that a ticket is from its report's round, are checked at run time. A ticket is only for the array that gave it. Nothing checks that, and one from another array may give another proposal's outcome.
+Positions, and that a ticket or a group is from the right round, are checked at run time. Each is only for the array that gave it. Nothing checks that, and one from another array may stand for some other proposal or group.

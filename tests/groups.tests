@@ -105,6 +105,21 @@ test "the wolf with the higher priority gets the sheep" {
   expect_round("w s v", proposals, [:a], ". w v", [0, 1])
 }
 
+test "one sheep feeds two wolves, unless their clears have different priorities" {
+  is_ranked = each(false, true)
+  proposals: List<Due> = [
+    due(:a, :clear(1), :applied, priority: Int(is_ranked)),
+    due(:a, :add(0, 5), :applied),
+    due(:b, :clear(1), if is_ranked { :outranked } else { :applied }),
+    due(:b, :add(2, 5), if is_ranked { :withdrawn } else { :applied }),
+  ]
+  if is_ranked {
+    expect_round("1 s 1", proposals, [:a], "6 . 1", [0, 1])
+  } else {
+    expect_round("1 s 1", proposals, [:a, :b], "6 . 6", [0, 1, 2])
+  }
+}
+
 test "a truck that's half blocked stays, and holds back the car behind it" {
   proposals: List<Due> = [
     due(:a, :move(1, 2), :withdrawn),
