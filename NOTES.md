@@ -1,7 +1,7 @@
 # Notes
 
 ## Open questions
-1. Should rule 8 cover a clear that only wins once a group is withdrawn? It can't with the ticket's steps, since what the cell held may already have decided which groups are left. Say that a lone proposal clears 0, A writes to 0, and B moves 1 to 0 at priority 1. The clear is applied in the end from both `x m` and `. m`, but B only happens from `. m`. I followed the ticket, and read rule 8 as being about each settling.
+1. What should happen to additions of equal priority that don't all fit? The ticket doesn't say, and rule 2 forbids serving whichever came first. I serve them together, so they're all applied or all refused, which is what a round without priorities has always done. So a shop with 5 and two orders for 4 at one priority still sells nothing, and a credit is refused along with a debit of its priority that's too large. Serving them by amount would sell more, but would change what existing calls do, and still couldn't choose between equal orders.
 
 ## Rules that must always hold
 1. Until I close the round, I read exactly what the last round left.
@@ -11,10 +11,12 @@
 5. A move isn't cancelled without a reason: a chain with room at its head advances, and a closed loop rotates. A move that's withdrawn with its group is no part of either.
 6. No cell has an advantage because of its position. Priority or my combining function settles a collision.
 7. The report is true: it lists exactly the positions that changed, and says what became of each proposal.
-8. A clear that wins always makes room. If one wins a cell, the round leaves the same cells and gives the same outcomes, whether or not that cell held an item. With groups, that's true of each settling, and so of the round if a clear wins the cell in all of them.
+8. A clear that wins always makes room. If one wins a cell, the round leaves the same cells and gives the same outcomes, whether or not that cell held an item. With groups, that's a rule about each settling, and so it's true of the round if a clear wins the cell in all of them.
 9. A group happens wholly or not at all, and is only withdrawn if one of its members failed.
 10. Withdrawn groups leave no trace. The cells, the changed positions and all other outcomes are those of a round in which none of them was proposed.
 11. Neither the order of my proposals and groups, nor how the cells are numbered, gives anything an advantage.
+12. An item gets exactly the additions that are reported as applied, each of them once and in full.
+13. An addition that fits after the higher ones is never refused for the sake of a lower one.
 
 ## Other rules
 - Of proposals that compete at equal priority, none wins, unless they ask for the same thing or there's a combining function. Position never breaks a tie.
@@ -24,6 +26,8 @@
 - The combining function gets only the tied writes, and not the item that they replace.
 - Of values that are `==`, such as 0.0 and -0.0, the package may keep either, and may pass them to my functions in either order.
 - An addition is an amount that's added to an item. A new item is a write to an empty cell.
+- If an item can take all of a settling's additions together, they're all applied, whatever their priorities. Otherwise they're served from the highest priority down, each on the item as the earlier ones left it, and a refusal doesn't stop a lower one. That goes for a `plus` of my own too.
+- An addition's priority only counts among the additions to its item. One that doesn't fit is `:refused`, and never `:outranked` or `:tied`.
 - If an item is written or added to and moved in one round, the write or addition changes the item, and the move then carries it.
 - A move from outside can't break a closed loop, whatever its priority.
 - A ticket or a group is only for the array that gave it. One from another array isn't refused if that's in the same round, and may stand for some other proposal or group.
@@ -32,6 +36,6 @@
 - A move or a swap of an item to its own cell is a loop of one, which holds it in place.
 - An item takes at most one step in a round, and one that's created in a round can't move until the next.
 - An addition to an empty cell goes to an item that's written there, but not to one that moves there.
-- An integer refuses its additions only if their whole total doesn't fit. Float amounts are added one at a time, from the least up, in the item's own type. So a part of the total may overflow to infinity, and a million `F32` amounts of 0.1 come to 100,958.
+- An integer refuses additions that are served together only if their whole total doesn't fit. Float amounts that are served together are added one at a time, from the least up, in the item's own type. So a part of the total may overflow to infinity, and a million `F32` amounts of 0.1 come to 100,958.
 - A cell that ends up with an equal item isn't listed as changed.
-- A NaN can be written, but ties with any other write of its priority, even with a combining function, unless that goes by a key which leaves the NaN out. As an amount it's refused. An item with a NaN in it isn't equal to itself, so its cell is listed as changed whenever a proposal takes effect there, even a write of the same item.
+- A NaN can be written, but ties with any other write of its priority, even with a combining function, unless that goes by a key which leaves the NaN out. As an amount it's refused, along with the others of its priority. An item with a NaN in it isn't equal to itself, so its cell is listed as changed whenever a proposal takes effect there, even a write of the same item.
