@@ -149,18 +149,28 @@ pub inline fn RoundArray.clear(
 }
 
 // Proposes to add an amount to the item at a position, after any write to it and wherever it moves.
+// If the item can't take all of its additions, they're served from the highest priority down, and
+// those that share a priority are applied or refused together.
+//
+// Unlike in the other calls, `priority` comes after `group`, which callers already pass third.
 pub inline fn RoundArray.add<T: Owned + Copy + Equal + Adds<Amount>, Amount: Owned + Copy + Ordered>(
   edit self,
   at: Int,
   take amount: Amount,
   group: Group? = none,
+  priority: Int = 0,
 ) -> ignorable Ticket {
   require 0 <= at < @cells.size, @is_open(group)
   claim result.round == @round and @has_joined(old self, result, group)
-  claim @has_added_addition(old self, Addition { number: result.number, at, amount: old amount })
+  claim @has_added_addition(old self, Addition {
+    number: result.number,
+    at,
+    amount: old amount,
+    priority,
+  })
 
   ticket = @next_ticket()
-  @open.add(at, amount)
+  @open.add(at, amount, priority)
   @join(group)
   ticket
 }

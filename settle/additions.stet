@@ -1,11 +1,12 @@
-// Applies the additions to each item. They don't compete, so they all count or none does.
+// Applies the additions to each item. They only compete, by priority, if it can't take them all.
 
 import ./lists
 import ./merging
 import ./outcomes { Outcome, Verdict }
 
 // Says how amounts are added to an item. `plus` gets all of a round's amounts for that item, from
-// the least to the greatest, and returns none to refuse them.
+// the least to the greatest, and returns none to refuse them. If it does, and they have different
+// priorities, it then gets those of each priority in turn, from the highest down.
 pub trait Adds<Amount> { plus(self, amounts: [Amount]) -> Self? uses nothing }
 
 // An integer refuses amounts only if their whole total takes it out of its range.
@@ -93,7 +94,7 @@ fn Adder.sum_of_copy(self, item: T, amounts: [Amount]) -> T? {
   @sum_of(item, edit copied)
 }
 
-pub data Addition<Amount: Owned> { number: Size, at: Size, amount: Amount }
+pub data Addition<Amount: Owned> { number: Size, at: Size, amount: Amount, priority: Int }
 
 internal fn settle<T: Owned, Amount: Owned + Copy>(
   edit cells: [T?],
@@ -186,32 +187,42 @@ fn settle_group<T: Owned, Amount: Owned + Copy>(
     outcome == (old outcomes)[number] or has_number(asked, number)
   }
 
-  prove every addition in group {
-    addition.at == at and any other in asked { identical(other, addition) }
-  }
+  outcome = serve(edit cell, group, edit amounts, adder, edit outcomes)
 
+  // If they all have one priority, the item has already given its answer.
+  if outcome is :refused and group.any(addition => addition.priority != group[0].priority) {
+    serve_by_priority(edit cell, group, edit amounts, adder, edit outcomes)
+  }
+}
+
+// Nothing may choose among the additions of one priority, so they're served together.
+fn serve_by_priority<T: Owned, Amount: Owned + Copy>(
+  edit cell: T?,
+  group: [Addition<Amount>],
+  edit amounts: List<Amount>,
+  adder: Adder<T, Amount>,
+  edit outcomes: [Outcome],
+) {
+  var ranked = copy group
+  ranked.sort_by_int(addition => addition.priority)
+  for peers in reverse ranked.chunks_by(addition => addition.priority) {
+    _ = serve(edit cell, peers, edit amounts, adder, edit outcomes)
+  }
+}
+
+// Applies all of these additions or none of them, and returns the outcome that they share.
+fn serve<T: Owned, Amount: Owned + Copy>(
+  edit cell: T?,
+  batch: [Addition<Amount>],
+  edit amounts: List<Amount>,
+  adder: Adder<T, Amount>,
+  edit outcomes: [Outcome],
+) -> Outcome {
   amounts.clear()
-  for done, addition in group {
-    invariant identical(amounts, amounts_at(group[..done], at))
-
-    amounts.push(addition.amount)
-  }
-
-  proof lists.filter_keeps_picks(
-    asked,
-    addition => addition.at == at,
-    addition => amount_at(addition, at),
-  )
-  prove identical(amounts, amounts_at(asked, at)) and amounts.size > 0
+  for addition in batch { amounts.push(addition.amount) }
   outcome = settle_cell(edit cell, edit amounts, adder)
-  for done, addition in group {
-    invariant every index in 0..done { outcomes[group[index].number] == outcome }
-    invariant every number, now in outcomes {
-      now == (old outcomes)[number] or has_number(group, number)
-    }
-
-    outcomes[addition.number] = outcome
-  }
+  for addition in batch { outcomes[addition.number] = outcome }
+  outcome
 }
 
 fn settle_cell<T: Owned, Amount: Owned + Copy>(

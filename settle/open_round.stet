@@ -74,14 +74,16 @@ pub fn OpenRound.add<T: Owned + Copy + Equal + Adds<Amount>, Amount: Owned + Cop
   edit self,
   at: Size,
   take amount: Amount,
+  priority: Int,
 ) {
   claim identical(
     @additions(),
-    (old self).additions() + [Addition { number: (old self).count(), at, amount: old amount }],
+    (old self).additions()
+      + [Addition { number: (old self).count(), at, amount: old amount, priority }],
   )
   claim @moves() == (old self).moves() and identical(@writes(), (old self).writes())
 
-  @proposals.add(Addition { number: @count(), at: @sites.at(at), amount })
+  @proposals.add(Addition { number: @count(), at: @sites.at(at), amount, priority })
 }
 
 // Returns the positions that changed, each proposal's outcome and whether each group happened, and

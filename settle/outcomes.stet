@@ -12,7 +12,7 @@ pub type Outcome =
   | blocked
   // There was no item for it to act on.
   | no_item
-  // It was an addition, and the item couldn't take the round's amounts.
+  // It was an addition, and the item couldn't take the amounts of its priority.
   | refused
   // It would have taken effect, but another member of its group failed.
   | withdrawn

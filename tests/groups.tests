@@ -2,14 +2,14 @@
 // of starting its groups, and is closed in every way that it's meant for.
 import rounds { Group, Outcome, RoundArray }
 
-type Proposal = write(Int, u8) | clear(Int) | add(Int, Int) | move(Int, Int) | swap(Int, Int)
-type Closing = by_priority | summing | summing_by_key
-type Owner = a | b | c | lone
+pub type Proposal = write(Int, u8) | clear(Int) | add(Int, Int) | move(Int, Int) | swap(Int, Int)
+pub type Closing = by_priority | summing | summing_by_key
+pub type Owner = a | b | c | lone
 
 // A proposal, and what should become of it.
-data Due { owner: Owner, proposal: Proposal, outcome: Outcome, priority: Int }
+pub data Due { owner: Owner, proposal: Proposal, outcome: Outcome, priority: Int }
 
-fn due(owner: Owner, proposal: Proposal, outcome: Outcome, priority: Int = 0) -> Due {
+pub fn due(owner: Owner, proposal: Proposal, outcome: Outcome, priority: Int = 0) -> Due {
   Due { owner, proposal, outcome, priority }
 }
 
@@ -18,13 +18,13 @@ fn cells_of(words: Str) -> List<u8?> {
   words.words().map(word => if word == "." { none } else { some(u8(word.to_int() else word[0])) })
 }
 
-fn in_each_order<T: Owned>(take left: List<T>) -> List<T> {
+pub fn in_each_order<T: Owned>(take left: List<T>) -> List<T> {
   var picked = List<T>()
   while not left.is_empty() { picked.push(left.remove(each(0..left.size))) }
   picked
 }
 
-fn expect_round(
+pub fn expect_round(
   before: Str,
   take proposals: List<Due>,
   happened: [Owner],
@@ -42,7 +42,7 @@ fn expect_round(
     match proposal {
       :write(at, item) => array.write(at, item, priority, group)
       :clear(at) => array.clear(at, priority, group)
-      :add(at, amount) => array.add(at, amount, group)
+      :add(at, amount) => array.add(at, amount, group, priority)
       :move(from, to) => array.move(from, to, priority, group)
       :swap(one, other) => array.swap(one, other, priority, group)
     }
@@ -212,7 +212,7 @@ test "a swap that two groups ask for happens if either group does" {
   expect_round("a b . .", proposals, [:b], "b a . .", [0, 1])
 }
 
-// The open question in NOTES.md.
+// That a winning clear makes room is a rule about each settling.
 test "a clear that only wins once a group is withdrawn is too late for one that was blocked" {
   is_held = each(false, true)
   proposals: List<Due> = [

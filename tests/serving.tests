@@ -1,0 +1,124 @@
+// Additions that don't all fit are served by priority. Each round here is played in every order.
+import rounds { Adds, Outcome, RoundArray }
+
+import ./groups { Due, Owner, due, expect_round, in_each_order }
+
+// A lone addition to the first cell.
+fn adding(amount: Int, outcome: Outcome, priority: Int = 0) -> Due {
+  due(:lone, :add(0, amount), outcome, priority)
+}
+
+test "a refusal doesn't stop a lower addition from being served" {
+  proposals = [adding(-4, :applied, 2), adding(-3, :refused, 1), adding(-1, :applied)]
+  expect_round("5", proposals, [], "0", [0])
+}
+
+test "a negative priority is served after the default, unless there's room for both" {
+  expect_round("250", [adding(4, :refused, -1), adding(3, :applied)], [], "253", [0])
+  expect_round("248", [adding(4, :applied, -1), adding(3, :applied)], [], "255", [0])
+}
+
+test "priorities don't matter if the item can take all of its additions together" {
+  expect_round("5", [adding(-8, :applied, 2), adding(4, :applied, 1)], [], "1", [0])
+}
+
+test "lower income doesn't pay for spending when not everything fits" {
+  proposals = [adding(-8, :refused, 2), adding(4, :applied, 1), adding(-3, :applied)]
+  expect_round("5", proposals, [], "6", [0])
+}
+
+test "higher income does pay for spending" {
+  proposals = [adding(-8, :applied, 2), adding(4, :applied, 3), adding(-3, :refused)]
+  expect_round("5", proposals, [], "1", [0])
+}
+
+// Moves 4 from the middle cell.
+fn order(owner: Owner, to: Int, priority: Int, debit: Outcome, credit: Outcome) -> List<Due> {
+  [due(owner, :add(1, -4), debit, priority), due(owner, :add(to, 4), credit)]
+}
+
+test "a cell that can't pay both groups pays the higher one" {
+  proposals = order(:a, 0, 2, :applied, :applied) + order(:b, 2, 1, :refused, :withdrawn)
+  expect_round("0 5 0", proposals, [:a], "4 1 0", [0, 1])
+}
+
+test "a group that was refused for the sake of a withdrawn one gets no second try" {
+  proposals = order(:a, 0, 2, :withdrawn, :no_item) + order(:b, 2, 1, :refused, :withdrawn)
+  expect_round(". 5 0", proposals, [], ". 5 0", [])
+}
+
+test "a lone addition that was refused for the sake of a withdrawn group is applied" {
+  proposals = order(:a, 0, 2, :withdrawn, :no_item) + [due(:lone, :add(1, -4), :applied, 1)]
+  expect_round(". 5 0", proposals, [], ". 1 0", [1])
+}
+
+test "additions of any priority are served after the write, and travel with the item" {
+  proposals = [
+    due(:lone, :write(0, 5), :applied),
+    due(:lone, :move(0, 1), :applied),
+    adding(-4, :applied, 1),
+    adding(-2, :refused),
+  ]
+  expect_round("9 .", proposals, [], ". 1", [0, 1])
+}
+
+test "served additions that cancel out aren't a change" {
+  proposals = [adding(-9, :refused, 2), adding(3, :applied, 1), adding(-3, :applied)]
+  expect_round("5", proposals, [], "5", [])
+}
+
+test "a NaN doesn't take the amounts of other priorities with it" {
+  var array = RoundArray<F64, F64>.filled(1, 1.0)
+  additions = in_each_order([(0.0 / 0.0, each(1, -1)), (0.5, 0)])
+  for (amount, priority) in additions { array.add(0, amount, priority: priority) }
+  expect array.close().outcomes
+    == additions.map(((amount, _)) => if amount.is_nan() { Outcome.refused } else { :applied })
+  expect array.get(0) == 1.5
+}
+
+// The open question in NOTES.md.
+test "additions of one priority are refused together" {
+  proposals = [adding(-4, :refused, 1), adding(each(-4, -2), :refused, 1), adding(-1, :applied)]
+  expect_round("5", proposals, [], "4", [0])
+}
+
+test "additions of one priority only need their total to fit" {
+  proposals = [adding(-8, :applied, 1), adding(4, :applied, 1), adding(-3, :refused)]
+  expect_round("5", proposals, [], "1", [0])
+}
+
+test "additions are served in order from one end of Int's range to the other" {
+  proposals = [
+    adding(-3, :applied, Int.max_value()),
+    adding(-3, :refused, Int.max_value() - 1),
+    adding(-2, :applied, Int.min_value() + 1),
+    adding(-1, :refused, Int.min_value()),
+  ]
+  expect_round("5", proposals, [], "0", [0])
+}
+
+test "additions to an empty cell have no item, whatever their priorities" {
+  expect_round(".", [adding(-9, :no_item, 1), adding(1, :no_item)], [], ".", [])
+}
+
+// Holds up to 10, and remembers each lot of amounts that it took.
+data Crate { lots: List<List<Int>> }
+
+Crate is Adds<Int> {
+  fn plus(self, amounts: [Int]) -> Crate? {
+    if @lots.sum(lot => lot.sum()) + amounts.sum() > 10 { return none }
+    Crate { lots: @lots + [copy amounts] }
+  }
+}
+
+test "a plus of the user's own gets all of the amounts, or else those of each priority in turn" {
+  last = each(1, 8)
+  var array = RoundArray<Crate>.filled(1, Crate { lots: [] })
+  for (amount, priority) in in_each_order([(3, 2), (2, 2), (last, 1), (4, 0)]) {
+    array.add(0, amount, priority: priority)
+  }
+
+  array.close()
+  lots: List<List<Int>> = if last == 1 { [[1, 2, 3, 4]] } else { [[2, 3], [4]] }
+  expect array.get(0) == Crate { lots }
+}
