@@ -4,7 +4,7 @@ import random
 import rounds { Outcome, Report, RoundArray }
 
 import ./model { Action, Proposal }
-import ./rules { play, shuffled_indexes }
+import ./rules { heavy_additions, play, shuffled_indexes }
 
 // Two neighbors from anywhere in Int's range, and two others, so that both ties and near misses
 // are common.
@@ -37,7 +37,7 @@ pub fn crowded_round(edit rng: random.Rng, size: Int) -> List<Proposal> {
     proposals.push(Proposal { at: places[0], action, priority: priorities[rng.below(4)] })
   }
 
-  proposals
+  proposals + heavy_additions(edit rng, size, priorities)
 }
 
 pub fn mostly_full(edit rng: random.Rng, size: Int) -> List<Int?> {
@@ -72,6 +72,11 @@ fn expect_no_trace_of_order(seed: u64, play_one: fn([Int?], [Proposal]) -> (Repo
 // These differ so much in size that a sum of them rounds differently in nearly every order.
 fn uneven(n: Int) -> F64 { (-2.3).powi(n % 50) }
 
+// A float only has its additions served by priority if one of them is a NaN.
+fn uneven_or_nan(n: Int) -> F64 {
+  if n < 0 { 0.0 / 0.0 } else { uneven(n) }
+}
+
 test "a large round of floats ends the same in any order" (seed: u64, combines: Bool) {
   expect_no_trace_of_order(seed, (cells, proposals) => {
     var array = RoundArray<F64, F64>.of(cells.map(cell => cell.map(uneven)))
@@ -79,7 +84,7 @@ test "a large round of floats ends the same in any order" (seed: u64, combines: 
       match action {
         :write(item) => array.write(at, uneven(item), priority)
         :clear => array.clear(at, priority)
-        :add(amount) => array.add(at, uneven(amount))
+        :add(amount) => array.add(at, uneven_or_nan(amount), priority: priority)
         :move(to) => array.move(at, to, priority)
         :swap(other) => array.swap(at, other, priority)
       }

@@ -33,7 +33,7 @@ fn proposed<T: Owned + Copy + Equal + Adds<Amount>, Amount: Owned + Copy + Order
     match action {
       :write(number) => array.write(at, item(number), priority)
       :clear => array.clear(at, priority)
-      :add(number) => array.add(at, amount(number))
+      :add(number) => array.add(at, amount(number), priority: priority)
       :move(to) => array.move(at, to, priority)
       :swap(other) => array.swap(at, other, priority)
     }
@@ -67,7 +67,7 @@ fn expect_equal_in_any_order<T: Owned + Equal>(
 // A coarse key is shared by some values that differ, so those are tied.
 type Closing = by_priority | combining | by_key | by_coarse_key
 
-fn float(number: Int) -> F64 { [0.0, -0.0, 1.5, 0.0, -0.0, -1.5][number % 6] }
+fn float(number: Int) -> F64 { [0.0, -0.0, 1.5, 0.0, -0.0, -1.5][number.floor_mod(6)] }
 
 // This depends on the order of its arguments, and its zeros depend on their signs.
 fn mix(a: F64, b: F64) -> F64 { a / 3.0 + b }

@@ -33,7 +33,7 @@ pub fn settled(cells: [Int?], proposals: [Proposal], combines: Bool) -> Result {
 fn World.outcome(self, proposal: Proposal) -> Outcome {
   match proposal.action {
     :write(_) | :clear => @write_outcome(proposal)
-    :add(_) => if @written(proposal.at) is none { :no_item } else { :applied }
+    :add(_) => @addition_outcome(proposal)
     :move(_) | :swap(_) => {
       departure = @departure_outcome(proposal)
       if departure is :applied { @step_outcome(@steps(proposal)[0]) } else { departure }
@@ -97,14 +97,37 @@ fn World.written(self, at: Int) -> Int? {
   if is_beaten { @cells[at] } else { @after_writes(at) }
 }
 
-fn World.item_to_carry(self, at: Int) -> Int? {
-  var item = try @written(at)
-  for proposal in @proposals {
-    if proposal.at == at and proposal.action is :add(amount) { item += amount }
+fn World.total_added(self, at: Int, is_counted: fn(Int) -> Bool) -> i128 {
+  @proposals.sum(other => match other.action {
+    :add(amount) if other.at == at and is_counted(other.priority) => i128(amount)
+    else => 0
+  })
+}
+
+// Returns the item after its writes and additions, and the priorities that it refused.
+fn World.served(self, at: Int) -> (Int, List<Int>)? {
+  var item = try @written(at), refused = List<Int>()
+  if Int.of(item + @total_added(at, _ => true)) is some(sum) { return (sum, refused) }
+
+  var waiting = @proposals.map(other => other.priority)
+  while waiting.max() is some(highest) {
+    match Int.of(item + @total_added(at, priority => priority == highest)) {
+      some(sum) => item = sum
+      none => refused.push(highest)
+    }
+
+    waiting.retain(priority => priority < highest)
   }
 
-  item
+  (item, refused)
 }
+
+fn World.addition_outcome(self, addition: Proposal) -> Outcome {
+  (_, refused) = @served(addition.at) else return :no_item
+  if refused.has(addition.priority) { :refused } else { :applied }
+}
+
+fn World.item_to_carry(self, at: Int) -> Int? { @served(at).map(((item, _)) => item) }
 
 // Moves and swaps.
 

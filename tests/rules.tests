@@ -9,7 +9,7 @@ pub fn play(edit array: RoundArray<Int>, proposals: [Proposal], combines: Bool) 
   tickets = proposals.map(Proposal { at, action, priority } => match action {
     :write(item) => array.write(at, item, priority)
     :clear => array.clear(at, priority)
-    :add(amount) => array.add(at, amount)
+    :add(amount) => array.add(at, amount, priority: priority)
     :move(to) => array.move(at, to, priority)
     :swap(other) => array.swap(at, other, priority)
   })
@@ -32,7 +32,7 @@ pub fn random_cells(edit rng: random.Rng) -> List<Int?> {
 // Few values and priorities make ties common. Some rounds are mostly moves, to get long chains.
 pub fn random_proposals(edit rng: random.Rng, size: Int) -> List<Proposal> {
   kinds = [8, 8, 30][rng.below(3)]
-  List.filled_by(rng.below(2 * size + 3), _ => {
+  proposals = List.filled_by(rng.below(2 * size + 3), _ => {
     action: Action = match rng.below(kinds) {
       0 | 1 => :write(rng.below(3))
       2 => :clear
@@ -42,6 +42,19 @@ pub fn random_proposals(edit rng: random.Rng, size: Int) -> List<Proposal> {
     }
 
     Proposal { at: rng.below(size), action, priority: rng.below(3) - 1 }
+  })
+
+  proposals + heavy_additions(edit rng, size, [-1, 0, 1, 2])
+}
+
+// In a third of the rounds, two cells get amounts so large that an Int often can't take them.
+pub fn heavy_additions(edit rng: random.Rng, size: Int, priorities: [Int]) -> List<Proposal> {
+  if rng.below(3) > 0 { return [] }
+  hubs = [rng.below(size), rng.below(size)]
+  List.filled_by(rng.below(12), _ => Proposal {
+    at: hubs[rng.below(2)],
+    action: :add((rng.below(8) - 4) * (1 << 61)),
+    priority: priorities[rng.below(priorities.size)],
   })
 }
 

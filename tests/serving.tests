@@ -1,4 +1,5 @@
-// Additions that don't all fit are served by priority. Each round here is played in every order.
+// Additions that don't all fit are served by priority. Each example is played in every order.
+import random
 import rounds { Adds, Outcome, RoundArray }
 
 import ./groups { Due, Owner, due, expect_round, in_each_order }
@@ -121,4 +122,51 @@ test "a plus of the user's own gets all of the amounts, or else those of each pr
   array.close()
   lots: List<List<Int>> = if last == 1 { [[1, 2, 3, 4]] } else { [[2, 3], [4]] }
   expect array.get(0) == Crate { lots }
+}
+
+// The two rules that must hold, judged from the report alone.
+
+data Served { amount: Int, priority: Int, outcome: Outcome }
+
+// Plays many rounds on one byte, and gives `check` what it held before and after each.
+fn with_random_rounds(seed: u64, check: fn(Int, [Served], Int)) {
+  var rng = random.new(seed), array = RoundArray<u8>.filled(1, 100)
+  for _ in 0..30 {
+    before = array.get(0) else panic("nothing clears the cell")
+    (reach, priorities) = ([5, 100, 300][rng.below(3)], [2, 6, 1000][rng.below(3)])
+    asked = List.filled_by(rng.below([5, 60][rng.below(2)]), _ => {
+      (rng.below(2 * reach + 1) - reach, rng.below(priorities) - priorities / 2)
+    })
+
+    tickets = asked.map(((amount, priority)) => array.add(0, amount, priority: priority))
+    report = array.close()
+    served = List.filled_by(asked.size, index => Served {
+      amount: asked[index].0,
+      priority: asked[index].1,
+      outcome: report.outcome(tickets[index]),
+    })
+
+    check(before, served, array.get(0) else panic("nothing clears the cell"))
+  }
+}
+
+fn total(served: [Served], is_counted: fn(Served) -> Bool) -> Int {
+  served.filter(is_counted).sum(addition => addition.amount)
+}
+
+test "an item gets exactly the additions that are reported as applied" (seed: u64) {
+  with_random_rounds(seed, (before, served, after) => {
+    expect after == before + total(served, addition => addition.outcome is :applied)
+  })
+}
+
+test "an addition that fits after the higher ones is never refused for a lower one" (seed: u64) {
+  with_random_rounds(seed, (before, served, _) => {
+    for addition in served {
+      higher =
+        total(served, other => other.priority > addition.priority and other.outcome is :applied)
+      peers = total(served, other => other.priority == addition.priority)
+      expect addition.outcome is :applied or before + higher + peers is not 0..=255
+    }
+  })
 }

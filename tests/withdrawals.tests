@@ -14,7 +14,7 @@ fn play(edit array: RoundArray<Int>, plan: Plan, combines: Bool) -> (Result, Lis
     match action {
       :write(item) => array.write(at, item, priority, group)
       :clear => array.clear(at, priority, group)
-      :add(amount) => array.add(at, amount, group)
+      :add(amount) => array.add(at, amount, group, priority)
       :move(to) => array.move(at, to, priority, group)
       :swap(other) => array.swap(at, other, priority, group)
     }
@@ -147,15 +147,16 @@ test "a lone clear that outranks every write makes room in every settling" (
 }
 
 // Debits and credits are both refused here, since the amounts are near a byte's limits.
-test "transfers in groups never make or lose anything" (seed: u64) {
+test "transfers in groups never make or lose anything" (seed: u64, is_ranked: Bool) {
   var rng = random.new(seed)
   var array = RoundArray<u8>.of(List.filled_by(12, at => u8.of(at * 25)))
   total = array.cells.sum(cell => Int(cell else 0))
   for _ in 0..30 {
     for _ in 0..rng.below(16) {
       (transfer, amount) = (array.start_group(), rng.below(150))
-      array.add(rng.below(12), -amount, group: transfer)
-      array.add(rng.below(12), amount, group: transfer)
+      for change in [-amount, amount] {
+        array.add(rng.below(12), change, transfer, if is_ranked { rng.below(9) } else { 0 })
+      }
     }
 
     array.move(rng.below(12), rng.below(12))
