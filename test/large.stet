@@ -67,6 +67,24 @@ fn add_everywhere(edit array: RoundArray<Int>) -> Report {
   array.close()
 }
 
+// Each order has a priority of its own, from all over Int's range and in no order.
+fn rank(order: Int) -> Int { (order * 7919 % size - size / 2) * 18_000_000_000_001 }
+
+fn order_from_one_shop(edit array: RoundArray<u32>) -> Report {
+  for order in 0..size { array.add(0, -1, priority: rank(order)) }
+  array.close()
+}
+
+fn order_twice_from_each_shop(edit array: RoundArray<u32>) -> Report {
+  for order in 0..size { array.add(order / 2, -1, priority: order % 2) }
+  array.close()
+}
+
+fn are_served(report: Report, is_served: fn(Int) -> Bool) -> Bool {
+  report.outcomes
+    == List.filled_by(size, order => if is_served(order) { Outcome.applied } else { :refused })
+}
+
 fn many_small_rounds(edit array: RoundArray<Int>) -> Report {
   for at in 1..100_000 {
     array.swap(at - 1, at)
@@ -181,6 +199,19 @@ fn main() {
     full,
     add_everywhere,
     (array, _) => total(array) == total(full) + size,
+  )
+  measure(
+    "additions by priority to one item that can take half",
+    RoundArray<u32>.filled(1, size / 2),
+    order_from_one_shop,
+    (array, report) => array.get(0) == 0 and are_served(report, order => rank(order) >= 0),
+  )
+  measure(
+    "two additions by priority to each item that can take one",
+    RoundArray<u32>.filled(size / 2, 1),
+    order_twice_from_each_shop,
+    (array, report) => array.cells.all(cell => cell == 0)
+      and are_served(report, order => order % 2 == 1),
   )
   measure(
     "100,000 rounds of one swap",
