@@ -211,7 +211,8 @@ fn serve_by_priority<T: Owned, Amount: Owned + Copy>(
 }
 
 // Applies all of these additions or none of them, and returns the outcome that they share.
-fn serve<T: Owned, Amount: Owned + Copy>(
+// It's inlined because most items only get one or two, so a call would cost as much as the work.
+inline fn serve<T: Owned, Amount: Owned + Copy>(
   edit cell: T?,
   batch: [Addition<Amount>],
   edit amounts: List<Amount>,
