@@ -110,12 +110,11 @@ internal fn settle<T: Owned, Amount: Owned + Copy>(
   spec asked = old additions
   claim never panics
   claim every at, cell in cells {
-    identical(cell, verdict(asked, at, (old cells)[at], adder).item)
+    identical(cell, item_after((old cells)[at], offers_at(asked, at), adder))
   }
 
   claim every addition in asked {
-    outcomes[addition.number]
-      == verdict(asked, addition.at, (old cells)[addition.at], adder).outcome
+    outcomes[addition.number] == outcome_of(asked, addition, (old cells)[addition.at], adder)
   }
 
   claim every number, outcome in outcomes {
@@ -139,14 +138,17 @@ internal fn settle<T: Owned, Amount: Owned + Copy>(
     invariant every at, cell in cells {
       identical(
         cell,
-        if at < next { verdict(asked, at, (old cells)[at], adder).item } else { (old cells)[at] },
+        if at < next {
+          item_after((old cells)[at], offers_at(asked, at), adder)
+        } else {
+          (old cells)[at]
+        },
       )
     }
 
     invariant every addition in asked {
       addition.at >= next
-        or outcomes[addition.number]
-          == verdict(asked, addition.at, (old cells)[addition.at], adder).outcome
+        or outcomes[addition.number] == outcome_of(asked, addition, (old cells)[addition.at], adder)
     }
 
     invariant every number, outcome in outcomes {
@@ -175,23 +177,66 @@ fn settle_group<T: Owned, Amount: Owned + Copy>(
   proved require group.size > 0 and identical(group, asked.filter(addition => addition.at == at))
   proved require lists.is_ascending(asked, addition => addition.number)
   proved require every addition in asked { addition.number < outcomes.size }
-  spec due = verdict(asked, at, old cell, adder)
+  spec offers = offers_at(asked, at)
   claim never panics
-  claim identical(cell, due.item)
+  claim identical(cell, item_after(old cell, offers, adder))
   claim every addition in asked {
     outcomes[addition.number]
-      == if addition.at == at { due.outcome } else { (old outcomes)[addition.number] }
+      == if addition.at == at {
+        outcome_at(old cell, offers, addition.priority, adder)
+      } else {
+        (old outcomes)[addition.number]
+      }
   }
 
   claim every number, outcome in outcomes {
     outcome == (old outcomes)[number] or has_number(asked, number)
   }
 
-  outcome = serve(edit cell, group, edit amounts, adder, edit outcomes)
+  prove every addition in group {
+    addition.at == at and any other in asked { identical(other, addition) }
+  }
 
-  // If they all have one priority, the item has already given its answer.
-  if outcome is :refused and group.any(addition => addition.priority != group[0].priority) {
+  prove every addition in asked {
+    if addition.at == at {
+      any other in group { identical(other, addition) }
+    } else {
+      not has_number(group, addition.number)
+    }
+  }
+
+  proof lists.filter_is_ascending(asked, addition => addition.at == at, addition => addition.number)
+  prove identical(offers, offers_of(group))
+  serve_all(edit cell, group, edit amounts, adder, edit outcomes)
+}
+
+inline fn serve_all<T: Owned, Amount: Owned + Copy>(
+  edit cell: T?,
+  group: [Addition<Amount>],
+  edit amounts: List<Amount>,
+  adder: Adder<T, Amount>,
+  edit outcomes: [Outcome],
+) {
+  proved require group.size > 0 and lists.is_ascending(group, addition => addition.number)
+  proved require every addition in group { addition.number < outcomes.size }
+  spec offers = offers_of(group)
+  claim never panics
+  claim identical(cell, item_after(old cell, offers, adder))
+  claim every addition in group {
+    outcomes[addition.number] == outcome_at(old cell, offers, addition.priority, adder)
+  }
+
+  claim every number, outcome in outcomes {
+    outcome == (old outcomes)[number] or has_number(group, number)
+  }
+
+  prove identical(amounts_of(offers), group.map(addition => addition.amount))
+  if serve(edit cell, group, edit amounts, adder, edit outcomes) is not :refused { return }
+  if group.any(addition => addition.priority != group[0].priority) {
     serve_by_priority(edit cell, group, edit amounts, adder, edit outcomes)
+  } else {
+    // They all have one priority, so the item has already given its answer.
+    proof one_priority_is_one_turn(cell, offers, group[0].priority, adder)
   }
 }
 
@@ -203,11 +248,54 @@ fn serve_by_priority<T: Owned, Amount: Owned + Copy>(
   adder: Adder<T, Amount>,
   edit outcomes: [Outcome],
 ) {
+  proved require lists.is_ascending(group, addition => addition.number)
+  proved require every addition in group { addition.number < outcomes.size }
+  spec offers = offers_of(group)
+  claim never panics
+  claim identical(cell, served_from(old cell, offers, Int.min_value(), adder))
+  claim every addition in group {
+    outcomes[addition.number] == turn(old cell, offers, addition.priority, adder).outcome
+  }
+
+  claim every number, outcome in outcomes {
+    outcome == (old outcomes)[number] or has_number(group, number)
+  }
+
   var ranked = copy group
   ranked.sort_by_int(addition => addition.priority)
-  for peers in reverse ranked.chunks_by(addition => addition.priority) {
+  proof lists.sorting_makes_groups(
+    ranked,
+    group,
+    addition => addition.priority,
+    addition => addition.number,
+  )
+  runs = ranked.chunks_by(addition => addition.priority)
+
+  // This priority and the higher ones have been served.
+  spec var lowest = Int.max_value() + 1
+  for waiting, peers in reverse runs {
+    invariant lowest >= Int.min_value()
+    invariant every index, run in runs { (index >= waiting) == (run[0].priority >= lowest) }
+    invariant identical(cell, served_from(old cell, offers, lowest, adder))
+    invariant every addition in group {
+      addition.priority < lowest
+        or outcomes[addition.number] == turn(old cell, offers, addition.priority, adder).outcome
+    }
+
+    invariant every number, outcome in outcomes {
+      outcome == (old outcomes)[number] or has_number(group, number)
+    }
+
+    spec priority = peers[0].priority
+    prove every addition in group { addition.priority <= priority or addition.priority >= lowest }
+    proof unused_priorities_change_nothing(old cell, offers, priority + 1, lowest, adder)
+    proof peers_have_their_amounts(group, peers, priority)
     _ = serve(edit cell, peers, edit amounts, adder, edit outcomes)
+    spec lowest = priority
   }
+
+  prove every addition in group { addition.priority >= lowest }
+  proof unused_priorities_change_nothing(old cell, offers, Int.min_value(), lowest, adder)
 }
 
 // Applies all of these additions or none of them, and returns the outcome that they share.
@@ -219,10 +307,33 @@ inline fn serve<T: Owned, Amount: Owned + Copy>(
   adder: Adder<T, Amount>,
   edit outcomes: [Outcome],
 ) -> Outcome {
+  proved require batch.size > 0 and every addition in batch { addition.number < outcomes.size }
+  spec due = verdict_on(old cell, batch.map(addition => addition.amount), adder)
+  claim never panics
+  claim identical(cell, due.item) and result == due.outcome
+  claim every addition in batch { outcomes[addition.number] == result }
+  claim every number, outcome in outcomes {
+    outcome == (old outcomes)[number] or has_number(batch, number)
+  }
+
   amounts.clear()
-  for addition in batch { amounts.push(addition.amount) }
+  for done, addition in batch {
+    invariant identical(amounts, batch[..done].map(other => other.amount))
+
+    amounts.push(addition.amount)
+  }
+
+  prove identical(amounts, batch.map(addition => addition.amount))
   outcome = settle_cell(edit cell, edit amounts, adder)
-  for addition in batch { outcomes[addition.number] = outcome }
+  for done, addition in batch {
+    invariant every index in 0..done { outcomes[batch[index].number] == outcome }
+    invariant every number, now in outcomes {
+      now == (old outcomes)[number] or has_number(batch, number)
+    }
+
+    outcomes[addition.number] = outcome
+  }
+
   outcome
 }
 
@@ -247,16 +358,31 @@ pub spec fn has_number<Amount: Owned>(additions: [Addition<Amount>], number: Int
   any addition in additions { addition.number == number }
 }
 
-pub spec fn amount_at<Amount: Owned>(addition: Addition<Amount>, at: Int) -> Amount? {
-  if addition.at == at { some(addition.amount) } else { none }
+// All that the rules know of an addition to some item.
+pub spec data Offer<Amount: Exact> { amount: Amount, priority: Int }
+
+spec fn offers_of<Amount: Owned>(additions: [Addition<Amount>]) -> List<Offer<Amount>> {
+  additions.map(addition => Offer { amount: addition.amount, priority: addition.priority })
 }
 
-pub spec fn amounts_at<Amount: Owned>(additions: [Addition<Amount>], at: Int) -> List<Amount> {
+pub spec fn offers_at<Amount: Owned>(
+  additions: [Addition<Amount>],
+  at: Int,
+) -> List<Offer<Amount>> {
   claim result.size == 0 or any addition in additions { addition.at == at }
 
-  additions.filter_map(addition => amount_at(addition, at))
+  offers_of(additions.filter(addition => addition.at == at))
 }
 
+pub spec fn amounts_of<Amount: Owned>(offers: [Offer<Amount>]) -> List<Amount> {
+  offers.map(offer => offer.amount)
+}
+
+pub spec fn amounts_with<Amount: Owned>(offers: [Offer<Amount>], priority: Int) -> List<Amount> {
+  amounts_of(offers.filter(offer => offer.priority == priority))
+}
+
+// What a cell makes of some amounts that it's given together.
 pub spec fn verdict_on<T: Owned, Amount: Owned + Copy>(
   cell: T?,
   amounts: [Amount],
@@ -277,12 +403,161 @@ pub spec fn verdict_on<T: Owned, Amount: Owned + Copy>(
   }
 }
 
-// What its additions make of a cell.
-pub spec fn verdict<T: Owned, Amount: Owned + Copy>(
-  additions: [Addition<Amount>],
-  at: Int,
+// A cell after each priority has had its turn, from the highest that there is down to this one.
+pub spec fn served_from<T: Owned, Amount: Owned + Copy>(
   cell: T?,
+  offers: [Offer<Amount>],
+  priority: Int,
+  adder: Adder<T, Amount>,
+) -> T? {
+  decreases Int.max_value() + 1 - priority
+  claim (result is none) == (cell is none)
+
+  if priority > Int.max_value() { return cell }
+  verdict_on(
+    served_from(cell, offers, priority + 1, adder),
+    amounts_with(offers, priority),
+    adder,
+  ).item
+}
+
+// The amounts of one priority are given to the item as the higher ones left it.
+pub spec fn turn<T: Owned, Amount: Owned + Copy>(
+  cell: T?,
+  offers: [Offer<Amount>],
+  priority: Int,
   adder: Adder<T, Amount>,
 ) -> Verdict<T> {
-  verdict_on(cell, amounts_at(additions, at), adder)
+  verdict_on(served_from(cell, offers, priority + 1, adder), amounts_with(offers, priority), adder)
+}
+
+// What its additions make of a cell. They only take turns if they're refused together.
+pub spec fn item_after<T: Owned, Amount: Owned + Copy>(
+  cell: T?,
+  offers: [Offer<Amount>],
+  adder: Adder<T, Amount>,
+) -> T? {
+  opaque
+
+  claim (result is none) == (cell is none)
+  claim if offers.size == 0 { identical(result, cell) }
+
+  together = verdict_on(cell, amounts_of(offers), adder)
+  if together.outcome is not :refused { return together.item }
+  served_from(cell, offers, Int.min_value(), adder)
+}
+
+// What becomes of a cell's additions of one priority.
+pub spec fn outcome_at<T: Owned, Amount: Owned + Copy>(
+  cell: T?,
+  offers: [Offer<Amount>],
+  priority: Int,
+  adder: Adder<T, Amount>,
+) -> Outcome {
+  opaque
+
+  claim result is not :withdrawn
+
+  together = verdict_on(cell, amounts_of(offers), adder)
+  if together.outcome is not :refused { return together.outcome }
+  turn(cell, offers, priority, adder).outcome
+}
+
+pub spec fn outcome_of<T: Owned, Amount: Owned + Copy>(
+  additions: [Addition<Amount>],
+  addition: Addition<Amount>,
+  cell: T?,
+  adder: Adder<T, Amount>,
+) -> Outcome {
+  outcome_at(cell, offers_at(additions, addition.at), addition.priority, adder)
+}
+
+// What follows from the rules.
+
+proof fn unused_priorities_change_nothing<T: Owned, Amount: Owned + Copy>(
+  cell: T?,
+  offers: [Offer<Amount>],
+  low: Int,
+  high: Int,
+  adder: Adder<T, Amount>,
+) {
+  require low <= high, every offer in offers { offer.priority < low or offer.priority >= high }
+  decreases high - low
+  claim identical(served_from(cell, offers, low, adder), served_from(cell, offers, high, adder))
+
+  if low == high { return }
+  prove amounts_with(offers, low).size == 0
+  unused_priorities_change_nothing(cell, offers, low + 1, high, adder)
+}
+
+proof fn one_priority_is_one_turn<T: Owned, Amount: Owned + Copy>(
+  cell: T?,
+  offers: [Offer<Amount>],
+  priority: Int,
+  adder: Adder<T, Amount>,
+) {
+  require Int.min_value() <= priority <= Int.max_value()
+  require every offer in offers { offer.priority == priority }
+
+  spec together = verdict_on(cell, amounts_of(offers), adder)
+  claim identical(turn(cell, offers, priority, adder), together)
+  claim identical(served_from(cell, offers, Int.min_value(), adder), together.item)
+
+  filter_all(offers, offer => offer.priority == priority)
+  unused_priorities_change_nothing(cell, offers, priority + 1, Int.max_value() + 1, adder)
+  unused_priorities_change_nothing(cell, offers, Int.min_value(), priority, adder)
+}
+
+proof fn peers_have_their_amounts<Amount: Owned>(
+  group: [Addition<Amount>],
+  peers: [Addition<Amount>],
+  priority: Int,
+) {
+  require identical(peers, group.filter(addition => addition.priority == priority))
+  claim identical(amounts_with(offers_of(group), priority), peers.map(addition => addition.amount))
+
+  if group.size == 0 { return }
+  earlier = group[..group.size - 1]
+  peers_have_their_amounts(
+    earlier,
+    earlier.filter(addition => addition.priority == priority),
+    priority,
+  )
+}
+
+// If none of a cell's additions is applied, it's left alone.
+pub proof fn refusals_change_nothing<T: Owned, Amount: Owned + Copy>(
+  cell: T?,
+  offers: [Offer<Amount>],
+  adder: Adder<T, Amount>,
+) {
+  require every offer in offers {
+    outcome_at(cell, offers, offer.priority, adder) is not :applied
+  }
+
+  claim identical(item_after(cell, offers, adder), cell)
+
+  if offers.size == 0 { return }
+  prove outcome_at(cell, offers, offers[0].priority, adder) is not :applied
+  if verdict_on(cell, amounts_of(offers), adder).outcome is :refused {
+    refused_turns_change_nothing(cell, offers, Int.min_value(), adder)
+  }
+}
+
+proof fn refused_turns_change_nothing<T: Owned, Amount: Owned + Copy>(
+  cell: T?,
+  offers: [Offer<Amount>],
+  priority: Int,
+  adder: Adder<T, Amount>,
+) {
+  require every offer in offers {
+    turn(cell, offers, offer.priority, adder).outcome is not :applied
+  }
+
+  decreases Int.max_value() + 1 - priority
+  claim identical(served_from(cell, offers, priority, adder), cell)
+
+  if priority <= Int.max_value() {
+    refused_turns_change_nothing(cell, offers, priority + 1, adder)
+  }
 }

@@ -7,7 +7,11 @@ pub spec fn is_ascending<T: Exact>(items: [T], number: fn(T) -> Size) -> Bool {
 }
 
 // Each run has all of the items with one key, in their order, and each key has one run.
-pub spec fn are_groups<T: Exact>(runs: [List<T>], items: [T], key: fn(T) -> Size) -> Bool {
+pub spec fn are_groups<T: Exact, K: Exact + Ordered>(
+  runs: [List<T>],
+  items: [T],
+  key: fn(T) -> K,
+) -> Bool {
   (every run in runs {
     run.size > 0 and identical(run, items.filter(item => key(item) == key(run[0])))
   })
@@ -19,7 +23,7 @@ pub spec fn are_groups<T: Exact>(runs: [List<T>], items: [T], key: fn(T) -> Size
     }
 }
 
-proof fn runs_are_groups<T: Exact>(items: [T], key: fn(T) -> Size) {
+proof fn runs_are_groups<T: Exact, K: Exact + Ordered>(items: [T], key: fn(T) -> K) {
   require items.sorted((a, b) => key(a) < key(b))
   decreases items.size
   claim are_groups(items.chunks_by(key), items, key)
@@ -48,10 +52,10 @@ proof fn runs_are_groups<T: Exact>(items: [T], key: fn(T) -> Size) {
 }
 
 // A stable sort keeps each group in the order of its numbers.
-pub proof fn sorting_makes_groups<T: Exact>(
+pub proof fn sorting_makes_groups<T: Exact, K: Exact + Ordered>(
   sorted: [T],
   items: [T],
-  key: fn(T) -> Size,
+  key: fn(T) -> K,
   number: fn(T) -> Size,
 ) {
   require sorted.sorted((a, b) => key(a) < key(b)),
@@ -78,10 +82,10 @@ pub proof fn sorting_makes_groups<T: Exact>(
   }
 }
 
-proof fn group_is_ascending<T: Exact>(
+proof fn group_is_ascending<T: Exact, K: Exact + Ordered>(
   items: [T],
-  key: fn(T) -> Size,
-  at: Size,
+  key: fn(T) -> K,
+  at: K,
   number: fn(T) -> Size,
 ) {
   require every j in 0..items.size {

@@ -246,14 +246,14 @@ proof fn tops_agree<T: Owned>(map: Numbering, proposed: [Write<T>], position: In
   }
 }
 
-proof fn amounts_agree<Amount: Owned>(map: Numbering, proposed: [Addition<Amount>], position: Int) {
+proof fn offers_agree<Amount: Owned>(map: Numbering, proposed: [Addition<Amount>], position: Int) {
   require map.is_valid(), every addition in proposed { addition.at < map.positions.size }
 
   spec placed = map.placed_additions(proposed)
   spec site = map.site(position)
   claim identical(
-    additions.amounts_at(placed, position),
-    if map.is_named(position) { additions.amounts_at(proposed, site) } else { [] },
+    additions.offers_at(placed, position),
+    if map.is_named(position) { additions.offers_at(proposed, site) } else { [] },
   )
 
   if not map.is_named(position) { return }
@@ -293,12 +293,16 @@ proof fn cell_agrees<T: Owned + Copy, Amount: Owned + Copy>(
     writes.top_priority(big.writes, position) == writes.top_priority(small.writes, site)
       and identical(big.written(position, merge), small.written(site, merge))
       and identical(big.summed(position, merge), small.summed(site, merge))
+      and identical(
+        additions.offers_at(big.additions, position),
+        additions.offers_at(small.additions, site),
+      )
   } else {
-    identical(big.summed(position, merge).item, big.cell(position))
+    identical(big.summed(position, merge), big.cell(position))
   }
 
   tops_agree(map, small.writes, position)
-  amounts_agree(map, small.additions, position)
+  offers_agree(map, small.additions, position)
   prove if map.is_named(position) { big.entry(position) == small.entry(site) } by {
     same_round_has_same_traffic(map, small, big)
     traffic_agrees(map, small.traffic(), big.traffic())
@@ -409,7 +413,7 @@ pub proof fn reports_agree<T: Owned + Copy, Amount: Owned + Copy>(
   }
 
   prove every index, addition in big.additions {
-    outcomes.get(addition.number) == big.summed(addition.at, merge).outcome
+    outcomes.get(addition.number) == big.addition_outcome(addition, merge)
   } by {
     prove map.is_named(addition.at) and map.site(addition.at) == small.additions[index].at
     cell_agrees(map, small, big, addition.at, merge)

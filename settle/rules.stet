@@ -91,8 +91,16 @@ pub spec fn Round.written(self, at: Size, merge: fn(edit [T]) -> Merged<T>) -> V
 }
 
 // A cell after its writes and additions.
-pub spec fn Round.summed(self, at: Size, merge: fn(edit [T]) -> Merged<T>) -> Verdict<T> {
-  additions.verdict(@additions, at, @written(at, merge).item, @adder)
+pub spec fn Round.summed(self, at: Size, merge: fn(edit [T]) -> Merged<T>) -> T? {
+  additions.item_after(@written(at, merge).item, additions.offers_at(@additions, at), @adder)
+}
+
+pub spec fn Round.addition_outcome(
+  self,
+  addition: Addition<Amount>,
+  merge: fn(edit [T]) -> Merged<T>,
+) -> Outcome {
+  additions.outcome_of(@additions, addition, @written(addition.at, merge).item, @adder)
 }
 
 // The cells after their writes and additions, but before anything has moved.
@@ -101,11 +109,10 @@ pub spec fn Round.unmoved(self, merge: fn(edit [T]) -> Merged<T>) -> List<T?> {
 
   claim result.size == @cells.size
   claim if @cells.size <= 1 << 48 {
-    every at, item in result { identical(item, @summed(at, merge).item) }
+    every at, item in result { identical(item, @summed(at, merge)) }
   }
 
-  range_list(0, @cells.size)
-    .map(at => if 0 <= at <= 1 << 48 { @summed(at, merge).item } else { none })
+  range_list(0, @cells.size).map(at => if 0 <= at <= 1 << 48 { @summed(at, merge) } else { none })
 }
 
 // The one result that the rules allow.
@@ -126,7 +133,7 @@ pub spec fn Round.reports(self, outcomes: [Outcome], merge: fn(edit [T]) -> Merg
     and (every write in @writes { outcomes.get(write.number) == @write_outcome(write, merge) })
     and @reports_moves(outcomes)
     and every addition in @additions {
-      outcomes.get(addition.number) == @summed(addition.at, merge).outcome
+      outcomes.get(addition.number) == @addition_outcome(addition, merge)
     }
 }
 
@@ -173,7 +180,12 @@ pub proof fn other_cells_are_untouched<T: Owned + Copy, Amount: Owned + Copy>(
   if round.acts_on(at, outcomes) { return }
 
   // Its writes and additions left it alone.
-  prove identical(round.summed(at, merge).item, round.cells[at])
+  additions.refusals_change_nothing(
+    round.written(at, merge).item,
+    additions.offers_at(round.additions, at),
+    round.adder,
+  )
+  prove identical(round.summed(at, merge), round.cells[at])
 
   // No move or swap took an item out of it, or brought one in.
   flow = round.traffic()
