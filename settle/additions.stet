@@ -561,3 +561,38 @@ proof fn refused_turns_change_nothing<T: Owned, Amount: Owned + Copy>(
     refused_turns_change_nothing(cell, offers, priority + 1, adder)
   }
 }
+
+// The adder that an array of Ints has from its first addition on.
+pub fn int_adder() -> Adder<Int, Int> {
+  claim never panics
+  claim terminates
+
+  var adder = Adder<Int, Int>.new()
+  adder.prepare()
+  adder
+}
+
+// An Int takes the whole of some amounts if their total fits, and otherwise none of them.
+pub proof fn an_int_takes_what_fits(item: Int, amounts: [Int]) {
+  require Int.min_value() <= item <= Int.max_value(), amounts.size <= 1 << 48
+
+  spec due = verdict_on(some(item), amounts, int_adder())
+  claim if Int.min_value() <= item + amounts.sum() <= Int.max_value() {
+    due.outcome is :applied and due.item == item + amounts.sum()
+  } else {
+    due.outcome is :refused and due.item == item
+  }
+
+  _ = int_sum(item, amounts)
+}
+
+// A proof only follows the adder's stored function from code, and not from a lemma.
+fn int_sum(item: Int, amounts: [Int]) -> Int? {
+  claim never panics
+  claim terminates
+  claim result == int_adder().sum_of_copy(item, amounts)
+  claim (result is not none) == (Int.min_value() <= item + amounts.sum() <= Int.max_value())
+  claim if result is some(sum) { sum == item + amounts.sum() }
+
+  int_adder().sum_of_copy(item, amounts)
+}
