@@ -193,20 +193,6 @@ fn settle_group<T: Owned, Amount: Owned + Copy>(
     outcome == (old outcomes)[number] or has_number(asked, number)
   }
 
-  prove every addition in group {
-    addition.at == at and any other in asked { identical(other, addition) }
-  }
-
-  prove every addition in asked {
-    if addition.at == at {
-      any other in group { identical(other, addition) }
-    } else {
-      not has_number(group, addition.number)
-    }
-  }
-
-  proof lists.filter_is_ascending(asked, addition => addition.at == at, addition => addition.number)
-  prove identical(offers, offers_of(group))
   serve_all(edit cell, group, edit amounts, adder, edit outcomes)
 }
 
@@ -327,9 +313,6 @@ inline fn serve<T: Owned, Amount: Owned + Copy>(
   outcome = settle_cell(edit cell, edit amounts, adder)
   for done, addition in batch {
     invariant every index in 0..done { outcomes[batch[index].number] == outcome }
-    invariant every number, now in outcomes {
-      now == (old outcomes)[number] or has_number(batch, number)
-    }
 
     outcomes[addition.number] = outcome
   }
@@ -486,7 +469,6 @@ proof fn unused_priorities_change_nothing<T: Owned, Amount: Owned + Copy>(
   claim identical(served_from(cell, offers, low, adder), served_from(cell, offers, high, adder))
 
   if low == high { return }
-  prove amounts_with(offers, low).size == 0
   unused_priorities_change_nothing(cell, offers, low + 1, high, adder)
 }
 
@@ -503,7 +485,6 @@ proof fn one_priority_is_one_turn<T: Owned, Amount: Owned + Copy>(
   claim identical(turn(cell, offers, priority, adder), together)
   claim identical(served_from(cell, offers, Int.min_value(), adder), together.item)
 
-  filter_all(offers, offer => offer.priority == priority)
   unused_priorities_change_nothing(cell, offers, priority + 1, Int.max_value() + 1, adder)
   unused_priorities_change_nothing(cell, offers, Int.min_value(), priority, adder)
 }
@@ -538,7 +519,6 @@ pub proof fn refusals_change_nothing<T: Owned, Amount: Owned + Copy>(
   claim identical(item_after(cell, offers, adder), cell)
 
   if offers.size == 0 { return }
-  prove outcome_at(cell, offers, offers[0].priority, adder) is not :applied
   if verdict_on(cell, amounts_of(offers), adder).outcome is :refused {
     refused_turns_change_nothing(cell, offers, Int.min_value(), adder)
   }

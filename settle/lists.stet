@@ -36,7 +36,6 @@ proof fn runs_are_groups<T: Exact, K: Exact + Ordered>(items: [T], key: fn(T) ->
   prove every item in first { key(item) == key(items[0]) }
   prove every item in rest { key(item) > key(items[0]) }
   runs_are_groups(rest, key)
-  prove identical(items, first + rest)
   prove every run in rest.chunks_by(key) { key(run[0]) > key(items[0]) }
   prove every run in runs {
     identical(run, items.filter(item => key(item) == key(run[0])))

@@ -68,7 +68,6 @@ pub proof fn what_fits_is_applied(
   claim outcomes.get(addition.number) == :applied
 
   offers = offers_at(round.additions, addition.at)
-  additions.an_int_takes_what_fits(item, amounts_of(offers))
   if additions.verdict_on(some(item), amounts_of(offers), round.adder).outcome is :refused {
     turns_add_up(round.additions, outcomes, addition.at, item, addition.priority + 1)
     peers_add_up(round.additions, addition.at, addition.priority)

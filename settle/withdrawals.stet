@@ -194,9 +194,6 @@ pub proof fn settle_again<T: Owned + Copy, Amount: Owned + Copy>(
   claim grouping.accounts_for(outcomes, before.standing)
 
   rules.settling_withdraws_nothing(left, outcomes, merge)
-  prove every number, outcome in outcomes {
-    grouping.is_left(number, before.standing) or outcome == before.outcomes[number]
-  }
 }
 
 // Withdrawing some groups and then some more is the same as withdrawing them all at once.
