@@ -48,7 +48,7 @@ Each cell is empty or holds one item, of any type that can be copied and compare
 | `report.outcome(ticket)`, `report.outcomes` | One proposal's outcome, by the ticket that it returned, or all of them. |
 | `report.happened(group)` | Whether a group happened. An empty one did. |
 
-Every proposal but `add` takes a `priority`, which is 0 by default, and the highest wins. **If different proposals tie, none of them happens.** To have a winner every time, give them different priorities, such as an id or a random number for each item.
+Every proposal takes a `priority`, which is 0 by default. Additions use it as Additions says, below. Among the others, the highest wins. **If different proposals tie, none of them happens.** To have a winner every time, give them different priorities, such as an id or a random number for each item.
 
 **The order of your proposals never affects the result, where values that are `==` count as one.** 0.0 and -0.0 are such values, and so are two Sets that were filled in different orders. The package may keep either, or pass them on in either order. If your key, combining function and `plus` treat them alike, any order gives the same outcomes, the same changed positions, and cells that differ at most by such values. A function that tells them apart can show the order: combining 0.0 and -0.0 by `atan2` gives π or 0. To avoid that, use a key that tells them apart too, as in `close_combining_by(x => (x, x.bits()), f)`, or `set => set.keys()` for Sets. `close` and `plus` have no key, so if it matters there, make such values the same before you propose them.
 
@@ -60,7 +60,7 @@ Integers take `Int` amounts. For floats, name the amount's type too, as in `Roun
 3. **Closed loops rotate,** and a swap is a loop of two. A move into a loop from outside is blocked.
 4. **Each other cell picks one arrival,** by priority. Writes to an empty cell compete here with the moves into it, along with any clear that ties with them. If a clear has won the cell, the moves into it compete only with each other.
 5. **Blocked chains are cancelled.** A move into a cell whose item stays is blocked, and so is each move behind it.
-6. **Additions are applied, and the items move,** taking their writes and additions with them.
+6. **Additions are applied,** by priority if they don't all fit. Then **the items move,** taking their writes and additions with them.
 
 A proposal that loses gets no second try, and its runner-up doesn't take its place, unless a group is withdrawn (see Groups).
 
@@ -72,10 +72,39 @@ A proposal that loses gets no second try, and its runner-up doesn't take its pla
 | `:tied` | A different proposal had the same priority. |
 | `:blocked` | The cell's occupant didn't make room for this move. |
 | `:no_item` | There was no item to move or add to. |
-| `:refused` | The item couldn't take the round's additions, as when their total overflows. None of them was applied. |
+| `:refused` | The item couldn't take the additions of this priority after the higher ones, as when their total overflows. None of that priority was applied. |
 | `:withdrawn` | It would have taken effect, but another member of its group failed. |
 
 A round takes time and memory for its proposals, and not for the size of the array. A million proposals take about 0.1 s, or 0.3 s if they're moves to random cells (test/large.stet). Closing copies and compares each item that a proposal names. Keeping a large one in a `Frozen` saves the copy.
+
+## Additions
+**If an item can take all of the round's additions together, they're all applied,** whatever their priorities. If it can't, they're served from the highest priority down, each on the item as the earlier ones left it. What it can take is applied, and what it can't is refused. A refusal doesn't stop a lower one from being served.
+
+```stet
+import sim/rounds { RoundArray }
+
+fn main() {
+  var shops = RoundArray<u8>.filled(2, 5)
+  shops.add(0, -8, priority: 2)
+  shops.add(0, 4, priority: 1)  // This comes too late to pay for the 8.
+  shops.add(0, -3)
+  Console.print("{shops.close().outcomes}")  // [refused, applied, applied]
+
+  shops.add(1, -8, priority: 2)
+  shops.add(1, 4, priority: 3)  // This comes first.
+  shops.add(1, -3)
+  Console.print("{shops.close().outcomes}")  // [applied, applied, refused]
+  Console.print("{shops.cells}")  // [some(6), some(1)]
+}
+```
+
+- **Income needs a high priority to pay for that round's spending when not everything fits.** Put it above the spending.
+- **Additions that share a priority are applied or refused together,** since nothing may favor one of them. So an item whose additions all have the default takes all or none. To serve orders one at a time, give them different priorities, such as each customer's id.
+- A priority only counts among the additions to that item. They all come after its writes, and travel with it.
+- Your own `plus` is first asked about all of the amounts. If it refuses, and they have different priorities, it's asked again for each priority. So keep any limit in the item, since a limit on one call's amounts isn't a limit on the round's.
+- Pass the priority by name. In `add` it comes after `group`, unlike in the other calls.
+
+A million additions with different priorities, to one item that can take half of them, take about 0.05 s (test/large.stet).
 
 ## Groups
 If one act is several proposals, put them in a group, so that half of it can't happen. Every kind of proposal takes a `group`. One without it is *lone*.
@@ -93,7 +122,7 @@ fn transfer(edit water: RoundArray<u8>, from: Int, to: Int, amount: Int) -> Grou
 fn main() {
   var water = RoundArray<u8>.of([0, 5, 0])
   left = transfer(edit water, 1, 0, 4)
-  right = transfer(edit water, 1, 2, 4)  // The middle cell can't pay for both.
+  right = transfer(edit water, 1, 2, 4)  // The middle cell can't pay for both, and neither is higher.
   report = water.close()
   Console.print("{report.happened(left)} {report.happened(right)}")  // false false
   Console.print("{report.outcomes}")  // [refused, withdrawn, refused, withdrawn]
@@ -119,19 +148,21 @@ A group is only for the round and the array that it was started in. Using it in 
 
 | Round | Settlings | Time |
 |-|-:|-:|
-| A million proposals in groups of two, to random cells (test/large.stet) | 5 | 0.3 s |
+| A million proposals in groups of two, to random cells (test/large.stet) | 5 | 0.35 s |
 | A cascade of 2,000 transfers (test/large.stet) | 2,001 | 0.05 s |
 | A cascade of 20,000 transfers | 20,001 | 5 s |
 | A cascade of 100 transfers, beside a million lone additions | 101 | 2 s |
-| A cascade of 2,000 transfers, beside a million lone additions | 2,001 | 36 s |
+| A cascade of 2,000 transfers, beside a million lone additions | 2,001 | 45 s |
 
 ## What's proved
-The six steps above are written out as rules in settle/rules.stet and settle/traffic.stet, and the three for groups in settle/withdrawals.stet. The function that all three ways to close call is proved to follow those rules, for a round of any size and any mix of proposals and groups.
+The six steps above are written out as rules in settle/rules.stet, settle/traffic.stet and settle/additions.stet, and the three for groups in settle/withdrawals.stet. The function that all three ways to close call is proved to follow those rules, for a round of any size and any mix of proposals and groups.
 
 - No proposal changes what can be read. Only closing the round does.
 - A new array has the cells that you asked for. Each proposal is recorded with the positions, value, priority and group that you gave, and the next round starts with no proposals or groups.
 - If a group happened, all of its members are applied or combined. If it didn't, none is, and one of them failed in the settling that withdrew it, and has that outcome. Only members of withdrawn groups are `:withdrawn`.
 - Withdrawn groups leave no trace. The cells and all other outcomes are what the rules give for a round without them. What follows about moves and clears is about that round.
+- An item's additions are all applied if it takes them together. Otherwise each priority's amounts are offered once, from the highest down, to the item as the higher ones left it, and are reported as applied just if it took them.
+- With the package's way of adding to an `Int`, an item ends up as what its writes left plus the additions that are reported as applied, each once and in full. An addition is applied if it and the others of its priority fit after the higher ones that were applied, whatever lower ones there are (settle/totals.stet).
 - The moves that go ahead deliver their items, with their writes and additions. Any other cell keeps its own item, or is empty if that has left.
 - If a move is reported as applied, its item is at its target, and so are both items of an applied swap. An item that isn't cleared, and that no applied move or swap asked for, is still in its cell.
 - Moves never duplicate or destroy an item. A round ends with exactly the items that its writes, clears and additions left, and any number of rounds of only moves and swaps keep the items that they began with.
@@ -145,10 +176,10 @@ The six steps above are written out as rules in settle/rules.stet and settle/tra
 The proofs are checked for items of `Int`, `F64` and `Text`, and for the combining functions that this project passes. That the rules give what's said above about a clear that wins is only checked for `Int`. A `plus`, key or combining function of your own may still panic or never end.
 
 ## What's only tested
-The proofs say which tied writes are merged, which amounts reach an item, and where the answers go. They stop at the merging and summing themselves. So it's only tested that tied writes agree or are folded from the least to the greatest, that amounts are sorted and totalled, and that **what writes and additions leave doesn't depend on their order**, where values that are `==` count as one. It's also only tested that the same groups happen in any order of the proposals and groups, and however the cells are numbered.
+The proofs say which tied writes are merged, which amounts reach an item, and where the answers go. They stop at the merging and summing themselves, apart from an `Int`'s total. So it's only tested that tied writes agree or are folded from the least to the greatest, that an array adds by its items' `plus`, that amounts are sorted, that other types total them, and that **what writes and additions leave doesn't depend on their order**, where values that are `==` count as one. It's also only tested that the same groups happen in any order of the proposals and groups, and however the cells are numbered.
 
 The three public ways to close are one line each. Their own claims cover the outcomes of the moves and swaps outside the withdrawn groups, that each group happened wholly or not at all, `changed`, ending without a panic, and keeping every item in a round of only moves and swaps. That they pass on the rest of the proved result is only tested.
 
-The tests compare rounds of up to 68 cells with a plain model, with priorities from all over Int's range, as well as 10,000 rounds that cover four cells with a move each. They shuffle rounds of up to about 1,000 floats or texts and compare every bit. They also shuffle smaller rounds with both zeros, and with equal Sets that were filled in different orders, and compare those by `==`. Rounds with groups, of up to about 40 cells, are compared with the model, shuffled, and played again without their withdrawn groups. test/readme.sh runs this page's transfer. Speed is only measured.
+The tests compare rounds of up to 68 cells with a plain model, with priorities from all over Int's range and additions that don't all fit, as well as 10,000 rounds that cover four cells with a move each. They shuffle rounds of up to about 1,000 floats or texts and compare every bit. They also shuffle smaller rounds with both zeros, and with equal Sets that were filled in different orders, and compare those by `==`. Rounds with groups, of up to about 40 cells, are compared with the model, shuffled, and played again without their withdrawn groups. The two rules in settle/totals.stet are also tried on drawn rounds of bytes. test/readme.sh runs this page's shops and its transfer. Speed is only measured.
 
 Positions, and that a ticket or a group is from the right round, are checked at run time. Each is only for the array that gave it. Nothing checks that, and one from another array may stand for some other proposal or group.
