@@ -161,7 +161,7 @@ The six steps above are written out as rules in settle/rules.stet, settle/traffi
 - A new array has the cells that you asked for. Each proposal is recorded with the positions, value, priority and group that you gave, and the next round starts with no proposals or groups.
 - If a group happened, all of its members are applied or combined. If it didn't, none is, and one of them failed in the settling that withdrew it, and has that outcome. Only members of withdrawn groups are `:withdrawn`.
 - Withdrawn groups leave no trace. The cells and all other outcomes are what the rules give for a round without them. What follows about moves and clears is about that round.
-- An item's additions are all applied if it takes them together. Otherwise each priority's amounts are offered once, from the highest down, to the item as the higher ones left it, and are reported as applied just if it took them.
+- An item's additions are all applied if it takes them together. Otherwise it ends as if each priority's amounts were offered once, from the highest down, to the item as the higher ones left it. They're reported as applied just if it took them.
 - With the package's way of adding to an `Int`, an item ends up as what its writes left plus the additions that are reported as applied, each once and in full. An addition is applied if it and the others of its priority fit after the higher ones that were applied, whatever lower ones there are (settle/totals.stet).
 - The moves that go ahead deliver their items, with their writes and additions. Any other cell keeps its own item, or is empty if that has left.
 - If a move is reported as applied, its item is at its target, and so are both items of an applied swap. An item that isn't cleared, and that no applied move or swap asked for, is still in its cell.

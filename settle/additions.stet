@@ -196,6 +196,8 @@ fn settle_group<T: Owned, Amount: Owned + Copy>(
   serve_all(edit cell, group, edit amounts, adder, edit outcomes)
 }
 
+// Tries one cell's additions together first. Its claims leave out the other cells' additions, which
+// keeps the proof small.
 inline fn serve_all<T: Owned, Amount: Owned + Copy>(
   edit cell: T?,
   group: [Addition<Amount>],
