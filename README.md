@@ -155,30 +155,37 @@ A group is only for the round and the array that it was started in. Using it in 
 | A cascade of 2,000 transfers, beside a million lone additions | 2,001 | 45 s |
 
 ## What's proved
-The six steps above are written out as rules in settle/rules.stet, settle/traffic.stet and settle/additions.stet, and the three for groups in settle/withdrawals.stet. The function that all three ways to close call is proved to follow those rules, for a round of any size and any mix of proposals and groups.
+Closing is proved to follow the six steps above and the three for groups, for a round of any size and any mix of proposals. The steps are written out as rules in settle/rules.stet, settle/traffic.stet, settle/additions.stet and settle/withdrawals.stet.
+
+The proofs are checked for items of `Int`, `F64` and `Text`, and for the combining functions that this project passes. Other items, such as the bytes in this page's examples, run the same code but are only tested.
 
 - No proposal changes what can be read. Only closing the round does.
 - A new array has the cells that you asked for. Each proposal is recorded with the positions, value, priority and group that you gave, and the next round starts with no proposals or groups.
-- If a group happened, all of its members are applied or combined. If it didn't, none is, and one of them failed in the settling that withdrew it, and has that outcome. Only members of withdrawn groups are `:withdrawn`.
-- Withdrawn groups leave no trace. The cells and all other outcomes are what the rules give for a round without them. What follows about moves and clears is about that round.
-- An item's additions are all applied if it takes them together. Otherwise it ends as if each priority's amounts were offered once, from the highest down, to the item as the higher ones left it. They're reported as applied just if it took them.
-- With the package's way of adding to an `Int`, an item ends up as what its writes left plus the additions that are reported as applied, each once and in full. An addition is applied if it and the others of its priority fit after the higher ones that were applied, whatever lower ones there are (settle/totals.stet).
-- The moves that go ahead deliver their items, with their writes and additions. Any other cell keeps its own item, or is empty if that has left.
-- If a move is reported as applied, its item is at its target, and so are both items of an applied swap. An item that isn't cleared, and that no applied move or swap asked for, is still in its cell.
-- Moves never duplicate or destroy an item. A round ends with exactly the items that its writes, clears and additions left, and any number of rounds of only moves and swaps keep the items that they began with.
-- The moves that go ahead all go to different cells, and each of those cells is empty or is being vacated.
-- A closed loop rotates whatever presses on it, and a chain of winners with room at its head advances.
-- A clear that wins is applied, and its cell's writes and lower clears are outranked. Only another move or swap can then keep an item out of that cell. The round leaves the same cells and gives the same outcomes, whether or not the cell held an item.
-- What becomes of a move or a swap depends only on which ones were proposed, which cells hold items after the clears, and the highest write to each empty cell that no clear wins. It doesn't depend on their order, or on how the cells are numbered.
-- `changed` has the positions whose contents differ by `==`, in ascending order, and never one that no proposal took effect on. A NaN that's written over a NaN counts as a change, and -0.0 over 0.0 doesn't.
-- Closing a round ends, and doesn't panic, unless memory runs out or the array has already closed 2^56 rounds. `stet add` still counts unproved guards and loops, and a program that says `must not panic` can't use the package.
+- If a group happened, all of its members are applied or combined. If it didn't, none is, and at least one has the outcome that it failed with. Only members of withdrawn groups are `:withdrawn`.
+- Withdrawn groups leave no trace. The cells and all other outcomes are those of a round without them.
+- `changed` has the positions whose contents differ by `==`, in ascending order, and never one that no proposal took effect on. So -0.0 over 0.0 isn't a change. A NaN that's written over the same NaN is one, but that part isn't proved.
+- Closing a round ends, and doesn't panic, unless memory runs out or the array has already closed 2^56 rounds. A `plus`, key or combining function of your own may still panic or never end. Other calls can panic, so `stet add` warns of unproved guards and loops, and a program that says `must not panic` can't use the package.
 
-The proofs are checked for items of `Int`, `F64` and `Text`, and for the combining functions that this project passes. That the rules give what's said above about a clear that wins is only checked for `Int`. A `plus`, key or combining function of your own may still panic or never end.
+**The rest is about the round that's left once the failed groups are withdrawn.** It doesn't say which groups those are. For example, a group's addition may be refused for the sake of a higher one that's withdrawn too, and so would have fitted in the end.
+
+- An item's additions are all applied if it takes them together. Otherwise each priority's amounts are offered to it in turn, from the highest down, and are reported as applied if it takes them, and as refused if it doesn't.
+- An `Int` ends up as what its writes left, plus each addition that's reported as applied, once and in full. If the additions of one priority fit after the higher ones that were applied, they're applied, whatever lower ones there are (settle/totals.stet).
+- An applied move's item is at its target, with its writes and additions, and so are both items of an applied swap. Any other item that isn't cleared stays in its cell.
+- Moves never duplicate or destroy an item. A round ends with exactly the items that its writes, clears and additions left. Any number of rounds of only moves and swaps keep the items that they began with.
+- No two items move to the same cell, and an item only moves to one that's empty or being vacated.
+- A closed loop rotates whatever presses on it, and a chain of winners with room at its head advances.
+- A clear that wins is applied, and its cell's writes and lower clears are outranked. Only another move or swap can then keep an item out of that cell. The cells and outcomes are the same whether or not it held an item. This rule is only proved for `Int` items.
+- What becomes of a move or a swap doesn't depend on the order of the moves and swaps, or on how the cells are numbered.
 
 ## What's only tested
-The proofs say which tied writes are merged, which amounts reach an item, and where the answers go. They stop at the merging and summing themselves, apart from an `Int`'s total. So it's only tested that tied writes agree or are folded from the least to the greatest, that an array adds by its items' `plus`, that amounts are sorted, that other types total them, and that **what writes and additions leave doesn't depend on their order**, where values that are `==` count as one. It's also only tested that the same groups happen in any order of the proposals and groups, and however the cells are numbered.
+The proofs say which tied writes are merged, which amounts are offered to an item, and where the answers go. These are only tested:
 
-The three public ways to close are one line each. Their own claims cover the outcomes of the moves and swaps outside the withdrawn groups, that each group happened wholly or not at all, `changed`, ending without a panic, and keeping every item in a round of only moves and swaps. That they pass on the rest of the proved result is only tested.
+- Tied writes agree, or are folded from the least to the greatest.
+- An array adds by its items' `plus`, and sorts the amounts first. The rules above for additions rely on this, even the one for `Int`.
+- Numbers other than `Int` total their amounts. Floats round as they do so, and a small amount beside a large one can be lost though it's reported as applied.
+- **What writes and additions leave doesn't depend on their order,** where values that are `==` count as one.
+- The same groups happen in any order of the proposals and groups, and however the cells are numbered.
+- The three ways to close pass on the whole of the proved result. Each is one line that leads to the proved function. Their own proofs cover only the outcomes of moves and swaps, groups being all or nothing, `changed`, ending without a panic, and keeping every item in a round of only moves and swaps.
 
 The tests compare rounds of up to 68 cells with a plain model, with priorities from all over Int's range and additions that don't all fit, as well as 10,000 rounds that cover four cells with a move each. They shuffle rounds of up to about 1,000 floats or texts and compare every bit. They also shuffle smaller rounds with both zeros, and with equal Sets that were filled in different orders, and compare those by `==`. Rounds with groups, of up to about 40 cells, are compared with the model, shuffled, and played again without their withdrawn groups. The two rules in settle/totals.stet are also tried on drawn rounds of bytes. test/readme.sh runs this page's shops and its transfer. Speed is only measured.
 
