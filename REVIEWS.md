@@ -25,3 +25,20 @@ README.md or NOTES.md names each of these gaps, and each could hurt a user. The 
 ### What README.md called proved
 - The two rules for additions were stated for every addition, but are proved only outside the withdrawn groups. In the ticket's case 5, B's debit fits after the higher ones that were applied, and is rightly refused.
 - That a NaN written over a NaN is listed in `changed` isn't proved, since the claim lets an identical cell be left out. It was listed when I tried it.
+
+## 2027-01-09, a second look, at other items, moves and importers
+**No bug found.** The review above was mostly about additions, so this one went elsewhere.
+
+- Arrays of 11 item types, such as optionals, an empty record, trees, Maps and `Frozen` values, each played 20,000 drawn rounds of writes, clears, moves, swaps and groups. Each array lasted 100 rounds, and in mid-round a copy of it was written to and closed. All agreed with a fresh `Int` array that had its proposals shuffled and its cells renumbered.
+- A NaN inside a `Frozen`, a Box, a Map or a record ties, and is left out of `changed` when nothing happens to it. 20,000 shuffled combinings of odd texts, lists, tuples and `u64`s agree with a plain fold.
+- A million lone moves or swaps close in 0.3 s or less, as a star, a tree, a comb, a loop with a tail, pairs, self-moves or overlapping swaps.
+- The project's tests pass as JavaScript, and all but the four on panics, which don't run there, pass as Wasm. The package releases, and so does a program that adds it. The demo and the README's first example give the right answers.
+
+### For the owner to decide
+These are in addition to the six above. None breaks a rule, but each could hurt a user. The worst is first.
+
+1. **One group that can never happen can shut out the others forever.** Take `u32` cells `1 100 0`: a shop's stock and two customers' money. Each round, each customer groups -1 on the stock with -10 on their own cell, with their id (1 or 2) as the priority, as the README advises. Customer 2 can't pay, but outranks customer 1, so both are withdrawn. After 1,000 rounds nothing is sold, though customer 1 alone buys at once. The ticket's case 5 asks for this. Should the README warn that fixed priorities repeat it, and say to leave out groups that can't pay?
+2. **A program that says `must only panic explicitly` can't use groups or `report.outcome(ticket)`.** Put that line above a `main` with `g = a.start_group()` and `a.move(0, 1, group: g)`. `stet release` fails, since it can't prove `move`'s `require`. It fails likewise for `report.outcome` and `report.happened`. The caller can't test those conditions either, since they're about private fields. Lone moves release. The README only warns of `must not panic`.
+3. **An item can't move and leave a new one behind in the same round, and trying it loses the item.** On `parent .`, group `move(0, 1)` with `write(0, "child")`. Both are applied, and the cells are `. child`. That's the rule that writes travel with their item, but it's also the obvious way to write breeding, or a trail.
+4. **Wide things that move in groups make cascades too,** like the transfers above. Scatter bricks two cells wide on a grid of 1,000 by 1,000, and let each fall a row as a group of two moves. With about 46% of the cells filled, a round takes 0.2 s, and with about 82% it takes 4 to 6 s. A staggered wall of that size, with its ends fixed and its floor removed, takes 15 s.
+5. **Serving by priority is quadratic for an item that grows,** since `plus` has to return a new item for each priority. Take an inbox whose `plus` appends its amounts to a list, and add a million with different priorities. With room for all, closing takes 0.02 s. With room for half it takes 25 s, where the ticket asks for about a second and a number takes 0.05 s.
