@@ -1,5 +1,7 @@
 // A float becomes the one that's nearest to the exact total of it and its amounts.
-import rounds { Outcome, RoundArray }
+import big { Integer }
+import random
+import rounds { Adds, Outcome, RoundArray }
 
 fn are_applied(outcomes: [Outcome]) -> Bool { outcomes.all(outcome => outcome is :applied) }
 
@@ -50,4 +52,110 @@ test "a float refuses amounts that overflow, and both infinities together" {
   expect array.close().outcomes
     == [:refused, :applied, :refused, :refused, :applied, :refused, :applied, :applied]
   expect array.cells == [1.1e308, 1.0, infinity, infinity]
+}
+
+// A slow, plain version of the rules, which adds whole numbers and never floats. An F64 can hold
+// any F32, so it serves for both types.
+
+// How many binary digits a type's floats have, and the exponents of its least and greatest.
+data Format { digits: Int, least: Int, greatest: Int }
+
+const wide = Format { digits: 53, least: -1074, greatest: 1023 }
+const narrow = Format { digits: 24, least: -149, greatest: 127 }
+
+// Any finite float is a whole number of units of 2^-scale.
+const scale = 1200
+
+fn in_units(x: F64) -> Integer {
+  (fraction, exponent) = x.frexp()
+  (Integer.from_float(fraction.ldexp(53)) else panic("it's finite")).shl(exponent - 53 + scale)
+}
+
+// Returns none if the nearest float isn't finite.
+fn Format.nearest(self, units: Integer) -> F64? {
+  dropped = max(units.abs().to_radix(2).size - @digits, 0)
+  kept = try units.div_rounded(Integer.from_int(1).shl(dropped), :half_even)
+  if kept.abs().to_radix(2).size + dropped - scale > @greatest + 1 { return none }
+  (try kept.to_float()).ldexp(dropped - scale)
+}
+
+// Returns none if the item refuses these amounts.
+fn Format.sum(self, item: F64, amounts: [F64]) -> F64? {
+  terms = [item] + amounts
+  if amounts.any(amount => amount.is_nan()) { return none }
+  if terms.has(F64.infinity()) and terms.has(-F64.infinity()) { return none }
+  if terms.first_where(term => not term.is_finite()) is some(term) { return term }
+
+  var units = Integer.from_int(0)
+  for term in terms { units = units.add(in_units(term)) }
+  @nearest(units)
+}
+
+data Asked { amount: F64, priority: Int }
+
+fn Format.served(self, item: F64, asked: [Asked]) -> (F64, List<Outcome>) {
+  if @sum(item, asked.map(one => one.amount)) is some(sum) {
+    return (sum, asked.map(_ => Outcome.applied))
+  }
+
+  var now = item, refused = List<Int>()
+  for priority in reverse 0..3 {
+    match @sum(now, asked.filter(one => one.priority == priority).map(one => one.amount)) {
+      some(sum) => now = sum
+      none => refused.push(priority)
+    }
+  }
+
+  (now, asked.map(one => if refused.has(one.priority) { Outcome.refused } else { :applied }))
+}
+
+// Most are a whole float's digits apart, or nearly, so that their totals are often at or just
+// beside a tie. The others are from anywhere in the type's range.
+fn Format.random_float(self, edit rng: random.Rng, top: Int) -> F64 {
+  sign = [-1.0, 1.0][rng.below(2)]
+  if rng.below(40) == 0 {
+    return [sign * F64.infinity(), F64.nan(), sign * 0.0][rng.below(3)]
+  }
+
+  exponent = match rng.below(6) {
+    0 | 1 => top
+    2 | 3 => top - @digits
+    4 => top - @digits * rng.below(4) - rng.below(3)
+    else => @least + rng.below(@greatest - @least + 1)
+  }
+
+  one = 1 << (@digits - 1)
+  digits = one + [0, 0, 1, one - 1, rng.below(one)][rng.below(5)]
+  sign * F64(digits).ldexp(exponent - @digits + 1)
+}
+
+fn expect_exact_rounds<T: Owned + Copy + Ordered + Adds<T>>(
+  seed: u64,
+  format: Format,
+  to_item: fn(F64) -> T,
+  widened: fn(T) -> F64,
+) {
+  var rng = random.new(seed)
+  for _ in 0..30 {
+    top = [format.greatest, format.least + format.digits, rng.below(100) - 50][rng.below(3)]
+    floats = List.filled_by(2 + rng.below([3, 12][rng.below(2)]), _ => {
+      widened(to_item(format.random_float(edit rng, top)))
+    })
+
+    asked = floats[1..].map(amount => Asked { amount, priority: rng.below(3) })
+    var array = RoundArray<T, T>.filled(1, to_item(floats[0]))
+    for one in asked { array.add(0, to_item(one.amount), priority: one.priority) }
+    (due, outcomes) = format.served(floats[0], asked)
+    expect array.close().outcomes == outcomes
+    after = widened(array.get(0) else panic("nothing clears the cell"))
+    expect after == due or (after.is_nan() and due.is_nan())
+  }
+}
+
+test "an F64 gets exactly the amounts that are applied, rounded once for each turn" (seed: u64) {
+  expect_exact_rounds(seed, wide, x => x, x => x)
+}
+
+test "an F32 gets exactly the amounts that are applied, rounded once for each turn" (seed: u64) {
+  expect_exact_rounds(seed, narrow, x => F32(x), x => F64(x))
 }
