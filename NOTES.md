@@ -1,7 +1,7 @@
 # Notes
 
 ## Open questions
-1. What should happen to additions of equal priority that don't all fit? The ticket doesn't say, and rule 2 forbids serving whichever came first. I serve them together, so they're all applied or all refused, which is what a round without priorities has always done. So a shop with 5 and two orders for 4 at one priority still sells nothing, and a credit is refused along with a debit of its priority that's too large. Serving them by amount would sell more, but would change what existing calls do, and still couldn't choose between equal orders.
+None.
 
 ## Rules that must always hold
 1. Until I close the round, I read exactly what the last round left.
@@ -15,7 +15,7 @@
 9. A group happens wholly or not at all, and is only withdrawn if one of its members failed.
 10. Withdrawn groups leave no trace. The cells, the changed positions and all other outcomes are those of a round in which none of them was proposed.
 11. Neither the order of my proposals and groups, nor how the cells are numbered, gives anything an advantage.
-12. An item gets exactly the additions that are reported as applied, each of them once and in full.
+12. An item gets exactly the additions that are reported as applied, each of them once and in full. A float is rounded once each time that it's served, in any order of proposing.
 13. An addition that fits after the higher ones is never refused for the sake of a lower one.
 
 ## Other rules
@@ -36,6 +36,7 @@
 - A move or a swap of an item to its own cell is a loop of one, which holds it in place.
 - An item takes at most one step in a round, and one that's created in a round can't move until the next.
 - An addition to an empty cell goes to an item that's written there, but not to one that moves there.
-- An integer refuses additions that are served together only if their whole total doesn't fit. Float amounts that are served together are added one at a time, from the least up, in the item's own type. So a part of the total may overflow to infinity, and a million `F32` amounts of 0.1 come to 100,958.
+- An integer refuses additions that are served together only if their whole total doesn't fit.
+- An infinite float takes any finite amounts, however large their total. A NaN item takes any amounts but a NaN or both infinities together, and stays a NaN.
 - A cell that ends up with an equal item isn't listed as changed.
 - A NaN can be written, but ties with any other write of its priority, even with a combining function, unless that goes by a key which leaves the NaN out. As an amount it's refused, along with the others of its priority. An item with a NaN in it isn't equal to itself, so its cell is listed as changed whenever a proposal takes effect there, even a write of the same item.

@@ -104,6 +104,8 @@ fn main() {
 - Your own `plus` is first asked about all of the amounts. If it refuses, and they have different priorities, it's asked again for each priority. So keep any limit in the item, since a limit on one call's amounts isn't a limit on the round's.
 - Pass the priority by name. In `add` it comes after `group`, unlike in the other calls.
 
+**Floats are added exactly, and rounded once each time that they're served.** The item becomes the float of its type that's nearest to the exact total of it and the amounts that are served together, and a tie goes to the even one. Those amounts are refused if they and the item are finite and that result isn't, if they and the item include both infinities, or if one of them is a NaN.
+
 A million additions with different priorities, to one item that can take half of them, take about 0.05 s (test/large.stet).
 
 ## Groups
@@ -182,7 +184,7 @@ The proofs say which tied writes are merged, which amounts are offered to an ite
 
 - Tied writes agree, or are folded from the least to the greatest.
 - An array adds by its items' `plus`, and sorts the amounts first. The rules above for additions rely on this, even the one for `Int`.
-- Numbers other than `Int` total their amounts. Floats round as they do so, and a small amount beside a large one can be lost though it's reported as applied.
+- Numbers other than `Int` total their amounts. That floats do so exactly, round once and refuse what they should is tested against a model that uses big integers.
 - **What writes and additions leave doesn't depend on their order,** where values that are `==` count as one.
 - The same groups happen in any order of the proposals and groups, and however the cells are numbered.
 - The three ways to close pass on the whole of the proved result. Each is one line that leads to the proved function. Their own proofs cover only the outcomes of moves and swaps, groups being all or nothing, `changed`, ending without a panic, and keeping every item in a round of only moves and swaps.

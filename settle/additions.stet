@@ -1,5 +1,6 @@
 // Applies the additions to each item. They only compete, by priority, if it can't take them all.
 
+import ./floats
 import ./lists
 import ./merging
 import ./outcomes { Outcome, Verdict }
@@ -51,11 +52,11 @@ u8 is Adds<Int> {
 }
 
 F64 is Adds<F64> {
-  fn plus(self, amounts: [F64]) -> F64? { self + amounts.sum() }
+  fn plus(self, amounts: [F64]) -> F64? { floats.sum_f64(self, amounts) }
 }
 
 F32 is Adds<F32> {
-  fn plus(self, amounts: [F32]) -> F32? { self + amounts.sum() }
+  fn plus(self, amounts: [F32]) -> F32? { floats.sum_f32(self, amounts) }
 }
 
 fn total(amounts: [Int]) -> i128 { amounts.sum(amount => i128(amount)) }

@@ -1,6 +1,6 @@
 // Times rounds of the shapes that are likeliest to be slow, and checks what each of them leaves.
 import random
-import rounds { Outcome, Report, RoundArray }
+import rounds { Adds, Outcome, Report, RoundArray }
 
 const size = 1_000_000
 
@@ -15,11 +15,11 @@ fn numbered(gap: Int) -> RoundArray<Int> {
   RoundArray.of(List.filled_by(size, at => if (at + 1) % gap == 0 { none } else { some(at) }))
 }
 
-fn measure<T: Owned + Copy + Equal>(
+fn measure<T: Owned + Copy + Equal, Amount: Owned + Copy>(
   shape: Str,
-  take array: RoundArray<T>,
-  play: fn(edit RoundArray<T>) -> Report,
-  is_right: fn(RoundArray<T>, Report) -> Bool,
+  take array: RoundArray<T, Amount>,
+  play: fn(edit RoundArray<T, Amount>) -> Report,
+  is_right: fn(RoundArray<T, Amount>, Report) -> Bool,
 ) {
   start = Clock.monotonic()
   report = play(edit array)
@@ -64,6 +64,14 @@ fn clear_every_exit(edit array: RoundArray<Int>) -> Report {
 
 fn add_everywhere(edit array: RoundArray<Int>) -> Report {
   for at in 0..size { array.add(at, 1) }
+  array.close()
+}
+
+fn add_four_to_each<T: Owned + Copy + Ordered + Adds<T>>(
+  edit array: RoundArray<T, T>,
+  amounts: [T; 4],
+) -> Report {
+  for number in 0..size { array.add(number / 4, amounts[number % 4]) }
   array.close()
 }
 
@@ -199,6 +207,18 @@ fn main() {
     full,
     add_everywhere,
     (array, _) => total(array) == total(full) + size,
+  )
+  measure(
+    "four additions to each F64",
+    RoundArray<F64, F64>.filled(size / 4, 1.0),
+    (edit array) => add_four_to_each(edit array, [1e300, 0.5, -1e300, 1e-300]),
+    (array, _) => array.cells.all(cell => cell == 1.5),
+  )
+  measure(
+    "four additions to each F32, with a total just past a tie",
+    RoundArray<F32, F32>.filled(size / 4, 16_777_216.0),
+    (edit array) => add_four_to_each(edit array, [1e30, 1.0, -1e30, 1e-30]),
+    (array, _) => array.cells.all(cell => cell == 16_777_218.0),
   )
   measure(
     "additions by priority to one item that can take half",

@@ -88,8 +88,8 @@ test "floats are added with the same rounding in any order" {
     narrow.add(0, F32(amount))
   }
 
-  expect wide.close().outcomes == [:applied, :applied, :applied] and wide.get(0) == 0.5
-  expect narrow.close().outcomes == [:applied, :applied, :applied] and narrow.get(0) == 0.5
+  expect wide.close().outcomes == [:applied, :applied, :applied] and wide.get(0) == 1.5
+  expect narrow.close().outcomes == [:applied, :applied, :applied] and narrow.get(0) == 1.5
 }
 
 test "a NaN is refused, along with the amounts beside it" {

@@ -1,7 +1,7 @@
 // Tries the rules on rounds with long rings and chains, crowded cells and priorities of any size,
 // which the small rounds in rules.tests never have.
 import random
-import rounds { Outcome, Report, RoundArray }
+import rounds { Adds, Outcome, Report, RoundArray }
 
 import ./model { Action, Proposal }
 import ./rules { heavy_additions, play, shuffled_indexes }
@@ -72,7 +72,7 @@ fn expect_no_trace_of_order(seed: u64, play_one: fn([Int?], [Proposal]) -> (Repo
 // These differ so much in size that a sum of them rounds differently in nearly every order.
 fn uneven(n: Int) -> F64 { (-2.3).powi(n % 50) }
 
-// A float only has its additions served by priority if one of them is a NaN.
+// None of these overflows, so it takes a NaN to have them served by priority.
 fn uneven_or_nan(n: Int) -> F64 {
   if n < 0 { 0.0 / 0.0 } else { uneven(n) }
 }
@@ -125,18 +125,23 @@ test "rings of any size rotate, while outsiders press on every one of their cell
   expect every at in size..2 * size { array.get(at) == at and outcomes[at] is :blocked }
 }
 
-test "many amounts are added from the least to the greatest, and one NaN refuses them all" {
+data Tape { amounts: List<F64> = [] }
+
+Tape is Adds<F64> {
+  fn plus(self, amounts: [F64]) -> Tape? { Tape { amounts: @amounts + amounts } }
+}
+
+test "many amounts are given from the least to the greatest, and one NaN refuses them all" {
   count = each(9, 40, 5000)
   amounts = List.filled_by(count, n => uneven(n * 37))
-  var array = RoundArray<F64, F64>.filled(2, 0.0), total = 0.0
-  for amount in amounts.sorted() { total += amount }
+  var array = RoundArray<Tape, F64>.filled(2, Tape {})
   for amount in amounts { array.add(0, amount) }
   for index, amount in amounts {
     array.add(1, if index == count - 2 { 0.0 / 0.0 } else { amount })
   }
 
   outcomes = array.close().outcomes
-  expect array.cells == [total, 0.0]
+  expect array.cells == [Tape { amounts: amounts.sorted() }, Tape {}]
   expect outcomes == List.filled(count, Outcome.applied) + List.filled(count, Outcome.refused)
 }
 

@@ -54,6 +54,24 @@ test "a float refuses amounts that overflow, and both infinities together" {
   expect array.cells == [1.1e308, 1.0, infinity, infinity]
 }
 
+test "an F32 overflows from halfway past its greatest value, and not before" {
+  (sign, is_short) = (each(F32(1.0), F32(-1.0)), each(false, true))
+  greatest = sign * F32.max_value()
+  var array = RoundArray<F32, F32>.filled(1, greatest)
+  array.add(0, sign * power_of_two(103))
+  if is_short { array.add(0, -sign * power_of_two(-149)) }
+  expect are_applied(array.close().outcomes) == is_short and array.get(0) == greatest
+}
+
+test "an infinite item takes any finite amounts, and refuses the other infinity" {
+  infinity = F64.infinity()
+  var array = RoundArray<F64, F64>.filled(2, infinity)
+  for _ in 0..2 { array.add(0, -1e308) }
+  array.add(1, -infinity)
+  expect array.close().outcomes == [:applied, :applied, :refused]
+  expect array.cells == [infinity, infinity]
+}
+
 // A slow, plain version of the rules, which adds whole numbers and never floats. An F64 can hold
 // any F32, so it serves for both types.
 

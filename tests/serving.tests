@@ -77,7 +77,6 @@ test "a NaN doesn't take the amounts of other priorities with it" {
   expect array.get(0) == 1.5
 }
 
-// The open question in NOTES.md.
 test "additions of one priority are refused together" {
   proposals = [adding(-4, :refused, 1), adding(each(-4, -2), :refused, 1), adding(-1, :applied)]
   expect_round("5", proposals, [], "4", [0])
