@@ -170,6 +170,18 @@ fn expect_exact_rounds<T: Owned + Copy + Ordered + Adds<T>>(
   }
 }
 
+// The large ones cancel out, but only once the small ones have been added beside them.
+test "a tie is broken by the least of amounts, among large ones that cancel out" {
+  (tip, large) = (each(-1, 0, 1), power_of_two(100))
+  item = 1.0 + F32(each(0, 1)) * power_of_two(-23)
+  amounts: List<F32> =
+    [-4.0 * large, power_of_two(-24), F32(tip) * power_of_two(-140)] + List.filled(4, large)
+  var array = RoundArray<F32, F32>.filled(1, item)
+  for amount in amounts { array.add(0, amount) }
+  array.close()
+  expect array.get(0).map(F64) == narrow.sum(item, amounts.map(F64))
+}
+
 test "an F64 gets exactly the amounts that are applied, rounded once for each turn" (seed: u64) {
   expect_exact_rounds(seed, wide, x => x, x => x)
 }
