@@ -162,6 +162,23 @@ test "transfers that each rely on the one before all happen if the first can" {
   expect_round("3 0 0 0", relay(can_pay: true), [:a, :b, :c], "0 0 0 3", [0, 3])
 }
 
+// The odd rows are shifted by one, and their end cells stay. test/cascades.stet has a large wall.
+test "the bricks of a wall only fall if nothing under them stays" {
+  var wall = RoundArray<u8>.of(List<u8?>.filled(36, 1) + List<u8?>.filled(6, none))
+  var bricks = List<(Int, Group)>()
+  for row in 0..6 {
+    for at in row * 6 + row % 2..row * 6 + 5 by 2 {
+      group = wall.start_group()
+      for cell in at..at + 2 { wall.move(cell, cell + 6, group: group) }
+      bricks.push((at, group))
+    }
+  }
+
+  report = wall.close()
+  fallen = bricks.filter(((_, group)) => report.happened(group)).map(((at, _)) => at)
+  expect bricks.size == 15 and fallen == [26, 31, 33]
+}
+
 test "a withdrawn write is left out of what's combined" {
   proposals: List<Due> = [
     due(:a, :write(0, 10), :withdrawn),
