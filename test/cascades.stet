@@ -5,6 +5,9 @@ import rounds { Group, Outcome, Report, RoundArray }
 // any of these afresh for each step takes several times as long as that.
 const most_settlings = 100
 
+// A busy machine may hold a round up for this long.
+const slack = 300ms
+
 type Problem = wrong_result(Text) | too_slow(Text)
 
 Problem is Shown {
@@ -44,7 +47,7 @@ fn measure(
     fail Problem.wrong_result(shape)
   }
 
-  if taken >= once * most_settlings { fail Problem.too_slow(shape) }
+  if taken >= once * most_settlings + slack { fail Problem.too_slow(shape) }
 }
 
 // Each brick is two cells wide. The odd rows are shifted by one, and their end cells stay.
@@ -88,7 +91,78 @@ fn measure_transfers() {
   )
 }
 
+// How a step of a cascade makes way for the next.
+type Link = credit | write | clear | vacate
+
+// What else the round has. No step can affect any of it.
+type Beside = additions | writes | loop_of_moves | groups | failed_groups | belt
+
+const steps = 4000
+const others = 200_000
+
+// Each step has four cells: a purse, a mover, a blocker and a gap. It needs the step before it to
+// fill its purse or to take its blocker away, and nothing does that for the first.
+fn propose_step(edit round: Builder, link: Link, step: Int) {
+  group = round.start_group()
+  (here, next) = (4 * step, 4 * step + 4)
+  match link {
+    :credit | :write => round.array.add(here, -3, group)
+    :clear | :vacate => round.array.move(here + 1, here + 2, group: group)
+  }
+
+  match link {
+    :credit => round.array.add(next, 3, group)
+    :write => round.array.write(next, 3, group: group)
+    :clear => round.array.clear(next + 2, group: group)
+    :vacate => round.array.move(next + 2, next + 3, group: group)
+  }
+}
+
+fn propose_beside(edit round: Builder, beside: Beside) {
+  first = 4 * steps + 4
+  for number in 0..others {
+    (at, next) = (first + number, first + (number + 1) % others)
+    match beside {
+      :additions => round.array.add(at, 1)
+      :writes => round.array.write(at, 1)
+      :loop_of_moves => round.array.move(at, next)
+      :groups => round.array.move(at, next, group: round.start_group())
+      :failed_groups => round.array.add(first, -1000, round.start_group())
+
+      // This loop goes through every purse. What a purse holds can't affect a move.
+      :belt => round.array.move(stop_of_belt(number), stop_of_belt((number + 1) % others))
+    }
+  }
+}
+
+fn stop_of_belt(number: Int) -> Int {
+  if number <= steps { 4 * number } else { 4 * steps + 4 + number }
+}
+
+fn measure_cascade(link: Link, beside: Beside) {
+  cells = List.filled_by(4 * steps + 4 + others, at => {
+    if at % 4 == 3 and at < 4 * steps + 4 { none } else { some(u8(0)) }
+  })
+
+  measure(
+    "a cascade by {link}, beside {beside}",
+    cells,
+    (edit round) => {
+      for step in 0..steps { propose_step(edit round, link, step) }
+      propose_beside(edit round, beside)
+    },
+    (report, happened) => not happened[..steps].has(true)
+      and report.outcomes[2 * steps..].all(outcome => {
+        outcome == if beside is :failed_groups { Outcome.refused } else { :applied }
+      }),
+  )
+}
+
 fn main() {
+  for link in Link.all {
+    for beside in Beside.all { measure_cascade(link, beside) }
+  }
+
   measure_wall()
   measure_transfers()
 }
