@@ -85,6 +85,56 @@ test "crowded rounds with groups agree with the plain model" (seed: u64, combine
   expect played(cells, plan, combines) == model.settled_in_groups(cells, plan, combines)
 }
 
+fn Plan.propose(edit self, at: Int, amount: Int, owner: Int?) {
+  @proposals.push(Proposal { at, action: :add(amount), priority: 0 })
+  @owners.push(owner)
+}
+
+// Adds a cascade of transfers through new cells, which can't go any lower. Some of the plan's
+// groups rely on its later steps, and so are only withdrawn after many settlings.
+fn light_fuse(edit rng: random.Rng, edit cells: List<Int?>, edit plan: Plan) {
+  (start, steps) = (cells.size, 16)
+  cells.grow_by(steps + 1, Int.min_value())
+  for group in 0..plan.groups {
+    if rng.below(2) == 0 {
+      plan.propose(start + steps - rng.below(steps / 2), -1, group)
+    }
+  }
+
+  for step in 0..steps {
+    plan.propose(start + step, -1, plan.groups + step)
+    plan.propose(start + step + 1, 1000, plan.groups + step)
+  }
+
+  plan.groups += steps
+}
+
+// The rest of the round decides whether a step is small enough to be settled apart from it. Its
+// additions of 0 change nothing, so the model is spared them.
+test "long cascades agree with the plain model, whatever is beside them" (
+  seed: u64,
+  combines: Bool,
+) {
+  var rng = random.new(seed)
+  for round in 0..4 {
+    var cells = if round == 0 { mostly_full(edit rng, 12) } else { random_cells(edit rng) }
+    proposals = if round == 0 {
+      crowded_round(edit rng, cells.size)
+    } else {
+      random_proposals(edit rng, cells.size)
+    }
+
+    var plan = random_plan(edit rng, proposals)
+    light_fuse(edit rng, edit cells, edit plan)
+    cells.push(0)
+    expected = model.settled_in_groups(cells, plan, combines)
+    count = plan.proposals.size
+    for _ in 0..count * [0, 2, 20][rng.below(3)] { plan.propose(cells.size - 1, 0, none) }
+    (result, happened) = played(cells, plan, combines)
+    expect (Result { ..result, outcomes: result.outcomes[..count] }, happened) == expected
+  }
+}
+
 test "a group happens wholly, or not at all because a member failed" (seed: u64, combines: Bool) {
   with_random_rounds(seed, (edit _, cells, plan) => {
     (result, happened) = played(cells, plan, combines)
