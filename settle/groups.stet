@@ -1,11 +1,16 @@
 // Makes each group of proposals happen wholly or not at all, by settling the round afresh until no
 // group fails. The stages that settle it know nothing of groups.
 
+import ./cascade { Cascade }
 import ./merging { Merged }
 import ./outcomes { Outcome }
 import ./round { Proposals }
 import ./rules { took_effect }
 import ./withdrawals { Grouping, Settling }
+
+// Getting ready to follow a cascade costs a few settlings, which only pays off in a long one. So it
+// waits until groups have failed in more settlings than this.
+const short_cascade = 12
 
 pub type Groups {
   // How many have been started.
@@ -74,6 +79,7 @@ internal fn Groups.settle<T: Owned + Copy, Amount: Owned + Copy>(
     return standing
   }
 
+  var cascade: Cascade<T, Amount>? = none, patience = short_cascade
   spec var earlier = List<Settling>()
   loop {
     decreases standing.count(stands => stands)
@@ -90,7 +96,7 @@ internal fn Groups.settle<T: Owned + Copy, Amount: Owned + Copy>(
     round.settle(edit settled, proposals, merge, edit outcomes)
     proof withdrawals.settle_again(grouping, whole, earlier, before, outcomes, merge)
     spec earlier = earlier + [Settling { standing, outcomes }]
-    left = @survivors(outcomes)
+    var left = @survivors(outcomes)
     prove every group, stands in left {
       if stands { standing[group] }
     }
@@ -98,6 +104,16 @@ internal fn Groups.settle<T: Owned + Copy, Amount: Owned + Copy>(
     if left == standing {
       cells = settled
       return standing
+    }
+
+    if patience > 0 {
+      patience -= 1
+    } else if cascade is none {
+      cascade = Cascade.new(self, cells, proposals, outcomes.size)
+    }
+
+    if edit cascade is some(long) {
+      long.follow(self, merge, edit standing, edit left, edit outcomes)
     }
 
     proof withdrawals.withdrawals_add_up(grouping, whole, standing, left)

@@ -93,12 +93,10 @@ fn Plan.propose(edit self, at: Int, amount: Int, owner: Int?) {
 // Adds a cascade of transfers through new cells, which can't go any lower. Some of the plan's
 // groups rely on its later steps, and so are only withdrawn after many settlings.
 fn light_fuse(edit rng: random.Rng, edit cells: List<Int?>, edit plan: Plan) {
-  (start, steps) = (cells.size, 16)
+  (start, steps) = (cells.size, 24)
   cells.grow_by(steps + 1, Int.min_value())
   for group in 0..plan.groups {
-    if rng.below(2) == 0 {
-      plan.propose(start + steps - rng.below(steps / 2), -1, group)
-    }
+    if rng.below(2) == 0 { plan.propose(start + steps - rng.below(8), -1, group) }
   }
 
   for step in 0..steps {
@@ -116,7 +114,7 @@ test "long cascades agree with the plain model, whatever is beside them" (
   combines: Bool,
 ) {
   var rng = random.new(seed)
-  for round in 0..4 {
+  for round in 0..10 {
     var cells = if round == 0 { mostly_full(edit rng, 12) } else { random_cells(edit rng) }
     proposals = if round == 0 {
       crowded_round(edit rng, cells.size)
@@ -125,11 +123,19 @@ test "long cascades agree with the plain model, whatever is beside them" (
     }
 
     var plan = random_plan(edit rng, proposals)
+
+    // Groups last longer if the proposals that would lose at once are lone.
+    if rng.below(4) > 0 {
+      for index, outcome in model.settled(cells, proposals, combines).outcomes {
+        if outcome is not (:applied | :combined) { plan.owners[index] = none }
+      }
+    }
+
     light_fuse(edit rng, edit cells, edit plan)
     cells.push(0)
     expected = model.settled_in_groups(cells, plan, combines)
     count = plan.proposals.size
-    for _ in 0..count * [0, 2, 20][rng.below(3)] { plan.propose(cells.size - 1, 0, none) }
+    for _ in 0..count * [0, 2, 20, 20][rng.below(4)] { plan.propose(cells.size - 1, 0, none) }
     (result, happened) = played(cells, plan, combines)
     expect (Result { ..result, outcomes: result.outcomes[..count] }, happened) == expected
   }
