@@ -7,28 +7,29 @@
 import ./additions { Addition }
 import ./moves { Move }
 import ./round { Proposals }
+import ./rules { Round }
 import ./sites { Sites }
 import ./writes { Write }
 
-pub data Link { first: Size, second: Size }
+pub data Link { first: Int, second: Int }
 
-pub fn traffic_at(at: Size) -> Size { 2 * at }
-pub fn value_at(at: Size) -> Size { 2 * at + 1 }
+pub fn traffic_at(at: Size) -> Int { 2 * at }
+pub fn value_at(at: Size) -> Int { 2 * at + 1 }
 
 // The moves don't care which item a cell holds, but only whether it has one.
-fn of_write<T: Owned>(write: Write<T>, cells: [T?]) -> Link {
-  replaces = write.value is not none and cells[write.at] is not none
+pub fn of_write<T: Owned>(write: Write<T>, cell: T?) -> Link {
+  replaces = write.value is not none and cell is not none
   Link {
     first: value_at(write.at),
     second: if replaces { value_at(write.at) } else { traffic_at(write.at) },
   }
 }
 
-fn of_move(move: Move) -> Link {
+pub fn of_move(move: Move) -> Link {
   Link { first: traffic_at(move.from), second: traffic_at(move.to) }
 }
 
-fn of_addition<Amount: Owned>(addition: Addition<Amount>) -> Link {
+pub fn of_addition<Amount: Owned>(addition: Addition<Amount>) -> Link {
   Link { first: value_at(addition.at), second: value_at(addition.at) }
 }
 
@@ -49,7 +50,7 @@ pub fn Links.of<T: Owned + Copy, Amount: Owned + Copy>(
   count: Size,
 ) -> Links {
   var links = List<Link?>.filled(count, none)
-  for write in proposals.writes { links[write.number] = of_write(write, cells) }
+  for write in proposals.writes { links[write.number] = of_write(write, cells[write.at]) }
   for move in proposals.moves { links[move.number] = of_move(move) }
   for addition in proposals.additions { links[addition.number] = of_addition(addition) }
 
@@ -95,4 +96,34 @@ pub fn Links.remove(edit self, numbers: [Size], limit: Size) -> List<Size>? {
 fn reach(edit topics: Sites, link: Link) {
   _ = topics.at(link.first)
   _ = topics.at(link.second)
+}
+
+// The list has the link of each of the round's proposals, at its number.
+pub spec fn are_links_of<T: Owned + Copy, Amount: Owned + Copy>(
+  links: [Link?],
+  round: Round<T, Amount>,
+) -> Bool {
+  links.size == round.count
+    and (every write in round.writes {
+      links.get(write.number) == some(some(of_write(write, round.cell(write.at))))
+    })
+    and (every move in round.moves { links.get(move.number) == some(some(of_move(move))) })
+    and every addition in round.additions {
+      links.get(addition.number) == some(some(of_addition(addition)))
+    }
+}
+
+// No link leaves these topics, and the links among them are just those of these two sets of
+// proposals.
+pub spec fn are_closed(links: [Link?], topics: [Size], removed: [Size], affected: [Size]) -> Bool {
+  every number, entry in links {
+    if entry is some(link) {
+      is_among(topics, link.first) == is_among(topics, link.second)
+        and is_among(topics, link.first) == (removed.has(number) or affected.has(number))
+    }
+  }
+}
+
+pub spec fn is_among(topics: [Size], topic: Int) -> Bool {
+  any other in topics { other == topic }
 }

@@ -48,6 +48,16 @@ pub spec fn Round.is_valid(self) -> Bool {
   @cells.size <= 1 << 48 and is_well_formed(@cells.size, @count, @writes, @moves, @additions)
 }
 
+// The round with only some of its proposals, chosen by their numbers.
+pub spec fn Round.keeping(self, is_kept: fn(Size) -> Bool) -> Round<T, Amount> {
+  Round {
+    ..self,
+    writes: @writes.filter(write => is_kept(write.number)),
+    moves: @moves.filter(move => is_kept(move.number)),
+    additions: @additions.filter(addition => is_kept(addition.number)),
+  }
+}
+
 pub spec fn Round.cell(self, at: Int) -> T? {
   if 0 <= at < @cells.size { @cells[at] } else { none }
 }
