@@ -5,6 +5,7 @@
 // proposals that some path of links leads to.
 
 import ./additions { Addition }
+import ./lists
 import ./moves { Move }
 import ./round { Proposals }
 import ./rules { Round }
@@ -35,67 +36,186 @@ pub fn of_addition<Amount: Owned>(addition: Addition<Amount>) -> Link {
 
 pub type Links {
   // Each proposal's link, by its number, until it's removed.
-  links: List<Link?>,
+  pub readonly all: List<Link?>,
   // The proposals that bear on each topic. A search drops any removed ones that it meets.
   by_topic: List<List<Size>>,
   // The topics and the proposals that the latest search reached. A Sites serves as a set that keeps
   // its order, and is cleared at no cost.
-  topics: Sites,
+  pub readonly topics: Sites,
   found: Sites,
 }
+  claim @topics.numbers.size == @by_topic.size and @found.numbers.size == @all.size
+  claim is_index_of(@by_topic, @all, @all.size)
 
-pub fn Links.of<T: Owned + Copy, Amount: Owned + Copy>(
+internal fn Links.of<T: Owned + Copy, Amount: Owned + Copy>(
   cells: [T?],
   proposals: Proposals<T, Amount>,
   count: Size,
 ) -> Links {
-  var links = List<Link?>.filled(count, none)
-  for write in proposals.writes { links[write.number] = of_write(write, cells[write.at]) }
-  for move in proposals.moves { links[move.number] = of_move(move) }
-  for addition in proposals.additions { links[addition.number] = of_addition(addition) }
+  proved require proposals.on(cells, count).is_valid()
+  claim never panics
+  claim are_links_of(result.all, proposals.on(cells, count))
+  claim every number, entry in result.all {
+    entry is none or proposals.on(cells, count).has_number(number)
+  }
 
+  all = by_number(cells, proposals, count)
   var by_topic = List.filled(2 * cells.size, List<Size>())
-  for number, entry in links {
+  for number, entry in all {
+    invariant by_topic.size == 2 * cells.size and is_index_of(by_topic, all, number)
+
     link = entry else continue
     by_topic[link.first].push(number)
     if link.second != link.first { by_topic[link.second].push(number) }
   }
 
-  Links { links, by_topic, topics: Sites.new(2 * cells.size), found: Sites.new(count) }
+  Links { all, by_topic, topics: Sites.new(2 * cells.size), found: Sites.new(count) }
+}
+
+fn by_number<T: Owned + Copy, Amount: Owned + Copy>(
+  cells: [T?],
+  proposals: Proposals<T, Amount>,
+  count: Size,
+) -> List<Link?> {
+  proved require proposals.on(cells, count).is_valid()
+  spec round = proposals.on(cells, count)
+  claim never panics
+  claim are_links_of(result, round)
+  claim every number, entry in result {
+    if entry is some(link) { round.has_number(number) and link.is_below(2 * cells.size) }
+  }
+
+  var all = List<Link?>.filled(count, none)
+  for write in proposals.writes { all[write.number] = of_write(write, cells[write.at]) }
+  for move in proposals.moves { all[move.number] = of_move(move) }
+  for addition in proposals.additions { all[addition.number] = of_addition(addition) }
+  all
 }
 
 // Takes some proposals out, and returns those that this can affect, in ascending order. It gives up
-// on finding them if it would have to look at more topics or proposals than the limit.
-pub fn Links.remove(edit self, numbers: [Size], limit: Size) -> List<Size>? {
-  @topics.clear()
-  @found.clear()
-  for number in numbers {
-    if @links[number].take() is some(link) { reach(edit @topics, link) }
+// on finding them once it has met more topics or proposals than the limit.
+internal fn Links.remove(edit self, numbers: [Size], limit: Size) -> List<Size>? {
+  proved require every number in numbers { number < @all.size }
+  claim never panics
+  claim terminates
+  claim @all.size == old @all.size and every number, entry in @all {
+    entry == if numbers.has(number) { none } else { (old @all)[number] }
   }
 
-  var done = 0
-  while @topics.positions.get(done) is some(topic) {
-    if @topics.positions.size > limit { return none }
-    for number in @by_topic[topic] {
-      if @found.positions.size > limit { return none }
-      if @links[number] is some(link) {
-        _ = @found.at(number)
-        reach(edit @topics, link)
-      }
+  claim if result is some(affected) {
+    lists.is_ascending(affected, number => number)
+      and (every number in affected { @all.get(number) is some(some(_)) })
+      and are_closed(old @all, @topics.positions, numbers, affected)
+  }
+
+  @topics.clear()
+  for done, number in numbers {
+    invariant @topics.numbers.size == @by_topic.size
+    invariant @all.size == old @all.size and every other, entry in @all {
+      entry == if numbers[..done].has(other) { none } else { (old @all)[other] }
     }
 
-    @by_topic[topic].retain(number => @links[number] is not none)
-    done += 1
+    invariant every index in 0..done { is_inside((old @all)[numbers[index]], @topics.positions) }
+
+    if @all[number].take() is some(link) { reach(edit @topics, link) }
   }
 
+  if not @spread(limit) { return none }
   var affected = copy @found.positions
   affected.sort_by_int(number => number)
   affected
 }
 
+// Follows the links from the topics that have been reached. Returns false if it passes the limit.
+fn Links.spread(edit self, limit: Size) -> Bool {
+  claim never panics
+  claim terminates
+  claim @all == old @all and (old @topics.positions).is_prefix_of(@topics.positions)
+  claim every number in @found.positions {
+    @all.get(number) is some(some(link)) and is_inside(link, @topics.positions)
+  }
+
+  claim if result { are_found(@all, @topics.positions, @found.positions) }
+
+  @found.clear()
+  var done = 0
+  while @topics.positions.get(done) is some(topic) {
+    decreases limit + 1 - done
+    invariant @topics.numbers.size == @by_topic.size and @found.numbers.size == @all.size
+    invariant is_index_of(@by_topic, @all, @all.size)
+    invariant 0 <= done <= @topics.positions.size
+      and (old @topics.positions).is_prefix_of(@topics.positions)
+    invariant every number in @found.positions {
+      @all.get(number) is some(some(link)) and is_inside(link, @topics.positions)
+    }
+
+    invariant are_found(@all, @topics.positions[..done], @found.positions)
+
+    if @topics.positions.size > limit { return false }
+    spec known = @topics.positions
+    spec seen = @found.positions
+    for visited, number in @by_topic[topic] {
+      invariant @topics.numbers.size == @by_topic.size and @found.numbers.size == @all.size
+      invariant known.is_prefix_of(@topics.positions) and seen.is_prefix_of(@found.positions)
+      invariant every other in @found.positions {
+        @all.get(other) is some(some(link)) and is_inside(link, @topics.positions)
+      }
+
+      invariant every index in 0..visited {
+        @all[@by_topic[topic][index]] is none or @found.positions.has(@by_topic[topic][index])
+      }
+
+      if @found.positions.size > limit { return false }
+      if @all[number] is some(link) {
+        _ = @found.at(number)
+        reach(edit @topics, link)
+      }
+    }
+
+    @by_topic[topic].retain(number => @all[number] is not none)
+    done += 1
+  }
+
+  true
+}
+
 fn reach(edit topics: Sites, link: Link) {
+  proved require link.is_below(topics.numbers.size)
+  claim never panics
+  claim topics.numbers.size == old topics.numbers.size
+  claim (old topics.positions).is_prefix_of(topics.positions) and is_inside(link, topics.positions)
+
   _ = topics.at(link.first)
   _ = topics.at(link.second)
+}
+
+spec fn Link.is_below(self, count: Int) -> Bool { 0 <= @first < count and 0 <= @second < count }
+
+// The first few links are listed under both of their topics.
+spec fn is_index_of(by_topic: [List<Size>], all: [Link?], count: Int) -> Bool {
+  (every numbers in by_topic {
+    every number in numbers { number < all.size }
+  })
+    and every number, entry in all {
+      if number < count and entry is some(link) {
+        link.is_below(by_topic.size)
+          and by_topic[link.first].has(number)
+          and by_topic[link.second].has(number)
+      }
+    }
+}
+
+spec fn is_inside(entry: Link?, topics: [Size]) -> Bool {
+  entry is not some(link) or (is_among(topics, link.first) and is_among(topics, link.second))
+}
+
+// Each proposal that bears on one of these topics has been found.
+spec fn are_found(all: [Link?], topics: [Size], found: [Size]) -> Bool {
+  every number, entry in all {
+    if entry is some(link) and (is_among(topics, link.first) or is_among(topics, link.second)) {
+      found.has(number)
+    }
+  }
 }
 
 // The list has the link of each of the round's proposals, at its number.
