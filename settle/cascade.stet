@@ -1,12 +1,18 @@
 // Follows a cascade of withdrawals by settling only the proposals that each step can affect. It
 // works out outcomes and not cells, so the whole round is settled once more when it's over.
 
+part proofs/cascade
+
 import ./groups { Groups }
-import ./links { Links }
+import ./links { Link, Links, are_links_of }
+import ./lists
 import ./merging { Merged }
 import ./outcomes { Outcome }
 import ./parts { Parts }
+import ./regions
 import ./round { Proposals }
+import ./rules { Round, took_effect }
+import ./withdrawals { Grouping, Settling }
 
 // A part of the round costs more for each proposal than the whole does, so a step that reaches more
 // than one in this many is left to a whole settling.
@@ -19,17 +25,32 @@ pub type Cascade<T: Owned + Copy, Amount: Owned + Copy> {
   by_group: List<List<Size>>,
 }
 
+// `proposals` has what's left of the whole round while these groups are standing.
 internal fn Cascade.new(
   groups: Groups,
   cells: [T?],
   proposals: Proposals<T, Amount>,
   count: Size,
+  whole: ProofOnly<Round<T, Amount>>,
+  standing: ProofOnly<List<Bool>>,
 ) -> Cascade<T, Amount> {
+  proved require whole.is_valid()
+  proved require identical(proposals.on(cells, count), groups.grouping().left_of(whole, standing))
+  claim never panics
+  claim result.is_at(groups.grouping(), whole, standing)
+
   var by_group = List.filled(groups.count, List<Size>())
   for number, member in groups.members {
+    invariant are_members(by_group, Grouping {
+      count: groups.count,
+      members: groups.members[..number],
+    })
+
     if member is some(group) { by_group[group].push(number) }
   }
 
+  proof withdrawals.what_is_left_is_valid(groups.grouping(), whole, standing)
+  proof withdrawals.withdrawals_add_up(groups.grouping(), whole, standing, standing)
   Cascade {
     parts: Parts.new(cells, proposals, count),
     links: Links.of(cells, proposals, count),
@@ -46,22 +67,137 @@ internal fn Cascade.follow(
   edit standing: [Bool],
   edit left: [Bool],
   edit outcomes: [Outcome],
+  whole: ProofOnly<Round<T, Amount>>,
 ) {
+  spec grouping = groups.grouping()
+  proved require whole.is_valid() and @is_at(grouping, whole, standing)
+  proved require is_settled(grouping, whole, standing, left, outcomes, merge)
+  claim never panics
+  claim terminates
+  claim @is_at(grouping, whole, left)
+    and is_settled(grouping, whole, standing, left, outcomes, merge)
+  claim every group, stands in left {
+    if stands { (old left)[group] }
+  }
+
   var failed = List<Size>()
   for group, stands in standing {
+    invariant are_struck(failed, standing[..group], left[..group])
+
     if stands != left[group] { failed.push(group) }
   }
 
   while not failed.is_empty() {
-    members = failed.flat_map(group => @by_group[group])
-    affected = @links.remove(members, outcomes.size / largest_share) else return
-    for group in failed { standing[group] = false }
-    for number in members {
-      if outcomes[number] is :applied | :combined { outcomes[number] = :withdrawn }
+    decreases standing.count(stands => stands)
+    invariant @is_at(grouping, whole, standing) and are_struck(failed, standing, left)
+    invariant is_settled(grouping, whole, standing, left, outcomes, merge)
+    invariant every group, stands in left {
+      if stands { (old left)[group] }
     }
 
-    @parts.settle(affected, merge, edit outcomes)
+    affected = @step(
+      groups,
+      failed,
+      merge,
+      edit outcomes,
+      whole,
+      proof_only(standing),
+      proof_only(left),
+    ) else return
+    spec stood = standing
+    for done, group in failed {
+      invariant every other, stands in standing {
+        stands == (stood[other] and not failed[..done].has(other))
+      }
+
+      standing[group] = false
+    }
+
+    prove standing == left
+    prove stood[failed[0]] and not standing[failed[0]]
     failed = strike_failed(groups, affected, outcomes, edit left)
+  }
+
+  prove standing == left
+}
+
+// Withdraws the groups that failed, settles what that can affect, and returns those proposals. If
+// they're too many, it returns none and leaves the outcomes for a whole settling to change.
+fn Cascade.step(
+  edit self,
+  groups: Groups,
+  failed: [Size],
+  merge: fn(edit [T]) -> Merged<T>,
+  edit outcomes: [Outcome],
+  whole: ProofOnly<Round<T, Amount>>,
+  standing: ProofOnly<List<Bool>>,
+  left: ProofOnly<List<Bool>>,
+) -> List<Size>? {
+  spec grouping = groups.grouping()
+  proved require whole.is_valid() and @is_at(grouping, whole, standing)
+  proved require is_settled(grouping, whole, standing, left, outcomes, merge)
+    and are_struck(failed, standing, left)
+  claim never panics
+  claim terminates
+  claim @is_at(grouping, whole, left)
+  claim if result is some(affected) {
+    is_settled_in_part(grouping, whole, left, affected, outcomes, merge)
+  } else {
+    outcomes == old outcomes
+  }
+
+  members = members_of(failed, @by_group)
+  proof members_are_withdrawn(grouping, @by_group, failed, members, standing, left)
+  affected = @links.remove(members, outcomes.size / largest_share)
+  proof withdrawals.withdrawals_add_up(grouping, whole, standing, left)
+  proof withdrawals.withdrawals_add_up(grouping, @parts.whole(), standing, left)
+  proof the_rest_keep_their_links(
+    grouping,
+    whole,
+    (old self).links.all,
+    @links.all,
+    members,
+    standing,
+    left,
+  )
+  numbers = try affected
+  withdraw(members, edit outcomes)
+  spec next = Settling { standing: left, outcomes }
+  @parts.settle(numbers, merge, edit outcomes)
+  proof a_step_is_a_settling(
+    grouping,
+    whole,
+    @parts.whole(),
+    Settling { standing, outcomes: old outcomes },
+    next,
+    outcomes,
+    (old self).links.all,
+    @links.topics.positions,
+    members,
+    numbers,
+    merge,
+  )
+  numbers
+}
+
+fn members_of(failed: [Size], by_group: [List<Size>]) -> List<Size> {
+  proved require every group in failed { group < by_group.size }
+  claim never panics
+  claim are_members_of(result, failed, by_group)
+
+  failed.flat_map(group => by_group[group])
+}
+
+// Those that failed keep their outcomes.
+fn withdraw(members: [Size], edit outcomes: [Outcome]) {
+  proved require every number in members { number < outcomes.size }
+  claim never panics
+  claim are_marked(members, old outcomes, outcomes)
+
+  for done, number in members {
+    invariant are_marked(members[..done], old outcomes, outcomes)
+
+    if outcomes[number] is :applied | :combined { outcomes[number] = :withdrawn }
   }
 }
 
@@ -72,8 +208,23 @@ fn strike_failed(
   outcomes: [Outcome],
   edit left: [Bool],
 ) -> List<Size> {
+  spec grouping = groups.grouping()
+  proved require grouping.accounts_for(outcomes, left)
+    and has_all_failures(grouping, numbers, outcomes, left)
+  proved require every number in numbers { number < outcomes.size }
+  claim never panics
+  claim grouping.are_survivors(left, outcomes) and are_struck(result, old left, left)
+
   var failed = List<Size>()
-  for number in numbers {
+  for done, number in numbers {
+    invariant are_struck(failed, old left, left)
+    invariant every group in failed { grouping.has_failed(group, outcomes) }
+    invariant every index in 0..done {
+      took_effect(outcomes, numbers[index])
+        or grouping.group_of(numbers[index]) is not some(group)
+        or not left[group]
+    }
+
     if outcomes[number] is not (:applied | :combined)
         and groups.members.get(number) is some(some(group))
         and left[group] {
@@ -83,4 +234,16 @@ fn strike_failed(
   }
 
   failed
+}
+
+// The cascade knows just what's left of the round while these groups are standing.
+pub spec fn Cascade.is_at(
+  self,
+  grouping: Grouping,
+  whole: Round<T, Amount>,
+  standing: [Bool],
+) -> Bool {
+  identical(grouping.left_of(@parts.whole(), standing), grouping.left_of(whole, standing))
+    and are_links_left(@links.all, grouping, whole, standing)
+    and are_members(@by_group, grouping)
 }

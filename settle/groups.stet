@@ -5,7 +5,6 @@ import ./cascade { Cascade }
 import ./merging { Merged }
 import ./outcomes { Outcome }
 import ./round { Proposals }
-import ./rules { took_effect }
 import ./withdrawals { Grouping, Settling }
 
 // Getting ready to follow a cascade costs a few settlings, which only pays off in a long one. So it
@@ -71,7 +70,6 @@ internal fn Groups.settle<T: Owned + Copy, Amount: Owned + Copy>(
     proof withdrawals.settle_again(
       grouping,
       whole,
-      [],
       Settling { standing, outcomes: old outcomes },
       outcomes,
       merge,
@@ -80,22 +78,17 @@ internal fn Groups.settle<T: Owned + Copy, Amount: Owned + Copy>(
   }
 
   var cascade: Cascade<T, Amount>? = none, patience = short_cascade
-  spec var earlier = List<Settling>()
   loop {
     decreases standing.count(stands => stands)
     invariant identical(proposals.on(cells, outcomes.size), grouping.left_of(whole, standing))
-
-    // The settlings so far followed the rules, and this is the one that they lead to.
-    invariant grouping.are_settlings(whole, earlier, merge)
-      and grouping.comes_after(earlier, Settling { standing, outcomes })
-      and grouping.accounts_for(outcomes, standing)
+    invariant grouping.awaits(whole, Settling { standing, outcomes }, merge)
+    invariant cascade is not some(long) or long.is_at(grouping, whole, standing)
 
     spec before = Settling { standing, outcomes }
     proof withdrawals.what_is_left_is_valid(grouping, whole, standing)
     var settled = copy cells
     round.settle(edit settled, proposals, merge, edit outcomes)
-    proof withdrawals.settle_again(grouping, whole, earlier, before, outcomes, merge)
-    spec earlier = earlier + [Settling { standing, outcomes }]
+    proof withdrawals.settle_again(grouping, whole, before, outcomes, merge)
     var left = @survivors(outcomes)
     prove every group, stands in left {
       if stands { standing[group] }
@@ -109,16 +102,24 @@ internal fn Groups.settle<T: Owned + Copy, Amount: Owned + Copy>(
     if patience > 0 {
       patience -= 1
     } else if cascade is none {
-      cascade = Cascade.new(self, cells, proposals, outcomes.size)
+      cascade =
+        Cascade.new(self, cells, proposals, outcomes.size, proof_only(whole), proof_only(standing))
     }
 
+    spec first_left = left
     if edit cascade is some(long) {
-      long.follow(self, merge, edit standing, edit left, edit outcomes)
+      long.follow(self, merge, edit standing, edit left, edit outcomes, proof_only(whole))
     }
 
-    proof withdrawals.withdrawals_add_up(grouping, whole, standing, left)
+    prove every group, stands in left {
+      if stands { first_left[group] and before.standing[group] }
+    }
+
+    spec last = Settling { standing, outcomes }
+    proof withdrawals.withdrawals_add_up(grouping, whole, before.standing, left)
     standing = left
     @withdraw(standing, edit proposals, edit outcomes)
+    proof withdrawals.withdraw_failed(grouping, whole, last, Settling { standing, outcomes }, merge)
   }
 }
 
@@ -127,8 +128,7 @@ internal fn Groups.settle<T: Owned + Copy, Amount: Owned + Copy>(
 fn Groups.survivors(self, outcomes: [Outcome]) -> List<Bool> {
   proved require @members.size <= outcomes.size
   claim never panics
-  claim result.size == @count
-  claim every group, survives in result { survives == not @grouping().has_failed(group, outcomes) }
+  claim @grouping().are_survivors(result, outcomes)
 
   var survives = List.filled(@count, true)
   for number, member in @members {
@@ -152,14 +152,7 @@ fn Groups.withdraw<T: Owned + Copy, Amount: Owned + Copy>(
 
   // What's left doesn't depend on the cells or the count, so any will do.
   claim identical(proposals.on([], 0), @grouping().left_of((old proposals).on([], 0), standing))
-  claim every number, outcome in outcomes {
-    outcome
-      == if not @grouping().is_left(number, standing) and took_effect(old outcomes, number) {
-        :withdrawn
-      } else {
-        (old outcomes)[number]
-      }
-  }
+  claim @grouping().withdraws(standing, old outcomes, outcomes)
 
   proposals.writes.retain(write => @is_left(write.number, standing))
   proposals.moves.retain(move => @is_left(move.number, standing))

@@ -236,7 +236,8 @@ pub spec fn are_links_of<T: Owned + Copy, Amount: Owned + Copy>(
 // No link leaves these topics, and the links among them are just those of these two sets of
 // proposals.
 pub spec fn are_closed(links: [Link?], topics: [Size], removed: [Size], affected: [Size]) -> Bool {
-  every number, entry in links {
+  opaque
+  links.size <= 1 << 48 and every number, entry in links {
     if entry is some(link) {
       is_among(topics, link.first) == is_among(topics, link.second)
         and is_among(topics, link.first) == (removed.has(number) or affected.has(number))

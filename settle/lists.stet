@@ -140,6 +140,18 @@ pub proof fn filter_twice<T: Exact>(items: [T], wide: fn(T) -> Bool, narrow: fn(
   if items.size > 0 { filter_twice(items[..items.size - 1], wide, narrow) }
 }
 
+pub proof fn filters_join<T: Exact>(
+  items: [T],
+  first: fn(T) -> Bool,
+  second: fn(T) -> Bool,
+  both: fn(T) -> Bool,
+) {
+  require every item in items { both(item) == (first(item) and second(item)) }
+  claim identical(items.filter(first).filter(second), items.filter(both))
+
+  if items.size > 0 { filters_join(items[..items.size - 1], first, second, both) }
+}
+
 pub proof fn filter_agrees<T: Exact>(items: [T], change: fn(T) -> T, keep: fn(T) -> Bool) {
   require every item in items { keep(change(item)) == keep(item) }
   claim identical(items.map(change).filter(keep), items.filter(keep).map(change))

@@ -6,7 +6,7 @@ import ./groups { Groups }
 import ./merging { Merged }
 import ./moves { Move }
 import ./outcomes { Outcome }
-import ./renumbering { Numbering }
+import ./renumbering
 import ./round { Proposals }
 import ./rules { Round }
 import ./sites { Sites, is_exact_change }
@@ -105,7 +105,7 @@ pub fn OpenRound.close(
   var named = @sites.gather(cells)
   spec by_site = @proposals.on(named, @count())
   spec by_position = @on(cells)
-  spec numbering = @numbering()
+  spec numbering = @sites.numbering()
   spec grouping = @groups.grouping()
   spec proposed = @proposals
 
@@ -141,19 +141,17 @@ pub fn OpenRound.close(
 
 pub spec fn OpenRound.has_only_moves(self) -> Bool { @proposals.has_only_moves() }
 
-spec fn OpenRound.numbering(self) -> Numbering {
-  Numbering { positions: @sites.positions, sites: @sites.numbers }
-}
-
 // These have the positions that the caller gave.
 pub spec fn OpenRound.writes(self) -> List<Write<T>> {
-  @numbering().placed_writes(@proposals.writes)
+  @sites.numbering().placed_writes(@proposals.writes)
 }
 
-pub spec fn OpenRound.moves(self) -> List<Move> { @numbering().placed_moves(@proposals.moves) }
+pub spec fn OpenRound.moves(self) -> List<Move> {
+  @sites.numbering().placed_moves(@proposals.moves)
+}
 
 pub spec fn OpenRound.additions(self) -> List<Addition<Amount>> {
-  @numbering().placed_additions(@proposals.additions)
+  @sites.numbering().placed_additions(@proposals.additions)
 }
 
 pub spec fn OpenRound.on(self, cells: [T?]) -> Round<T, Amount> {

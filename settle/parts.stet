@@ -1,9 +1,12 @@
 // Settles a few of a round's proposals as if there were no others, at a cost that doesn't depend on
 // the size of the round.
 
+import ./lists { is_ascending }
 import ./merging { Merged }
 import ./outcomes { Outcome }
+import ./renumbering
 import ./round { Proposals }
+import ./rules { Round }
 import ./sites { Sites }
 
 pub type Parts<T: Owned + Copy, Amount: Owned + Copy> {
@@ -14,12 +17,28 @@ pub type Parts<T: Owned + Copy, Amount: Owned + Copy> {
   // The cells that the latest part named.
   sites: Sites,
 }
+  claim @proposals.on(@cells, @places.size).is_valid() and @sites.numbers.size == @cells.size
+  claim are_places(@places, @proposals.writes, write => write.number)
+  claim are_places(@places, @proposals.moves, move => move.number)
+  claim are_places(@places, @proposals.additions, addition => addition.number)
+
+pub spec fn Parts.whole(self) -> Round<T, Amount> { @proposals.on(@cells, @places.size) }
+
+spec fn are_places<P: Exact>(places: [Size], all: [P], number_of: fn(P) -> Size) -> Bool {
+  every place, one in all {
+    number_of(one) < places.size and places[number_of(one)] == place
+  }
+}
 
 internal fn Parts.new(
   cells: [T?],
   proposals: Proposals<T, Amount>,
   count: Size,
 ) -> Parts<T, Amount> {
+  proved require proposals.on(cells, count).is_valid()
+  claim never panics
+  claim identical(result.whole(), proposals.on(cells, count))
+
   var places = List<Size>.filled(count, 0)
   for place, write in proposals.writes { places[write.number] = place }
   for place, move in proposals.moves { places[move.number] = place }
@@ -34,6 +53,17 @@ internal fn Parts.settle(
   merge: fn(edit [T]) -> Merged<T>,
   edit outcomes: [Outcome],
 ) {
+  proved require is_ascending(numbers, number => number) and outcomes.size == @whole().count
+  proved require every number in numbers { number < outcomes.size }
+  spec chosen = (old self).whole().keeping(number => numbers.has(number))
+  claim never panics
+  claim terminates
+  claim identical(@whole(), (old self).whole())
+  claim chosen.reports(outcomes, merge)
+  claim every number, outcome in outcomes {
+    outcome == (old outcomes)[number] or chosen.has_number(number)
+  }
+
   var part = Proposals {
     writes: picked(@proposals.writes, write => write.number, @places, numbers),
     moves: picked(@proposals.moves, move => move.number, @places, numbers),
@@ -41,10 +71,16 @@ internal fn Parts.settle(
     adder: @proposals.adder,
   }
 
+  prove identical(part.on(@cells, outcomes.size), chosen) and chosen.is_valid()
   @sites.clear()
   renumber(edit part, edit @sites)
   var named = @sites.gather(@cells)
+  spec numbering = @sites.numbering()
+  spec by_site = part.on(named, outcomes.size)
+  prove by_site.is_valid()
+  prove numbering.is_same_round(by_site, chosen)
   round.settle(edit named, part, merge, edit outcomes)
+  proof renumbering.reports_agree(numbering, by_site, chosen, outcomes, merge)
 }
 
 // Returns the proposals of one kind that have these numbers.
@@ -54,11 +90,29 @@ fn picked<P: Owned + Copy>(
   places: [Size],
   numbers: [Size],
 ) -> List<P> {
+  proved require is_ascending(all, number_of) and are_places(places, all, number_of)
+  proved require is_ascending(numbers, number => number)
+  proved require every number in numbers { number < places.size }
+  spec wanted = all.filter(one => numbers.has(number_of(one)))
+  claim never panics
+  claim identical(result, wanted)
+
   var found = List<P>()
-  for number in numbers {
+  for done, number in numbers {
+    invariant is_ascending(found, number_of)
+    invariant every one in found {
+      numbers[..done].has(number_of(one)) and any other in all { identical(other, one) }
+    }
+
+    invariant every one in all {
+      not numbers[..done].has(number_of(one)) or any other in found { identical(other, one) }
+    }
+
     if all.get(places[number]) is some(one) and number_of(one) == number { found.push(one) }
   }
 
+  proof lists.filter_is_ascending(all, one => numbers.has(number_of(one)), number_of)
+  proof same_members_sorted(found, wanted, (a, b) => number_of(a) < number_of(b))
   found
 }
 
@@ -67,11 +121,33 @@ fn renumber<T: Owned + Copy, Amount: Owned + Copy>(
   edit part: Proposals<T, Amount>,
   edit sites: Sites,
 ) {
+  proved require are_below(part, sites.numbers.size)
+  claim never panics
+  claim sites.numbers.size == old sites.numbers.size and identical(part.adder, old part.adder)
+  claim are_below(part, sites.positions.size)
+  claim identical(sites.numbering().placed_writes(part.writes), old part.writes)
+  claim sites.numbering().placed_moves(part.moves) == old part.moves
+  claim identical(sites.numbering().placed_additions(part.additions), old part.additions)
+
   for edit write in part.writes { write.at = sites.at(write.at) }
-  for edit move in part.moves {
+  for done, edit move in part.moves {
+    invariant every index in 0..done {
+      sites.positions.get(part.moves[index].from) == (old part).moves[index].from
+        and sites.positions.get(part.moves[index].to) == (old part).moves[index].to
+    }
+
     move.from = sites.at(move.from)
     move.to = sites.at(move.to)
   }
 
   for edit addition in part.additions { addition.at = sites.at(addition.at) }
+}
+
+spec fn are_below<T: Owned + Copy, Amount: Owned + Copy>(
+  part: Proposals<T, Amount>,
+  size: Int,
+) -> Bool {
+  (every write in part.writes { write.at < size })
+    and (every move in part.moves { move.from < size and move.to < size })
+    and every addition in part.additions { addition.at < size }
 }

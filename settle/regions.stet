@@ -51,8 +51,49 @@ pub proof fn a_part_is_enough<T: Owned + Copy, Amount: Owned + Copy>(
   }
 
   prove rest.is_valid()
+  prove every write in round.writes {
+    inside.has(value_at(write.at)) == (removed.has(write.number) or affected.has(write.number))
+  }
+
+  prove every move in round.moves {
+    inside.has(traffic_at(move.from)) == (removed.has(move.number) or affected.has(move.number))
+  }
+
+  prove every addition in round.additions {
+    inside.has(value_at(addition.at))
+      == (removed.has(addition.number) or affected.has(addition.number))
+  }
+
   the_outside_is_unseen(round, outside, number => not removed.has(number), merge)
   the_outside_is_unseen(rest, inside, number => affected.has(number), merge)
+  part = rest.keeping(number => affected.has(number))
+  prove every write in rest.writes {
+    after.get(write.number) == rest.write_outcome(write, merge)
+  } by {
+    if affected.has(write.number) {
+      prove after.get(write.number) == part.write_outcome(write, merge)
+    } else {
+      prove before.get(write.number) == round.write_outcome(write, merge)
+    }
+  }
+
+  prove every move in rest.moves { after.get(move.number) == rest.traffic().outcome(move) } by {
+    if affected.has(move.number) {
+      prove after.get(move.number) == part.traffic().outcome(move)
+    } else {
+      prove before.get(move.number) == round.traffic().outcome(move)
+    }
+  }
+
+  prove every addition in rest.additions {
+    after.get(addition.number) == rest.addition_outcome(addition, merge)
+  } by {
+    if affected.has(addition.number) {
+      prove after.get(addition.number) == part.addition_outcome(addition, merge)
+    } else {
+      prove before.get(addition.number) == round.addition_outcome(addition, merge)
+    }
+  }
 }
 
 // No link crosses the region's border, and all of the proposals inside it are kept.

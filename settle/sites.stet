@@ -1,6 +1,8 @@
 // Numbers the cells that a round's proposals name, from 0 up. The round is then settled on a short
 // list of just those cells, so its cost doesn't depend on the size of the array.
 
+import ./renumbering { Numbering }
+
 pub type Sites {
   // The position in the array of each site.
   pub readonly positions: List<Size> = [],
@@ -12,6 +14,10 @@ pub type Sites {
   claim every site, position in @positions {
     position < @numbers.size and @numbers[position] == site
   }
+
+pub spec fn Sites.numbering(self) -> Numbering {
+  Numbering { positions: @positions, sites: @numbers }
+}
 
 pub fn Sites.new(array_size: Size) -> Sites { Sites { numbers: List.filled(array_size, 0) } }
 

@@ -165,15 +165,63 @@ pub proof fn what_is_left_is_valid<T: Owned + Copy, Amount: Owned + Copy>(
   }
 }
 
-pub spec fn Grouping.comes_after(self, earlier: [Settling], next: Settling) -> Bool {
-  if earlier.last() is some(last) { @leads_to(last, next) } else { @is_first(next.standing) }
+// The round's settlings so far followed the rules, and these groups are to take part in the next.
+pub spec fn Grouping.awaits<T: Owned + Copy, Amount: Owned + Copy>(
+  self,
+  round: Round<T, Amount>,
+  next: Settling,
+  merge: fn(edit [T]) -> Merged<T>,
+) -> Bool {
+  @accounts_for(next.outcomes, next.standing)
+    and (@is_first(next.standing)
+      or any last: Settling { @reaches(round, last, merge) and @leads_to(last, next) })
+}
+
+// `left` says for each group whether all of its members took effect.
+pub spec fn Grouping.are_survivors(self, left: [Bool], outcomes: [Outcome]) -> Bool {
+  left.size == @count
+    and every group, survives in left { survives == not @has_failed(group, outcomes) }
+}
+
+// The members of the groups that aren't standing are withdrawn, unless they failed.
+pub spec fn Grouping.withdraws(
+  self,
+  standing: [Bool],
+  before: [Outcome],
+  after: [Outcome],
+) -> Bool {
+  after.size == before.size and every number, outcome in after {
+    outcome
+      == if not @is_left(number, standing) and took_effect(before, number) {
+        :withdrawn
+      } else {
+        before[number]
+      }
+  }
+}
+
+// Withdrawing the groups that failed leads to the next settling.
+pub proof fn withdraw_failed<T: Owned + Copy, Amount: Owned + Copy>(
+  grouping: Grouping,
+  round: Round<T, Amount>,
+  last: Settling,
+  next: Settling,
+  merge: fn(edit [T]) -> Merged<T>,
+) {
+  require grouping.reaches(round, last, merge), grouping.accounts_for(last.outcomes, last.standing)
+  require grouping.are_survivors(next.standing, last.outcomes)
+  require grouping.withdraws(next.standing, last.outcomes, next.outcomes)
+  require grouping.members.size <= last.outcomes.size
+  claim grouping.awaits(round, next, merge)
+
+  prove grouping.leads_to(last, next)
+  prove grouping.accounts_for(next.outcomes, next.standing)
 }
 
 // Settling what's left gives the next settling, since it leaves the withdrawn outcomes alone.
 pub proof fn settle_again<T: Owned + Copy, Amount: Owned + Copy>(
   grouping: Grouping,
   round: Round<T, Amount>,
-  earlier: [Settling],
   before: Settling,
   outcomes: [Outcome],
   merge: fn(edit [T]) -> Merged<T>,
@@ -181,19 +229,32 @@ pub proof fn settle_again<T: Owned + Copy, Amount: Owned + Copy>(
   spec left = grouping.left_of(round, before.standing)
   spec next = Settling { ..before, outcomes }
 
-  require round.is_valid(), grouping.are_settlings(round, earlier, merge)
-  require grouping.comes_after(earlier, before),
-    grouping.accounts_for(before.outcomes, before.standing)
+  require round.is_valid(), grouping.awaits(round, before, merge)
   require left.reports(outcomes, merge), outcomes.size == before.outcomes.size
   require every number, outcome in outcomes {
     outcome == before.outcomes[number] or left.has_number(number)
   }
 
-  claim grouping.are_settlings(round, earlier + [next], merge)
-    and grouping.reaches(round, next, merge)
+  claim grouping.reaches(round, next, merge)
   claim grouping.accounts_for(outcomes, before.standing)
 
   rules.settling_withdraws_nothing(left, outcomes, merge)
+  what_is_left_is_valid(grouping, round, before.standing)
+  if grouping.is_first(before.standing) {
+    prove grouping.are_settlings(round, History { settlings: [next] }.settlings, merge)
+    return
+  }
+
+  prove every history: History {
+    if grouping.are_settlings(round, history.settlings, merge)
+        and history.settlings.last() is some(last)
+        and grouping.leads_to(last, before) {
+      grouping.reaches(round, next, merge)
+    }
+  } by {
+    longer = History { settlings: history.settlings + [next] }
+    prove grouping.are_settlings(round, longer.settlings, merge)
+  }
 }
 
 // Withdrawing some groups and then some more is the same as withdrawing them all at once.

@@ -1,0 +1,275 @@
+// Why a step of a cascade is one of the settlings in withdrawals.stet.
+part of cascade
+
+spec fn are_members_of(members: [Size], failed: [Size], by_group: [List<Size>]) -> Bool {
+  opaque
+  every number: Size {
+    members.has(number)
+      == any group in failed { group < by_group.size and by_group[group].has(number) }
+  }
+}
+
+spec fn are_members(by_group: [List<Size>], grouping: Grouping) -> Bool {
+  opaque
+
+  claim if result { by_group.size == grouping.count }
+
+  by_group.size == grouping.count
+    and grouping.members.size <= 1 << 48
+    and (every group, numbers in by_group {
+      every number in numbers { grouping.group_of(number) == group }
+    })
+    and every number, member in grouping.members {
+      if member is some(group) { group < by_group.size and by_group[group].has(number) }
+    }
+}
+
+// The list has the link of each proposal that's left, and none that has been withdrawn.
+spec fn are_links_left<T: Owned + Copy, Amount: Owned + Copy>(
+  all: [Link?],
+  grouping: Grouping,
+  whole: Round<T, Amount>,
+  standing: [Bool],
+) -> Bool {
+  opaque
+
+  claim if result {
+    all.size == whole.count
+      and every number, entry in all { entry is none or grouping.is_left(number, standing) }
+  }
+
+  are_links_of(all, grouping.left_of(whole, standing))
+    and every number, entry in all { entry is none or grouping.is_left(number, standing) }
+}
+
+// The round's settlings lead to this one, and `left` has the groups that survive it.
+spec fn is_settled<T: Owned + Copy, Amount: Owned + Copy>(
+  grouping: Grouping,
+  whole: Round<T, Amount>,
+  standing: [Bool],
+  left: [Bool],
+  outcomes: [Outcome],
+  merge: fn(edit [T]) -> Merged<T>,
+) -> Bool {
+  opaque
+
+  claim if result {
+    grouping.members.size <= outcomes.size and outcomes.size == whole.count
+  }
+
+  grouping.members.size <= outcomes.size
+    and outcomes.size == whole.count
+    and grouping.reaches(whole, Settling { standing, outcomes }, merge)
+    and grouping.accounts_for(outcomes, standing)
+    and grouping.are_survivors(left, outcomes)
+}
+
+// `left` is `standing` without just these groups.
+spec fn are_struck(failed: [Size], standing: [Bool], left: [Bool]) -> Bool {
+  left.size == standing.size
+    and (every group in failed { group < standing.size and standing[group] })
+    and every group, stands in left { stands == (standing[group] and not failed.has(group)) }
+}
+
+// These are just the members of the groups that are standing and won't be left.
+spec fn are_withdrawn(grouping: Grouping, members: [Size], standing: [Bool], left: [Bool]) -> Bool {
+  opaque
+
+  claim if result {
+    every number in members { number < grouping.members.size }
+  }
+
+  (every number in members { number < grouping.members.size }) and every number: Size {
+    grouping.is_left(number, left)
+      == (grouping.is_left(number, standing) and not members.has(number))
+  }
+}
+
+// Of the groups that are left, only members among these proposals have failed.
+spec fn has_all_failures(
+  grouping: Grouping,
+  numbers: [Size],
+  outcomes: [Outcome],
+  left: [Bool],
+) -> Bool {
+  every number, member in grouping.members {
+    if member is not none and grouping.is_left(number, left) {
+      took_effect(outcomes, number) or numbers.has(number)
+    }
+  }
+}
+
+// These proposals are withdrawn, unless they failed, and no other outcome has changed.
+spec fn are_marked(members: [Size], before: [Outcome], after: [Outcome]) -> Bool {
+  opaque
+
+  claim if result { after.size == before.size }
+
+  after.size == before.size and after.size <= 1 << 48 and every number, outcome in after {
+    outcome
+      == if members.has(number) and took_effect(before, number) {
+        :withdrawn
+      } else {
+        before[number]
+      }
+  }
+}
+
+// The round's settlings lead to this one, in which only these proposals can have failed a group.
+spec fn is_settled_in_part<T: Owned + Copy, Amount: Owned + Copy>(
+  grouping: Grouping,
+  whole: Round<T, Amount>,
+  standing: [Bool],
+  affected: [Size],
+  outcomes: [Outcome],
+  merge: fn(edit [T]) -> Merged<T>,
+) -> Bool {
+  opaque
+  grouping.reaches(whole, Settling { standing, outcomes }, merge)
+    and grouping.accounts_for(outcomes, standing)
+    and (every number in affected { number < outcomes.size })
+    and has_all_failures(grouping, affected, outcomes, standing)
+}
+
+// Withdrawing the failed groups' members, and settling what's linked to them, gives the outcomes
+// that settling the whole round afresh would.
+proof fn a_step_is_a_settling<T: Owned + Copy, Amount: Owned + Copy>(
+  grouping: Grouping,
+  whole: Round<T, Amount>,
+  known: Round<T, Amount>,
+  last: Settling,
+  next: Settling,
+  outcomes: [Outcome],
+  all: [Link?],
+  topics: [Size],
+  members: [Size],
+  affected: [Size],
+  merge: fn(edit [T]) -> Merged<T>,
+) {
+  spec before = grouping.left_of(whole, last.standing)
+  spec left = grouping.left_of(whole, next.standing)
+  spec part = known.keeping(number => affected.has(number))
+
+  require whole.is_valid(),
+    is_settled(grouping, whole, last.standing, next.standing, last.outcomes, merge)
+  require are_withdrawn(grouping, members, last.standing, next.standing),
+    are_marked(members, last.outcomes, next.outcomes)
+  require are_links_left(all, grouping, whole, last.standing),
+    links.are_closed(all, topics, members, affected)
+  require identical(grouping.left_of(known, next.standing), left), part.reports(outcomes, merge)
+  require every number in affected { all.get(number) is some(some(_)) and not members.has(number) }
+  require every number, outcome in outcomes {
+    outcome == next.outcomes[number] or part.has_number(number)
+  }
+
+  claim is_settled_in_part(grouping, whole, next.standing, affected, outcomes, merge)
+
+  a_part_is_left(grouping, known, affected, next.standing)
+  prove grouping.withdraws(next.standing, last.outcomes, next.outcomes)
+  withdrawals.withdraw_failed(grouping, whole, last, next, merge)
+  prove every number, outcome in outcomes {
+    outcome == next.outcomes[number] or (left.has_number(number) and affected.has(number))
+  }
+
+  withdrawals.what_is_left_is_valid(grouping, whole, last.standing)
+  withdrawing_is_removing(grouping, whole, members, last.standing, next.standing)
+  prove before.reports(last.outcomes, merge)
+  regions.a_part_is_enough(before, all, topics, members, affected, last.outcomes, outcomes, merge)
+  withdrawals.settle_again(grouping, whole, next, outcomes, merge)
+  prove has_all_failures(grouping, affected, outcomes, next.standing)
+}
+
+proof fn members_are_withdrawn(
+  grouping: Grouping,
+  by_group: [List<Size>],
+  failed: [Size],
+  members: [Size],
+  standing: [Bool],
+  left: [Bool],
+) {
+  require are_members(by_group, grouping),
+    are_members_of(members, failed, by_group),
+    are_struck(failed, standing, left)
+  claim are_withdrawn(grouping, members, standing, left)
+}
+
+proof fn the_rest_keep_their_links<T: Owned + Copy, Amount: Owned + Copy>(
+  grouping: Grouping,
+  whole: Round<T, Amount>,
+  before: [Link?],
+  after: [Link?],
+  members: [Size],
+  standing: [Bool],
+  left: [Bool],
+) {
+  require are_links_left(before, grouping, whole, standing),
+    are_withdrawn(grouping, members, standing, left)
+  require after.size == before.size, after.size <= 1 << 48
+  require every number, entry in after {
+    entry == if members.has(number) { none } else { before[number] }
+  }
+
+  claim are_links_left(after, grouping, whole, left)
+}
+
+proof fn withdrawing_is_removing<T: Owned + Copy, Amount: Owned + Copy>(
+  grouping: Grouping,
+  whole: Round<T, Amount>,
+  members: [Size],
+  standing: [Bool],
+  left: [Bool],
+) {
+  require are_withdrawn(grouping, members, standing, left)
+  claim identical(
+    grouping.left_of(whole, standing).keeping(number => not members.has(number)),
+    grouping.left_of(whole, left),
+  )
+
+  lists.filters_join(
+    whole.writes,
+    write => grouping.is_left(write.number, standing),
+    write => not members.has(write.number),
+    write => grouping.is_left(write.number, left),
+  )
+  lists.filters_join(
+    whole.moves,
+    move => grouping.is_left(move.number, standing),
+    move => not members.has(move.number),
+    move => grouping.is_left(move.number, left),
+  )
+  lists.filters_join(
+    whole.additions,
+    addition => grouping.is_left(addition.number, standing),
+    addition => not members.has(addition.number),
+    addition => grouping.is_left(addition.number, left),
+  )
+}
+
+proof fn a_part_is_left<T: Owned + Copy, Amount: Owned + Copy>(
+  grouping: Grouping,
+  round: Round<T, Amount>,
+  numbers: [Size],
+  left: [Bool],
+) {
+  require every number in numbers { grouping.is_left(number, left) }
+  claim identical(
+    grouping.left_of(round, left).keeping(number => numbers.has(number)),
+    round.keeping(number => numbers.has(number)),
+  )
+
+  lists.filter_twice(
+    round.writes,
+    write => grouping.is_left(write.number, left),
+    write => numbers.has(write.number),
+  )
+  lists.filter_twice(
+    round.moves,
+    move => grouping.is_left(move.number, left),
+    move => numbers.has(move.number),
+  )
+  lists.filter_twice(
+    round.additions,
+    addition => grouping.is_left(addition.number, left),
+    addition => numbers.has(addition.number),
+  )
+}
