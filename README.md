@@ -98,7 +98,7 @@ fn main() {
 }
 ```
 
-- **Income needs a high priority to pay for that round's spending when not everything fits.** Put it above the spending.
+- **Income needs a high priority to pay for that round's spending when not everything fits.** Put it above the spending. But many transfers among a few accounts can then take minutes to close: see [What a cascade costs](#what-a-cascade-costs).
 - **Additions that share a priority are applied or refused together,** since nothing may favor one of them. So an item whose additions all have the default takes all or none. To serve orders one at a time, give them different priorities, such as each customer's id.
 - A priority only counts among the additions to that item. They all come after its writes, and travel with it.
 - Your own `plus` is first asked about all of the amounts. If it refuses, and they have different priorities, it's asked again for each priority. So keep any limit in the item, since a limit on one call's amounts isn't a limit on the round's.
@@ -146,18 +146,25 @@ So a lone proposal that lost to a withdrawn group may win after all, and one tha
 
 A group is only for the round and the array that it was started in. Using it in another round, or with another round's report, panics, as an old ticket does.
 
-**Each settling can cost as much as the whole round would without groups,** and copies the proposals and the items that they name. If each group only fails once the one before it is withdrawn, every step of that cascade takes a settling, so n groups can take n + 1 of them. The size of the array still doesn't matter.
+### What a cascade costs
+If each group only fails once the one before it is withdrawn, every step of that *cascade* takes a settling, so n groups can take n + 1 of them. You needn't build a chain to get one: crowded transfers, and wide things that move as groups, make their own. The size of the array still doesn't matter.
 
-| Round | Settlings | Time |
-|-|-:|-:|
-| A million proposals in groups of two, to random cells (test/large.stet) | 5 | 0.35 s |
-| A cascade of 2,000 transfers (test/large.stet) | 2,001 | 0.05 s |
-| A cascade of 20,000 transfers | 20,001 | 5 s |
-| A cascade of 100 transfers, beside a million lone additions | 101 | 2 s |
-| A cascade of 2,000 transfers, beside a million lone additions | 2,001 | 45 s |
+The first 13 settlings can each cost as much as the whole round would without groups, and they copy the proposals and the items that they name. **After that, a step costs about as much as the part of the round that's linked to what it withdraws.** The writes and additions to one cell are linked, and so are moves and swaps that share a cell, all along their chains. A clear, or a write to an empty cell, links those two kinds. A step that reaches more than an eighth of the round takes a whole settling.
+
+**So a cascade whose every step reaches much of the round is slow.** That happens when many transfers are crowded into a few accounts that can't pay, with income above spending and a priority for each debit. The time then grows about as the square of the number of transfers. Spread them over more accounts or more rounds, or leave out the debits that an account can't cover from what it already has.
+
+| Round | Time |
+|-|-:|
+| A million proposals in groups of two, to random cells, in five settlings (test/large.stet) | 0.3 s |
+| A cascade of 20,000 transfers | 0.01 s |
+| A cascade of 2,000 transfers, beside a million lone additions (test/cascades.stet) | 0.3 s |
+| A falling wall of 1,000 by 1,000 cells, whose bricks are groups of two moves (test/cascades.stet) | 1 s |
+| 100,000 random transfers among 100 empty accounts, with no priorities | 0.01 s |
+| The same, with income above spending | **7 s** |
+| 250,000 of those | **55 s** |
 
 ## What's proved
-Closing is proved to follow the six steps above and the three for groups, for a round of any size and any mix of proposals. The steps are written out as rules in settle/rules.stet, settle/traffic.stet, settle/additions.stet and settle/withdrawals.stet.
+Closing is proved to follow the six steps above and the three for groups, for a round of any size and any mix of proposals. The steps are written out as rules in settle/rules.stet, settle/traffic.stet, settle/additions.stet and settle/withdrawals.stet. That covers long cascades too, whose steps are proved to give the outcomes of a whole settling.
 
 The proofs are checked for items of `Int`, `F64` and `Text`, and for the combining functions that this project passes. Other items, such as the bytes in this page's examples, run the same code but are only tested.
 
@@ -189,6 +196,6 @@ The proofs say which tied writes are merged, which amounts are offered to an ite
 - The same groups happen in any order of the proposals and groups, and however the cells are numbered.
 - The three ways to close pass on the whole of the proved result. Each is one line that leads to the proved function. Their own proofs cover only the outcomes of moves and swaps, groups being all or nothing, `changed`, ending without a panic, and keeping every item in a round of only moves and swaps.
 
-The tests compare rounds of up to 68 cells with a plain model, with priorities from all over Int's range and additions that don't all fit, as well as 10,000 rounds that cover four cells with a move each. They shuffle rounds of up to about 1,000 floats or texts and compare every bit. They also shuffle smaller rounds with both zeros, and with equal Sets that were filled in different orders, and compare those by `==`. Rounds with groups, of up to about 40 cells, are compared with the model, shuffled, and played again without their withdrawn groups. The two rules in settle/totals.stet are also tried on drawn rounds of bytes. test/readme.sh runs this page's shops and its transfer. Speed is only measured.
+The tests compare rounds of up to 68 cells with a plain model, with priorities from all over Int's range and additions that don't all fit, as well as 10,000 rounds that cover four cells with a move each. They shuffle rounds of up to about 1,000 floats or texts and compare every bit. They also shuffle smaller rounds with both zeros, and with equal Sets that were filled in different orders, and compare those by `==`. Rounds with groups, of up to about 40 cells, are compared with the model, shuffled, and played again without their withdrawn groups. Cascades of two dozen steps through such rounds are compared with the model too. The two rules in settle/totals.stet are also tried on drawn rounds of bytes. test/readme.sh runs this page's shops and its transfer. Speed is only measured, and test/cascades.stet fails if a cascade pays for the rest of its round at each step.
 
 Positions, and that a ticket or a group is from the right round, are checked at run time. Each is only for the array that gave it. Nothing checks that, and one from another array may stand for some other proposal or group.

@@ -1,5 +1,6 @@
 // Makes each group of proposals happen wholly or not at all, by settling the round afresh until no
-// group fails. The stages that settle it know nothing of groups.
+// group fails. The stages that settle it know nothing of groups. In a long cascade of failures,
+// cascade.stet skips ahead over the settlings that differ little from the one before.
 
 import ./cascade { Cascade }
 import ./merging { Merged }
