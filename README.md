@@ -173,7 +173,7 @@ The proofs are checked for items of `Int`, `F64` and `Text`, and for the combini
 - If a group happened, all of its members are applied or combined. If it didn't, none is, and at least one has the outcome that it failed with. Only members of withdrawn groups are `:withdrawn`.
 - Withdrawn groups leave no trace. The cells and all other outcomes are those of a round without them.
 - `changed` has the positions whose contents differ by `==`, in ascending order, and never one that no proposal took effect on. So -0.0 over 0.0 isn't a change. A NaN that's written over the same NaN is one, but that part isn't proved.
-- Closing a round ends, and doesn't panic, unless memory runs out or the array has already closed 2^56 rounds. A `plus`, key or combining function of your own may still panic or never end. Other calls can panic, so `stet add` warns of unproved guards and loops, and a program that says `must not panic` can't use the package.
+- Closing a round ends, and doesn't panic, unless memory runs out or the array has already closed 2^56 rounds. A `plus`, key or combining function of your own may still panic or never end. Other calls can panic, so `stet add` warns of unproved guards and loops, and a program that says `must not panic` can't use the package. One that says `must only panic explicitly` can, and only has to show that its positions are inside the array (test/careful/).
 
 **The rest is about the round that's left once the failed groups are withdrawn.** It doesn't say which groups those are. For example, a group's addition may be refused for the sake of a higher one that's withdrawn too, and so would have fitted in the end.
 

@@ -41,20 +41,27 @@ pub type Report {
   groups: List<Bool>,
 }
 
+// Panics if the ticket is from another round.
 pub fn Report.outcome(self, ticket: Ticket) -> Outcome {
-  require ticket.round == @round and ticket.number < @outcomes.size
   claim ticket.round == @round and result == @outcomes[ticket.number]
 
+  if ticket.round != @round or ticket.number >= @outcomes.size { foreign_ticket() }
   @outcomes[ticket.number]
 }
 
-// Returns true if every member of the group took effect, and false if it was withdrawn.
+// Returns true if every member of the group took effect, and false if it was withdrawn. Panics if
+// it's from another round.
 pub fn Report.happened(self, group: Group) -> Bool {
-  require group.round == @round and group.number < @groups.size
   claim group.round == @round and result == @groups[group.number]
 
+  if group.round != @round or group.number >= @groups.size { foreign_group() }
   @groups[group.number]
 }
+
+// These are panics and not `require`s, since a caller can't see what they test. It could never
+// prove them, as `must only panic explicitly` would ask it to.
+fn foreign_ticket() -> never { panic("this ticket is from another round or another array") }
+fn foreign_group() -> never { panic("this group is from another round or another array") }
 
 // T is the type of the items, and Amount is the type of what can be added to one.
 pub type RoundArray<T: Owned + Copy + Equal, Amount: Owned + Copy = Int> {
@@ -104,6 +111,8 @@ pub fn RoundArray.get(self, at: Int) -> read T? {
 // Starts an empty group in the open round. To put a proposal in it, pass it as that call's `group`.
 // If a member is neither applied nor combined, the group is withdrawn and the round is settled
 // afresh without it. So a key, a combining function or a `plus` may be called for nothing.
+//
+// A proposal panics if its group is from another round.
 pub fn RoundArray.start_group(edit self) -> Group {
   claim result.round == @round and result.number == (old self).grouping().count
   claim identical(@grouping(), Grouping { ..(old self).grouping(), count: result.number + 1 })
@@ -121,7 +130,7 @@ pub inline fn RoundArray.write(
   priority: Int = 0,
   group: Group? = none,
 ) -> ignorable Ticket {
-  require 0 <= at < @cells.size, @is_open(group)
+  require 0 <= at < @cells.size
   claim result.round == @round and @has_joined(old self, result, group)
   claim @has_added_write(old self, Write {
     number: result.number,
@@ -141,7 +150,7 @@ pub inline fn RoundArray.clear(
   priority: Int = 0,
   group: Group? = none,
 ) -> ignorable Ticket {
-  require 0 <= at < @cells.size, @is_open(group)
+  require 0 <= at < @cells.size
   claim result.round == @round and @has_joined(old self, result, group)
   claim @has_added_write(old self, Write { number: result.number, at, value: none, priority })
 
@@ -160,7 +169,7 @@ pub inline fn RoundArray.add<T: Owned + Copy + Equal + Adds<Amount>, Amount: Own
   group: Group? = none,
   priority: Int = 0,
 ) -> ignorable Ticket {
-  require 0 <= at < @cells.size, @is_open(group)
+  require 0 <= at < @cells.size
   claim result.round == @round and @has_joined(old self, result, group)
   claim @has_added_addition(old self, Addition {
     number: result.number,
@@ -169,7 +178,7 @@ pub inline fn RoundArray.add<T: Owned + Copy + Equal + Adds<Amount>, Amount: Own
     priority,
   })
 
-  ticket = @next_ticket()
+  ticket = @next_ticket(group)
   @open.add(at, amount, priority)
   @join(group)
   ticket
@@ -184,7 +193,7 @@ pub inline fn RoundArray.move(
   priority: Int = 0,
   group: Group? = none,
 ) -> ignorable Ticket {
-  require 0 <= from < @cells.size, 0 <= to < @cells.size, @is_open(group)
+  require 0 <= from < @cells.size, 0 <= to < @cells.size
   claim result.round == @round and @has_joined(old self, result, group)
   claim @has_added_move(old self, Move {
     number: result.number,
@@ -206,7 +215,7 @@ pub inline fn RoundArray.swap(
   priority: Int = 0,
   group: Group? = none,
 ) -> ignorable Ticket {
-  require 0 <= a < @cells.size, 0 <= b < @cells.size, @is_open(group)
+  require 0 <= a < @cells.size, 0 <= b < @cells.size
   claim result.round == @round and @has_joined(old self, result, group)
   claim @has_added_move(old self, Move {
     number: result.number,
@@ -227,7 +236,7 @@ inline fn RoundArray.propose_move(
   is_swap: Bool,
   group: Group?,
 ) -> Ticket {
-  ticket = @next_ticket()
+  ticket = @next_ticket(group)
   @open.move(from, to, priority, is_swap)
   @join(group)
   ticket
@@ -240,13 +249,17 @@ inline fn RoundArray.propose_write(
   priority: Int,
   group: Group?,
 ) -> Ticket {
-  ticket = @next_ticket()
+  ticket = @next_ticket(group)
   @open.write(at, value, priority)
   @join(group)
   ticket
 }
 
-fn RoundArray.next_ticket(self) -> Ticket { Ticket { round: @round, number: @open.count() } }
+// Every proposal begins with this, so one with the wrong group changes nothing.
+inline fn RoundArray.next_ticket(self, group: Group?) -> Ticket {
+  if not @is_open(group) { foreign_group() }
+  Ticket { round: @round, number: @open.count() }
+}
 
 // A lone proposal has no group, and any other needs one that was started in this round.
 fn RoundArray.is_open(self, group: Group?) -> Bool {
@@ -331,14 +344,15 @@ internal spec fn RoundArray.left_by(self, report: Report) -> rules.Round<T, Amou
   @grouping().left_of(@proposed(), report.groups)
 }
 
-// The proposal is in the group that it was given, if any, and no other has changed its group.
+// The proposal is in the group that it was given, if any, which is one of this round's. No other
+// has changed its group.
 spec fn RoundArray.has_joined(
   self,
   before: RoundArray<T, Amount>,
   ticket: Ticket,
   group: Group?,
 ) -> Bool {
-  @grouping().count == before.grouping().count and every number: Int {
+  before.is_open(group) and @grouping().count == before.grouping().count and every number: Int {
     @grouping().group_of(number)
       == if number == ticket.number { group?.number } else { before.grouping().group_of(number) }
   }

@@ -15,9 +15,9 @@ test -s "$work/expected.txt"
 
 { echo 'must only panic explicitly'; cat "$work/plain.stet"; } > src/main.stet
 stet release
-out/user | diff "$work/expected.txt" -
+out/main | diff "$work/expected.txt" -
 
 # An old ticket panics when the second report is asked about it, and not before.
-if out/user old > "$work/printed.txt" 2> "$work/panic.txt"; then exit 1; fi
+if out/main old > "$work/printed.txt" 2> "$work/panic.txt"; then exit 1; fi
 grep -q 'ticket' "$work/panic.txt"
 head -n 2 "$work/expected.txt" | diff - "$work/printed.txt"
