@@ -244,6 +244,22 @@ test "a clear that only wins once a group is withdrawn is too late for one that 
   }
 }
 
+// README.md warns of this, under "A group is for one array".
+test "half of a group can happen if it's used in two arrays" {
+  var money = RoundArray<u8>.filled(2, 5), goods = RoundArray<u8>.filled(2, 5)
+  group = money.start_group()
+  _ = goods.start_group()
+  money.add(0, -9, group)
+  goods.add(0, 4, group)
+  expect money.close().outcomes == [:refused] and money.cells == [5, 5]
+  expect goods.close().outcomes == [:applied] and goods.cells == [9, 5]
+}
+
+test "the same group in one array is withdrawn whole" {
+  proposals = [due(:a, :add(0, -9), :refused), due(:a, :add(1, 4), :withdrawn)]
+  expect_round("5 5", proposals, [], "5 5", [])
+}
+
 test "an empty group happens" {
   var array = RoundArray<u8>.of(cells_of("1 ."))
   empty = array.start_group()

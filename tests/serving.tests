@@ -48,6 +48,22 @@ test "a group that was refused for the sake of a withdrawn one gets no second tr
   expect_round(". 5 0", proposals, [], ". 5 0", [])
 }
 
+// README.md warns of this, under "A shop".
+test "a customer who can't pay shuts out a lower one who can" {
+  proposals = [
+    due(:a, :add(0, -1), :refused, 1),
+    due(:a, :add(1, -10), :withdrawn, 1),
+    due(:b, :add(0, -1), :withdrawn, 2),
+    due(:b, :add(2, -10), :refused, 2),
+  ]
+  expect_round("1 100 0", proposals, [], "1 100 0", [])
+}
+
+test "the lower customer buys if the one who can't pay doesn't order" {
+  proposals = [due(:a, :add(0, -1), :applied, 1), due(:a, :add(1, -10), :applied, 1)]
+  expect_round("1 100 0", proposals, [:a], "0 90 0", [0, 1])
+}
+
 test "a lone addition that was refused for the sake of a withdrawn group is applied" {
   proposals = order(:a, 0, 2, :withdrawn, :no_item) + [due(:lone, :add(1, -4), :applied, 1)]
   expect_round(". 5 0", proposals, [], ". 1 0", [1])
