@@ -11,7 +11,9 @@ fn main() {
   road.move(0, 1)  // The van follows the car.
   road.move(1, 2, priority: 1)
   bus = road.move(3, 2)  // The bus wants the same cell as the car.
-  Console.print(road.get(0) else "empty")  // van, since nothing has moved yet
+
+  // Nothing has moved yet.
+  Console.print(road.get(0) else "empty")  // van
 
   report = road.close()
   Console.print("{road.cells}")  // [none, some("van"), some("car"), some("bus")]
@@ -99,7 +101,7 @@ fn main() {
 ```
 
 - **Income needs a high priority to pay for that round's spending when not everything fits.** Put it above the spending. But many transfers among a few accounts can then take minutes to close: see [What a cascade costs](#what-a-cascade-costs).
-- **Additions that share a priority are applied or refused together,** since nothing may favor one of them. So an item whose additions all have the default takes all or none. To serve orders one at a time, give them different priorities, such as each customer's id.
+- **Additions that share a priority are applied or refused together,** since nothing may favor one of them. So an item whose additions all have the default takes all or none. To serve orders one at a time, give them different priorities, such as each customer's id. **But if an order is a group, a customer who can't pay then shuts out the lower ones who can, round after round.** See [A shop](#a-shop).
 - A priority only counts among the additions to that item. They all come after its writes, and travel with it.
 - Your own `plus` is first asked about all of the amounts. If it refuses, and they have different priorities, it's asked again for each priority. So keep any limit in the item, since a limit on one call's amounts isn't a limit on the round's.
 - Pass the priority by name. In `add` it comes after `group`, unlike in the other calls.
@@ -144,7 +146,34 @@ So a lone proposal that lost to a withdrawn group may win after all, and one tha
 
 **Proposals that ask for the same thing succeed together, even from different groups.** If two wolves each have a group that clears one sheep and adds to that wolf's energy, both clears are applied, and one sheep feeds both. To stop that, give the clears different priorities, such as each wolf's id. The lower clear is then outranked, and its wolf's meal is withdrawn with it. If the wolves also move onto the sheep, give the moves those priorities too, or they tie and neither eats.
 
-A group is only for the round and the array that it was started in. Using it in another round, or with another round's report, panics, as an old ticket does.
+A group is only for the round that it was started in. Using it in another round, or with another round's report, panics, as an old ticket does.
+
+### A shop
+**A group that can never happen still competes with the others.** Say that a shop has one item, and each customer's order is a group that takes it and pays for it, with their id as the priority. If the highest customer can't pay, the others are refused the item for that one's sake. All of the orders are withdrawn at once, and the same happens in every round, so nothing is ever sold.
+
+So don't propose an order that can't be paid for. If a customer spends in several ways in one round, check their money against the total.
+
+```stet
+import sim/rounds { RoundArray }
+
+const stock = 0
+const price = 10
+
+fn main() {
+  // The shop has one item. Customer 1 has 100, and customer 2 has nothing.
+  var shop = RoundArray<u8>.of([1, 100, 0])
+  for customer in 1..shop.size() {
+    // Without this line, customer 2 would shut out customer 1.
+    if (shop.get(customer) else 0) < price { continue }
+    order = shop.start_group()
+    shop.add(stock, -1, group: order, priority: customer)
+    shop.add(customer, -price, group: order, priority: customer)
+  }
+
+  shop.close()
+  Console.print("{shop.cells}")  // [some(0), some(90), some(0)]
+}
+```
 
 ### What a cascade costs
 If each group only fails once the one before it is withdrawn, every step of that *cascade* takes a settling, so n groups can take n + 1 of them. You needn't build a chain to get one: crowded transfers, and wide things that move as groups, make their own. The size of the array still doesn't matter.
@@ -196,6 +225,6 @@ The proofs say which tied writes are merged, which amounts are offered to an ite
 - The same groups happen in any order of the proposals and groups, and however the cells are numbered.
 - The three ways to close pass on the whole of the proved result. Each is one line that leads to the proved function. Their own proofs cover only the outcomes of moves and swaps, groups being all or nothing, `changed`, ending without a panic, and keeping every item in a round of only moves and swaps.
 
-The tests compare rounds of up to 68 cells with a plain model, with priorities from all over Int's range and additions that don't all fit, as well as 10,000 rounds that cover four cells with a move each. They shuffle rounds of up to about 1,000 floats or texts and compare every bit. They also shuffle smaller rounds with both zeros, and with equal Sets that were filled in different orders, and compare those by `==`. Rounds with groups, of up to about 40 cells, are compared with the model, shuffled, and played again without their withdrawn groups. Cascades of two dozen steps through such rounds are compared with the model too. The two rules in settle/totals.stet are also tried on drawn rounds of bytes. test/readme.sh runs this page's shops and its transfer. Speed is only measured, and test/cascades.stet fails if a cascade pays for the rest of its round at each step.
+The tests compare rounds of up to 68 cells with a plain model, with priorities from all over Int's range and additions that don't all fit, as well as 10,000 rounds that cover four cells with a move each. They shuffle rounds of up to about 1,000 floats or texts and compare every bit. They also shuffle smaller rounds with both zeros, and with equal Sets that were filled in different orders, and compare those by `==`. Rounds with groups, of up to about 40 cells, are compared with the model, shuffled, and played again without their withdrawn groups. Cascades of two dozen steps through such rounds are compared with the model too. The two rules in settle/totals.stet are also tried on drawn rounds of bytes. test/readme.sh runs this page's examples. Speed is only measured, and test/cascades.stet fails if a cascade pays for the rest of its round at each step.
 
 Positions, and that a ticket or a group is from the right round, are checked at run time. Each is only for the array that gave it. Nothing checks that, and one from another array may stand for some other proposal or group.
