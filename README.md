@@ -175,6 +175,29 @@ fn main() {
 }
 ```
 
+### A group is for one array
+**Nothing catches a group that's used in another array, and half of it can then happen.** If the other array is in the same round and has started as many groups, it takes the group for one of its own, with no panic. Each array settles its own half, so a debit can be refused in one while its credit is applied in the other.
+
+Keep all that a group touches in one array, and give each kind of thing its own range of positions. If the kinds have different types, make the item a variant with a case for each.
+
+```stet
+import sim/rounds { RoundArray }
+
+const people = 2
+
+fn money(person: Int) -> Int { person }
+fn goods(person: Int) -> Int { people + person }
+
+fn main() {
+  var holdings = RoundArray<u8>.filled(2 * people, 5)
+  purchase = holdings.start_group()
+  holdings.add(money(0), -9, group: purchase)
+  holdings.add(goods(0), 4, group: purchase)
+  Console.print("{holdings.close().outcomes}")  // [refused, withdrawn]
+  Console.print("{holdings.cells}")  // [some(5), some(5), some(5), some(5)]
+}
+```
+
 ### What a cascade costs
 If each group only fails once the one before it is withdrawn, every step of that *cascade* takes a settling, so n groups can take n + 1 of them. You needn't build a chain to get one: crowded transfers, and wide things that move as groups, make their own. The size of the array still doesn't matter.
 

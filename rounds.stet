@@ -27,7 +27,8 @@ pub trait Adds<Amount> = additions.Adds<Amount>
 pub type Ticket { round: Size, number: Size }
 
 // Some proposals of one round, which happen wholly or not at all. As with a ticket, use it only
-// with the array that it came from.
+// with the array that it came from. Nothing catches its use in another, and half of it can then
+// happen.
 pub type Group { round: Size, number: Size }
 
 // What happened when a round was closed.
