@@ -89,11 +89,10 @@ internal fn Cascade.follow(
 
   while not failed.is_empty() {
     decreases standing.count(stands => stands)
-    invariant @is_at(grouping, whole, standing) and are_struck(failed, standing, left)
+
+    // The outcomes are those of a whole settling, and `failed` has the groups that it withdraws.
     invariant is_settled(grouping, whole, standing, left, outcomes, merge)
-    invariant every group, stands in left {
-      if stands { (old left)[group] }
-    }
+      and are_struck(failed, standing, left)
 
     affected = @step(
       groups,
@@ -149,8 +148,6 @@ fn Cascade.step(
   members = members_of(failed, @by_group)
   proof members_are_withdrawn(grouping, @by_group, failed, members, standing, left)
   affected = @links.remove(members, outcomes.size / largest_share)
-  proof withdrawals.withdrawals_add_up(grouping, whole, standing, left)
-  proof withdrawals.withdrawals_add_up(grouping, @parts.whole(), standing, left)
   proof the_rest_keep_their_links(
     grouping,
     whole,
@@ -194,9 +191,7 @@ fn withdraw(members: [Size], edit outcomes: [Outcome]) {
   claim never panics
   claim are_marked(members, old outcomes, outcomes)
 
-  for done, number in members {
-    invariant are_marked(members[..done], old outcomes, outcomes)
-
+  for number in members {
     if outcomes[number] is :applied | :combined { outcomes[number] = :withdrawn }
   }
 }
@@ -218,7 +213,6 @@ fn strike_failed(
   var failed = List<Size>()
   for done, number in numbers {
     invariant are_struck(failed, old left, left)
-    invariant every group in failed { grouping.has_failed(group, outcomes) }
     invariant every index in 0..done {
       took_effect(outcomes, numbers[index])
         or grouping.group_of(numbers[index]) is not some(group)

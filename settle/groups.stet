@@ -82,6 +82,8 @@ internal fn Groups.settle<T: Owned + Copy, Amount: Owned + Copy>(
   loop {
     decreases standing.count(stands => stands)
     invariant identical(proposals.on(cells, outcomes.size), grouping.left_of(whole, standing))
+
+    // The settlings so far followed the rules, and this is the one that they lead to.
     invariant grouping.awaits(whole, Settling { standing, outcomes }, merge)
     invariant cascade is not some(long) or long.is_at(grouping, whole, standing)
 
@@ -107,13 +109,8 @@ internal fn Groups.settle<T: Owned + Copy, Amount: Owned + Copy>(
         Cascade.new(self, cells, proposals, outcomes.size, proof_only(whole), proof_only(standing))
     }
 
-    spec first_left = left
     if edit cascade is some(long) {
       long.follow(self, merge, edit standing, edit left, edit outcomes, proof_only(whole))
-    }
-
-    prove every group, stands in left {
-      if stands { first_left[group] and before.standing[group] }
     }
 
     spec last = Settling { standing, outcomes }

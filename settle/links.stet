@@ -45,7 +45,7 @@ pub type Links {
   found: Sites,
 }
   claim @topics.numbers.size == @by_topic.size and @found.numbers.size == @all.size
-  claim is_index_of(@by_topic, @all, @all.size)
+  claim is_index_of(@by_topic, @all)
 
 internal fn Links.of<T: Owned + Copy, Amount: Owned + Copy>(
   cells: [T?],
@@ -62,8 +62,6 @@ internal fn Links.of<T: Owned + Copy, Amount: Owned + Copy>(
   all = by_number(cells, proposals, count)
   var by_topic = List.filled(2 * cells.size, List<Size>())
   for number, entry in all {
-    invariant by_topic.size == 2 * cells.size and is_index_of(by_topic, all, number)
-
     link = entry else continue
     by_topic[link.first].push(number)
     if link.second != link.first { by_topic[link.second].push(number) }
@@ -110,7 +108,6 @@ internal fn Links.remove(edit self, numbers: [Size], limit: Size) -> List<Size>?
 
   @topics.clear()
   for done, number in numbers {
-    invariant @topics.numbers.size == @by_topic.size
     invariant @all.size == old @all.size and every other, entry in @all {
       entry == if numbers[..done].has(other) { none } else { (old @all)[other] }
     }
@@ -142,7 +139,7 @@ fn Links.spread(edit self, limit: Size) -> Bool {
   while @topics.positions.get(done) is some(topic) {
     decreases limit + 1 - done
     invariant @topics.numbers.size == @by_topic.size and @found.numbers.size == @all.size
-    invariant is_index_of(@by_topic, @all, @all.size)
+    invariant is_index_of(@by_topic, @all)
     invariant 0 <= done <= @topics.positions.size
       and (old @topics.positions).is_prefix_of(@topics.positions)
     invariant every number in @found.positions {
@@ -191,13 +188,13 @@ fn reach(edit topics: Sites, link: Link) {
 
 spec fn Link.is_below(self, count: Int) -> Bool { 0 <= @first < count and 0 <= @second < count }
 
-// The first few links are listed under both of their topics.
-spec fn is_index_of(by_topic: [List<Size>], all: [Link?], count: Int) -> Bool {
+// Each link is listed under both of its topics.
+spec fn is_index_of(by_topic: [List<Size>], all: [Link?]) -> Bool {
   (every numbers in by_topic {
     every number in numbers { number < all.size }
   })
     and every number, entry in all {
-      if number < count and entry is some(link) {
+      if entry is some(link) {
         link.is_below(by_topic.size)
           and by_topic[link.first].has(number)
           and by_topic[link.second].has(number)

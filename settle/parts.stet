@@ -111,7 +111,6 @@ fn picked<P: Owned + Copy>(
     if all.get(places[number]) is some(one) and number_of(one) == number { found.push(one) }
   }
 
-  proof lists.filter_is_ascending(all, one => numbers.has(number_of(one)), number_of)
   proof same_members_sorted(found, wanted, (a, b) => number_of(a) < number_of(b))
   found
 }

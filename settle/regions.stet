@@ -70,18 +70,8 @@ pub proof fn a_part_is_enough<T: Owned + Copy, Amount: Owned + Copy>(
   prove every write in rest.writes {
     after.get(write.number) == rest.write_outcome(write, merge)
   } by {
-    if affected.has(write.number) {
-      prove after.get(write.number) == part.write_outcome(write, merge)
-    } else {
+    if not affected.has(write.number) {
       prove before.get(write.number) == round.write_outcome(write, merge)
-    }
-  }
-
-  prove every move in rest.moves { after.get(move.number) == rest.traffic().outcome(move) } by {
-    if affected.has(move.number) {
-      prove after.get(move.number) == part.traffic().outcome(move)
-    } else {
-      prove before.get(move.number) == round.traffic().outcome(move)
     }
   }
 
@@ -154,7 +144,6 @@ proof fn the_outside_is_unseen<T: Owned + Copy, Amount: Owned + Copy>(
     ground_agrees(round, region, is_kept, at)
   }
 
-  prove is_traffic_inside(part.traffic(), round.traffic(), inside)
   traffic_agrees(part.traffic(), round.traffic(), inside)
   prove every at in 0..round.cells.size {
     if region.has(value_at(at)) {
@@ -172,8 +161,6 @@ proof fn the_outside_is_unseen<T: Owned + Copy, Amount: Owned + Copy>(
       addition => is_kept(addition.number),
       addition => addition.at == at,
     )
-    prove if round.ground(at) is :wanted(_) { is_marked(inside, at) }
-    prove part.entry(at) == round.entry(at)
   }
 }
 
@@ -245,11 +232,6 @@ proof fn choices_agree(small: Traffic, big: Traffic, inside: [Bool]) {
     if is_marked(inside, move.from) { small.choice(move) == big.choice(move) }
   }
 
-  prove agree(inside, step => small.is_asked(step), step => big.is_asked(step))
-  prove every step: Step {
-    if is_marked(inside, step.from) { small.departure(step) == big.departure(step) }
-  }
-
   prove every move in big.moves {
     if is_marked(inside, move.from) { small.choice(move) == big.choice(move) }
   }
@@ -264,7 +246,6 @@ proof fn a_loop_carries_over(one: Traffic, other: Traffic, inside: [Bool], at: I
     if one.are_loops(marks) and is_marked(marks, at) { other.is_in_loop(at) }
   } by {
     prove other.are_loops(marks_inside(marks, inside))
-    prove is_marked(marks_inside(marks, inside), at)
   }
 }
 
@@ -281,7 +262,6 @@ proof fn leaving_carries_over(one: Traffic, other: Traffic, inside: [Bool], at: 
     if one.can_all_go(marks) and is_marked(marks, at) { other.leaves(at) }
   } by {
     prove other.can_all_go(marks_inside(marks, inside))
-    prove is_marked(marks_inside(marks, inside), at)
   }
 }
 
@@ -299,20 +279,19 @@ proof fn traffic_agrees(small: Traffic, big: Traffic, inside: [Bool]) {
   prove every at, is_inside in inside {
     if is_inside { small.is_in_loop(at) == big.is_in_loop(at) }
   } by {
+    // A loop in either is one in the other.
     a_loop_carries_over(small, big, inside, at)
     a_loop_carries_over(big, small, inside, at)
   }
 
-  prove agree(inside, step => small.is_contender(step), step => big.is_contender(step))
-  prove agree(inside, step => small.is_arriving(step), step => big.is_arriving(step))
   prove every step: Step {
     if is_marked(inside, step.to) { small.arrival(step) == big.arrival(step) }
   }
 
-  prove agree(inside, step => small.has_won(step), step => big.has_won(step))
   prove every at, is_inside in inside {
     if is_inside { small.leaves(at) == big.leaves(at) }
   } by {
+    // An item that leaves in either leaves in the other.
     leaving_carries_over(small, big, inside, at)
     leaving_carries_over(big, small, inside, at)
   }

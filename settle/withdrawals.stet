@@ -213,9 +213,6 @@ pub proof fn withdraw_failed<T: Owned + Copy, Amount: Owned + Copy>(
   require grouping.withdraws(next.standing, last.outcomes, next.outcomes)
   require grouping.members.size <= last.outcomes.size
   claim grouping.awaits(round, next, merge)
-
-  prove grouping.leads_to(last, next)
-  prove grouping.accounts_for(next.outcomes, next.standing)
 }
 
 // Settling what's left gives the next settling, since it leaves the withdrawn outcomes alone.

@@ -165,7 +165,6 @@ proof fn a_step_is_a_settling<T: Owned + Copy, Amount: Owned + Copy>(
   claim is_settled_in_part(grouping, whole, next.standing, affected, outcomes, merge)
 
   a_part_is_left(grouping, known, affected, next.standing)
-  prove grouping.withdraws(next.standing, last.outcomes, next.outcomes)
   withdrawals.withdraw_failed(grouping, whole, last, next, merge)
   prove every number, outcome in outcomes {
     outcome == next.outcomes[number] or (left.has_number(number) and affected.has(number))
@@ -173,10 +172,8 @@ proof fn a_step_is_a_settling<T: Owned + Copy, Amount: Owned + Copy>(
 
   withdrawals.what_is_left_is_valid(grouping, whole, last.standing)
   withdrawing_is_removing(grouping, whole, members, last.standing, next.standing)
-  prove before.reports(last.outcomes, merge)
   regions.a_part_is_enough(before, all, topics, members, affected, last.outcomes, outcomes, merge)
   withdrawals.settle_again(grouping, whole, next, outcomes, merge)
-  prove has_all_failures(grouping, affected, outcomes, next.standing)
 }
 
 proof fn members_are_withdrawn(
