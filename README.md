@@ -106,7 +106,7 @@ fn main() {
 - Your own `plus` is first asked about all of the amounts. If it refuses, and they have different priorities, it's asked again for each priority. So keep any limit in the item, since a limit on one call's amounts isn't a limit on the round's.
 - Pass the priority by name. In `add` it comes after `group`, unlike in the other calls.
 
-**Floats are added exactly, and rounded once each time that they're served.** The item becomes the float of its type that's nearest to the exact total of it and the amounts that are served together, and a tie goes to the even one. Those amounts are refused if they and the item are finite and that result isn't, if they and the item include both infinities, or if one of them is a NaN.
+**Floats are added exactly, and rounded once each time that they're served.** The item becomes the float of its type that's nearest to the exact total of it and the amounts that are served together, and a tie goes to the even one. Those amounts are refused if they and the item are finite and that result isn't, if they and the item include both infinities, or if one of them is a NaN. A million float additions, four to each cell, take about 0.02 s (test/large.stet).
 
 A million additions with different priorities, to one item that can take half of them, take about 0.05 s (test/large.stet).
 

@@ -9,7 +9,7 @@ pub fn sum_f64(item: F64, amounts: [F64]) -> F64? {
 }
 
 pub fn sum_f32(item: F32, amounts: [F32]) -> F32? {
-  sum = (quick_total(item, amounts, F64) else slow_total(item, amounts)).nearest_f32()
+  sum = quick_total(item, amounts, F64)?.nearest_f32() else slow_sum_f32(item, amounts)
   if sum.is_finite() { sum } else { F32(try unbounded_sum(item, amounts.map(F64))) }
 }
 
@@ -17,13 +17,15 @@ pub fn sum_f32(item: F32, amounts: [F32]) -> F32? {
 // always right.
 data Rounded { nearest: F64, rest: F64 }
 
-// Rounding to an F64 first only misleads if that lands halfway between two F32s. An F64 has 29 more
-// binary digits than a normal F32, and a total that's smaller than those is itself an F32.
+// Rounding to an F64 first only misleads if that lands halfway between two F32s.
 fn Rounded.nearest_f32(self) -> F32 {
-  is_halfway = @nearest.bits() % (1 << 29) == 1 << 28
-  if not is_halfway or @rest == 0.0 { return F32(@nearest) }
+  if not is_halfway(@nearest) or @rest == 0.0 { return F32(@nearest) }
   F32(@nearest.nextafter(F64.infinity().copysign(@rest)))
 }
+
+// An F64 has 29 more binary digits than a normal F32. A total that's smaller than those is itself
+// an F32.
+fn is_halfway(x: F64) -> Bool { x.bits() % (1 << 29) == 1 << 28 }
 
 fn exact_total<T: Plain>(item: T, amounts: [T], widened: fn(T) -> F64) -> ExactSum {
   var total = ExactSum.new()
@@ -32,11 +34,12 @@ fn exact_total<T: Plain>(item: T, amounts: [T], widened: fn(T) -> F64) -> ExactS
   total
 }
 
-fn slow_total(item: F32, amounts: [F32]) -> Rounded {
+fn slow_sum_f32(item: F32, amounts: [F32]) -> F32 {
   var total = exact_total(item, amounts, F64)
   nearest = total.value()
+  if not is_halfway(nearest) { return F32(nearest) }
   total.add(-nearest)
-  Rounded { nearest, rest: total.value() }
+  Rounded { nearest, rest: total.value() }.nearest_f32()
 }
 
 // Keeps the total in two F64s, which is several times as fast as an ExactSum. It returns none if
