@@ -59,7 +59,7 @@ Integers take `Int` amounts. For floats, name the amount's type too, as in `Roun
 ## How a round is settled
 1. **Writes change items.** Among a cell's writes and clears, the highest priority wins. **A clear that wins always makes room,** for a move of any priority, whether or not the cell held an item. It wins if it has the highest priority and no write shares that.
 2. **Each item picks one way to go,** by the priority of its moves and swaps. A swap has to win both of its items.
-3. **Closed loops rotate,** and a swap is a loop of two. A move into a loop from outside is blocked.
+3. **Closed loops rotate,** and a swap is a loop of two. A move into a loop from outside is blocked, whatever its priority.
 4. **Each other cell picks one arrival,** by priority. Writes to an empty cell compete here with the moves into it, along with any clear that ties with them. If a clear has won the cell, the moves into it compete only with each other.
 5. **Blocked chains are cancelled.** A move into a cell whose item stays is blocked, and so is each move behind it.
 6. **Additions are applied,** by priority if they don't all fit. Then **the items move,** taking their writes and additions with them.
@@ -102,7 +102,7 @@ fn main() {
 
 - **Income needs a high priority to pay for that round's spending when not everything fits.** Put it above the spending. But many transfers among a few accounts can then take minutes to close: see [What a cascade costs](#what-a-cascade-costs).
 - **Additions that share a priority are applied or refused together,** since nothing may favor one of them. So an item whose additions all have the default takes all or none. To serve orders one at a time, give them different priorities, such as each customer's id. **But if an order is a group, a customer who can't pay then shuts out the lower ones who can, round after round.** See [A shop](#a-shop).
-- A priority only counts among the additions to that item. They all come after its writes, and travel with it.
+- A priority only counts among the additions to that item, and an addition is never outranked or tied. They all come after its writes, and travel with it.
 - Your own `plus` is first asked about all of the amounts. If it refuses, and they have different priorities, it's asked again for each priority. So keep any limit in the item, since a limit on one call's amounts isn't a limit on the round's.
 - Pass the priority by name. In `add` it comes after `group`, unlike in the other calls.
 
@@ -142,7 +142,7 @@ fn main() {
 2. A group fails if any member is neither applied nor combined. All the groups that fail are **withdrawn** at once, and get no second try, even if they only lost to each other.
 3. If any were withdrawn, the round is settled afresh from the same cells without them, until no group fails. Only that last settling takes effect.
 
-So a lone proposal that lost to a withdrawn group may win after all, and one that relied on it may fail. A clear that only wins then is too late for any group that has already failed for lack of room. Your key, combining function and `plus` may be called for settlings that are thrown away. In a withdrawn group, the members that failed keep their outcomes, so that you can see why, and the others are `:withdrawn`. All other outcomes are from the last settling. A group has no priority, and groups don't nest.
+So a lone proposal that lost to a withdrawn group may win after all, and one that relied on it may fail. A clear that only wins then is too late for any group that has already failed for lack of room. Your key, combining function and `plus` may be called for settlings that are thrown away. In a withdrawn group, the members that failed keep their outcomes from the settling that withdrew it, even if what they lost to is withdrawn too. Its other members are `:withdrawn`. All other outcomes are from the last settling. A group has no priority, and groups don't nest.
 
 **Proposals that ask for the same thing succeed together, even from different groups.** If two wolves each have a group that clears one sheep and adds to that wolf's energy, both clears are applied, and one sheep feeds both. To stop that, give the clears different priorities, such as each wolf's id. The lower clear is then outranked, and its wolf's meal is withdrawn with it. If the wolves also move onto the sheep, give the moves those priorities too, or they tie and neither eats.
 
