@@ -45,3 +45,12 @@ test "an item with a NaN in it hasn't changed if what happened to it was withdra
   report = array.close()
   expect report.outcomes == [:withdrawn, :withdrawn, :no_item, :applied] and report.changed == [2]
 }
+
+test "a NaN that's written over itself is a change, and -0.0 over 0.0 isn't" {
+  nan = F64.nan()
+  var array = RoundArray<F64>.of([nan, 0.0, nan])
+  array.write(0, nan)
+  array.write(1, -0.0)
+  report = array.close()
+  expect report.outcomes == [:applied, :applied] and report.changed == [0]
+}

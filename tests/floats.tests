@@ -72,6 +72,22 @@ test "an infinite item takes any finite amounts, and refuses the other infinity"
   expect array.cells == [infinity, infinity]
 }
 
+test "amounts that count together are each rounded away if a NaN has them served in turn" {
+  has_nan = each(false, true)
+  var array = RoundArray<F32, F32>.filled(1, 16_777_216.0)
+  array.add(0, 1.0, priority: 2)
+  array.add(0, 1.0, priority: 1)
+  if has_nan { array.add(0, F32(F64.nan())) }
+  report = array.close()
+  if has_nan {
+    expect report.outcomes == [:applied, :applied, :refused]
+    expect array.get(0) == 16_777_216.0 and report.changed == []
+  } else {
+    expect report.outcomes == [:applied, :applied]
+    expect array.get(0) == 16_777_218.0 and report.changed == [0]
+  }
+}
+
 // A slow, plain version of the rules, which adds whole numbers and never floats. An F64 can hold
 // any F32, so it serves for both types.
 

@@ -267,3 +267,49 @@ test "an empty group happens" {
   report = array.close()
   expect report.happened(empty) and report.changed == [] and array.cells == cells_of("1 .")
 }
+
+test "a copy of an array has its open groups, and what joins one there stays there" {
+  var original = RoundArray<Text>.of(["a", none, "b"])
+  group = original.start_group()
+  original.move(0, 1, group: group)
+  var copied = copy original
+  copied.move(2, 0, group: group)
+  copied.move(2, 2, group: group)
+  expect copied.close().outcomes == [:withdrawn, :tied, :tied] and copied.cells == ["a", none, "b"]
+
+  report = original.close()
+  expect report.outcomes == [:applied] and report.happened(group)
+  expect original.cells == [none, "a", "b"]
+}
+
+fn thirty_times<T: Owned + Copy>(pair: [T]) -> List<T> { List.filled_by(60, at => pair[at % 2]) }
+
+// Each of 30 groups moves an item, and clears the way for the next. The last one writes instead.
+fn propose_clearing_relay(edit array: RoundArray<Text>) -> List<Group> {
+  groups = List.filled_by(30, _ => array.start_group())
+  for step, group in groups {
+    array.move(2 * step, 2 * step + 1, group: group)
+    if step < 29 { array.clear(2 * step + 3, group: group) } else { array.write(60, "c", 0, group) }
+  }
+
+  array.write(60, "b")
+  array.write(60, "a")
+  groups
+}
+
+test "a long cascade leaves no trace in what's combined, or in the next round" {
+  start = thirty_times<Text?>(["m", "x"])
+  var array = RoundArray<Text>.of(start + [some("old")])
+  stuck = propose_clearing_relay(edit array)
+  first = array.close_combining((a, b) => a + b)
+  expect stuck.all(group => not first.happened(group))
+  expect first.outcomes == thirty_times<Outcome>([:blocked, :withdrawn]) + [:combined, :combined]
+  expect array.cells == start + [some("ab")] and first.changed == [60]
+
+  freed = propose_clearing_relay(edit array)
+  array.clear(1)
+  second = array.close_combining((a, b) => a + b)
+  expect freed.all(group => second.happened(group))
+  expect second.changed.map(Int) == List.filled_by(61, at => at)
+  expect array.cells == thirty_times<Text?>([none, "m"]) + [some("abc")]
+}

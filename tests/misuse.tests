@@ -71,3 +71,16 @@ test "every proposal takes the groups of the open round, and no others" {
 
   expect is_refused == is_old
 }
+
+test "a ticket or a group from another array panics if this one has given out none" {
+  call = each(0..3)
+  expect panics(() => {
+    var first = RoundArray<Int>.filled(1, 1), second = RoundArray<Int>.filled(1, 1)
+    (ticket, group) = (first.write(0, 2), first.start_group())
+    match call {
+      0 => second.write(0, 2, group: group)
+      1 => _ = second.close().outcome(ticket)
+      else => _ = second.close().happened(group)
+    }
+  })
+}

@@ -139,6 +139,24 @@ test "a plus of the user's own gets all of the amounts, or else those of each pr
   expect array.get(0) == Crate { lots }
 }
 
+// Takes up to 10 at a time, whatever its level.
+data Tank { level: Int }
+
+Tank is Adds<Int> {
+  fn plus(self, amounts: [Int]) -> Tank? {
+    if amounts.sum() > 10 { none } else { Tank { level: @level + amounts.sum() } }
+  }
+}
+
+// README.md warns of this.
+test "a limit on one call's amounts isn't a limit on the round's" {
+  var array = RoundArray<Tank>.filled(2, Tank { level: 0 })
+  for priority in 0..3 { array.add(0, 10, priority: priority) }
+  for _ in 0..3 { array.add(1, 10) }
+  expect array.close().outcomes == [:applied, :applied, :applied, :refused, :refused, :refused]
+  expect array.cells == [Tank { level: 30 }, Tank { level: 0 }]
+}
+
 // The two rules that must hold, judged from the report alone.
 
 data Served { amount: Int, priority: Int, outcome: Outcome }
