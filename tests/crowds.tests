@@ -3,47 +3,9 @@
 import random
 import rounds { Adds, Outcome, Report, RoundArray }
 
-import ./model { Action, Proposal }
-import ./rules { heavy_additions, play, shuffled_indexes }
-
-// Two neighbors from anywhere in Int's range, and two others, so that both ties and near misses
-// are common.
-fn random_priorities(edit rng: random.Rng) -> List<Int> {
-  near = (1 << rng.below(63)) * [-1, 1][rng.below(2)]
-  [near, near + 1, -near, [Int.min_value(), 0, Int.max_value()][rng.below(3)]]
-}
-
-// The moves follow a shuffle of the cells, which has long rings. The rest break some of those into
-// chains, and half of them fall on two cells.
-pub fn crowded_round(edit rng: random.Rng, size: Int) -> List<Proposal> {
-  priorities = random_priorities(edit rng)
-  var proposals = List<Proposal>()
-  for at, to in shuffled_indexes(edit rng, size) {
-    proposals.push(Proposal { at, action: :move(to), priority: priorities[rng.below(4)] })
-  }
-
-  hubs = [rng.below(size), rng.below(size)]
-  kinds = [2, 4, 8][rng.below(3)]
-  for _ in 0..rng.below([4, size, 4 * size][rng.below(3)]) {
-    places = hubs.map(hub => if rng.below(2) == 0 { hub } else { rng.below(size) })
-    action: Action = match rng.below(kinds) {
-      0 => :write(rng.below(50))
-      1 | 2 => :add(rng.below(50))
-      4 => :clear
-      5 => :swap(places[1])
-      else => :move(places[1])
-    }
-
-    proposals.push(Proposal { at: places[0], action, priority: priorities[rng.below(4)] })
-  }
-
-  proposals + heavy_additions(edit rng, size, priorities)
-}
-
-pub fn mostly_full(edit rng: random.Rng, size: Int) -> List<Int?> {
-  odds = [4, size][rng.below(2)]
-  List.filled_by(size, at => if rng.below(odds) == 0 { none } else { some(at) })
-}
+import ./helpers/drawing { crowded_round, mostly_full, shuffled_indexes }
+import ./helpers/model { Proposal }
+import ./rules { play }
 
 test "crowded rounds agree with the plain model" (seed: u64, combines: Bool) {
   var rng = random.new(seed)

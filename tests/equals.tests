@@ -1,11 +1,9 @@
 // Values that are `==` count as one, even if they can be told apart. The order of the proposals may
 // decide which of them is kept, but nothing else.
-import random
 import rounds { Adds, Report, RoundArray }
 
-import ./crowds { crowded_round, mostly_full }
-import ./model { Proposal }
-import ./rules { random_cells, random_proposals, shuffled_indexes }
+import ./helpers/drawing { shuffled_indexes, with_random_rounds }
+import ./helpers/model { Proposal }
 
 test "writes of 0.0 and -0.0 agree" {
   var array = RoundArray<F64>.filled(1, 5.0)
@@ -47,21 +45,13 @@ fn expect_equal_in_any_order<T: Owned + Equal>(
   seed: u64,
   play: fn([Int?], [Proposal]) -> (Report, List<T?>),
 ) {
-  var rng = random.new(seed)
-  for round in 0..20 {
-    cells = if round == 0 { mostly_full(edit rng, 100) } else { random_cells(edit rng) }
-    proposals = if round == 0 {
-      crowded_round(edit rng, cells.size)
-    } else {
-      random_proposals(edit rng, cells.size)
-    }
-
+  with_random_rounds(seed, rounds: 20, crowded_size: 100, (edit rng, cells, proposals) => {
     order = shuffled_indexes(edit rng, proposals.size)
     (first, first_cells) = play(cells, proposals)
     (second, second_cells) = play(cells, order.map(index => proposals[index]))
     expect second_cells == first_cells and second.changed == first.changed
     expect second.outcomes == order.map(index => first.outcomes[index])
-  }
+  })
 }
 
 // A coarse key is shared by some values that differ, so those are tied.

@@ -1,4 +1,4 @@
-import ./rows { letters, row }
+import ./helpers/rows { letters, row }
 
 test "a chain advances if there's room at its head" {
   var array = row("abc.")

@@ -2,7 +2,8 @@
 import random
 import rounds { RoundArray }
 
-import ./model { Action, Proposal, Result }
+import ./helpers/drawing { random_cells, random_proposals, renumbered, scattered, shuffled_indexes }
+import ./helpers/model { Proposal, Result }
 
 pub fn play(edit array: RoundArray<Int>, proposals: [Proposal], combines: Bool) -> Result {
   before = copy array.cells
@@ -23,57 +24,6 @@ pub fn play(edit array: RoundArray<Int>, proposals: [Proposal], combines: Bool) 
 pub fn played(cells: [Int?], proposals: [Proposal], combines: Bool) -> Result {
   var array = RoundArray<Int>.of(cells)
   play(edit array, proposals, combines)
-}
-
-pub fn random_cells(edit rng: random.Rng) -> List<Int?> {
-  List.filled_by(1 + rng.below(8), at => if rng.below(4) == 0 { none } else { some(at) })
-}
-
-// Few values and priorities make ties common. Some rounds are mostly moves, to get long chains.
-pub fn random_proposals(edit rng: random.Rng, size: Int) -> List<Proposal> {
-  kinds = [8, 8, 30][rng.below(3)]
-  proposals = List.filled_by(rng.below(2 * size + 3), _ => {
-    action: Action = match rng.below(kinds) {
-      0 | 1 => :write(rng.below(3))
-      2 => :clear
-      3 => :add(rng.below(3))
-      4 | 8 | 9 => :swap(rng.below(size))
-      else => :move(rng.below(size))
-    }
-
-    Proposal { at: rng.below(size), action, priority: rng.below(3) - 1 }
-  })
-
-  proposals + heavy_additions(edit rng, size, [-1, 0, 1, 2])
-}
-
-// In a third of the rounds, two cells get amounts so large that an Int often can't take them.
-pub fn heavy_additions(edit rng: random.Rng, size: Int, priorities: [Int]) -> List<Proposal> {
-  if rng.below(3) > 0 { return [] }
-  hubs = [rng.below(size), rng.below(size)]
-  List.filled_by(rng.below(12), _ => Proposal {
-    at: hubs[rng.below(2)],
-    action: :add((rng.below(8) - 4) * (1 << 61)),
-    priority: priorities[rng.below(priorities.size)],
-  })
-}
-
-pub fn shuffled_indexes(edit rng: random.Rng, size: Int) -> List<Int> {
-  var indexes = List.filled_by(size, index => index)
-  rng.shuffle(edit indexes)
-  indexes
-}
-
-pub fn renumbered(proposal: Proposal, places: [Int]) -> Proposal {
-  Proposal {
-    at: places[proposal.at],
-    action: match proposal.action {
-      :move(to) => :move(places[to])
-      :swap(other) => :swap(places[other])
-      else => proposal.action
-    },
-    priority: proposal.priority,
-  }
 }
 
 test "round after round agrees with the plain model" (seed: u64, combines: Bool) {
@@ -103,10 +53,9 @@ test "renumbering the cells gives none of them an advantage" (seed: u64, combine
     cells = random_cells(edit rng)
     proposals = random_proposals(edit rng, cells.size)
     places = shuffled_indexes(edit rng, cells.size)
-    var scattered = copy cells
-    for at, cell in cells { scattered[places[at]] = cell }
     first = played(cells, proposals, combines)
-    second = played(scattered, proposals.map(each_one => renumbered(each_one, places)), combines)
+    second =
+      played(scattered(cells, places), proposals.map(one => renumbered(one, places)), combines)
     expect second.outcomes == first.outcomes
     expect places.map(place => second.cells[place]) == first.cells
   }

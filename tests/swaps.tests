@@ -1,4 +1,4 @@
-import ./rows { letters, row }
+import ./helpers/rows { letters, row }
 
 test "a swap exchanges two cells" {
   (before, after) = each(("ab", "ba"), ("a.", ".a"), (".b", "b."))

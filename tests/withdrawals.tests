@@ -2,9 +2,12 @@
 import random
 import rounds { RoundArray }
 
-import ./crowds { crowded_round, mostly_full }
-import ./model { Plan, Proposal, Result }
-import ./rules { random_cells, random_proposals, renumbered, shuffled_indexes }
+import ./helpers/drawing {
+  crowded_round, mostly_full, random_cells, random_plan, random_proposals, renumbered, scattered,
+  shuffled_indexes, with_random_rounds,
+}
+import ./helpers/model { Plan, Proposal, Result }
+import ./rules
 
 // Returns the round's result, and whether each group happened.
 fn play(edit array: RoundArray<Int>, plan: Plan, combines: Bool) -> (Result, List<Bool>) {
@@ -35,28 +38,11 @@ fn played(cells: [Int?], plan: Plan, combines: Bool) -> (Result, List<Bool>) {
   play(edit array, plan, combines)
 }
 
-// Small groups often last until a later settling, and some get no members at all.
-fn random_plan(edit rng: random.Rng, proposals: [Proposal]) -> Plan {
-  groups = 1 + rng.below(proposals.size + 1)
-  odds = [2, 4, 20][rng.below(3)]
-  owners = proposals.map(_ => if rng.below(odds) == 0 { none } else { some(rng.below(groups)) })
-  Plan { proposals, owners, groups }
-}
-
-// Tries many small rounds and a crowded one.
-fn with_random_rounds(seed: u64, check: fn(edit random.Rng, [Int?], Plan)) {
-  var rng = random.new(seed)
-  for round in 0..30 {
-    cells = if round == 0 { mostly_full(edit rng, 40) } else { random_cells(edit rng) }
-    proposals = if round == 0 {
-      crowded_round(edit rng, cells.size)
-    } else {
-      random_proposals(edit rng, cells.size)
-    }
-
+fn with_random_plans(seed: u64, check: fn(edit random.Rng, [Int?], Plan)) {
+  with_random_rounds(seed, rounds: 30, crowded_size: 40, (edit rng, cells, proposals) => {
     plan = random_plan(edit rng, proposals)
     check(edit rng, cells, plan)
-  }
+  })
 }
 
 test "round after round, with groups or without, agrees with the plain model" (
@@ -113,16 +99,8 @@ test "long cascades agree with the plain model, whatever is beside them" (
   seed: u64,
   combines: Bool,
 ) {
-  var rng = random.new(seed)
-  for round in 0..10 {
-    var cells = if round == 0 { mostly_full(edit rng, 12) } else { random_cells(edit rng) }
-    proposals = if round == 0 {
-      crowded_round(edit rng, cells.size)
-    } else {
-      random_proposals(edit rng, cells.size)
-    }
-
-    var plan = random_plan(edit rng, proposals)
+  with_random_rounds(seed, rounds: 10, crowded_size: 12, (edit rng, drawn_cells, proposals) => {
+    var cells = copy drawn_cells, plan = random_plan(edit rng, proposals)
 
     // Groups last longer if the proposals that would lose at once are lone.
     if rng.below(4) > 0 {
@@ -138,11 +116,11 @@ test "long cascades agree with the plain model, whatever is beside them" (
     for _ in 0..count * [0, 2, 20, 20][rng.below(4)] { plan.propose(cells.size - 1, 0, none) }
     (result, happened) = played(cells, plan, combines)
     expect (Result { ..result, outcomes: result.outcomes[..count] }, happened) == expected
-  }
+  })
 }
 
 test "a group happens wholly, or not at all because a member failed" (seed: u64, combines: Bool) {
-  with_random_rounds(seed, (edit _, cells, plan) => {
+  with_random_plans(seed, (edit _, cells, plan) => {
     (result, happened) = played(cells, plan, combines)
     for group, did_happen in happened {
       outcomes = plan.indexes(owner => owner == group).map(index => result.outcomes[index])
@@ -153,7 +131,7 @@ test "a group happens wholly, or not at all because a member failed" (seed: u64,
 }
 
 test "withdrawn groups leave no trace" (seed: u64, combines: Bool) {
-  with_random_rounds(seed, (edit _, cells, plan) => {
+  with_random_plans(seed, (edit _, cells, plan) => {
     (result, happened) = played(cells, plan, combines)
     left = plan.indexes(owner => owner is not some(group) or happened[group])
     expect rules.played(cells, left.map(index => plan.proposals[index]), combines)
@@ -162,12 +140,10 @@ test "withdrawn groups leave no trace" (seed: u64, combines: Bool) {
 }
 
 test "no order of proposals, groups or cells gives an advantage" (seed: u64, combines: Bool) {
-  with_random_rounds(seed, (edit rng, cells, plan) => {
+  with_random_plans(seed, (edit rng, cells, plan) => {
     order = shuffled_indexes(edit rng, plan.proposals.size)
     numbers = shuffled_indexes(edit rng, plan.groups)
     places = shuffled_indexes(edit rng, cells.size)
-    var scattered = copy cells
-    for at, cell in cells { scattered[places[at]] = cell }
     shuffled = Plan {
       proposals: order.map(index => renumbered(plan.proposals[index], places)),
       owners: order.map(index => plan.owners[index].map(owner => numbers[owner])),
@@ -175,7 +151,7 @@ test "no order of proposals, groups or cells gives an advantage" (seed: u64, com
     }
 
     (first, first_happened) = played(cells, plan, combines)
-    (second, second_happened) = played(scattered, shuffled, combines)
+    (second, second_happened) = played(scattered(cells, places), shuffled, combines)
     expect second.outcomes == order.map(index => first.outcomes[index])
     expect places.map(place => second.cells[place]) == first.cells
     expect second.changed == first.changed.map(at => places[at]).sorted()
@@ -187,7 +163,7 @@ test "a lone clear that outranks every write makes room in every settling" (
   seed: u64,
   combines: Bool,
 ) {
-  with_random_rounds(seed, (edit rng, cells, plan) => {
+  with_random_plans(seed, (edit rng, cells, plan) => {
     at = rng.below(cells.size)
     var cleared = copy plan, start = copy cells
     for edit proposal in cleared.proposals { proposal.priority = proposal.priority.clamp(-1, 1) }
