@@ -3,9 +3,9 @@
 import random
 import rounds { Adds, Outcome, Report, RoundArray }
 
-import ./helpers/drawing { crowded_round, mostly_full, shuffled_indexes }
+import ./helpers/drawing { crowded_round, mostly_full }
 import ./helpers/model { Proposal }
-import ./rules { play }
+import ./helpers/playing { expect_same_when_shuffled, play, propose_text, proposed, text_of }
 
 test "crowded rounds agree with the plain model" (seed: u64, combines: Bool) {
   var rng = random.new(seed)
@@ -24,11 +24,7 @@ fn expect_no_trace_of_order(seed: u64, play_one: fn([Int?], [Proposal]) -> (Repo
   size = 9 + rng.below(1000)
   cells = mostly_full(edit rng, size)
   proposals = crowded_round(edit rng, size)
-  order = shuffled_indexes(edit rng, proposals.size)
-  (first, first_cells) = play_one(cells, proposals)
-  (second, second_cells) = play_one(cells, order.map(index => proposals[index]))
-  expect second_cells == first_cells and second.changed == first.changed
-  expect second.outcomes == order.map(index => first.outcomes[index])
+  expect_same_when_shuffled(edit rng, cells, proposals, play_one)
 }
 
 // These differ so much in size that a sum of them rounds differently in nearly every order.
@@ -41,17 +37,7 @@ fn uneven_or_nan(n: Int) -> F64 {
 
 test "a large round of floats ends the same in any order" (seed: u64, combines: Bool) {
   expect_no_trace_of_order(seed, (cells, proposals) => {
-    var array = RoundArray<F64, F64>.of(cells.map(cell => cell.map(uneven)))
-    for Proposal { at, action, priority } in proposals {
-      match action {
-        :write(item) => array.write(at, uneven(item), priority)
-        :clear => array.clear(at, priority)
-        :add(amount) => array.add(at, uneven_or_nan(amount), priority: priority)
-        :move(to) => array.move(at, to, priority)
-        :swap(other) => array.swap(at, other, priority)
-      }
-    }
-
+    var array = proposed(cells, proposals, uneven, uneven_or_nan)
     report = if combines { array.close_combining((a, b) => a / 3.0 + b) } else { array.close() }
     (report, "{array.cells.map(cell => cell?.bits())}")
   })
@@ -59,15 +45,8 @@ test "a large round of floats ends the same in any order" (seed: u64, combines: 
 
 test "a large round of texts ends the same in any order" (seed: u64) {
   expect_no_trace_of_order(seed, (cells, proposals) => {
-    var array = RoundArray<Text>.of(cells.map(cell => cell.map(item => "{item}")))
-    for Proposal { at, action, priority } in proposals {
-      match action {
-        :write(item) | :add(item) => array.write(at, "{item}", priority)
-        :clear => array.clear(at, priority)
-        :move(to) => array.move(at, to, priority)
-        :swap(other) => array.swap(at, other, priority)
-      }
-    }
+    var array = RoundArray<Text>.of(cells.map(cell => cell.map(text_of)))
+    for proposal in proposals { propose_text(edit array, proposal, none) }
 
     // Only "0" and "49" share a key, so some crowds are combined and some are tied.
     report = array.close_combining_by(text => (text.to_int() else 0) % 49, (a, b) => "({a} {b})")

@@ -2,8 +2,9 @@
 // decide which of them is kept, but nothing else.
 import rounds { Adds, Report, RoundArray }
 
-import ./helpers/drawing { shuffled_indexes, with_random_rounds }
+import ./helpers/drawing { with_random_rounds }
 import ./helpers/model { Proposal }
+import ./helpers/playing { expect_same_when_shuffled, proposed }
 
 test "writes of 0.0 and -0.0 agree" {
   var array = RoundArray<F64>.filled(1, 5.0)
@@ -19,38 +20,13 @@ test "writes of a Set that was filled in different orders agree" {
   expect array.get(0) == Set.of([1, 2]) and array.get(0) == Set.of([2, 1])
 }
 
-// Makes the proposals, with `item` and `amount` to say what their numbers stand for.
-fn proposed<T: Owned + Copy + Equal + Adds<Amount>, Amount: Owned + Copy + Ordered>(
-  cells: [Int?],
-  proposals: [Proposal],
-  item: fn(Int) -> T,
-  amount: fn(Int) -> Amount,
-) -> RoundArray<T, Amount> {
-  var array = RoundArray<T, Amount>.of(cells.map(cell => cell.map(item)))
-  for Proposal { at, action, priority } in proposals {
-    match action {
-      :write(number) => array.write(at, item(number), priority)
-      :clear => array.clear(at, priority)
-      :add(number) => array.add(at, amount(number), priority: priority)
-      :move(to) => array.move(at, to, priority)
-      :swap(other) => array.swap(at, other, priority)
-    }
-  }
-
-  array
-}
-
 // Plays many small rounds and a crowded one, each in two orders.
 fn expect_equal_in_any_order<T: Owned + Equal>(
   seed: u64,
   play: fn([Int?], [Proposal]) -> (Report, List<T?>),
 ) {
   with_random_rounds(seed, rounds: 20, crowded_size: 100, (edit rng, cells, proposals) => {
-    order = shuffled_indexes(edit rng, proposals.size)
-    (first, first_cells) = play(cells, proposals)
-    (second, second_cells) = play(cells, order.map(index => proposals[index]))
-    expect second_cells == first_cells and second.changed == first.changed
-    expect second.outcomes == order.map(index => first.outcomes[index])
+    expect_same_when_shuffled(edit rng, cells, proposals, play)
   })
 }
 

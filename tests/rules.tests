@@ -4,27 +4,7 @@ import rounds { RoundArray }
 
 import ./helpers/drawing { random_cells, random_proposals, renumbered, scattered, shuffled_indexes }
 import ./helpers/model { Proposal, Result }
-
-pub fn play(edit array: RoundArray<Int>, proposals: [Proposal], combines: Bool) -> Result {
-  before = copy array.cells
-  tickets = proposals.map(Proposal { at, action, priority } => match action {
-    :write(item) => array.write(at, item, priority)
-    :clear => array.clear(at, priority)
-    :add(amount) => array.add(at, amount, priority: priority)
-    :move(to) => array.move(at, to, priority)
-    :swap(other) => array.swap(at, other, priority)
-  })
-
-  expect array.cells == before
-  report = if combines { array.close_combining(model.mix) } else { array.close() }
-  expect tickets.map(ticket => report.outcome(ticket)) == report.outcomes
-  Result { cells: array.cells, changed: report.changed.map(Int), outcomes: report.outcomes }
-}
-
-pub fn played(cells: [Int?], proposals: [Proposal], combines: Bool) -> Result {
-  var array = RoundArray<Int>.of(cells)
-  play(edit array, proposals, combines)
-}
+import ./helpers/playing { play, played }
 
 test "round after round agrees with the plain model" (seed: u64, combines: Bool) {
   var rng = random.new(seed), array = RoundArray<Int>.of(random_cells(edit rng))

@@ -7,36 +7,7 @@ import ./helpers/drawing {
   shuffled_indexes, with_random_rounds,
 }
 import ./helpers/model { Plan, Proposal, Result }
-import ./rules
-
-// Returns the round's result, and whether each group happened.
-fn play(edit array: RoundArray<Int>, plan: Plan, combines: Bool) -> (Result, List<Bool>) {
-  groups = List.filled_by(plan.groups, _ => array.start_group())
-  for index, Proposal { at, action, priority } in plan.proposals {
-    group = plan.owners[index].map(owner => groups[owner])
-    match action {
-      :write(item) => array.write(at, item, priority, group)
-      :clear => array.clear(at, priority, group)
-      :add(amount) => array.add(at, amount, group, priority)
-      :move(to) => array.move(at, to, priority, group)
-      :swap(other) => array.swap(at, other, priority, group)
-    }
-  }
-
-  report = if combines { array.close_combining(model.mix) } else { array.close() }
-  result = Result {
-    cells: array.cells,
-    changed: report.changed.map(Int),
-    outcomes: report.outcomes,
-  }
-
-  (result, groups.map(group => report.happened(group)))
-}
-
-fn played(cells: [Int?], plan: Plan, combines: Bool) -> (Result, List<Bool>) {
-  var array = RoundArray<Int>.of(cells)
-  play(edit array, plan, combines)
-}
+import ./helpers/playing { all_lone, play_in_groups, played, played_in_groups }
 
 fn with_random_plans(seed: u64, check: fn(edit random.Rng, [Int?], Plan)) {
   with_random_rounds(seed, rounds: 30, crowded_size: 40, (edit rng, cells, proposals) => {
@@ -52,14 +23,9 @@ test "round after round, with groups or without, agrees with the plain model" (
   var rng = random.new(seed), array = RoundArray<Int>.of(random_cells(edit rng))
   for _ in 0..20 {
     proposals = random_proposals(edit rng, array.size())
-    plan = if rng.below(4) == 0 {
-      Plan { proposals, owners: List.filled(proposals.size, none), groups: 0 }
-    } else {
-      random_plan(edit rng, proposals)
-    }
-
+    plan = if rng.below(4) == 0 { all_lone(proposals) } else { random_plan(edit rng, proposals) }
     expected = model.settled_in_groups(array.cells, plan, combines)
-    expect play(edit array, plan, combines) == expected
+    expect play_in_groups(edit array, plan, combines) == expected
   }
 }
 
@@ -68,7 +34,7 @@ test "crowded rounds with groups agree with the plain model" (seed: u64, combine
   cells = mostly_full(edit rng, 9 + rng.below(30))
   proposals = crowded_round(edit rng, cells.size)
   plan = random_plan(edit rng, proposals)
-  expect played(cells, plan, combines) == model.settled_in_groups(cells, plan, combines)
+  expect played_in_groups(cells, plan, combines) == model.settled_in_groups(cells, plan, combines)
 }
 
 fn Plan.propose(edit self, at: Int, amount: Int, owner: Int?) {
@@ -114,14 +80,14 @@ test "long cascades agree with the plain model, whatever is beside them" (
     expected = model.settled_in_groups(cells, plan, combines)
     count = plan.proposals.size
     for _ in 0..count * [0, 2, 20, 20][rng.below(4)] { plan.propose(cells.size - 1, 0, none) }
-    (result, happened) = played(cells, plan, combines)
+    (result, happened) = played_in_groups(cells, plan, combines)
     expect (Result { ..result, outcomes: result.outcomes[..count] }, happened) == expected
   })
 }
 
 test "a group happens wholly, or not at all because a member failed" (seed: u64, combines: Bool) {
   with_random_plans(seed, (edit _, cells, plan) => {
-    (result, happened) = played(cells, plan, combines)
+    (result, happened) = played_in_groups(cells, plan, combines)
     for group, did_happen in happened {
       outcomes = plan.indexes(owner => owner == group).map(index => result.outcomes[index])
       expect outcomes.all(outcome => (outcome is :applied | :combined) == did_happen)
@@ -132,9 +98,9 @@ test "a group happens wholly, or not at all because a member failed" (seed: u64,
 
 test "withdrawn groups leave no trace" (seed: u64, combines: Bool) {
   with_random_plans(seed, (edit _, cells, plan) => {
-    (result, happened) = played(cells, plan, combines)
+    (result, happened) = played_in_groups(cells, plan, combines)
     left = plan.indexes(owner => owner is not some(group) or happened[group])
-    expect rules.played(cells, left.map(index => plan.proposals[index]), combines)
+    expect played(cells, left.map(index => plan.proposals[index]), combines)
       == Result { ..result, outcomes: left.map(index => result.outcomes[index]) }
   })
 }
@@ -150,8 +116,8 @@ test "no order of proposals, groups or cells gives an advantage" (seed: u64, com
       groups: plan.groups,
     }
 
-    (first, first_happened) = played(cells, plan, combines)
-    (second, second_happened) = played(scattered(cells, places), shuffled, combines)
+    (first, first_happened) = played_in_groups(cells, plan, combines)
+    (second, second_happened) = played_in_groups(scattered(cells, places), shuffled, combines)
     expect second.outcomes == order.map(index => first.outcomes[index])
     expect places.map(place => second.cells[place]) == first.cells
     expect second.changed == first.changed.map(at => places[at]).sorted()
@@ -170,9 +136,9 @@ test "a lone clear that outranks every write makes room in every settling" (
     cleared.proposals.push(Proposal { at, action: :clear, priority: 2 })
     cleared.owners.push(none)
     start[at] = 99
-    (from_full, happened) = played(start, cleared, combines)
+    (from_full, happened) = played_in_groups(start, cleared, combines)
     start[at] = none
-    (from_empty, also_happened) = played(start, cleared, combines)
+    (from_empty, also_happened) = played_in_groups(start, cleared, combines)
     expect from_empty.cells == from_full.cells and from_empty.outcomes == from_full.outcomes
     expect also_happened == happened
   })
