@@ -1,80 +1,19 @@
-// Groups happen wholly or not at all. Each round here is played in every order of its proposals and
-// of starting its groups, and is closed in every way that it's meant for.
+// Groups happen wholly or not at all.
 import rounds { Group, Outcome, RoundArray }
 
-pub type Proposal = write(Int, u8) | clear(Int) | add(Int, Int) | move(Int, Int) | swap(Int, Int)
-pub type Closing = by_priority | summing | summing_by_key
-pub type Owner = a | b | c | lone
-
-// A proposal, and what should become of it.
-pub data Due { owner: Owner, proposal: Proposal, outcome: Outcome, priority: Int }
-
-pub fn due(owner: Owner, proposal: Proposal, outcome: Outcome, priority: Int = 0) -> Due {
-  Due { owner, proposal, outcome, priority }
-}
-
-// A dot is an empty cell, and a letter stands for its byte.
-fn cells_of(words: Str) -> List<u8?> {
-  words.words().map(word => if word == "." { none } else { some(u8(word.to_int() else word[0])) })
-}
-
-pub fn in_each_order<T: Owned>(take left: List<T>) -> List<T> {
-  var picked = List<T>()
-  while not left.is_empty() { picked.push(left.remove(each(0..left.size))) }
-  picked
-}
-
-pub fn expect_round(
-  before: Str,
-  take proposals: List<Due>,
-  happened: [Owner],
-  after: Str,
-  changed: [Size],
-  closings: [Closing] = Closing.all,
-) {
-  var array = RoundArray<u8>.of(cells_of(before)), groups = Map<Owner, Group>()
-  owners = Owner.all.filter(owner => owner is not :lone and proposals.any(p => p.owner == owner))
-  for owner in in_each_order(owners) { groups[owner] = array.start_group() }
-
-  ordered = in_each_order(proposals)
-  tickets = ordered.map(Due { owner, proposal, priority, .. } => {
-    group = groups.get(owner)
-    match proposal {
-      :write(at, item) => array.write(at, item, priority, group)
-      :clear(at) => array.clear(at, priority, group)
-      :add(at, amount) => array.add(at, amount, group, priority)
-      :move(from, to) => array.move(from, to, priority, group)
-      :swap(one, other) => array.swap(one, other, priority, group)
-    }
-  })
-
-  expect array.cells == cells_of(before)
-  for closing in closings {
-    var closed = copy array
-    report = match closing {
-      :by_priority => closed.close()
-      :summing => closed.close_combining((x, y) => x + y)
-      :summing_by_key => closed.close_combining_by(item => -Int(item), (x, y) => x + y)
-    }
-
-    expect report.outcomes == ordered.map(proposal => proposal.outcome)
-    expect tickets.map(ticket => report.outcome(ticket)) == report.outcomes
-    expect closed.cells == cells_of(after) and report.changed == changed
-    for owner, group in groups { expect report.happened(group) == happened.has(owner) }
-  }
-}
+import ./helpers/examples { Due, Owner, add, clear, due, expect_round, move, swap, write }
 
 fn transfer(owner: Owner, amount: Int, from: Int, to: Int, can_pay: Bool) -> List<Due> {
   [
-    due(owner, :add(from, -amount), if can_pay { :applied } else { :refused }),
-    due(owner, :add(to, amount), if can_pay { :applied } else { :withdrawn }),
+    due(owner, add(from, -amount), if can_pay { :applied } else { :refused }),
+    due(owner, add(to, amount), if can_pay { :applied } else { :withdrawn }),
   ]
 }
 
 fn gifts_to_neighbors(can_pay: Bool) -> List<Due> {
   transfer(:a, 4, 1, 0, can_pay)
     + transfer(:b, 4, 1, 2, can_pay)
-    + [due(:lone, :add(1, 1), :applied)]
+    + [due(:lone, add(1, 1), :applied)]
 }
 
 test "a cell that can't pay both of its neighbors pays neither" {
@@ -87,20 +26,20 @@ test "a cell that can pay both of its neighbors does" {
 
 test "a sheep survives two wolves that tie" {
   proposals: List<Due> = [
-    due(:a, :clear(1), :withdrawn),
-    due(:a, :move(0, 1), :tied),
-    due(:b, :clear(1), :withdrawn),
-    due(:b, :move(2, 1), :tied),
+    due(:a, clear(1), :withdrawn),
+    due(:a, move(0, 1), :tied),
+    due(:b, clear(1), :withdrawn),
+    due(:b, move(2, 1), :tied),
   ]
   expect_round("w s v", proposals, [], "w s v", [])
 }
 
 test "the wolf with the higher priority gets the sheep" {
   proposals: List<Due> = [
-    due(:a, :clear(1), :applied),
-    due(:a, :move(0, 1), :applied, priority: 1),
-    due(:b, :clear(1), :withdrawn),
-    due(:b, :move(2, 1), :outranked),
+    due(:a, clear(1), :applied),
+    due(:a, move(0, 1, priority: 1), :applied),
+    due(:b, clear(1), :withdrawn),
+    due(:b, move(2, 1), :outranked),
   ]
   expect_round("w s v", proposals, [:a], ". w v", [0, 1])
 }
@@ -108,10 +47,10 @@ test "the wolf with the higher priority gets the sheep" {
 test "one sheep feeds two wolves, unless their clears have different priorities" {
   is_ranked = each(false, true)
   proposals: List<Due> = [
-    due(:a, :clear(1), :applied, priority: Int(is_ranked)),
-    due(:a, :add(0, 5), :applied),
-    due(:b, :clear(1), if is_ranked { :outranked } else { :applied }),
-    due(:b, :add(2, 5), if is_ranked { :withdrawn } else { :applied }),
+    due(:a, clear(1, priority: Int(is_ranked)), :applied),
+    due(:a, add(0, 5), :applied),
+    due(:b, clear(1), if is_ranked { :outranked } else { :applied }),
+    due(:b, add(2, 5), if is_ranked { :withdrawn } else { :applied }),
   ]
   if is_ranked {
     expect_round("1 s 1", proposals, [:a], "6 . 1", [0, 1])
@@ -122,32 +61,32 @@ test "one sheep feeds two wolves, unless their clears have different priorities"
 
 test "a truck that's half blocked stays, and holds back the car behind it" {
   proposals: List<Due> = [
-    due(:a, :move(1, 2), :withdrawn),
-    due(:a, :move(4, 5), :blocked),
-    due(:lone, :move(0, 1), :blocked),
+    due(:a, move(1, 2), :withdrawn),
+    due(:a, move(4, 5), :blocked),
+    due(:lone, move(0, 1), :blocked),
   ]
   expect_round("c t . . u r", proposals, [], "c t . . u r", [])
 }
 
 test "a truck with room for both halves moves, and the car follows" {
   proposals: List<Due> = [
-    due(:a, :move(1, 2), :applied),
-    due(:a, :move(4, 5), :applied),
-    due(:lone, :move(0, 1), :applied),
+    due(:a, move(1, 2), :applied),
+    due(:a, move(4, 5), :applied),
+    due(:lone, move(0, 1), :applied),
   ]
   expect_round("c t . . u .", proposals, [:a], ". c t . . u", [0, 1, 2, 4, 5])
 }
 
 fn there_and_back() -> List<Due> {
-  [due(:a, :move(0, 1), :withdrawn, priority: 5), due(:a, :move(1, 0), :no_item)]
+  [due(:a, move(0, 1, priority: 5), :withdrawn), due(:a, move(1, 0), :no_item)]
 }
 
 test "a lone proposal that lost to a withdrawn group wins" {
-  expect_round("a . b", there_and_back() + [due(:lone, :move(2, 1), :applied)], [], "a b .", [1, 2])
+  expect_round("a . b", there_and_back() + [due(:lone, move(2, 1), :applied)], [], "a b .", [1, 2])
 }
 
 test "a group that lost to a withdrawn group gets no second try" {
-  expect_round("a . b", there_and_back() + [due(:b, :move(2, 1), :outranked)], [], "a . b", [])
+  expect_round("a . b", there_and_back() + [due(:b, move(2, 1), :outranked)], [], "a . b", [])
 }
 
 fn relay(can_pay: Bool) -> List<Due> {
@@ -181,50 +120,50 @@ test "the bricks of a wall only fall if nothing under them stays" {
 
 test "a withdrawn write is left out of what's combined" {
   proposals: List<Due> = [
-    due(:a, :write(0, 10), :withdrawn),
-    due(:a, :add(1, 1), :no_item),
-    due(:b, :write(0, 20), :combined),
-    due(:lone, :write(0, 30), :combined),
+    due(:a, write(0, 10), :withdrawn),
+    due(:a, add(1, 1), :no_item),
+    due(:b, write(0, 20), :combined),
+    due(:lone, write(0, 30), :combined),
   ]
-  expect_round("1 .", proposals, [:b], "50 .", [0], [:summing, :summing_by_key])
+  expect_round("1 .", proposals, [:b], "50 .", [0], [:combining, :combining_by_key])
 }
 
 test "a lone write that only tied with withdrawn groups is applied" {
   proposals: List<Due> = [
-    due(:a, :write(0, 10), :tied),
-    due(:a, :add(1, 1), :no_item),
-    due(:b, :write(0, 20), :tied),
-    due(:lone, :write(0, 30), :applied),
+    due(:a, write(0, 10), :tied),
+    due(:a, add(1, 1), :no_item),
+    due(:b, write(0, 20), :tied),
+    due(:lone, write(0, 30), :applied),
   ]
   expect_round("1 .", proposals, [], "30 .", [0], [:by_priority])
 }
 
 test "members of one group can tie, and the loop that it was part of then stands still" {
   proposals: List<Due> = [
-    due(:a, :move(0, 1), :withdrawn),
-    due(:a, :write(0, 'x'), :tied),
-    due(:a, :write(0, 'y'), :tied),
-    due(:lone, :move(1, 2), :blocked),
-    due(:lone, :move(2, 0), :blocked),
+    due(:a, move(0, 1), :withdrawn),
+    due(:a, write(0, 'x'), :tied),
+    due(:a, write(0, 'y'), :tied),
+    due(:lone, move(1, 2), :blocked),
+    due(:lone, move(2, 0), :blocked),
   ]
   expect_round("a b c", proposals, [], "a b c", [], [:by_priority])
 }
 
 test "a group can be part of a loop" {
   proposals: List<Due> = [
-    due(:a, :move(0, 1), :applied),
-    due(:a, :write(0, 'x'), :applied),
-    due(:lone, :move(1, 2), :applied),
-    due(:lone, :move(2, 0), :applied),
+    due(:a, move(0, 1), :applied),
+    due(:a, write(0, 'x'), :applied),
+    due(:lone, move(1, 2), :applied),
+    due(:lone, move(2, 0), :applied),
   ]
   expect_round("a b c", proposals, [:a], "c x b", [0, 1, 2])
 }
 
 test "a swap that two groups ask for happens if either group does" {
   proposals: List<Due> = [
-    due(:a, :swap(0, 1), :withdrawn),
-    due(:a, :swap(2, 3), :no_item),
-    due(:b, :swap(1, 0), :applied),
+    due(:a, swap(0, 1), :withdrawn),
+    due(:a, swap(2, 3), :no_item),
+    due(:b, swap(1, 0), :applied),
   ]
   expect_round("a b . .", proposals, [:b], "b a . .", [0, 1])
 }
@@ -233,9 +172,9 @@ test "a swap that two groups ask for happens if either group does" {
 test "a clear that only wins once a group is withdrawn is too late for one that was blocked" {
   is_held = each(false, true)
   proposals: List<Due> = [
-    due(:lone, :clear(0), :applied),
-    due(:a, :write(0, 'y'), if is_held { :tied } else { :outranked }),
-    due(:b, :move(1, 0), if is_held { :blocked } else { :applied }, priority: 1),
+    due(:lone, clear(0), :applied),
+    due(:a, write(0, 'y'), if is_held { :tied } else { :outranked }),
+    due(:b, move(1, 0, priority: 1), if is_held { :blocked } else { :applied }),
   ]
   if is_held {
     expect_round("x m", proposals, [], ". m", [0])
@@ -256,16 +195,16 @@ test "half of a group can happen if it's used in two arrays" {
 }
 
 test "the same group in one array is withdrawn whole" {
-  proposals = [due(:a, :add(0, -9), :refused), due(:a, :add(1, 4), :withdrawn)]
+  proposals = [due(:a, add(0, -9), :refused), due(:a, add(1, 4), :withdrawn)]
   expect_round("5 5", proposals, [], "5 5", [])
 }
 
 test "an empty group happens" {
-  var array = RoundArray<u8>.of(cells_of("1 ."))
+  var array = RoundArray<u8>.of([1, none])
   empty = array.start_group()
   if each(false, true) { array.add(1, 1, array.start_group()) }
   report = array.close()
-  expect report.happened(empty) and report.changed == [] and array.cells == cells_of("1 .")
+  expect report.happened(empty) and report.changed == [] and array.cells == [1, none]
 }
 
 test "a copy of an array has its open groups, and what joins one there stays there" {

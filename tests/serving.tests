@@ -2,11 +2,11 @@
 import random
 import rounds { Adds, Outcome, RoundArray }
 
-import ./groups { Due, Owner, due, expect_round, in_each_order }
+import ./helpers/examples { Due, Owner, add, due, expect_round, in_each_order, move, write }
 
 // A lone addition to the first cell.
 fn adding(amount: Int, outcome: Outcome, priority: Int = 0) -> Due {
-  due(:lone, :add(0, amount), outcome, priority)
+  due(:lone, add(0, amount, priority), outcome)
 }
 
 test "a refusal doesn't stop a lower addition from being served" {
@@ -35,7 +35,7 @@ test "higher income does pay for spending" {
 
 // Moves 4 from the middle cell.
 fn order(owner: Owner, to: Int, priority: Int, debit: Outcome, credit: Outcome) -> List<Due> {
-  [due(owner, :add(1, -4), debit, priority), due(owner, :add(to, 4), credit)]
+  [due(owner, add(1, -4, priority), debit), due(owner, add(to, 4), credit)]
 }
 
 test "a cell that can't pay both groups pays the higher one" {
@@ -51,28 +51,32 @@ test "a group that was refused for the sake of a withdrawn one gets no second tr
 // README.md warns of this, under "A shop".
 test "a customer who can't pay shuts out a lower one who can" {
   proposals = [
-    due(:a, :add(0, -1), :refused, 1),
-    due(:a, :add(1, -10), :withdrawn, 1),
-    due(:b, :add(0, -1), :withdrawn, 2),
-    due(:b, :add(2, -10), :refused, 2),
+    due(:a, add(0, -1, priority: 1), :refused),
+    due(:a, add(1, -10, priority: 1), :withdrawn),
+    due(:b, add(0, -1, priority: 2), :withdrawn),
+    due(:b, add(2, -10, priority: 2), :refused),
   ]
   expect_round("1 100 0", proposals, [], "1 100 0", [])
 }
 
 test "the lower customer buys if the one who can't pay doesn't order" {
-  proposals = [due(:a, :add(0, -1), :applied, 1), due(:a, :add(1, -10), :applied, 1)]
+  proposals = [
+    due(:a, add(0, -1, priority: 1), :applied),
+    due(:a, add(1, -10, priority: 1), :applied),
+  ]
   expect_round("1 100 0", proposals, [:a], "0 90 0", [0, 1])
 }
 
 test "a lone addition that was refused for the sake of a withdrawn group is applied" {
-  proposals = order(:a, 0, 2, :withdrawn, :no_item) + [due(:lone, :add(1, -4), :applied, 1)]
+  proposals =
+    order(:a, 0, 2, :withdrawn, :no_item) + [due(:lone, add(1, -4, priority: 1), :applied)]
   expect_round(". 5 0", proposals, [], ". 1 0", [1])
 }
 
 test "additions of any priority are served after the write, and travel with the item" {
   proposals = [
-    due(:lone, :write(0, 5), :applied),
-    due(:lone, :move(0, 1), :applied),
+    due(:lone, write(0, 5), :applied),
+    due(:lone, move(0, 1), :applied),
     adding(-4, :applied, 1),
     adding(-2, :refused),
   ]
@@ -162,7 +166,7 @@ test "a limit on one call's amounts isn't a limit on the round's" {
 data Served { amount: Int, priority: Int, outcome: Outcome }
 
 // Plays many rounds on one byte, and gives `check` what it held before and after each.
-fn with_random_rounds(seed: u64, check: fn(Int, [Served], Int)) {
+fn with_random_additions(seed: u64, check: fn(Int, [Served], Int)) {
   var rng = random.new(seed), array = RoundArray<u8>.filled(1, 100)
   for _ in 0..30 {
     before = array.get(0) else panic("nothing clears the cell")
@@ -188,13 +192,13 @@ fn total(served: [Served], is_counted: fn(Served) -> Bool) -> Int {
 }
 
 test "an item gets exactly the additions that are reported as applied" (seed: u64) {
-  with_random_rounds(seed, (before, served, after) => {
+  with_random_additions(seed, (before, served, after) => {
     expect after == before + total(served, addition => addition.outcome is :applied)
   })
 }
 
 test "an addition that fits after the higher ones is never refused for a lower one" (seed: u64) {
-  with_random_rounds(seed, (before, served, _) => {
+  with_random_additions(seed, (before, served, _) => {
     for addition in served {
       higher =
         total(served, other => other.priority > addition.priority and other.outcome is :applied)
