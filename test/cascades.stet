@@ -1,6 +1,8 @@
 // Checks that a long cascade of withdrawals doesn't pay for the rest of the round at every step.
 import rounds { Group, Outcome, Report, RoundArray }
 
+import ./timing { is_only_cascade_withdrawn, measure, propose_cascade }
+
 // A round may take this many times as long as it would if all of its proposals were lone. Settling
 // any of these afresh for each step takes several times as long as that.
 const most_settlings = 100
@@ -8,14 +10,11 @@ const most_settlings = 100
 // A busy machine may hold a round up for this long.
 const slack = 300ms
 
-type Problem = wrong_result(Text) | too_slow(Text)
+type TooSlow { shape: Text }
 
-Problem is Shown {
+TooSlow is Shown {
   fn text(self) -> Text {
-    match self {
-      :wrong_result(shape) => "wrong result for {shape}"
-      :too_slow(shape) => "{shape} took as long as {most_settlings} settlings, or more"
-    }
+    "{@shape} took as long as {most_settlings} settlings, or more"
   }
 }
 
@@ -27,27 +26,33 @@ fn Builder.start_group(edit self) -> Group? {
   @groups.last()
 }
 
-fn measure(
+fn Builder.play(edit self, propose: fn(edit Builder)) -> Report {
+  propose(edit self)
+  @array.close()
+}
+
+// Times a round with its groups and without them. `is_right` is told which of the Builder's groups
+// happened.
+fn expect_few_settlings(
   shape: Str,
   cells: [u8?],
   propose: fn(edit Builder),
   is_right: fn(Report, [Bool]) -> Bool,
 ) {
-  var lone = Builder { array: RoundArray.of(cells), uses_groups: false }
-  var grouped = Builder { array: RoundArray.of(cells), uses_groups: true }
-  start = Clock.monotonic()
-  propose(edit lone)
-  lone.array.close()
-  middle = Clock.monotonic()
-  propose(edit grouped)
-  report = grouped.array.close()
-  (once, taken) = (middle - start, Clock.monotonic() - middle)
-  Console.print("{shape}: {taken.ms()} ms, or {once.ms()} ms without groups")
-  if not is_right(report, grouped.groups.map(group => report.happened(group))) {
-    fail Problem.wrong_result(shape)
-  }
+  lone = Builder { array: RoundArray.of(cells), uses_groups: false }
+  grouped = Builder { array: RoundArray.of(cells), uses_groups: true }
+  once =
+    measure("{shape}, without groups", lone, (edit round) => round.play(propose), (_, _) => true)
+  taken = measure(
+    shape,
+    grouped,
+    (edit round) => round.play(propose),
+    (round, report) => {
+      is_right(report, round.groups.map(group => report.happened(group)))
+    },
+  )
 
-  if taken >= once * most_settlings + slack { fail Problem.too_slow(shape) }
+  if taken >= once * most_settlings + slack { fail TooSlow { shape } }
 }
 
 // Each brick is two cells wide. The odd rows are shifted by one, and their end cells stay.
@@ -62,7 +67,7 @@ fn drop_wall(edit round: Builder, side: Int) {
 }
 
 fn measure_wall() {
-  measure(
+  expect_few_settlings(
     "a falling wall of 1,000 by 1,000",
     List<u8?>.filled(1_000_000, 1) + List<u8?>.filled(1000, none),
     (edit round) => drop_wall(edit round, 1000),
@@ -70,29 +75,21 @@ fn measure_wall() {
   )
 }
 
-fn transfer(edit round: Builder, from: Int, to: Int) {
-  group = round.start_group()
-  round.array.add(from, -3, group)
-  round.array.add(to, 3, group)
-}
-
 fn measure_transfers() {
-  measure(
+  expect_few_settlings(
     "a cascade of 2,000 transfers, beside a million additions",
     List<u8?>.filled(1_002_001, 0),
     (edit round) => {
-      for at in 0..2000 { transfer(edit round, at, at + 1) }
+      propose_cascade(edit round.array, 2000, round.uses_groups)
       for at in 2001..1_002_001 { round.array.add(at, 1) }
     },
-    (report, _) => report.outcomes[..4000].chunks(2)
-        .all(pair => { pair == [Outcome.refused, :withdrawn] })
-      and report.outcomes[4000..].all(outcome => outcome is :applied)
+    (report, _) => is_only_cascade_withdrawn(report, 2000)
       and report.changed.map(Int) == List.filled_by(1_000_000, n => 2001 + n),
   )
 }
 
 // How a step of a cascade makes way for the next.
-type Link = credit | write | clear | vacate
+type Handover = credit | write | clear | vacate
 
 // What else the round has. No step can affect any of it.
 type Beside = additions | writes | loop_of_moves | groups | failed_groups | belt
@@ -102,15 +99,15 @@ const others = 200_000
 
 // Each step has four cells: a purse, a mover, a blocker and a gap. It needs the step before it to
 // fill its purse or to take its blocker away, and nothing does that for the first.
-fn propose_step(edit round: Builder, link: Link, step: Int) {
+fn propose_step(edit round: Builder, handover: Handover, step: Int) {
   group = round.start_group()
   (here, next) = (4 * step, 4 * step + 4)
-  match link {
+  match handover {
     :credit | :write => round.array.add(here, -3, group)
     :clear | :vacate => round.array.move(here + 1, here + 2, group: group)
   }
 
-  match link {
+  match handover {
     :credit => round.array.add(next, 3, group)
     :write => round.array.write(next, 3, group: group)
     :clear => round.array.clear(next + 2, group: group)
@@ -139,16 +136,16 @@ fn stop_of_belt(number: Int) -> Int {
   if number <= steps { 4 * number } else { 4 * steps + 4 + number }
 }
 
-fn measure_cascade(link: Link, beside: Beside) {
+fn measure_cascade(handover: Handover, beside: Beside) {
   cells = List.filled_by(4 * steps + 4 + others, at => {
     if at % 4 == 3 and at < 4 * steps + 4 { none } else { some(u8(0)) }
   })
 
-  measure(
-    "a cascade by {link}, beside {beside}",
+  expect_few_settlings(
+    "a cascade by {handover}, beside {beside}",
     cells,
     (edit round) => {
-      for step in 0..steps { propose_step(edit round, link, step) }
+      for step in 0..steps { propose_step(edit round, handover, step) }
       propose_beside(edit round, beside)
     },
     (report, happened) => not happened[..steps].has(true)
@@ -159,8 +156,8 @@ fn measure_cascade(link: Link, beside: Beside) {
 }
 
 fn main() {
-  for link in Link.all {
-    for beside in Beside.all { measure_cascade(link, beside) }
+  for handover in Handover.all {
+    for beside in Beside.all { measure_cascade(handover, beside) }
   }
 
   measure_wall()

@@ -2,29 +2,13 @@
 import random
 import rounds { Adds, Outcome, Report, RoundArray }
 
+import ./timing { is_only_cascade_withdrawn, measure, propose_cascade, propose_transfer }
+
 const size = 1_000_000
-
-type WrongResult { shape: Text }
-
-WrongResult is Shown {
-  fn text(self) -> Text { "wrong result for {@shape}" }
-}
 
 // Each cell holds its own position, except that every `gap`th is empty.
 fn numbered(gap: Int) -> RoundArray<Int> {
   RoundArray.of(List.filled_by(size, at => if (at + 1) % gap == 0 { none } else { some(at) }))
-}
-
-fn measure<T: Owned + Copy + Equal, Amount: Owned + Copy>(
-  shape: Str,
-  take array: RoundArray<T, Amount>,
-  play: fn(edit RoundArray<T, Amount>) -> Report,
-  is_right: fn(RoundArray<T, Amount>, Report) -> Bool,
-) {
-  start = Clock.monotonic()
-  report = play(edit array)
-  Console.print("{shape}: {(Clock.monotonic() - start).ms()} ms")
-  if not is_right(array, report) { fail WrongResult { shape } }
 }
 
 fn step_right(edit array: RoundArray<Int>, movers: Int) -> Report {
@@ -102,18 +86,6 @@ fn many_small_rounds(edit array: RoundArray<Int>) -> Report {
   array.close()
 }
 
-// Each transfer passes on what the one before it brings, and the first has nothing to pass on. So
-// they're withdrawn one at a time, and the round takes one more settling than there are steps.
-fn propose_cascade(edit array: RoundArray<u8>, steps: Int) {
-  for at in 0..steps { propose_transfer(edit array, at, at + 1) }
-}
-
-fn propose_transfer(edit array: RoundArray<u8>, from: Int, to: Int) {
-  group = array.start_group()
-  array.add(from, -1, group)
-  array.add(to, 1, group)
-}
-
 // The first five cells have nothing, for a cascade of four steps, and the others have plenty.
 fn accounts() -> RoundArray<u8> {
   RoundArray.of(List.filled_by(size, at => some(u8(if at < 5 { 0 } else { 100 }))))
@@ -148,11 +120,6 @@ fn rotate_in_pairs(edit array: RoundArray<u8>) -> Report {
 fn long_cascade(edit array: RoundArray<u8>) -> Report {
   propose_cascade(edit array, 2000)
   array.close()
-}
-
-fn is_only_cascade_withdrawn(report: Report, steps: Int) -> Bool {
-  report.outcomes[..2 * steps].chunks(2).all(pair => pair == [Outcome.refused, :withdrawn])
-    and report.outcomes[2 * steps..].all(outcome => outcome is :applied)
 }
 
 fn total(array: RoundArray<Int>) -> Int { array.cells.sum(cell => cell else 0) }
