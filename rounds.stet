@@ -10,6 +10,7 @@
 pub module
 
 import ./settle/additions { Addition }
+import ./settle/adds
 import ./settle/merging { Merged }
 import ./settle/moves { Move }
 import ./settle/open_round { OpenRound }
@@ -20,7 +21,7 @@ import ./settle/withdrawals { Grouping }
 import ./settle/writes { Write }
 
 pub type Outcome = outcomes.Outcome
-pub trait Adds<Amount> = additions.Adds<Amount>
+pub trait Adds<Amount> = adds.Adds<Amount>
 
 // Finds a proposal's outcome in its round's report. Nothing ties it to one array, so use it only
 // with the array that it came from.

@@ -1,99 +1,8 @@
 // Applies the additions to each item. They only compete, by priority, if it can't take them all.
 
-import ./floats
+import ./adder { Adder }
 import ./lists
-import ./merging
 import ./outcomes { Outcome, Verdict }
-
-// Says how amounts are added to an item. `plus` gets all of a round's amounts for that item, from
-// the least to the greatest, and returns none to refuse them. If it does, and they have different
-// priorities, it then gets those of each priority in turn, from the highest down.
-pub trait Adds<Amount> { plus(self, amounts: [Amount]) -> Self? uses nothing }
-
-// An integer refuses amounts only if their whole total takes it out of its range.
-Int is Adds<Int> {
-  fn plus(self, amounts: [Int]) -> Int? { Int.of(self + total(amounts)) }
-}
-
-Size is Adds<Int> {
-  fn plus(self, amounts: [Int]) -> Size? { Size.of(self + total(amounts)) }
-}
-
-i128 is Adds<Int> {
-  fn plus(self, amounts: [Int]) -> i128? { @checked_add(total(amounts)) }
-}
-
-i32 is Adds<Int> {
-  fn plus(self, amounts: [Int]) -> i32? { i32.of(self + total(amounts)) }
-}
-
-i16 is Adds<Int> {
-  fn plus(self, amounts: [Int]) -> i16? { i16.of(self + total(amounts)) }
-}
-
-i8 is Adds<Int> {
-  fn plus(self, amounts: [Int]) -> i8? { i8.of(self + total(amounts)) }
-}
-
-u64 is Adds<Int> {
-  fn plus(self, amounts: [Int]) -> u64? { u64.of(self + total(amounts)) }
-}
-
-u32 is Adds<Int> {
-  fn plus(self, amounts: [Int]) -> u32? { u32.of(self + total(amounts)) }
-}
-
-u16 is Adds<Int> {
-  fn plus(self, amounts: [Int]) -> u16? { u16.of(self + total(amounts)) }
-}
-
-u8 is Adds<Int> {
-  fn plus(self, amounts: [Int]) -> u8? { u8.of(self + total(amounts)) }
-}
-
-F64 is Adds<F64> {
-  fn plus(self, amounts: [F64]) -> F64? { floats.sum_f64(self, amounts) }
-}
-
-F32 is Adds<F32> {
-  fn plus(self, amounts: [F32]) -> F32? { floats.sum_f32(self, amounts) }
-}
-
-fn total(amounts: [Int]) -> i128 { amounts.sum(amount => i128(amount)) }
-
-// Gives an item its amounts in an order that doesn't depend on how they were submitted.
-pub fn sum_up<T: Owned + Adds<Amount>, Amount: Owned + Copy + Ordered>(
-  item: T,
-  edit amounts: [Amount],
-) -> T? {
-  claim never panics
-
-  if not merging.sort_fully(edit amounts, amount => amount) { return none }
-  item.plus(amounts)
-}
-
-// Gets `sum_up` with the first addition, so that an array needs no way to add unless it's asked to.
-pub type Adder<T: Owned, Amount: Owned + Copy> { sum: (fn(T, edit [Amount]) -> T?)? = none }
-
-pub fn Adder.new() -> Adder<T, Amount> { Adder {} }
-
-pub fn Adder.prepare<T: Owned + Adds<Amount>, Amount: Owned + Copy + Ordered>(edit self) {
-  if @sum is none { @sum = sum_up(_, _) }
-}
-
-fn Adder.sum_of(self, item: T, edit amounts: [Amount]) -> T? {
-  claim never panics
-  claim terminates
-
-  sum = try @sum
-  sum(item, edit amounts)
-}
-
-// A claim can't call a function that edits.
-fn Adder.sum_of_copy(self, item: T, amounts: [Amount]) -> T? {
-  var copied = copy amounts
-  @sum_of(item, edit copied)
-}
 
 pub data Addition<Amount: Owned> { number: Size, at: Size, amount: Amount, priority: Int }
 
@@ -543,39 +452,4 @@ proof fn refused_turns_change_nothing<T: Owned, Amount: Owned + Copy>(
   if priority <= Int.max_value() {
     refused_turns_change_nothing(cell, offers, priority + 1, adder)
   }
-}
-
-// The adder that an array of Ints has from its first addition on.
-pub fn int_adder() -> Adder<Int, Int> {
-  claim never panics
-  claim terminates
-
-  var adder = Adder<Int, Int>.new()
-  adder.prepare()
-  adder
-}
-
-// An Int takes the whole of some amounts if their total fits, and otherwise none of them.
-pub proof fn an_int_takes_what_fits(item: Int, amounts: [Int]) {
-  require Int.min_value() <= item <= Int.max_value(), amounts.size <= 1 << 48
-
-  spec due = verdict_on(some(item), amounts, int_adder())
-  claim if Int.min_value() <= item + amounts.sum() <= Int.max_value() {
-    due.outcome is :applied and due.item == item + amounts.sum()
-  } else {
-    due.outcome is :refused and due.item == item
-  }
-
-  _ = int_sum(item, amounts)
-}
-
-// A proof only follows the adder's stored function from code, and not from a lemma.
-fn int_sum(item: Int, amounts: [Int]) -> Int? {
-  claim never panics
-  claim terminates
-  claim result == int_adder().sum_of_copy(item, amounts)
-  claim (result is not none) == (Int.min_value() <= item + amounts.sum() <= Int.max_value())
-  claim if result is some(sum) { sum == item + amounts.sum() }
-
-  int_adder().sum_of_copy(item, amounts)
 }

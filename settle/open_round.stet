@@ -1,6 +1,7 @@
 // Collects a round's proposals, and closes it on just the cells that they name.
 
-import ./additions { Addition, Adds }
+import ./additions { Addition }
+import ./adds { Adds }
 import ./aims
 import ./groups { Groups }
 import ./merging { Merged }

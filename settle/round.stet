@@ -3,7 +3,9 @@
 
 part proofs/round
 
-import ./additions { Adder, Addition, Adds }
+import ./adder { Adder }
+import ./additions { Addition }
+import ./adds { Adds }
 import ./chains
 import ./contest { Contest }
 import ./lists

@@ -1,6 +1,7 @@
 // The rules for a whole round, as claims use them. Nothing here runs.
 
-import ./additions { Adder, Addition }
+import ./adder { Adder }
+import ./additions { Addition }
 import ./lists { is_ascending }
 import ./merging { Merged }
 import ./moves { Move }

@@ -1,7 +1,8 @@
 // What a user relies on of additions, in plain sums of the amounts that a report lists as applied.
 // It follows from the rules and from how an Int is added to.
 
-import ./additions { Addition, amounts_of, amounts_with, int_adder, offers_at }
+import ./adder { Adder }
+import ./additions { Addition, amounts_of, amounts_with, offers_at }
 import ./merging { Merged }
 import ./outcomes { Outcome }
 import ./rules { Round }
@@ -41,7 +42,7 @@ pub proof fn an_item_gets_what_is_applied(
   claim round.summed(at, merge) == item + applied(round.additions, at, Int.min_value(), outcomes)
 
   amounts = amounts_of(offers_at(round.additions, at))
-  additions.an_int_takes_what_fits(item, amounts)
+  an_int_takes_what_fits(item, amounts)
   if additions.verdict_on(some(item), amounts, round.adder).outcome is :refused {
     turns_add_up(round.additions, outcomes, at, item, Int.min_value())
   } else {
@@ -71,7 +72,7 @@ pub proof fn what_fits_is_applied(
   if additions.verdict_on(some(item), amounts_of(offers), round.adder).outcome is :refused {
     turns_add_up(round.additions, outcomes, addition.at, item, addition.priority + 1)
     peers_add_up(round.additions, addition.at, addition.priority)
-    additions.an_int_takes_what_fits(item + higher, amounts_with(offers, addition.priority))
+    an_int_takes_what_fits(item + higher, amounts_with(offers, addition.priority))
   }
 }
 
@@ -100,7 +101,7 @@ proof fn turns_add_up(
   if lowest > Int.max_value() { return }
   turns_add_up(proposed, outcomes, at, item, lowest + 1)
   peers_add_up(proposed, at, lowest)
-  additions.an_int_takes_what_fits(
+  an_int_takes_what_fits(
     item + applied(proposed, at, lowest + 1, outcomes),
     amounts_with(offers, lowest),
   )
@@ -149,4 +150,39 @@ proof fn all_add_up(proposed: [Addition<Int>], outcomes: [Outcome], at: Size) {
     == applied(proposed, at, Int.min_value(), outcomes)
 
   if proposed.size > 0 { all_add_up(proposed[..proposed.size - 1], outcomes, at) }
+}
+
+// The adder that an array of Ints has from its first addition on.
+pub fn int_adder() -> Adder<Int, Int> {
+  claim never panics
+  claim terminates
+
+  var adder = Adder<Int, Int>.new()
+  adder.prepare()
+  adder
+}
+
+// An Int takes the whole of some amounts if their total fits, and otherwise none of them.
+proof fn an_int_takes_what_fits(item: Int, amounts: [Int]) {
+  require Int.min_value() <= item <= Int.max_value(), amounts.size <= 1 << 48
+
+  spec due = additions.verdict_on(some(item), amounts, int_adder())
+  claim if Int.min_value() <= item + amounts.sum() <= Int.max_value() {
+    due.outcome is :applied and due.item == item + amounts.sum()
+  } else {
+    due.outcome is :refused and due.item == item
+  }
+
+  _ = int_sum(item, amounts)
+}
+
+// A proof only follows the adder's stored function from code, and not from a lemma.
+fn int_sum(item: Int, amounts: [Int]) -> Int? {
+  claim never panics
+  claim terminates
+  claim result == int_adder().sum_of_copy(item, amounts)
+  claim (result is not none) == (Int.min_value() <= item + amounts.sum() <= Int.max_value())
+  claim if result is some(sum) { sum == item + amounts.sum() }
+
+  int_adder().sum_of_copy(item, amounts)
 }
