@@ -2,12 +2,12 @@
 // of a cascade need only settle a part of the round. Nothing here runs.
 
 import ./chains { is_marked }
-import ./additions
 import ./links { Link, are_links_of, traffic_at, value_at }
 import ./lists
 import ./merging { Merged }
 import ./outcomes { Outcome }
 import ./rules { Round }
+import ./rules/serving
 import ./traffic { Step, Traffic }
 import ./writes
 
@@ -149,10 +149,7 @@ proof fn the_outside_is_unseen<T: Owned + Copy, Amount: Owned + Copy>(
     if region.has(value_at(at)) {
       writes.top_priority(part.writes, at) == writes.top_priority(round.writes, at)
         and identical(part.written(at, merge), round.written(at, merge))
-        and identical(
-          additions.offers_at(part.additions, at),
-          additions.offers_at(round.additions, at),
-        )
+        and identical(serving.offers_at(part.additions, at), serving.offers_at(round.additions, at))
     }
   } by {
     writes.filter_keeps_top(round.writes, write => is_kept(write.number), at)

@@ -8,7 +8,8 @@ import ./merging { Merged }
 import ./moves { Move }
 import ./outcomes { Outcome }
 import ./rules { Round }
-import ./traffic { Step, Traffic, back, forth }
+import ./rules/serving
+import ./traffic { Step, Traffic, forth }
 import ./writes { Write }
 
 // Each site's position, and the site at each of those positions.
@@ -252,8 +253,8 @@ proof fn offers_agree<Amount: Owned>(map: Numbering, proposed: [Addition<Amount>
   spec placed = map.placed_additions(proposed)
   spec site = map.site(position)
   claim identical(
-    additions.offers_at(placed, position),
-    if map.is_named(position) { additions.offers_at(proposed, site) } else { [] },
+    serving.offers_at(placed, position),
+    if map.is_named(position) { serving.offers_at(proposed, site) } else { [] },
   )
 
   if not map.is_named(position) { return }
@@ -294,8 +295,8 @@ proof fn cell_agrees<T: Owned + Copy, Amount: Owned + Copy>(
       and identical(big.written(position, merge), small.written(site, merge))
       and identical(big.summed(position, merge), small.summed(site, merge))
       and identical(
-        additions.offers_at(big.additions, position),
-        additions.offers_at(small.additions, site),
+        serving.offers_at(big.additions, position),
+        serving.offers_at(small.additions, site),
       )
   } else {
     identical(big.summed(position, merge), big.cell(position))

@@ -6,6 +6,8 @@ import ./lists { is_ascending }
 import ./merging { Merged }
 import ./moves { Move }
 import ./outcomes { Outcome, Verdict }
+import ./proofs/turns
+import ./rules/serving
 import ./traffic { Ground, Step, Traffic }
 import ./writes { Write }
 
@@ -23,7 +25,7 @@ pub spec data Round<T: Owned + Copy, Amount: Owned + Copy> {
 pub spec fn Round.has_number(self, number: Int) -> Bool {
   writes.has_number(@writes, number)
     or moves.has_number(@moves, number)
-    or additions.has_number(@additions, number)
+    or serving.has_number(@additions, number)
 }
 
 // Each proposal names cells that exist, and has a number of its own.
@@ -41,8 +43,8 @@ pub spec fn is_well_formed<T: Owned, Amount: Owned>(
     and is_ascending(all_moves, move => move.number)
     and is_ascending(all_additions, addition => addition.number)
     and (every write in all_writes { not moves.has_number(all_moves, write.number) })
-    and (every write in all_writes { not additions.has_number(all_additions, write.number) })
-    and every move in all_moves { not additions.has_number(all_additions, move.number) }
+    and (every write in all_writes { not serving.has_number(all_additions, write.number) })
+    and every move in all_moves { not serving.has_number(all_additions, move.number) }
 }
 
 pub spec fn Round.is_valid(self) -> Bool {
@@ -103,7 +105,7 @@ pub spec fn Round.written(self, at: Size, merge: fn(edit [T]) -> Merged<T>) -> V
 
 // A cell after its writes and additions.
 pub spec fn Round.summed(self, at: Size, merge: fn(edit [T]) -> Merged<T>) -> T? {
-  additions.item_after(@written(at, merge).item, additions.offers_at(@additions, at), @adder)
+  serving.item_after(@written(at, merge).item, serving.offers_at(@additions, at), @adder)
 }
 
 pub spec fn Round.addition_outcome(
@@ -111,7 +113,7 @@ pub spec fn Round.addition_outcome(
   addition: Addition<Amount>,
   merge: fn(edit [T]) -> Merged<T>,
 ) -> Outcome {
-  additions.outcome_of(@additions, addition, @written(addition.at, merge).item, @adder)
+  serving.outcome_of(@additions, addition, @written(addition.at, merge).item, @adder)
 }
 
 // The cells after their writes and additions, but before anything has moved.
@@ -191,9 +193,9 @@ pub proof fn other_cells_are_untouched<T: Owned + Copy, Amount: Owned + Copy>(
   if round.acts_on(at, outcomes) { return }
 
   // Its writes and additions left it alone.
-  additions.refusals_change_nothing(
+  turns.refusals_change_nothing(
     round.written(at, merge).item,
-    additions.offers_at(round.additions, at),
+    serving.offers_at(round.additions, at),
     round.adder,
   )
   prove identical(round.summed(at, merge), round.cells[at])

@@ -2,10 +2,11 @@
 // It follows from the rules and from how an Int is added to.
 
 import ./adder { Adder }
-import ./additions { Addition, amounts_of, amounts_with, offers_at }
+import ./additions { Addition }
 import ./merging { Merged }
 import ./outcomes { Outcome }
 import ./rules { Round }
+import ./rules/serving { amounts_of, amounts_with, offers_at }
 
 // The total of a cell's applied additions that have at least this priority.
 spec fn applied(proposed: [Addition<Int>], at: Int, lowest: Int, outcomes: [Outcome]) -> Int {
@@ -43,7 +44,7 @@ pub proof fn an_item_gets_what_is_applied(
 
   amounts = amounts_of(offers_at(round.additions, at))
   an_int_takes_what_fits(item, amounts)
-  if additions.verdict_on(some(item), amounts, round.adder).outcome is :refused {
+  if serving.verdict_on(some(item), amounts, round.adder).outcome is :refused {
     turns_add_up(round.additions, outcomes, at, item, Int.min_value())
   } else {
     all_add_up(round.additions, outcomes, at)
@@ -69,7 +70,7 @@ pub proof fn what_fits_is_applied(
   claim outcomes.get(addition.number) == :applied
 
   offers = offers_at(round.additions, addition.at)
-  if additions.verdict_on(some(item), amounts_of(offers), round.adder).outcome is :refused {
+  if serving.verdict_on(some(item), amounts_of(offers), round.adder).outcome is :refused {
     turns_add_up(round.additions, outcomes, addition.at, item, addition.priority + 1)
     peers_add_up(round.additions, addition.at, addition.priority)
     an_int_takes_what_fits(item + higher, amounts_with(offers, addition.priority))
@@ -89,13 +90,13 @@ proof fn turns_add_up(
   require every addition in proposed {
     if addition.at == at {
       outcomes.get(addition.number)
-        == additions.turn(some(item), offers, addition.priority, int_adder()).outcome
+        == serving.turn(some(item), offers, addition.priority, int_adder()).outcome
     }
   }
 
   decreases Int.max_value() + 1 - lowest
 
-  claim additions.served_from(some(item), offers, lowest, int_adder())
+  claim serving.served_from(some(item), offers, lowest, int_adder())
     == item + applied(proposed, at, lowest, outcomes)
 
   if lowest > Int.max_value() { return }
@@ -110,7 +111,7 @@ proof fn turns_add_up(
     outcomes,
     at,
     lowest,
-    additions.turn(some(item), offers, lowest, int_adder()).outcome,
+    serving.turn(some(item), offers, lowest, int_adder()).outcome,
   )
 }
 
@@ -166,7 +167,7 @@ pub fn int_adder() -> Adder<Int, Int> {
 proof fn an_int_takes_what_fits(item: Int, amounts: [Int]) {
   require Int.min_value() <= item <= Int.max_value(), amounts.size <= 1 << 48
 
-  spec due = additions.verdict_on(some(item), amounts, int_adder())
+  spec due = serving.verdict_on(some(item), amounts, int_adder())
   claim if Int.min_value() <= item + amounts.sum() <= Int.max_value() {
     due.outcome is :applied and due.item == item + amounts.sum()
   } else {
