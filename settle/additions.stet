@@ -37,7 +37,7 @@ internal fn settle<T: Owned, Amount: Owned + Copy>(
   }
 
   additions.sort_by_int(addition => addition.at)
-  proof lists.sorting_makes_groups(
+  proof lists.sorting_makes_runs(
     additions,
     asked,
     addition => addition.at,
@@ -48,7 +48,7 @@ internal fn settle<T: Owned, Amount: Owned + Copy>(
 
   // The cells before this one are settled.
   spec var next = 0
-  for done, group in runs {
+  for done, to_cell in runs {
     invariant every index, run in runs { (index < done) == (run[0].at < next) }
     invariant every at, cell in cells {
       identical(
@@ -70,26 +70,37 @@ internal fn settle<T: Owned, Amount: Owned + Copy>(
       outcome == (old outcomes)[number] or has_number(asked, number)
     }
 
-    at = group[0].at
+    at = to_cell[0].at
     prove every addition in asked { addition.at < next or addition.at >= at }
-    settle_group(edit cells[at], at, group, edit amounts, adder, edit outcomes, proof_only(asked))
+    settle_additions_at(
+      edit cells[at],
+      at,
+      to_cell,
+      edit amounts,
+      adder,
+      edit outcomes,
+      proof_only(asked),
+    )
     spec next = at + 1
   }
 
   prove every addition in asked { addition.at < next }
 }
 
-// Settles all of the additions to one cell. `amounts` is only passed in to reuse its memory.
-fn settle_group<T: Owned, Amount: Owned + Copy>(
+// Settles one cell's share of the round's additions. It only adds claims about the other cells'
+// additions, which would make the next function's proof much larger. Here and below, `amounts` is
+// only passed in to reuse its memory.
+fn settle_additions_at<T: Owned, Amount: Owned + Copy>(
   edit cell: T?,
   at: Size,
-  group: [Addition<Amount>],
+  to_cell: [Addition<Amount>],
   edit amounts: List<Amount>,
   adder: Adder<T, Amount>,
   edit outcomes: [Outcome],
   asked: ProofOnly<List<Addition<Amount>>>,
 ) {
-  proved require group.size > 0 and identical(group, asked.filter(addition => addition.at == at))
+  proved require to_cell.size > 0
+    and identical(to_cell, asked.filter(addition => addition.at == at))
   proved require lists.is_ascending(asked, addition => addition.number)
   proved require every addition in asked { addition.number < outcomes.size }
   spec offers = offers_at(asked, at)
@@ -108,67 +119,66 @@ fn settle_group<T: Owned, Amount: Owned + Copy>(
     outcome == (old outcomes)[number] or has_number(asked, number)
   }
 
-  serve_all(edit cell, group, edit amounts, adder, edit outcomes)
+  serve_together_or_by_priority(edit cell, to_cell, edit amounts, adder, edit outcomes)
 }
 
-// Tries one cell's additions together first. Its claims leave out the other cells' additions, which
-// keeps the proof small.
-inline fn serve_all<T: Owned, Amount: Owned + Copy>(
+// Serves all of a cell's additions as one batch. If that's refused, each priority is a batch.
+inline fn serve_together_or_by_priority<T: Owned, Amount: Owned + Copy>(
   edit cell: T?,
-  group: [Addition<Amount>],
+  to_cell: [Addition<Amount>],
   edit amounts: List<Amount>,
   adder: Adder<T, Amount>,
   edit outcomes: [Outcome],
 ) {
-  proved require group.size > 0 and lists.is_ascending(group, addition => addition.number)
-  proved require every addition in group { addition.number < outcomes.size }
-  spec offers = offers_of(group)
+  proved require to_cell.size > 0 and lists.is_ascending(to_cell, addition => addition.number)
+  proved require every addition in to_cell { addition.number < outcomes.size }
+  spec offers = offers_of(to_cell)
   claim never panics
   claim identical(cell, item_after(old cell, offers, adder))
-  claim every addition in group {
+  claim every addition in to_cell {
     outcomes[addition.number] == outcome_at(old cell, offers, addition.priority, adder)
   }
 
   claim every number, outcome in outcomes {
-    outcome == (old outcomes)[number] or has_number(group, number)
+    outcome == (old outcomes)[number] or has_number(to_cell, number)
   }
 
-  prove identical(amounts_of(offers), group.map(addition => addition.amount))
-  if serve(edit cell, group, edit amounts, adder, edit outcomes) is not :refused { return }
-  if group.any(addition => addition.priority != group[0].priority) {
-    serve_by_priority(edit cell, group, edit amounts, adder, edit outcomes)
+  prove identical(amounts_of(offers), to_cell.map(addition => addition.amount))
+  if serve_batch(edit cell, to_cell, edit amounts, adder, edit outcomes) is not :refused { return }
+  if to_cell.any(addition => addition.priority != to_cell[0].priority) {
+    serve_by_priority(edit cell, to_cell, edit amounts, adder, edit outcomes)
   } else {
     // They all have one priority, so the item has already given its answer.
-    proof turns.one_priority_is_one_turn(cell, offers, group[0].priority, adder)
+    proof turns.one_priority_is_one_turn(cell, offers, to_cell[0].priority, adder)
   }
 }
 
 // Nothing may choose among the additions of one priority, so they're served together.
 fn serve_by_priority<T: Owned, Amount: Owned + Copy>(
   edit cell: T?,
-  group: [Addition<Amount>],
+  to_cell: [Addition<Amount>],
   edit amounts: List<Amount>,
   adder: Adder<T, Amount>,
   edit outcomes: [Outcome],
 ) {
-  proved require lists.is_ascending(group, addition => addition.number)
-  proved require every addition in group { addition.number < outcomes.size }
-  spec offers = offers_of(group)
+  proved require lists.is_ascending(to_cell, addition => addition.number)
+  proved require every addition in to_cell { addition.number < outcomes.size }
+  spec offers = offers_of(to_cell)
   claim never panics
   claim identical(cell, served_from(old cell, offers, Int.min_value(), adder))
-  claim every addition in group {
+  claim every addition in to_cell {
     outcomes[addition.number] == turn(old cell, offers, addition.priority, adder).outcome
   }
 
   claim every number, outcome in outcomes {
-    outcome == (old outcomes)[number] or has_number(group, number)
+    outcome == (old outcomes)[number] or has_number(to_cell, number)
   }
 
-  var ranked = copy group
+  var ranked = copy to_cell
   ranked.sort_by_int(addition => addition.priority)
-  proof lists.sorting_makes_groups(
+  proof lists.sorting_makes_runs(
     ranked,
-    group,
+    to_cell,
     addition => addition.priority,
     addition => addition.number,
   )
@@ -180,30 +190,30 @@ fn serve_by_priority<T: Owned, Amount: Owned + Copy>(
     invariant lowest >= Int.min_value()
     invariant every index, run in runs { (index >= waiting) == (run[0].priority >= lowest) }
     invariant identical(cell, served_from(old cell, offers, lowest, adder))
-    invariant every addition in group {
+    invariant every addition in to_cell {
       addition.priority < lowest
         or outcomes[addition.number] == turn(old cell, offers, addition.priority, adder).outcome
     }
 
     invariant every number, outcome in outcomes {
-      outcome == (old outcomes)[number] or has_number(group, number)
+      outcome == (old outcomes)[number] or has_number(to_cell, number)
     }
 
     spec priority = peers[0].priority
-    prove every addition in group { addition.priority <= priority or addition.priority >= lowest }
+    prove every addition in to_cell { addition.priority <= priority or addition.priority >= lowest }
     proof turns.unused_priorities_change_nothing(old cell, offers, priority + 1, lowest, adder)
-    proof turns.peers_have_their_amounts(group, peers, priority)
-    _ = serve(edit cell, peers, edit amounts, adder, edit outcomes)
+    proof turns.peers_have_their_amounts(to_cell, peers, priority)
+    _ = serve_batch(edit cell, peers, edit amounts, adder, edit outcomes)
     spec lowest = priority
   }
 
-  prove every addition in group { addition.priority >= lowest }
+  prove every addition in to_cell { addition.priority >= lowest }
   proof turns.unused_priorities_change_nothing(old cell, offers, Int.min_value(), lowest, adder)
 }
 
 // Applies all of these additions or none of them, and returns the outcome that they share.
 // It's inlined because most items only get one or two, so a call would cost as much as the work.
-inline fn serve<T: Owned, Amount: Owned + Copy>(
+inline fn serve_batch<T: Owned, Amount: Owned + Copy>(
   edit cell: T?,
   batch: [Addition<Amount>],
   edit amounts: List<Amount>,
@@ -227,7 +237,7 @@ inline fn serve<T: Owned, Amount: Owned + Copy>(
   }
 
   prove identical(amounts, batch.map(addition => addition.amount))
-  outcome = settle_cell(edit cell, edit amounts, adder)
+  outcome = add_amounts(edit cell, edit amounts, adder)
   for done, addition in batch {
     invariant every index in 0..done { outcomes[batch[index].number] == outcome }
 
@@ -237,7 +247,8 @@ inline fn serve<T: Owned, Amount: Owned + Copy>(
   outcome
 }
 
-fn settle_cell<T: Owned, Amount: Owned + Copy>(
+// Asks the item to take these amounts together.
+fn add_amounts<T: Owned, Amount: Owned + Copy>(
   edit cell: T?,
   edit amounts: [Amount],
   adder: Adder<T, Amount>,

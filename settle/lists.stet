@@ -7,7 +7,7 @@ pub spec fn is_ascending<T: Exact>(items: [T], number: fn(T) -> Size) -> Bool {
 }
 
 // Each run has all of the items with one key, in their order, and each key has one run.
-pub spec fn are_groups<T: Exact, K: Exact + Ordered>(
+pub spec fn are_runs_by_key<T: Exact, K: Exact + Ordered>(
   runs: [List<T>],
   items: [T],
   key: fn(T) -> K,
@@ -23,10 +23,10 @@ pub spec fn are_groups<T: Exact, K: Exact + Ordered>(
     }
 }
 
-proof fn runs_are_groups<T: Exact, K: Exact + Ordered>(items: [T], key: fn(T) -> K) {
+proof fn chunks_are_runs<T: Exact, K: Exact + Ordered>(items: [T], key: fn(T) -> K) {
   require items.sorted((a, b) => key(a) < key(b))
   decreases items.size
-  claim are_groups(items.chunks_by(key), items, key)
+  claim are_runs_by_key(items.chunks_by(key), items, key)
 
   if items.size == 0 { return }
   runs = items.chunks_by(key)
@@ -35,7 +35,7 @@ proof fn runs_are_groups<T: Exact, K: Exact + Ordered>(items: [T], key: fn(T) ->
   prove identical(runs, [first] + rest.chunks_by(key))
   prove every item in first { key(item) == key(items[0]) }
   prove every item in rest { key(item) > key(items[0]) }
-  runs_are_groups(rest, key)
+  chunks_are_runs(rest, key)
   prove every run in rest.chunks_by(key) { key(run[0]) > key(items[0]) }
   prove every run in runs {
     identical(run, items.filter(item => key(item) == key(run[0])))
@@ -50,8 +50,8 @@ proof fn runs_are_groups<T: Exact, K: Exact + Ordered>(items: [T], key: fn(T) ->
   }
 }
 
-// A stable sort keeps each group in the order of its numbers.
-pub proof fn sorting_makes_groups<T: Exact, K: Exact + Ordered>(
+// A stable sort keeps each run in the order of its numbers.
+pub proof fn sorting_makes_runs<T: Exact, K: Exact + Ordered>(
   sorted: [T],
   items: [T],
   key: fn(T) -> K,
@@ -61,7 +61,7 @@ pub proof fn sorting_makes_groups<T: Exact, K: Exact + Ordered>(
     is_permutation(sorted, items),
     is_ascending(items, number)
   require keeps_ties(sorted, items, (a, b) => key(a) < key(b))
-  claim are_groups(sorted.chunks_by(key), items, key)
+  claim are_runs_by_key(sorted.chunks_by(key), items, key)
 
   prove every j in 0..sorted.size {
     every i in 0..j {
@@ -69,19 +69,19 @@ pub proof fn sorting_makes_groups<T: Exact, K: Exact + Ordered>(
     }
   }
 
-  runs_are_groups(sorted, key)
+  chunks_are_runs(sorted, key)
   prove every run in sorted.chunks_by(key) {
     identical(run, items.filter(item => key(item) == key(run[0])))
   } by {
     at = key(run[0])
-    group = items.filter(item => key(item) == at)
-    group_is_ascending(sorted, key, at, number)
-    group_is_ascending(items, key, at, number)
-    permutation_sorted(run, group, (a, b) => number(a) < number(b))
+    with_key = items.filter(item => key(item) == at)
+    one_key_is_ascending(sorted, key, at, number)
+    one_key_is_ascending(items, key, at, number)
+    permutation_sorted(run, with_key, (a, b) => number(a) < number(b))
   }
 }
 
-proof fn group_is_ascending<T: Exact, K: Exact + Ordered>(
+proof fn one_key_is_ascending<T: Exact, K: Exact + Ordered>(
   items: [T],
   key: fn(T) -> K,
   at: K,

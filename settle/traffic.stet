@@ -139,7 +139,7 @@ pub spec fn Traffic.has_won(self, step: Step) -> Bool {
   @is_contender(step) and @arrival(step) is :applied
 }
 
-// An item leaves if it's in any group of winners that would all have room, such as a loop or a
+// An item leaves if it's in any set of winners that would all have room, such as a loop or a
 // chain that ends at an empty cell.
 
 pub spec fn Traffic.can_all_go(self, marks: [Bool]) -> Bool {

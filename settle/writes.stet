@@ -31,7 +31,7 @@ internal fn settle<T: Owned + Copy>(
   }
 
   writes.sort_by_int(write => write.at)
-  proof lists.sorting_makes_groups(writes, asked, write => write.at, write => write.number)
+  proof lists.sorting_makes_runs(writes, asked, write => write.at, write => write.number)
   var values = List<T>()
   runs = writes.chunks_by(write => write.at)
 

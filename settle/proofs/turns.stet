@@ -39,15 +39,18 @@ pub proof fn one_priority_is_one_turn<T: Owned, Amount: Owned + Copy>(
 }
 
 pub proof fn peers_have_their_amounts<Amount: Owned>(
-  group: [Addition<Amount>],
+  to_cell: [Addition<Amount>],
   peers: [Addition<Amount>],
   priority: Int,
 ) {
-  require identical(peers, group.filter(addition => addition.priority == priority))
-  claim identical(amounts_with(offers_of(group), priority), peers.map(addition => addition.amount))
+  require identical(peers, to_cell.filter(addition => addition.priority == priority))
+  claim identical(
+    amounts_with(offers_of(to_cell), priority),
+    peers.map(addition => addition.amount),
+  )
 
-  if group.size == 0 { return }
-  earlier = group[..group.size - 1]
+  if to_cell.size == 0 { return }
+  earlier = to_cell[..to_cell.size - 1]
   peers_have_their_amounts(
     earlier,
     earlier.filter(addition => addition.priority == priority),
