@@ -278,7 +278,7 @@ inline fn RoundArray.join(edit self, group: Group?) {
 pub fn RoundArray.close(edit self) -> ignorable Report {
   claim never panics except [out_of_rounds]
   claim terminates
-  claim (old self).left_by(result).reports_moves(result.outcomes)
+  claim (old self).without_withdrawn(result).reports_moves(result.outcomes)
   claim (old self).grouping().is_all_or_nothing(result.outcomes, result.groups)
   claim @has_listed_changes(old self, result)
   claim if (old self).has_only_moves() { is_permutation(@cells, old @cells) }
@@ -294,7 +294,7 @@ pub fn RoundArray.close_combining<T: Owned + Copy + Ordered, Amount: Owned + Cop
 ) -> ignorable Report {
   claim never panics except [out_of_rounds]
   claim terminates
-  claim (old self).left_by(result).reports_moves(result.outcomes)
+  claim (old self).without_withdrawn(result).reports_moves(result.outcomes)
   claim (old self).grouping().is_all_or_nothing(result.outcomes, result.groups)
   claim @has_listed_changes(old self, result)
   claim if (old self).has_only_moves() { is_permutation(@cells, old @cells) }
@@ -311,7 +311,7 @@ pub fn RoundArray.close_combining_by<T: Owned + Copy + Equal, Amount: Owned + Co
 ) -> ignorable Report {
   claim never panics except [out_of_rounds]
   claim terminates
-  claim (old self).left_by(result).reports_moves(result.outcomes)
+  claim (old self).without_withdrawn(result).reports_moves(result.outcomes)
   claim (old self).grouping().is_all_or_nothing(result.outcomes, result.groups)
   claim @has_listed_changes(old self, result)
   claim if (old self).has_only_moves() { is_permutation(@cells, old @cells) }
@@ -342,8 +342,8 @@ internal spec fn RoundArray.proposed(self) -> rules.Round<T, Amount> { @open.on(
 internal spec fn RoundArray.grouping(self) -> Grouping { @open.groups.grouping() }
 
 // The same round, without the groups that the report says were withdrawn.
-internal spec fn RoundArray.left_by(self, report: Report) -> rules.Round<T, Amount> {
-  @grouping().left_of(@proposed(), report.groups)
+internal spec fn RoundArray.without_withdrawn(self, report: Report) -> rules.Round<T, Amount> {
+  @grouping().in_play(@proposed(), report.groups)
 }
 
 // The proposal is in the group that it was given, if any, which is one of this round's. No other

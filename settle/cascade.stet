@@ -25,7 +25,7 @@ pub type Cascade<T: Owned + Copy, Amount: Owned + Copy> {
   by_group: List<List<Size>>,
 }
 
-// `proposals` has what's left of the whole round while these groups are standing.
+// `proposals` has what's in play of the whole round while these groups are standing.
 internal fn Cascade.new(
   groups: Groups,
   cells: [T?],
@@ -35,7 +35,7 @@ internal fn Cascade.new(
   standing: ProofOnly<List<Bool>>,
 ) -> Cascade<T, Amount> {
   proved require whole.is_valid()
-  proved require identical(proposals.on(cells, count), groups.grouping().left_of(whole, standing))
+  proved require identical(proposals.on(cells, count), groups.grouping().in_play(whole, standing))
   claim never panics
   claim result.is_at(groups.grouping(), whole, standing)
 
@@ -49,7 +49,7 @@ internal fn Cascade.new(
     if member is some(group) { by_group[group].push(number) }
   }
 
-  proof withdrawals.what_is_left_is_valid(groups.grouping(), whole, standing)
+  proof withdrawals.what_is_in_play_is_valid(groups.grouping(), whole, standing)
   proof withdrawals.withdrawals_add_up(groups.grouping(), whole, standing, standing)
   Cascade {
     parts: Parts.new(cells, proposals, count),
@@ -59,40 +59,41 @@ internal fn Cascade.new(
 }
 
 // Goes from one settling to a later one, until no group fails or the next step is too large.
-// `standing` has the groups that took part in the settling, and `left` has those that survived it.
+// `standing` has the groups that took part in the settling, and `survivors` has those that survived
+// it.
 internal fn Cascade.follow(
   edit self,
   groups: Groups,
   merge: fn(edit [T]) -> Merged<T>,
   edit standing: [Bool],
-  edit left: [Bool],
+  edit survivors: [Bool],
   edit outcomes: [Outcome],
   whole: ProofOnly<Round<T, Amount>>,
 ) {
   spec grouping = groups.grouping()
   proved require whole.is_valid() and @is_at(grouping, whole, standing)
-  proved require is_settled(grouping, whole, standing, left, outcomes, merge)
+  proved require is_settled(grouping, whole, standing, survivors, outcomes, merge)
   claim never panics
   claim terminates
-  claim @is_at(grouping, whole, left)
-    and is_settled(grouping, whole, standing, left, outcomes, merge)
-  claim every group, stands in left {
-    if stands { (old left)[group] }
+  claim @is_at(grouping, whole, survivors)
+    and is_settled(grouping, whole, standing, survivors, outcomes, merge)
+  claim every group, stands in survivors {
+    if stands { (old survivors)[group] }
   }
 
   var failed = List<Size>()
   for group, stands in standing {
-    invariant are_struck(failed, standing[..group], left[..group])
+    invariant are_struck(failed, standing[..group], survivors[..group])
 
-    if stands != left[group] { failed.push(group) }
+    if stands != survivors[group] { failed.push(group) }
   }
 
   while not failed.is_empty() {
     decreases standing.count(stands => stands)
 
     // The outcomes are those of a whole settling, and `failed` has the groups that it withdraws.
-    invariant is_settled(grouping, whole, standing, left, outcomes, merge)
-      and are_struck(failed, standing, left)
+    invariant is_settled(grouping, whole, standing, survivors, outcomes, merge)
+      and are_struck(failed, standing, survivors)
 
     affected = @step(
       groups,
@@ -101,7 +102,7 @@ internal fn Cascade.follow(
       edit outcomes,
       whole,
       proof_only(standing),
-      proof_only(left),
+      proof_only(survivors),
     ) else return
     spec stood = standing
     for done, group in failed {
@@ -112,12 +113,12 @@ internal fn Cascade.follow(
       standing[group] = false
     }
 
-    prove standing == left
+    prove standing == survivors
     prove stood[failed[0]] and not standing[failed[0]]
-    failed = strike_failed(groups, affected, outcomes, edit left)
+    failed = strike_failed(groups, affected, outcomes, edit survivors)
   }
 
-  prove standing == left
+  prove standing == survivors
 }
 
 // Withdraws the groups that failed, settles what that can affect, and returns those proposals. If
@@ -130,23 +131,23 @@ fn Cascade.step(
   edit outcomes: [Outcome],
   whole: ProofOnly<Round<T, Amount>>,
   standing: ProofOnly<List<Bool>>,
-  left: ProofOnly<List<Bool>>,
+  survivors: ProofOnly<List<Bool>>,
 ) -> List<Size>? {
   spec grouping = groups.grouping()
   proved require whole.is_valid() and @is_at(grouping, whole, standing)
-  proved require is_settled(grouping, whole, standing, left, outcomes, merge)
-    and are_struck(failed, standing, left)
+  proved require is_settled(grouping, whole, standing, survivors, outcomes, merge)
+    and are_struck(failed, standing, survivors)
   claim never panics
   claim terminates
-  claim @is_at(grouping, whole, left)
+  claim @is_at(grouping, whole, survivors)
   claim if result is some(affected) {
-    is_settled_in_part(grouping, whole, left, affected, outcomes, merge)
+    is_settled_in_part(grouping, whole, survivors, affected, outcomes, merge)
   } else {
     outcomes == old outcomes
   }
 
   members = members_of(failed, @by_group)
-  proof members_are_withdrawn(grouping, @by_group, failed, members, standing, left)
+  proof members_are_withdrawn(grouping, @by_group, failed, members, standing, survivors)
   affected = @links.remove(members, outcomes.size / largest_share)
   proof the_rest_keep_their_links(
     grouping,
@@ -155,11 +156,11 @@ fn Cascade.step(
     @links.all,
     members,
     standing,
-    left,
+    survivors,
   )
   numbers = try affected
   withdraw(members, edit outcomes)
-  spec next = Settling { standing: left, outcomes }
+  spec next = Settling { standing: survivors, outcomes }
   @parts.settle(numbers, merge, edit outcomes)
   proof a_step_is_a_settling(
     grouping,
@@ -196,33 +197,33 @@ fn withdraw(members: [Size], edit outcomes: [Outcome]) {
   }
 }
 
-// Takes out of `left` each group that one of these proposals fails, and returns those groups.
+// Takes out of `survivors` each group that one of these proposals fails, and returns those groups.
 fn strike_failed(
   groups: Groups,
   numbers: [Size],
   outcomes: [Outcome],
-  edit left: [Bool],
+  edit survivors: [Bool],
 ) -> List<Size> {
   spec grouping = groups.grouping()
-  proved require grouping.accounts_for(outcomes, left)
-    and has_all_failures(grouping, numbers, outcomes, left)
+  proved require grouping.accounts_for(outcomes, survivors)
+    and has_all_failures(grouping, numbers, outcomes, survivors)
   proved require every number in numbers { number < outcomes.size }
   claim never panics
-  claim grouping.are_survivors(left, outcomes) and are_struck(result, old left, left)
+  claim grouping.are_survivors(survivors, outcomes) and are_struck(result, old survivors, survivors)
 
   var failed = List<Size>()
   for done, number in numbers {
-    invariant are_struck(failed, old left, left)
+    invariant are_struck(failed, old survivors, survivors)
     invariant every index in 0..done {
       took_effect(outcomes, numbers[index])
         or grouping.group_of(numbers[index]) is not some(group)
-        or not left[group]
+        or not survivors[group]
     }
 
     if outcomes[number] is not (:applied | :combined)
         and groups.members.get(number) is some(some(group))
-        and left[group] {
-      left[group] = false
+        and survivors[group] {
+      survivors[group] = false
       failed.push(group)
     }
   }
@@ -230,14 +231,14 @@ fn strike_failed(
   failed
 }
 
-// The cascade knows just what's left of the round while these groups are standing.
+// The cascade knows just what's in play while these groups are standing.
 pub spec fn Cascade.is_at(
   self,
   grouping: Grouping,
   whole: Round<T, Amount>,
   standing: [Bool],
 ) -> Bool {
-  identical(grouping.left_of(@parts.whole(), standing), grouping.left_of(whole, standing))
-    and are_links_left(@links.all, grouping, whole, standing)
+  identical(grouping.in_play(@parts.whole(), standing), grouping.in_play(whole, standing))
+    and are_links_in_play(@links.all, grouping, whole, standing)
     and are_members(@by_group, grouping)
 }

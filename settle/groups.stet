@@ -63,7 +63,7 @@ internal fn Groups.settle<T: Owned + Copy, Amount: Owned + Copy>(
   claim grouping.ends_as(whole, cells, outcomes, result, merge)
 
   var standing = List.filled(@count, true)
-  proof withdrawals.all_is_left(grouping, whole, standing)
+  proof withdrawals.all_is_in_play(grouping, whole, standing)
 
   // If no group can fail, there's no need to keep the cells and the proposals for another settling.
   if @members.is_empty() {
@@ -81,23 +81,23 @@ internal fn Groups.settle<T: Owned + Copy, Amount: Owned + Copy>(
   var cascade: Cascade<T, Amount>? = none, patience = short_cascade
   loop {
     decreases standing.count(stands => stands)
-    invariant identical(proposals.on(cells, outcomes.size), grouping.left_of(whole, standing))
+    invariant identical(proposals.on(cells, outcomes.size), grouping.in_play(whole, standing))
 
     // The settlings so far followed the rules, and this is the one that they lead to.
     invariant grouping.awaits(whole, Settling { standing, outcomes }, merge)
     invariant cascade is not some(long) or long.is_at(grouping, whole, standing)
 
     spec before = Settling { standing, outcomes }
-    proof withdrawals.what_is_left_is_valid(grouping, whole, standing)
+    proof withdrawals.what_is_in_play_is_valid(grouping, whole, standing)
     var settled = copy cells
     round.settle(edit settled, proposals, merge, edit outcomes)
     proof withdrawals.settle_again(grouping, whole, before, outcomes, merge)
-    var left = @survivors(outcomes)
-    prove every group, stands in left {
+    var survivors = @survivors(outcomes)
+    prove every group, stands in survivors {
       if stands { standing[group] }
     }
 
-    if left == standing {
+    if survivors == standing {
       cells = settled
       return standing
     }
@@ -110,12 +110,12 @@ internal fn Groups.settle<T: Owned + Copy, Amount: Owned + Copy>(
     }
 
     if edit cascade is some(long) {
-      long.follow(self, merge, edit standing, edit left, edit outcomes, proof_only(whole))
+      long.follow(self, merge, edit standing, edit survivors, edit outcomes, proof_only(whole))
     }
 
     spec last = Settling { standing, outcomes }
-    proof withdrawals.withdrawals_add_up(grouping, whole, before.standing, left)
-    standing = left
+    proof withdrawals.withdrawals_add_up(grouping, whole, before.standing, survivors)
+    standing = survivors
     @withdraw(standing, edit proposals, edit outcomes)
     proof withdrawals.withdraw_failed(grouping, whole, last, Settling { standing, outcomes }, merge)
   }
@@ -148,23 +148,23 @@ fn Groups.withdraw<T: Owned + Copy, Amount: Owned + Copy>(
   proved require @members.size <= outcomes.size and standing.size == @count
   claim never panics
 
-  // What's left doesn't depend on the cells or the count, so any will do.
-  claim identical(proposals.on([], 0), @grouping().left_of((old proposals).on([], 0), standing))
+  // What's in play doesn't depend on the cells or the count, so any will do.
+  claim identical(proposals.on([], 0), @grouping().in_play((old proposals).on([], 0), standing))
   claim @grouping().withdraws(standing, old outcomes, outcomes)
 
-  proposals.writes.retain(write => @is_left(write.number, standing))
-  proposals.moves.retain(move => @is_left(move.number, standing))
-  proposals.additions.retain(addition => @is_left(addition.number, standing))
+  proposals.writes.retain(write => @is_in_play(write.number, standing))
+  proposals.moves.retain(move => @is_in_play(move.number, standing))
+  proposals.additions.retain(addition => @is_in_play(addition.number, standing))
   for number in 0..@members.size {
-    if not @is_left(number, standing) and outcomes[number] is :applied | :combined {
+    if not @is_in_play(number, standing) and outcomes[number] is :applied | :combined {
       outcomes[number] = :withdrawn
     }
   }
 }
 
-fn Groups.is_left(self, number: Size, standing: [Bool]) -> Bool {
+fn Groups.is_in_play(self, number: Size, standing: [Bool]) -> Bool {
   require standing.size == @count
-  claim result == @grouping().is_left(number, standing)
+  claim result == @grouping().is_in_play(number, standing)
 
   if @members.get(number) is some(some(group)) { standing[group] } else { true }
 }

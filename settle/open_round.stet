@@ -117,13 +117,13 @@ pub fn OpenRound.close(
   happened =
     groups.settle(edit named, replace(edit @proposals, Proposals.new()), merge, edit outcomes)
   spec settled = named
-  spec left = grouping.left_of(by_site, happened)
-  proof rules.moves_change_no_item(left, merge)
+  spec in_play = grouping.in_play(by_site, happened)
+  proof rules.moves_change_no_item(in_play, merge)
   proof aims.reaching_is_acting(proposed, by_site.cells, outcomes)
   prove every site, cell in named {
     by_site.acts_on(site, outcomes) or identical(cell, by_site.cells[site])
   } by {
-    rules.other_cells_are_untouched(left, named, outcomes, merge, site)
+    rules.other_cells_are_untouched(in_play, named, outcomes, merge, site)
   }
 
   may_differ = match aimed {

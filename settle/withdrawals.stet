@@ -24,21 +24,22 @@ pub spec fn Grouping.group_of(self, number: Int) -> Size? {
   if 0 <= number < @members.size { @members[number] } else { none }
 }
 
-pub spec fn Grouping.is_left(self, number: Int, standing: [Bool]) -> Bool {
+// A proposal takes part in a settling if it's lone, or its group is still standing.
+pub spec fn Grouping.is_in_play(self, number: Int, standing: [Bool]) -> Bool {
   @group_of(number) is not some(group) or is_marked(standing, group)
 }
 
-// The round with only its lone proposals and the members of the groups that are standing.
-pub spec fn Grouping.left_of<T: Owned + Copy, Amount: Owned + Copy>(
+// The round with only the proposals that are in play.
+pub spec fn Grouping.in_play<T: Owned + Copy, Amount: Owned + Copy>(
   self,
   round: Round<T, Amount>,
   standing: [Bool],
 ) -> Round<T, Amount> {
   Round {
     ..round,
-    writes: round.writes.filter(write => @is_left(write.number, standing)),
-    moves: round.moves.filter(move => @is_left(move.number, standing)),
-    additions: round.additions.filter(addition => @is_left(addition.number, standing)),
+    writes: round.writes.filter(write => @is_in_play(write.number, standing)),
+    moves: round.moves.filter(move => @is_in_play(move.number, standing)),
+    additions: round.additions.filter(addition => @is_in_play(addition.number, standing)),
   }
 }
 
@@ -60,7 +61,7 @@ pub spec fn Grouping.leads_to(self, before: Settling, next: Settling) -> Bool {
       stands == (is_marked(before.standing, group) and not @has_failed(group, before.outcomes))
     })
     and every number, outcome in next.outcomes {
-      @is_left(number, next.standing)
+      @is_in_play(number, next.standing)
         or outcome
           == if took_effect(before.outcomes, number) { :withdrawn } else { before.outcomes[number] }
     }
@@ -74,7 +75,7 @@ pub spec fn Grouping.are_settlings<T: Owned + Copy, Amount: Owned + Copy>(
   merge: fn(edit [T]) -> Merged<T>,
 ) -> Bool {
   (every settling in settlings {
-    @left_of(round, settling.standing).reports(settling.outcomes, merge)
+    @in_play(round, settling.standing).reports(settling.outcomes, merge)
   })
     and (settlings.size == 0 or @is_first(settlings[0].standing))
     and every index in 1..settlings.size { @leads_to(settlings[index - 1], settlings[index]) }
@@ -112,7 +113,7 @@ pub spec fn Grouping.accounts_for(self, outcomes: [Outcome], standing: [Bool]) -
       }
     })
     and every number, outcome in outcomes {
-      if @is_left(number, standing) {
+      if @is_in_play(number, standing) {
         outcome is not :withdrawn
       } else {
         outcome is not (:applied | :combined)
@@ -132,14 +133,14 @@ pub spec fn Grouping.ends_as<T: Owned + Copy, Amount: Owned + Copy>(
 ) -> Bool {
   @reaches(round, Settling { standing: happened, outcomes }, merge)
     and @is_all_or_nothing(outcomes, happened)
-    and @left_of(round, happened).ends_as(after, outcomes, merge)
-    and is_permutation(after, @left_of(round, happened).unmoved(merge))
+    and @in_play(round, happened).ends_as(after, outcomes, merge)
+    and is_permutation(after, @in_play(round, happened).unmoved(merge))
 }
 
 // What follows from the rules.
 
-// If no group is withdrawn, as when there are none, the whole round is left.
-pub proof fn all_is_left<T: Owned + Copy, Amount: Owned + Copy>(
+// If no group is withdrawn, as when there are none, the whole round is in play.
+pub proof fn all_is_in_play<T: Owned + Copy, Amount: Owned + Copy>(
   grouping: Grouping,
   round: Round<T, Amount>,
   standing: [Bool],
@@ -148,20 +149,20 @@ pub proof fn all_is_left<T: Owned + Copy, Amount: Owned + Copy>(
     if member is some(group) { is_marked(standing, group) }
   }
 
-  claim identical(grouping.left_of(round, standing), round)
+  claim identical(grouping.in_play(round, standing), round)
 }
 
-pub proof fn what_is_left_is_valid<T: Owned + Copy, Amount: Owned + Copy>(
+pub proof fn what_is_in_play_is_valid<T: Owned + Copy, Amount: Owned + Copy>(
   grouping: Grouping,
   round: Round<T, Amount>,
   standing: [Bool],
 ) {
   require round.is_valid()
 
-  spec left = grouping.left_of(round, standing)
-  claim left.is_valid()
+  spec in_play = grouping.in_play(round, standing)
+  claim in_play.is_valid()
   claim every number: Int {
-    if left.has_number(number) { grouping.is_left(number, standing) }
+    if in_play.has_number(number) { grouping.is_in_play(number, standing) }
   }
 }
 
@@ -177,10 +178,10 @@ pub spec fn Grouping.awaits<T: Owned + Copy, Amount: Owned + Copy>(
       or any last: Settling { @reaches(round, last, merge) and @leads_to(last, next) })
 }
 
-// `left` says for each group whether all of its members took effect.
-pub spec fn Grouping.are_survivors(self, left: [Bool], outcomes: [Outcome]) -> Bool {
-  left.size == @count
-    and every group, survives in left { survives == not @has_failed(group, outcomes) }
+// `survivors` says for each group whether all of its members took effect.
+pub spec fn Grouping.are_survivors(self, survivors: [Bool], outcomes: [Outcome]) -> Bool {
+  survivors.size == @count
+    and every group, survives in survivors { survives == not @has_failed(group, outcomes) }
 }
 
 // The members of the groups that aren't standing are withdrawn, unless they failed.
@@ -192,7 +193,7 @@ pub spec fn Grouping.withdraws(
 ) -> Bool {
   after.size == before.size and every number, outcome in after {
     outcome
-      == if not @is_left(number, standing) and took_effect(before, number) {
+      == if not @is_in_play(number, standing) and took_effect(before, number) {
         :withdrawn
       } else {
         before[number]
@@ -215,7 +216,7 @@ pub proof fn withdraw_failed<T: Owned + Copy, Amount: Owned + Copy>(
   claim grouping.awaits(round, next, merge)
 }
 
-// Settling what's left gives the next settling, since it leaves the withdrawn outcomes alone.
+// Settling what's in play gives the next settling, since it leaves the withdrawn outcomes alone.
 pub proof fn settle_again<T: Owned + Copy, Amount: Owned + Copy>(
   grouping: Grouping,
   round: Round<T, Amount>,
@@ -223,20 +224,20 @@ pub proof fn settle_again<T: Owned + Copy, Amount: Owned + Copy>(
   outcomes: [Outcome],
   merge: fn(edit [T]) -> Merged<T>,
 ) {
-  spec left = grouping.left_of(round, before.standing)
+  spec in_play = grouping.in_play(round, before.standing)
   spec next = Settling { ..before, outcomes }
 
   require round.is_valid(), grouping.awaits(round, before, merge)
-  require left.reports(outcomes, merge), outcomes.size == before.outcomes.size
+  require in_play.reports(outcomes, merge), outcomes.size == before.outcomes.size
   require every number, outcome in outcomes {
-    outcome == before.outcomes[number] or left.has_number(number)
+    outcome == before.outcomes[number] or in_play.has_number(number)
   }
 
   claim grouping.reaches(round, next, merge)
   claim grouping.accounts_for(outcomes, before.standing)
 
-  rules.settling_withdraws_nothing(left, outcomes, merge)
-  what_is_left_is_valid(grouping, round, before.standing)
+  rules.settling_withdraws_nothing(in_play, outcomes, merge)
+  what_is_in_play_is_valid(grouping, round, before.standing)
   if grouping.is_first(before.standing) {
     prove grouping.are_settlings(round, History { settlings: [next] }.settlings, merge)
     return
@@ -266,28 +267,28 @@ pub proof fn withdrawals_add_up<T: Owned + Copy, Amount: Owned + Copy>(
   }
 
   claim identical(
-    grouping.left_of(grouping.left_of(round, more), fewer),
-    grouping.left_of(round, fewer),
+    grouping.in_play(grouping.in_play(round, more), fewer),
+    grouping.in_play(round, fewer),
   )
 
   lists.filter_twice(
     round.writes,
-    write => grouping.is_left(write.number, more),
-    write => grouping.is_left(write.number, fewer),
+    write => grouping.is_in_play(write.number, more),
+    write => grouping.is_in_play(write.number, fewer),
   )
   lists.filter_twice(
     round.moves,
-    move => grouping.is_left(move.number, more),
-    move => grouping.is_left(move.number, fewer),
+    move => grouping.is_in_play(move.number, more),
+    move => grouping.is_in_play(move.number, fewer),
   )
   lists.filter_twice(
     round.additions,
-    addition => grouping.is_left(addition.number, more),
-    addition => grouping.is_left(addition.number, fewer),
+    addition => grouping.is_in_play(addition.number, more),
+    addition => grouping.is_in_play(addition.number, fewer),
   )
 }
 
-pub proof fn what_is_left_agrees<T: Owned + Copy, Amount: Owned + Copy>(
+pub proof fn what_is_in_play_agrees<T: Owned + Copy, Amount: Owned + Copy>(
   grouping: Grouping,
   map: Numbering,
   small: Round<T, Amount>,
@@ -295,23 +296,23 @@ pub proof fn what_is_left_agrees<T: Owned + Copy, Amount: Owned + Copy>(
   standing: [Bool],
 ) {
   require map.is_same_round(small, big)
-  claim map.is_same_round(grouping.left_of(small, standing), grouping.left_of(big, standing))
+  claim map.is_same_round(grouping.in_play(small, standing), grouping.in_play(big, standing))
 
-  what_is_left_is_valid(grouping, small, standing)
+  what_is_in_play_is_valid(grouping, small, standing)
   lists.filter_agrees(
     small.writes,
     write => Write { ..write, at: map.position(write.at) },
-    write => grouping.is_left(write.number, standing),
+    write => grouping.is_in_play(write.number, standing),
   )
   lists.filter_agrees(
     small.moves,
     move => Move { ..move, from: map.position(move.from), to: map.position(move.to) },
-    move => grouping.is_left(move.number, standing),
+    move => grouping.is_in_play(move.number, standing),
   )
   lists.filter_agrees(
     small.additions,
     addition => Addition { ..addition, at: map.position(addition.at) },
-    addition => grouping.is_left(addition.number, standing),
+    addition => grouping.is_in_play(addition.number, standing),
   )
 }
 
@@ -337,13 +338,13 @@ pub proof fn ending_agrees<T: Owned + Copy, Amount: Owned + Copy>(
     }
   } by {
     prove every settling in history.settlings {
-      grouping.left_of(big, settling.standing).reports(settling.outcomes, merge)
+      grouping.in_play(big, settling.standing).reports(settling.outcomes, merge)
     } by {
-      what_is_left_agrees(grouping, map, small, big, settling.standing)
+      what_is_in_play_agrees(grouping, map, small, big, settling.standing)
       renumbering.reports_agree(
         map,
-        grouping.left_of(small, settling.standing),
-        grouping.left_of(big, settling.standing),
+        grouping.in_play(small, settling.standing),
+        grouping.in_play(big, settling.standing),
         settling.outcomes,
         merge,
       )
@@ -352,8 +353,8 @@ pub proof fn ending_agrees<T: Owned + Copy, Amount: Owned + Copy>(
 
   renumbering.ending_agrees(
     map,
-    grouping.left_of(small, happened),
-    grouping.left_of(big, happened),
+    grouping.in_play(small, happened),
+    grouping.in_play(big, happened),
     named,
     after,
     outcomes,

@@ -24,8 +24,8 @@ spec fn are_members(by_group: [List<Size>], grouping: Grouping) -> Bool {
     }
 }
 
-// The list has the link of each proposal that's left, and none that has been withdrawn.
-spec fn are_links_left<T: Owned + Copy, Amount: Owned + Copy>(
+// The list has the link of each proposal that's in play, and none that has been withdrawn.
+spec fn are_links_in_play<T: Owned + Copy, Amount: Owned + Copy>(
   all: [Link?],
   grouping: Grouping,
   whole: Round<T, Amount>,
@@ -35,19 +35,19 @@ spec fn are_links_left<T: Owned + Copy, Amount: Owned + Copy>(
 
   claim if result {
     all.size == whole.count
-      and every number, entry in all { entry is none or grouping.is_left(number, standing) }
+      and every number, entry in all { entry is none or grouping.is_in_play(number, standing) }
   }
 
-  are_links_of(all, grouping.left_of(whole, standing))
-    and every number, entry in all { entry is none or grouping.is_left(number, standing) }
+  are_links_of(all, grouping.in_play(whole, standing))
+    and every number, entry in all { entry is none or grouping.is_in_play(number, standing) }
 }
 
-// The round's settlings lead to this one, and `left` has the groups that survive it.
+// The round's settlings lead to this one, and `survivors` has the groups that survive it.
 spec fn is_settled<T: Owned + Copy, Amount: Owned + Copy>(
   grouping: Grouping,
   whole: Round<T, Amount>,
   standing: [Bool],
-  left: [Bool],
+  survivors: [Bool],
   outcomes: [Outcome],
   merge: fn(edit [T]) -> Merged<T>,
 ) -> Bool {
@@ -61,18 +61,23 @@ spec fn is_settled<T: Owned + Copy, Amount: Owned + Copy>(
     and outcomes.size == whole.count
     and grouping.reaches(whole, Settling { standing, outcomes }, merge)
     and grouping.accounts_for(outcomes, standing)
-    and grouping.are_survivors(left, outcomes)
+    and grouping.are_survivors(survivors, outcomes)
 }
 
-// `left` is `standing` without just these groups.
-spec fn are_struck(failed: [Size], standing: [Bool], left: [Bool]) -> Bool {
-  left.size == standing.size
+// `survivors` is `standing` without just these groups.
+spec fn are_struck(failed: [Size], standing: [Bool], survivors: [Bool]) -> Bool {
+  survivors.size == standing.size
     and (every group in failed { group < standing.size and standing[group] })
-    and every group, stands in left { stands == (standing[group] and not failed.has(group)) }
+    and every group, stands in survivors { stands == (standing[group] and not failed.has(group)) }
 }
 
-// These are just the members of the groups that are standing and won't be left.
-spec fn are_withdrawn(grouping: Grouping, members: [Size], standing: [Bool], left: [Bool]) -> Bool {
+// These are just the members of the groups that are standing and don't survive.
+spec fn are_withdrawn(
+  grouping: Grouping,
+  members: [Size],
+  standing: [Bool],
+  survivors: [Bool],
+) -> Bool {
   opaque
 
   claim if result {
@@ -80,20 +85,20 @@ spec fn are_withdrawn(grouping: Grouping, members: [Size], standing: [Bool], lef
   }
 
   (every number in members { number < grouping.members.size }) and every number: Size {
-    grouping.is_left(number, left)
-      == (grouping.is_left(number, standing) and not members.has(number))
+    grouping.is_in_play(number, survivors)
+      == (grouping.is_in_play(number, standing) and not members.has(number))
   }
 }
 
-// Of the groups that are left, only members among these proposals have failed.
+// Of the groups in `survivors`, only members among these proposals have failed.
 spec fn has_all_failures(
   grouping: Grouping,
   numbers: [Size],
   outcomes: [Outcome],
-  left: [Bool],
+  survivors: [Bool],
 ) -> Bool {
   every number, member in grouping.members {
-    if member is not none and grouping.is_left(number, left) {
+    if member is not none and grouping.is_in_play(number, survivors) {
       took_effect(outcomes, number) or numbers.has(number)
     }
   }
@@ -146,17 +151,17 @@ proof fn a_step_is_a_settling<T: Owned + Copy, Amount: Owned + Copy>(
   affected: [Size],
   merge: fn(edit [T]) -> Merged<T>,
 ) {
-  spec before = grouping.left_of(whole, last.standing)
-  spec left = grouping.left_of(whole, next.standing)
+  spec before = grouping.in_play(whole, last.standing)
+  spec in_play = grouping.in_play(whole, next.standing)
   spec part = known.keeping(number => affected.has(number))
 
   require whole.is_valid(),
     is_settled(grouping, whole, last.standing, next.standing, last.outcomes, merge)
   require are_withdrawn(grouping, members, last.standing, next.standing),
     are_marked(members, last.outcomes, next.outcomes)
-  require are_links_left(all, grouping, whole, last.standing),
+  require are_links_in_play(all, grouping, whole, last.standing),
     links.are_closed(all, topics, members, affected)
-  require identical(grouping.left_of(known, next.standing), left), part.reports(outcomes, merge)
+  require identical(grouping.in_play(known, next.standing), in_play), part.reports(outcomes, merge)
   require every number in affected { all.get(number) is some(some(_)) and not members.has(number) }
   require every number, outcome in outcomes {
     outcome == next.outcomes[number] or part.has_number(number)
@@ -164,13 +169,13 @@ proof fn a_step_is_a_settling<T: Owned + Copy, Amount: Owned + Copy>(
 
   claim is_settled_in_part(grouping, whole, next.standing, affected, outcomes, merge)
 
-  a_part_is_left(grouping, known, affected, next.standing)
+  a_part_is_in_play(grouping, known, affected, next.standing)
   withdrawals.withdraw_failed(grouping, whole, last, next, merge)
   prove every number, outcome in outcomes {
-    outcome == next.outcomes[number] or (left.has_number(number) and affected.has(number))
+    outcome == next.outcomes[number] or (in_play.has_number(number) and affected.has(number))
   }
 
-  withdrawals.what_is_left_is_valid(grouping, whole, last.standing)
+  withdrawals.what_is_in_play_is_valid(grouping, whole, last.standing)
   withdrawing_is_removing(grouping, whole, members, last.standing, next.standing)
   regions.a_part_is_enough(before, all, topics, members, affected, last.outcomes, outcomes, merge)
   withdrawals.settle_again(grouping, whole, next, outcomes, merge)
@@ -182,12 +187,12 @@ proof fn members_are_withdrawn(
   failed: [Size],
   members: [Size],
   standing: [Bool],
-  left: [Bool],
+  survivors: [Bool],
 ) {
   require are_members(by_group, grouping),
     are_members_of(members, failed, by_group),
-    are_struck(failed, standing, left)
-  claim are_withdrawn(grouping, members, standing, left)
+    are_struck(failed, standing, survivors)
+  claim are_withdrawn(grouping, members, standing, survivors)
 }
 
 proof fn the_rest_keep_their_links<T: Owned + Copy, Amount: Owned + Copy>(
@@ -197,16 +202,16 @@ proof fn the_rest_keep_their_links<T: Owned + Copy, Amount: Owned + Copy>(
   after: [Link?],
   members: [Size],
   standing: [Bool],
-  left: [Bool],
+  survivors: [Bool],
 ) {
-  require are_links_left(before, grouping, whole, standing),
-    are_withdrawn(grouping, members, standing, left)
+  require are_links_in_play(before, grouping, whole, standing),
+    are_withdrawn(grouping, members, standing, survivors)
   require after.size == before.size, after.size <= 1 << 48
   require every number, entry in after {
     entry == if members.has(number) { none } else { before[number] }
   }
 
-  claim are_links_left(after, grouping, whole, left)
+  claim are_links_in_play(after, grouping, whole, survivors)
 }
 
 proof fn withdrawing_is_removing<T: Owned + Copy, Amount: Owned + Copy>(
@@ -214,59 +219,59 @@ proof fn withdrawing_is_removing<T: Owned + Copy, Amount: Owned + Copy>(
   whole: Round<T, Amount>,
   members: [Size],
   standing: [Bool],
-  left: [Bool],
+  survivors: [Bool],
 ) {
-  require are_withdrawn(grouping, members, standing, left)
+  require are_withdrawn(grouping, members, standing, survivors)
   claim identical(
-    grouping.left_of(whole, standing).keeping(number => not members.has(number)),
-    grouping.left_of(whole, left),
+    grouping.in_play(whole, standing).keeping(number => not members.has(number)),
+    grouping.in_play(whole, survivors),
   )
 
   lists.filters_join(
     whole.writes,
-    write => grouping.is_left(write.number, standing),
+    write => grouping.is_in_play(write.number, standing),
     write => not members.has(write.number),
-    write => grouping.is_left(write.number, left),
+    write => grouping.is_in_play(write.number, survivors),
   )
   lists.filters_join(
     whole.moves,
-    move => grouping.is_left(move.number, standing),
+    move => grouping.is_in_play(move.number, standing),
     move => not members.has(move.number),
-    move => grouping.is_left(move.number, left),
+    move => grouping.is_in_play(move.number, survivors),
   )
   lists.filters_join(
     whole.additions,
-    addition => grouping.is_left(addition.number, standing),
+    addition => grouping.is_in_play(addition.number, standing),
     addition => not members.has(addition.number),
-    addition => grouping.is_left(addition.number, left),
+    addition => grouping.is_in_play(addition.number, survivors),
   )
 }
 
-proof fn a_part_is_left<T: Owned + Copy, Amount: Owned + Copy>(
+proof fn a_part_is_in_play<T: Owned + Copy, Amount: Owned + Copy>(
   grouping: Grouping,
   round: Round<T, Amount>,
   numbers: [Size],
-  left: [Bool],
+  survivors: [Bool],
 ) {
-  require every number in numbers { grouping.is_left(number, left) }
+  require every number in numbers { grouping.is_in_play(number, survivors) }
   claim identical(
-    grouping.left_of(round, left).keeping(number => numbers.has(number)),
+    grouping.in_play(round, survivors).keeping(number => numbers.has(number)),
     round.keeping(number => numbers.has(number)),
   )
 
   lists.filter_twice(
     round.writes,
-    write => grouping.is_left(write.number, left),
+    write => grouping.is_in_play(write.number, survivors),
     write => numbers.has(write.number),
   )
   lists.filter_twice(
     round.moves,
-    move => grouping.is_left(move.number, left),
+    move => grouping.is_in_play(move.number, survivors),
     move => numbers.has(move.number),
   )
   lists.filter_twice(
     round.additions,
-    addition => grouping.is_left(addition.number, left),
+    addition => grouping.is_in_play(addition.number, survivors),
     addition => numbers.has(addition.number),
   )
 }

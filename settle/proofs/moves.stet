@@ -48,39 +48,39 @@ spec fn is_plain_form(traffic: Traffic, move: Move, proposed: Move) -> Bool {
     and move.is_swap == traffic.is_exchange(proposed)
 }
 
-// `moves` has the plain form of each proposal that's left, and no others.
+// `moves` has the plain form of each proposal that's kept, and no others.
 spec fn are_plain_forms(
   traffic: Traffic,
   moves: [Move],
   due: [Outcome],
-  is_left: fn(Move) -> Bool,
+  is_kept: fn(Move) -> Bool,
 ) -> Bool {
   (every proposed in traffic.moves { due.get(proposed.number) == traffic.outcome(proposed) })
     and (every move in moves {
-      any proposed in traffic.moves { is_left(proposed) and is_plain_form(traffic, move, proposed) }
+      any proposed in traffic.moves { is_kept(proposed) and is_plain_form(traffic, move, proposed) }
     })
     and every proposed in traffic.moves {
-      if is_left(proposed) {
+      if is_kept(proposed) {
         any move in moves { is_plain_form(traffic, move, proposed) }
       }
     }
 }
 
-// `moves` has each step that's left, and no others.
+// `moves` has each step that's kept, and no others.
 spec fn are_steps(
   traffic: Traffic,
   moves: [Move],
   due: [Outcome],
-  is_left: fn(Step) -> Bool,
+  is_kept: fn(Step) -> Bool,
 ) -> Bool {
   (every move in moves {
-    is_left(forth(move))
+    is_kept(forth(move))
       and move.from < traffic.cells.size
       and move.to < traffic.cells.size
       and due.get(move.number) == traffic.journey(forth(move))
   })
     and every step: Step {
-      if is_left(step) {
+      if is_kept(step) {
         any move in moves { step == forth(move) }
       }
     }
