@@ -29,7 +29,7 @@ internal fn reached(aims: [Aim], outcomes: [Outcome], size: Size) -> List<Bool> 
 
   var is_reached = List.filled(size, false)
   for aim in aims {
-    if outcomes[aim.number] is :applied | :combined {
+    if outcomes[aim.number].took_effect() {
       is_reached[aim.first] = true
       is_reached[aim.second] = true
     }

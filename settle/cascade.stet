@@ -193,7 +193,7 @@ fn withdraw(members: [Size], edit outcomes: [Outcome]) {
   claim are_marked(members, old outcomes, outcomes)
 
   for number in members {
-    if outcomes[number] is :applied | :combined { outcomes[number] = :withdrawn }
+    if outcomes[number].took_effect() { outcomes[number] = :withdrawn }
   }
 }
 
@@ -220,7 +220,7 @@ fn strike_failed(
         or not survivors[group]
     }
 
-    if outcomes[number] is not (:applied | :combined)
+    if not outcomes[number].took_effect()
         and groups.members.get(number) is some(some(group))
         and survivors[group] {
       survivors[group] = false

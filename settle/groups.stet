@@ -130,9 +130,7 @@ fn Groups.survivors(self, outcomes: [Outcome]) -> List<Bool> {
 
   var survives = List.filled(@count, true)
   for number, member in @members {
-    if member is some(group) and outcomes[number] is not (:applied | :combined) {
-      survives[group] = false
-    }
+    if member is some(group) and not outcomes[number].took_effect() { survives[group] = false }
   }
 
   survives
@@ -156,7 +154,7 @@ fn Groups.withdraw<T: Owned + Copy, Amount: Owned + Copy>(
   proposals.moves.retain(move => @is_in_play(move.number, standing))
   proposals.additions.retain(addition => @is_in_play(addition.number, standing))
   for number in 0..@members.size {
-    if not @is_in_play(number, standing) and outcomes[number] is :applied | :combined {
+    if not @is_in_play(number, standing) and outcomes[number].took_effect() {
       outcomes[number] = :withdrawn
     }
   }
