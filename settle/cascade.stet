@@ -14,11 +14,61 @@ import ./round { Proposals }
 import ./rules { Round, took_effect }
 import ./withdrawals { Grouping, Settling }
 
+// Getting ready to follow a cascade costs a few settlings, which only pays off in a long one. So
+// this many come first, each of the whole round.
+const whole_settlings = 13
+
 // A part of the round costs more for each proposal than the whole does, so a step that reaches more
 // than one in this many is left to a whole settling.
 const largest_share = 8
 
-pub type Cascade<T: Owned + Copy, Amount: Owned + Copy> {
+// Counts a round's settlings until there have been enough, and then follows its cascade.
+pub type Follower<T: Owned + Copy, Amount: Owned + Copy> =
+  | counting(settlings: Size)
+  | following(Cascade<T, Amount>)
+
+pub fn Follower.new() -> Follower<T, Amount> { :counting(0) }
+
+// This is called after each settling of the whole round in which some group failed. It may go on to
+// a later settling, and then leaves that one's groups and outcomes.
+internal fn Follower.skip_ahead(
+  edit self,
+  groups: Groups,
+  cells: [T?],
+  proposals: Proposals<T, Amount>,
+  merge: fn(edit [T]) -> Merged<T>,
+  edit standing: [Bool],
+  edit survivors: [Bool],
+  edit outcomes: [Outcome],
+  whole: ProofOnly<Round<T, Amount>>,
+) {
+  spec grouping = groups.grouping()
+  proved require whole.is_valid() and @is_at(grouping, whole, standing)
+  proved require identical(proposals.on(cells, outcomes.size), grouping.in_play(whole, standing))
+  proved require is_settled(grouping, whole, standing, survivors, outcomes, merge)
+  claim never panics
+  claim terminates
+  claim @is_at(grouping, whole, survivors)
+    and is_settled(grouping, whole, standing, survivors, outcomes, merge)
+  claim every group, stands in survivors {
+    if stands { (old survivors)[group] }
+  }
+
+  if self is :counting(earlier) {
+    settlings = earlier + 1
+    self = if settlings < whole_settlings {
+      :counting(settlings)
+    } else {
+      :following(Cascade.new(groups, cells, proposals, outcomes.size, whole, proof_only(standing)))
+    }
+  }
+
+  if edit self is :following(cascade) {
+    cascade.follow(groups, merge, edit standing, edit survivors, edit outcomes, whole)
+  }
+}
+
+type Cascade<T: Owned + Copy, Amount: Owned + Copy> {
   parts: Parts<T, Amount>,
   links: Links,
   // The numbers of each group's members.
@@ -26,7 +76,7 @@ pub type Cascade<T: Owned + Copy, Amount: Owned + Copy> {
 }
 
 // `proposals` has what's in play of the whole round while these groups are standing.
-internal fn Cascade.new(
+fn Cascade.new(
   groups: Groups,
   cells: [T?],
   proposals: Proposals<T, Amount>,
@@ -61,7 +111,7 @@ internal fn Cascade.new(
 // Goes from one settling to a later one, until no group fails or the next step is too large.
 // `standing` has the groups that took part in the settling, and `survivors` has those that survived
 // it.
-internal fn Cascade.follow(
+fn Cascade.follow(
   edit self,
   groups: Groups,
   merge: fn(edit [T]) -> Merged<T>,
@@ -232,13 +282,17 @@ fn strike_failed(
 }
 
 // The cascade knows just what's in play while these groups are standing.
-pub spec fn Cascade.is_at(
+spec fn Cascade.is_at(self, grouping: Grouping, whole: Round<T, Amount>, standing: [Bool]) -> Bool {
+  identical(grouping.in_play(@parts.whole(), standing), grouping.in_play(whole, standing))
+    and are_links_in_play(@links.all, grouping, whole, standing)
+    and are_members(@by_group, grouping)
+}
+
+pub spec fn Follower.is_at(
   self,
   grouping: Grouping,
   whole: Round<T, Amount>,
   standing: [Bool],
 ) -> Bool {
-  identical(grouping.in_play(@parts.whole(), standing), grouping.in_play(whole, standing))
-    and are_links_in_play(@links.all, grouping, whole, standing)
-    and are_members(@by_group, grouping)
+  self is not :following(cascade) or cascade.is_at(grouping, whole, standing)
 }

@@ -1,16 +1,12 @@
 // Makes each group of proposals happen wholly or not at all, by settling the round afresh until no
 // group fails. The stages that settle it know nothing of groups. In a long cascade of failures,
-// cascade.stet skips ahead over the settlings that differ little from the one before.
+// a Follower skips ahead over the settlings that differ little from the one before.
 
-import ./cascade { Cascade }
+import ./cascade { Follower }
 import ./merging { Merged }
 import ./outcomes { Outcome }
 import ./round { Proposals }
 import ./withdrawals { Grouping, Settling }
-
-// Getting ready to follow a cascade costs a few settlings, which only pays off in a long one. So it
-// waits until groups have failed in more settlings than this.
-const short_cascade = 12
 
 pub type Groups {
   // How many have been started.
@@ -62,30 +58,50 @@ internal fn Groups.settle<T: Owned + Copy, Amount: Owned + Copy>(
   claim terminates
   claim grouping.ends_as(whole, cells, outcomes, result, merge)
 
-  var standing = List.filled(@count, true)
-  proof withdrawals.all_is_in_play(grouping, whole, standing)
-
-  // If no group can fail, there's no need to keep the cells and the proposals for another settling.
-  if @members.is_empty() {
-    round.settle(edit cells, proposals, merge, edit outcomes)
-    proof withdrawals.settle_again(
-      grouping,
-      whole,
-      Settling { standing, outcomes: old outcomes },
-      outcomes,
-      merge,
-    )
-    return standing
+  if not @members.is_empty() {
+    return @settle_until_none_fails(edit cells, proposals, merge, edit outcomes)
   }
 
-  var cascade: Cascade<T, Amount>? = none, patience = short_cascade
+  // No group can fail, so there's no need to keep the cells and the proposals for another settling.
+  happened = List.filled(@count, true)
+  proof withdrawals.all_is_in_play(grouping, whole, happened)
+  round.settle(edit cells, proposals, merge, edit outcomes)
+  proof withdrawals.settle_again(
+    grouping,
+    whole,
+    Settling { standing: happened, outcomes: old outcomes },
+    outcomes,
+    merge,
+  )
+  happened
+}
+
+// `standing` has the groups that take part in a settling, and `survivors` has those of them that
+// don't fail in it.
+fn Groups.settle_until_none_fails<T: Owned + Copy, Amount: Owned + Copy>(
+  self,
+  edit cells: List<T?>,
+  take proposals: Proposals<T, Amount>,
+  merge: fn(edit [T]) -> Merged<T>,
+  edit outcomes: [Outcome],
+) -> List<Bool> {
+  proved require proposals.on(cells, outcomes.size).is_valid() and @members.size <= outcomes.size
+  proved require every outcome in outcomes { outcome is :applied }
+  spec whole = (old proposals).on(old cells, outcomes.size)
+  spec grouping = @grouping()
+  claim never panics
+  claim terminates
+  claim grouping.ends_as(whole, cells, outcomes, result, merge)
+
+  var standing = List.filled(@count, true), follower = Follower<T, Amount>.new()
+  proof withdrawals.all_is_in_play(grouping, whole, standing)
   loop {
     decreases standing.count(stands => stands)
     invariant identical(proposals.on(cells, outcomes.size), grouping.in_play(whole, standing))
 
     // The settlings so far followed the rules, and this is the one that they lead to.
     invariant grouping.awaits(whole, Settling { standing, outcomes }, merge)
-    invariant cascade is not some(long) or long.is_at(grouping, whole, standing)
+    invariant follower.is_at(grouping, whole, standing)
 
     spec before = Settling { standing, outcomes }
     proof withdrawals.what_is_in_play_is_valid(grouping, whole, standing)
@@ -102,17 +118,16 @@ internal fn Groups.settle<T: Owned + Copy, Amount: Owned + Copy>(
       return standing
     }
 
-    if patience > 0 {
-      patience -= 1
-    } else if cascade is none {
-      cascade =
-        Cascade.new(self, cells, proposals, outcomes.size, proof_only(whole), proof_only(standing))
-    }
-
-    if edit cascade is some(long) {
-      long.follow(self, merge, edit standing, edit survivors, edit outcomes, proof_only(whole))
-    }
-
+    follower.skip_ahead(
+      self,
+      cells,
+      proposals,
+      merge,
+      edit standing,
+      edit survivors,
+      edit outcomes,
+      proof_only(whole),
+    )
     spec last = Settling { standing, outcomes }
     proof withdrawals.withdrawals_add_up(grouping, whole, before.standing, survivors)
     standing = survivors
