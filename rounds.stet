@@ -77,7 +77,7 @@ pub type RoundArray<T: Owned + Copy + Equal, Amount: Owned + Copy = Int> {
   claim every pub method except [close, close_combining, close_combining_by] {
     identical(@cells, old @cells) and @round == old @round
   }
-  claim @open.sites.numbers.size == @cells.size
+  claim @open.sites.array_size() == @cells.size
 
 // Makes an array of empty cells.
 pub fn RoundArray.new(size: Size) -> RoundArray<T, Amount> {

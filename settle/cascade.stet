@@ -220,7 +220,7 @@ fn Cascade.step(
     next,
     outcomes,
     (old self).links.all,
-    @links.topics.positions,
+    @links.topics.members,
     members,
     numbers,
     merge,

@@ -9,7 +9,7 @@ import ./lists
 import ./moves { Move }
 import ./round { Proposals }
 import ./rules { Round }
-import ./sites { Sites }
+import ./ordered_set { OrderedSet }
 import ./writes { Write }
 
 pub data Link { first: Int, second: Int }
@@ -39,12 +39,11 @@ pub type Links {
   pub readonly all: List<Link?>,
   // The proposals that bear on each topic. A search drops any removed ones that it meets.
   by_topic: List<List<Size>>,
-  // The topics and the proposals that the latest search reached. A Sites serves as a set that keeps
-  // its order, and is cleared at no cost.
-  pub readonly topics: Sites,
-  found: Sites,
+  // The topics and the proposals that the latest search reached.
+  pub readonly topics: OrderedSet,
+  found: OrderedSet,
 }
-  claim @topics.numbers.size == @by_topic.size and @found.numbers.size == @all.size
+  claim @topics.limit() == @by_topic.size and @found.limit() == @all.size
   claim is_index_of(@by_topic, @all)
 
 internal fn Links.of<T: Owned + Copy, Amount: Owned + Copy>(
@@ -67,7 +66,7 @@ internal fn Links.of<T: Owned + Copy, Amount: Owned + Copy>(
     if link.second != link.first { by_topic[link.second].push(number) }
   }
 
-  Links { all, by_topic, topics: Sites.new(2 * cells.size), found: Sites.new(count) }
+  Links { all, by_topic, topics: OrderedSet.new(2 * cells.size), found: OrderedSet.new(count) }
 }
 
 fn by_number<T: Owned + Copy, Amount: Owned + Copy>(
@@ -103,7 +102,7 @@ internal fn Links.remove(edit self, numbers: [Size], limit: Size) -> List<Size>?
   claim if result is some(affected) {
     lists.is_ascending(affected, number => number)
       and (every number in affected { @all.get(number) is some(some(_)) })
-      and are_closed(old @all, @topics.positions, numbers, affected)
+      and are_closed(old @all, @topics.members, numbers, affected)
   }
 
   @topics.clear()
@@ -112,13 +111,13 @@ internal fn Links.remove(edit self, numbers: [Size], limit: Size) -> List<Size>?
       entry == if numbers[..done].has(other) { none } else { (old @all)[other] }
     }
 
-    invariant every index in 0..done { is_inside((old @all)[numbers[index]], @topics.positions) }
+    invariant every index in 0..done { is_inside((old @all)[numbers[index]], @topics.members) }
 
     if @all[number].take() is some(link) { reach(edit @topics, link) }
   }
 
   if not @spread(limit) { return none }
-  var affected = copy @found.positions
+  var affected = copy @found.members
   affected.sort_by_int(number => number)
   affected
 }
@@ -127,44 +126,44 @@ internal fn Links.remove(edit self, numbers: [Size], limit: Size) -> List<Size>?
 fn Links.spread(edit self, limit: Size) -> Bool {
   claim never panics
   claim terminates
-  claim @all == old @all and (old @topics.positions).is_prefix_of(@topics.positions)
-  claim every number in @found.positions {
-    @all.get(number) is some(some(link)) and is_inside(link, @topics.positions)
+  claim @all == old @all and (old @topics.members).is_prefix_of(@topics.members)
+  claim every number in @found.members {
+    @all.get(number) is some(some(link)) and is_inside(link, @topics.members)
   }
 
-  claim if result { are_found(@all, @topics.positions, @found.positions) }
+  claim if result { are_found(@all, @topics.members, @found.members) }
 
   @found.clear()
   var done = 0
-  while @topics.positions.get(done) is some(topic) {
+  while @topics.members.get(done) is some(topic) {
     decreases limit + 1 - done
-    invariant @topics.numbers.size == @by_topic.size and @found.numbers.size == @all.size
+    invariant @topics.limit() == @by_topic.size and @found.limit() == @all.size
     invariant is_index_of(@by_topic, @all)
-    invariant 0 <= done <= @topics.positions.size
-      and (old @topics.positions).is_prefix_of(@topics.positions)
-    invariant every number in @found.positions {
-      @all.get(number) is some(some(link)) and is_inside(link, @topics.positions)
+    invariant 0 <= done <= @topics.members.size
+      and (old @topics.members).is_prefix_of(@topics.members)
+    invariant every number in @found.members {
+      @all.get(number) is some(some(link)) and is_inside(link, @topics.members)
     }
 
-    invariant are_found(@all, @topics.positions[..done], @found.positions)
+    invariant are_found(@all, @topics.members[..done], @found.members)
 
-    if @topics.positions.size > limit { return false }
-    spec known = @topics.positions
-    spec seen = @found.positions
+    if @topics.members.size > limit { return false }
+    spec known = @topics.members
+    spec seen = @found.members
     for visited, number in @by_topic[topic] {
-      invariant @topics.numbers.size == @by_topic.size and @found.numbers.size == @all.size
-      invariant known.is_prefix_of(@topics.positions) and seen.is_prefix_of(@found.positions)
-      invariant every other in @found.positions {
-        @all.get(other) is some(some(link)) and is_inside(link, @topics.positions)
+      invariant @topics.limit() == @by_topic.size and @found.limit() == @all.size
+      invariant known.is_prefix_of(@topics.members) and seen.is_prefix_of(@found.members)
+      invariant every other in @found.members {
+        @all.get(other) is some(some(link)) and is_inside(link, @topics.members)
       }
 
       invariant every index in 0..visited {
-        @all[@by_topic[topic][index]] is none or @found.positions.has(@by_topic[topic][index])
+        @all[@by_topic[topic][index]] is none or @found.members.has(@by_topic[topic][index])
       }
 
-      if @found.positions.size > limit { return false }
+      if @found.members.size > limit { return false }
       if @all[number] is some(link) {
-        _ = @found.at(number)
+        @found.add(number)
         reach(edit @topics, link)
       }
     }
@@ -176,14 +175,14 @@ fn Links.spread(edit self, limit: Size) -> Bool {
   true
 }
 
-fn reach(edit topics: Sites, link: Link) {
-  proved require link.is_below(topics.numbers.size)
+fn reach(edit topics: OrderedSet, link: Link) {
+  proved require link.is_below(topics.limit())
   claim never panics
-  claim topics.numbers.size == old topics.numbers.size
-  claim (old topics.positions).is_prefix_of(topics.positions) and is_inside(link, topics.positions)
+  claim topics.limit() == (old topics).limit()
+  claim (old topics.members).is_prefix_of(topics.members) and is_inside(link, topics.members)
 
-  _ = topics.at(link.first)
-  _ = topics.at(link.second)
+  topics.add(link.first)
+  topics.add(link.second)
 }
 
 spec fn Link.is_below(self, count: Int) -> Bool { 0 <= @first < count and 0 <= @second < count }

@@ -21,7 +21,7 @@ pub type OpenRound<T: Owned + Copy + Equal, Amount: Owned + Copy> {
   pub readonly groups: Groups,
 }
   claim rules.is_well_formed(
-    @sites.positions.size,
+    @sites.count(),
     @proposals.count(),
     @proposals.writes,
     @proposals.moves,
@@ -94,7 +94,7 @@ pub fn OpenRound.close(
   edit cells: [T?],
   merge: fn(edit [T]) -> Merged<T>,
 ) -> (List<Size>, List<Outcome>, List<Bool>) {
-  require cells.size == @sites.numbers.size
+  require cells.size == @sites.array_size()
   claim never panics
   claim terminates
   claim is_exact_change(old cells, cells, result.0)

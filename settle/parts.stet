@@ -17,7 +17,7 @@ pub type Parts<T: Owned + Copy, Amount: Owned + Copy> {
   // The cells that the latest part named.
   sites: Sites,
 }
-  claim @proposals.on(@cells, @places.size).is_valid() and @sites.numbers.size == @cells.size
+  claim @proposals.on(@cells, @places.size).is_valid() and @sites.array_size() == @cells.size
   claim are_places(@places, @proposals.writes, write => write.number)
   claim are_places(@places, @proposals.moves, move => move.number)
   claim are_places(@places, @proposals.additions, addition => addition.number)
@@ -120,10 +120,10 @@ fn renumber<T: Owned + Copy, Amount: Owned + Copy>(
   edit part: Proposals<T, Amount>,
   edit sites: Sites,
 ) {
-  proved require are_below(part, sites.numbers.size)
+  proved require are_below(part, sites.array_size())
   claim never panics
-  claim sites.numbers.size == old sites.numbers.size and identical(part.adder, old part.adder)
-  claim are_below(part, sites.positions.size)
+  claim sites.array_size() == (old sites).array_size() and identical(part.adder, old part.adder)
+  claim are_below(part, sites.count())
   claim identical(sites.numbering().placed_writes(part.writes), old part.writes)
   claim sites.numbering().placed_moves(part.moves) == old part.moves
   claim identical(sites.numbering().placed_additions(part.additions), old part.additions)
@@ -131,8 +131,8 @@ fn renumber<T: Owned + Copy, Amount: Owned + Copy>(
   for edit write in part.writes { write.at = sites.at(write.at) }
   for done, edit move in part.moves {
     invariant every index in 0..done {
-      sites.positions.get(part.moves[index].from) == (old part).moves[index].from
-        and sites.positions.get(part.moves[index].to) == (old part).moves[index].to
+      sites.named.members.get(part.moves[index].from) == (old part).moves[index].from
+        and sites.named.members.get(part.moves[index].to) == (old part).moves[index].to
     }
 
     move.from = sites.at(move.from)
