@@ -1,9 +1,10 @@
 // Applies the additions to each item. They only compete, by priority, if it can't take them all.
 
 import ./adder { Adder }
-import ./lists
 import ./outcomes { Outcome }
+import ./proofs/sorting
 import ./proofs/turns
+import ./rules/lists
 import ./rules/serving {
   amounts_of, has_number, item_after, offers_at, offers_of, outcome_at, outcome_of, served_from,
   turn, verdict_on,
@@ -37,7 +38,7 @@ internal fn settle<T: Owned, Amount: Owned + Copy>(
   }
 
   additions.sort_by_int(addition => addition.at)
-  proof lists.sorting_makes_runs(
+  proof sorting.sorting_makes_runs(
     additions,
     asked,
     addition => addition.at,
@@ -176,7 +177,7 @@ fn serve_by_priority<T: Owned, Amount: Owned + Copy>(
 
   var ranked = copy to_cell
   ranked.sort_by_int(addition => addition.priority)
-  proof lists.sorting_makes_runs(
+  proof sorting.sorting_makes_runs(
     ranked,
     to_cell,
     addition => addition.priority,

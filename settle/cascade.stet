@@ -5,10 +5,10 @@ part proofs/cascade
 
 import ./groups { Groups }
 import ./links { Link, Links, are_links_of }
-import ./lists
 import ./merging { Merged }
 import ./outcomes { Outcome }
 import ./parts { Parts }
+import ./proofs/filters
 import ./regions
 import ./round { Proposals }
 import ./rules { Round, took_effect }

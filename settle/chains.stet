@@ -1,6 +1,8 @@
 // Follows chains of moves. In this module, `targets` says where each cell's item is going, and is
 // none for a cell that's empty or whose item stays.
 
+import ./rules/lists { is_marked }
+
 // Says for each cell whether following the targets from it leads back to it.
 internal fn find_loops(targets: [Size?]) -> List<Bool> {
   proved require every target in targets {
@@ -200,8 +202,6 @@ spec fn is_on_its_way<T: Exact>(
         }
     }
 }
-
-pub spec fn is_marked(marks: [Bool], at: Int) -> Bool { 0 <= at < marks.size and marks[at] }
 
 spec fn covers(whole: [Bool], part: [Bool]) -> Bool {
   every at in 0..part.size {

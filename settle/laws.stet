@@ -1,12 +1,13 @@
 // What a user relies on, as it follows from the rules that closing a round is proved to keep.
 
-import ./chains
 import ./merging { Merged }
 import ./moves { Move }
 import ./outcomes { Outcome }
+import ./proofs/loops
 import ./renumbering { Numbering }
 import ./rules { Round }
-import ./traffic { Step, Traffic, back, forth }
+import ./rules/lists { is_marked }
+import ./rules/traffic { Step, Traffic, forth }
 import ./writes { Write }
 
 spec fn has_all_moves_of(a: Traffic, b: Traffic) -> Bool {
@@ -28,6 +29,28 @@ pub proof fn order_of_moves_is_ignored(a: Traffic, b: Traffic) {
   renumbering.traffic_agrees(same, a, b)
 }
 
+// No two items move to the same cell.
+pub proof fn a_cell_has_one_winner(traffic: Traffic) {
+  claim every step: Step {
+    every other: Step {
+      if traffic.has_won(step) and traffic.has_won(other) and step.to == other.to { step == other }
+    }
+  }
+}
+
+// An item only moves to a cell that's empty or being vacated.
+pub proof fn an_item_leaves_by_a_step(traffic: Traffic) {
+  claim every at: Size {
+    if traffic.leaves(at) {
+      any step: Step {
+        traffic.is_taken(step)
+          and step.from == at
+          and (not traffic.has_item(step.to) or traffic.leaves(step.to))
+      }
+    }
+  }
+}
+
 // An applied move's item is at its target, and so are both items of an applied swap. Any item that
 // was in that cell has left it.
 pub proof fn applied_moves_arrive<T: Exact>(
@@ -42,7 +65,7 @@ pub proof fn applied_moves_arrive<T: Exact>(
   claim identical(after[step.to], before[step.from])
   claim not flow.has_item(step.to) or flow.leaves(step.to)
 
-  traffic.an_item_chooses_one_step(flow)
+  loops.an_item_chooses_one_step(flow)
 }
 
 // An item that no applied move or swap asked for is still in its cell.
@@ -58,14 +81,14 @@ pub proof fn other_items_stay<T: Exact>(flow: Traffic, before: [T?], after: [T?]
   prove every move in flow.moves {
     if flow.is_exchange(move) and flow.choice(move) is :applied { flow.outcome(move) is :applied }
   } by {
-    traffic.an_exchange_is_a_loop(flow, move)
+    loops.an_exchange_is_a_loop(flow, move)
   }
 
   prove every step: Step {
     if flow.is_taken(step) { step.from != at }
   }
 
-  traffic.an_item_chooses_one_step(flow)
+  loops.an_item_chooses_one_step(flow)
 }
 
 // Some clear has a higher priority than every write of an item to this cell.
@@ -132,11 +155,11 @@ pub proof fn a_winning_clear_makes_room<T: Owned + Copy, Amount: Owned + Copy>(
   only_clears_are_on_top(round.writes, step.to)
   prove flow.ground(step.to) is :empty
   prove flow.is_chosen(step)
-  traffic.a_loop_has_no_gap(flow, step.to)
+  loops.a_loop_has_no_gap(flow, step.to)
   marks = range_list(0, flow.cells.size).map(at => at == step.from)
   prove if flow.has_won(step) { flow.leaves(step.from) } by {
     prove flow.can_all_go(marks)
-    prove chains.is_marked(marks, step.from)
+    prove is_marked(marks, step.from)
   }
 }
 

@@ -5,11 +5,11 @@
 // proposals that some path of links leads to.
 
 import ./additions { Addition }
-import ./lists
 import ./moves { Move }
+import ./ordered_set { OrderedSet }
 import ./round { Proposals }
 import ./rules { Round }
-import ./ordered_set { OrderedSet }
+import ./rules/lists
 import ./writes { Write }
 
 pub data Link { first: Int, second: Int }

@@ -3,10 +3,12 @@
 
 part proofs/moves
 
-import ./chains { has_room, is_marked, is_one_to_one }
+import ./chains { has_room, is_one_to_one }
 import ./contest { Contest }
 import ./outcomes { Outcome }
-import ./traffic as rules { Step, Traffic, back, forth }
+import ./proofs/loops { lists_just }
+import ./rules/lists { is_marked }
+import ./rules/traffic { Step, Traffic, back, forth, has_number }
 
 // A swap also moves the item at `to` back to `from`, and both halves happen or neither does.
 pub data Move { number: Size, from: Size, to: Size, priority: Int, is_swap: Bool }
@@ -141,16 +143,16 @@ fn shield_loops(
   add_second_halves(edit moves)
   prove every move in moves { traffic.is_chosen(forth(move)) }
   prove every move in moves { move.from < size and move.to < size } by {
-    rules.an_item_chooses_one_step(traffic)
+    loops.an_item_chooses_one_step(traffic)
   }
 
   targets = targets_of(moves, size)
   in_loop = chains.find_loops(targets)
-  proof rules.found_loops_rotate(traffic, targets, in_loop)
+  proof loops.found_loops_rotate(traffic, targets, in_loop)
   prove every move in whole {
     if move.is_swap { traffic.journey(forth(move)) == traffic.journey(back(move)) }
   } by {
-    rules.an_exchange_is_a_loop(traffic, move)
+    loops.an_exchange_is_a_loop(traffic, move)
   }
 
   sift(edit moves, edit outcomes, due, move => {
@@ -231,7 +233,7 @@ fn follow_chains<T: Owned>(
 
   var targets = targets_of(moves, cells.size)
   spec wanted = targets
-  prove are_winners(traffic, wanted) by { rules.an_item_chooses_one_step(traffic) }
+  prove are_winners(traffic, wanted) by { loops.an_item_chooses_one_step(traffic) }
   chains.cancel_blocked(cells, edit targets)
   proof the_unblocked_are_taken(traffic, cells, wanted, targets)
   sift(edit moves, edit outcomes, due, move => {

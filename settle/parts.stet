@@ -1,12 +1,12 @@
 // Settles a few of a round's proposals as if there were no others, at a cost that doesn't depend on
 // the size of the round.
 
-import ./lists { is_ascending }
 import ./merging { Merged }
 import ./outcomes { Outcome }
 import ./renumbering
 import ./round { Proposals }
 import ./rules { Round }
+import ./rules/lists { is_ascending }
 import ./sites { Sites }
 
 pub type Parts<T: Owned + Copy, Amount: Owned + Copy> {

@@ -1,14 +1,14 @@
 // A proposal's outcome doesn't depend on the proposals that aren't linked to it. That's why a step
 // of a cascade need only settle a part of the round. Nothing here runs.
 
-import ./chains { is_marked }
 import ./links { Link, are_links_of, traffic_at, value_at }
-import ./lists
 import ./merging { Merged }
 import ./outcomes { Outcome }
+import ./proofs/filters
 import ./rules { Round }
+import ./rules/lists { is_marked }
 import ./rules/serving
-import ./traffic { Step, Traffic }
+import ./rules/traffic { Step, Traffic }
 import ./writes
 
 // Either these topics, or all of the others.
@@ -153,7 +153,7 @@ proof fn the_outside_is_unseen<T: Owned + Copy, Amount: Owned + Copy>(
     }
   } by {
     writes.filter_keeps_top(round.writes, write => is_kept(write.number), at)
-    lists.filter_twice(
+    filters.filter_twice(
       round.additions,
       addition => is_kept(addition.number),
       addition => addition.at == at,

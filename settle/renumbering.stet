@@ -2,14 +2,14 @@
 // why a round can be settled on its sites, though those are numbered in the order of submission.
 
 import ./additions { Addition }
-import ./chains { is_marked }
-import ./lists
 import ./merging { Merged }
 import ./moves { Move }
 import ./outcomes { Outcome }
+import ./proofs/filters
 import ./rules { Round }
+import ./rules/lists { is_marked }
 import ./rules/serving
-import ./traffic { Step, Traffic, forth }
+import ./rules/traffic { Step, Traffic, forth }
 import ./writes { Write }
 
 // Each site's position, and the site at each of those positions.
@@ -237,7 +237,7 @@ proof fn tops_agree<T: Owned>(map: Numbering, proposed: [Write<T>], position: In
   if not map.is_named(position) { return }
   prove writes.top_priority(placed, position) == writes.top_priority(proposed, site)
   if writes.top_priority(proposed, site) is some(top) {
-    lists.picks_agree(
+    filters.picks_agree(
       proposed,
       placed,
       write => writes.value_at(write, site, top),

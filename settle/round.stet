@@ -8,12 +8,13 @@ import ./additions { Addition }
 import ./adds { Adds }
 import ./chains
 import ./contest { Contest }
-import ./lists
 import ./merging { Merged }
 import ./moves { Move }
 import ./outcomes { Outcome }
+import ./proofs/filters
 import ./rules { Round }
-import ./traffic { Step, Traffic }
+import ./rules/lists { is_marked }
+import ./rules/traffic { Step, Traffic }
 import ./writes { Write }
 
 // Each proposal has a number, which is its place in the list of outcomes and decides nothing.
@@ -116,7 +117,7 @@ fn write_to_items<T: Owned + Copy, Amount: Owned + Copy>(
   }
 
   prove identical(to_items, round.writes.filter(write => round.cell(write.at) is not none))
-  proof lists.filter_is_ascending(
+  proof filters.filter_is_ascending(
     round.writes,
     write => round.cell(write.at) is not none,
     write => write.number,

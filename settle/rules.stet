@@ -2,13 +2,14 @@
 
 import ./adder { Adder }
 import ./additions { Addition }
-import ./lists { is_ascending }
 import ./merging { Merged }
 import ./moves { Move }
 import ./outcomes { Outcome, Verdict }
+import ./proofs/loops
 import ./proofs/turns
+import ./rules/lists { is_ascending }
 import ./rules/serving
-import ./traffic { Ground, Step, Traffic }
+import ./rules/traffic { Ground, Step, Traffic }
 import ./writes { Write }
 
 // The cells as a round found them, and all that was proposed in it.
@@ -24,7 +25,7 @@ pub spec data Round<T: Owned + Copy, Amount: Owned + Copy> {
 
 pub spec fn Round.has_number(self, number: Int) -> Bool {
   writes.has_number(@writes, number)
-    or moves.has_number(@moves, number)
+    or traffic.has_number(@moves, number)
     or serving.has_number(@additions, number)
 }
 
@@ -42,7 +43,7 @@ pub spec fn is_well_formed<T: Owned, Amount: Owned>(
     and is_ascending(all_writes, write => write.number)
     and is_ascending(all_moves, move => move.number)
     and is_ascending(all_additions, addition => addition.number)
-    and (every write in all_writes { not moves.has_number(all_moves, write.number) })
+    and (every write in all_writes { not traffic.has_number(all_moves, write.number) })
     and (every write in all_writes { not serving.has_number(all_additions, write.number) })
     and every move in all_moves { not serving.has_number(all_additions, move.number) }
 }
@@ -205,7 +206,7 @@ pub proof fn other_cells_are_untouched<T: Owned + Copy, Amount: Owned + Copy>(
   prove every move in flow.moves {
     if flow.is_exchange(move) and flow.choice(move) is :applied { flow.outcome(move) is :applied }
   } by {
-    traffic.an_exchange_is_a_loop(flow, move)
+    loops.an_exchange_is_a_loop(flow, move)
   }
 
   prove every step: Step {

@@ -1,13 +1,13 @@
 // The rules for groups, as claims use them. Nothing here runs.
 
 import ./additions { Addition }
-import ./chains { is_marked }
-import ./lists
 import ./merging { Merged }
 import ./moves { Move }
 import ./outcomes { Outcome }
+import ./proofs/filters
 import ./renumbering { Numbering }
 import ./rules { Round, took_effect }
+import ./rules/lists { is_marked }
 import ./writes { Write }
 
 // How many groups there are, and the group of each proposal by its number. Any past the end of the
@@ -271,17 +271,17 @@ pub proof fn withdrawals_add_up<T: Owned + Copy, Amount: Owned + Copy>(
     grouping.in_play(round, fewer),
   )
 
-  lists.filter_twice(
+  filters.filter_twice(
     round.writes,
     write => grouping.is_in_play(write.number, more),
     write => grouping.is_in_play(write.number, fewer),
   )
-  lists.filter_twice(
+  filters.filter_twice(
     round.moves,
     move => grouping.is_in_play(move.number, more),
     move => grouping.is_in_play(move.number, fewer),
   )
-  lists.filter_twice(
+  filters.filter_twice(
     round.additions,
     addition => grouping.is_in_play(addition.number, more),
     addition => grouping.is_in_play(addition.number, fewer),
@@ -299,17 +299,17 @@ pub proof fn what_is_in_play_agrees<T: Owned + Copy, Amount: Owned + Copy>(
   claim map.is_same_round(grouping.in_play(small, standing), grouping.in_play(big, standing))
 
   what_is_in_play_is_valid(grouping, small, standing)
-  lists.filter_agrees(
+  filters.filter_agrees(
     small.writes,
     write => Write { ..write, at: map.position(write.at) },
     write => grouping.is_in_play(write.number, standing),
   )
-  lists.filter_agrees(
+  filters.filter_agrees(
     small.moves,
     move => Move { ..move, from: map.position(move.from), to: map.position(move.to) },
     move => grouping.is_in_play(move.number, standing),
   )
-  lists.filter_agrees(
+  filters.filter_agrees(
     small.additions,
     addition => Addition { ..addition, at: map.position(addition.at) },
     addition => grouping.is_in_play(addition.number, standing),

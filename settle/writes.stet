@@ -1,8 +1,10 @@
 // Settles the writes that compete for each cell.
 
-import ./lists
 import ./merging { Merged }
 import ./outcomes { Outcome, Verdict }
+import ./proofs/filters
+import ./proofs/sorting
+import ./rules/lists
 
 // A write of none clears its cell.
 pub data Write<T: Owned> { number: Size, at: Size, value: T?, priority: Int }
@@ -31,7 +33,7 @@ internal fn settle<T: Owned + Copy>(
   }
 
   writes.sort_by_int(write => write.at)
-  proof lists.sorting_makes_runs(writes, asked, write => write.at, write => write.number)
+  proof sorting.sorting_makes_runs(writes, asked, write => write.at, write => write.number)
   var values = List<T>()
   runs = writes.chunks_by(write => write.at)
 
@@ -92,7 +94,7 @@ fn settle_rivals<T: Owned + Copy>(
     outcome == (old outcomes)[number] or has_number(asked, number)
   }
 
-  proof lists.filter_is_ascending(asked, write => write.at == at, write => write.number)
+  proof filters.filter_is_ascending(asked, write => write.at == at, write => write.number)
   prove every write in rivals {
     write.at == at and any other in asked { identical(other, write) }
   }
@@ -121,7 +123,11 @@ fn settle_rivals<T: Owned + Copy>(
     if write.value is some(value) { values.push(value) } else { is_cleared = true }
   }
 
-  proof lists.filter_keeps_picks(asked, write => write.at == at, write => value_at(write, at, top))
+  proof filters.filter_keeps_picks(
+    asked,
+    write => write.at == at,
+    write => value_at(write, at, top),
+  )
   prove identical(values, values_at(asked, at, top)) and is_cleared == has_clear(asked, at, top)
   outcome = settle_cell(edit cell, edit values, is_cleared, merge)
   prove outcome == verdict(asked, at, old cell, merge).outcome
@@ -238,7 +244,7 @@ pub proof fn filter_keeps_top<T: Owned>(writes: [Write<T>], keep: fn(Write<T>) -
   claim identical(top_of(writes.filter(keep), at), top_of(writes, at))
 
   if top_priority(writes, at) is some(top) {
-    lists.filter_keeps_picks(writes, keep, write => value_at(write, at, top))
+    filters.filter_keeps_picks(writes, keep, write => value_at(write, at, top))
     prove has_clear(writes.filter(keep), at, top) == has_clear(writes, at, top)
   }
 }

@@ -227,19 +227,19 @@ proof fn withdrawing_is_removing<T: Owned + Copy, Amount: Owned + Copy>(
     grouping.in_play(whole, survivors),
   )
 
-  lists.filters_join(
+  filters.filters_join(
     whole.writes,
     write => grouping.is_in_play(write.number, standing),
     write => not members.has(write.number),
     write => grouping.is_in_play(write.number, survivors),
   )
-  lists.filters_join(
+  filters.filters_join(
     whole.moves,
     move => grouping.is_in_play(move.number, standing),
     move => not members.has(move.number),
     move => grouping.is_in_play(move.number, survivors),
   )
-  lists.filters_join(
+  filters.filters_join(
     whole.additions,
     addition => grouping.is_in_play(addition.number, standing),
     addition => not members.has(addition.number),
@@ -259,17 +259,17 @@ proof fn a_part_is_in_play<T: Owned + Copy, Amount: Owned + Copy>(
     round.keeping(number => numbers.has(number)),
   )
 
-  lists.filter_twice(
+  filters.filter_twice(
     round.writes,
     write => grouping.is_in_play(write.number, survivors),
     write => numbers.has(write.number),
   )
-  lists.filter_twice(
+  filters.filter_twice(
     round.moves,
     move => grouping.is_in_play(move.number, survivors),
     move => numbers.has(move.number),
   )
-  lists.filter_twice(
+  filters.filter_twice(
     round.additions,
     addition => grouping.is_in_play(addition.number, survivors),
     addition => numbers.has(addition.number),

@@ -1,13 +1,9 @@
-// Ties the lists that the stages work on to the rules in traffic.stet.
+// Ties the lists that the stages work on to the rules in rules/traffic.stet.
 part of moves
 
 pub spec fn has_items_of<T: Exact>(traffic: Traffic, cells: [T?]) -> Bool {
   traffic.cells.size == cells.size
     and every at, cell in cells { traffic.has_item(at) == (cell is not none) }
-}
-
-pub spec fn has_number(moves: [Move], number: Int) -> Bool {
-  any move in moves { move.number == number }
 }
 
 // The outcomes as they should be when all of the moves are settled.
@@ -155,11 +151,11 @@ pub spec fn has_all_bids(traffic: Traffic, arrivals: [Contest]) -> Bool {
 }
 
 spec fn are_winners(traffic: Traffic, targets: [Size?]) -> Bool {
-  targets.size == traffic.cells.size and rules.lists_just(targets, step => traffic.has_won(step))
+  targets.size == traffic.cells.size and lists_just(targets, step => traffic.has_won(step))
 }
 
 pub spec fn are_taken(traffic: Traffic, targets: [Size?]) -> Bool {
-  targets.size == traffic.cells.size and rules.lists_just(targets, step => traffic.is_taken(step))
+  targets.size == traffic.cells.size and lists_just(targets, step => traffic.is_taken(step))
 }
 
 proof fn the_unblocked_are_taken<T: Exact>(

@@ -67,7 +67,7 @@ spec fn are_cleared_gaps<T: Owned + Copy, Amount: Owned + Copy>(
 }
 
 spec fn bid_outcome<T: Owned>(write: Write<T>, arrivals: [Contest], is_cleared: [Bool]) -> Outcome {
-  if chains.is_marked(is_cleared, write.at) { return :applied }
+  if is_marked(is_cleared, write.at) { return :applied }
   (arrivals.get(write.at) else Contest.open).outcome(write.priority, write.at)
 }
 

@@ -1,9 +1,9 @@
 // The rules for moves and swaps, as claims use them. Nothing here runs. The rules only ask whether
 // some move was proposed, so they can't tell in which order that was.
 
-import ./chains { is_marked }
-import ./moves { Move }
-import ./outcomes { Outcome }
+import ../moves { Move }
+import ../outcomes { Outcome }
+import ./lists { is_marked }
 
 // A cell, as the moves find it. One that's wanted is empty, and an item is written to it at this
 // priority, which none of its other writes or clears outranks.
@@ -13,6 +13,10 @@ pub spec data Traffic { cells: List<Ground>, moves: List<Move> }
 
 // One item's part in a move or a swap.
 pub data Step { from: Size, to: Size, priority: Int }
+
+pub spec fn has_number(moves: [Move], number: Int) -> Bool {
+  any move in moves { move.number == number }
+}
 
 pub spec fn forth(move: Move) -> Step {
   Step { from: move.from, to: move.to, priority: move.priority }
@@ -191,135 +195,8 @@ pub spec fn Traffic.is_entered(self, at: Int) -> Bool {
   any step: Step { @is_taken(step) and step.to == at }
 }
 
-// What follows from the rules.
-
-// `targets` has each step that passes the test, and no others.
-pub spec fn lists_just(targets: [Size?], passes: fn(Step) -> Bool) -> Bool {
-  (every step: Step {
-    if passes(step) { step.from < targets.size and targets[step.from] == step.to }
-  })
-    and every from, target in targets {
-      if target is some(to) {
-        any step: Step { passes(step) and step.from == from and step.to == to }
-      }
-    }
-}
-
-pub proof fn a_cell_has_one_winner(traffic: Traffic) {
-  claim every step: Step {
-    every other: Step {
-      if traffic.has_won(step) and traffic.has_won(other) and step.to == other.to { step == other }
-    }
-  }
-}
-
-pub proof fn an_item_leaves_by_a_step(traffic: Traffic) {
-  claim every at: Size {
-    if traffic.leaves(at) {
-      any step: Step {
-        traffic.is_taken(step)
-          and step.from == at
-          and (not traffic.has_item(step.to) or traffic.leaves(step.to))
-      }
-    }
-  }
-}
-
-pub proof fn an_item_chooses_one_step(traffic: Traffic) {
-  require traffic.is_in_bounds()
-  claim every step: Step {
-    if traffic.is_chosen(step) { traffic.has_item(step.from) and step.to < traffic.cells.size }
-  }
-
-  claim every step: Step {
-    every other: Step {
-      if traffic.is_chosen(step) and traffic.is_chosen(other) and step.from == other.from {
-        step == other
-      }
-    }
-  }
-}
-
-pub spec fn Traffic.are_chosen(self, targets: [Size?]) -> Bool {
-  targets.size == @cells.size and lists_just(targets, step => @is_chosen(step))
-}
-
-// The loops that `find_loops` marks are the ones in the rules, and they all rotate.
-pub proof fn found_loops_rotate(traffic: Traffic, targets: [Size?], in_loop: [Bool]) {
-  require traffic.is_in_bounds(),
-    traffic.are_chosen(targets),
-    chains.are_all_loops(targets, in_loop)
-  claim every at, is_in in in_loop { is_in == traffic.is_in_loop(at) }
-  claim traffic.do_loops_rotate()
-
-  prove every marks: List<Bool> {
-    if traffic.are_loops(marks) { chains.are_loops(targets, marks) }
-  }
-
-  prove traffic.are_loops(in_loop)
-  prove every step: Step {
-    if traffic.is_chosen(step) and is_marked(in_loop, step.from) {
-      is_marked(in_loop, step.to) and traffic.has_won(step)
-    }
-  } by {
-    chains.loops_are_closed(targets, in_loop)
-    an_item_chooses_one_step(traffic)
-    prove every rival: Step {
-      if traffic.is_arriving(rival) and rival.to == step.to { rival == step }
-    }
-  }
-
-  prove traffic.can_all_go(in_loop)
-}
-
 pub spec fn Traffic.do_loops_rotate(self) -> Bool {
   every step: Step {
     if @is_chosen(step) and @is_in_loop(step.from) { @is_taken(step) }
   }
-}
-
-// A swap that wins both of its items is a loop of two.
-pub proof fn an_exchange_is_a_loop(traffic: Traffic, move: Move) {
-  require traffic.is_in_bounds(), traffic.is_chosen(forth(move)), traffic.is_chosen(back(move))
-  claim traffic.is_in_loop(move.from) and traffic.is_in_loop(move.to)
-
-  an_item_chooses_one_step(traffic)
-  marks = range_list(0, traffic.cells.size).map(at => at == move.from or at == move.to)
-  prove traffic.are_loops(marks)
-  prove is_marked(marks, move.from) and is_marked(marks, move.to)
-}
-
-// Each cell of a loop has an item that goes on to the next.
-pub proof fn a_loop_has_no_gap(traffic: Traffic, at: Size) {
-  require traffic.is_in_bounds(), not traffic.has_item(at)
-  claim not traffic.is_in_loop(at)
-
-  an_item_chooses_one_step(traffic)
-  cells = range_list(0, traffic.cells.size)
-  targets = cells.map(from => traffic.chosen_target(from))
-  prove traffic.are_chosen(targets)
-  prove every marks: List<Bool> {
-    if traffic.are_loops(marks) { not is_marked(marks, at) }
-  } by {
-    fitted = cells.map(cell => is_marked(marks, cell))
-    chains.loops_are_closed(targets, fitted)
-  }
-}
-
-spec fn Traffic.chosen_target(self, from: Int) -> Size? {
-  opaque
-
-  claim every step: Step {
-    if @is_chosen(step) and step.from == from { result is not none }
-  }
-
-  claim if result is some(to) {
-    any step: Step { @is_chosen(step) and step.from == from and step.to == to }
-  }
-
-  if @moves.first_where(move => move.from == from and @is_chosen(forth(move))) is some(found) {
-    return found.to
-  }
-
-  @moves.first_where(move => move.to == from and @is_chosen(back(move)))?.from
 }
