@@ -17,7 +17,7 @@ import ./settle/open_round { OpenRound }
 import ./settle/outcomes
 import ./settle/rules
 import ./settle/sites { is_exact_change }
-import ./settle/withdrawals { Grouping }
+import ./settle/rules/withdrawals { Grouping }
 import ./settle/writes { Write }
 
 pub type Outcome = outcomes.Outcome

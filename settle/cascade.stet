@@ -9,10 +9,11 @@ import ./merging { Merged }
 import ./outcomes { Outcome }
 import ./parts { Parts }
 import ./proofs/filters
+import ./proofs/settlings { are_survivors }
 import ./regions
 import ./round { Proposals }
 import ./rules { Round, took_effect }
-import ./withdrawals { Grouping, Settling }
+import ./rules/withdrawals { Grouping, Settling }
 
 // Getting ready to follow a cascade costs a few settlings, which only pays off in a long one. So
 // this many come first, each of the whole round.
@@ -99,8 +100,8 @@ fn Cascade.new(
     if member is some(group) { by_group[group].push(number) }
   }
 
-  proof withdrawals.what_is_in_play_is_valid(groups.grouping(), whole, standing)
-  proof withdrawals.withdrawals_add_up(groups.grouping(), whole, standing, standing)
+  proof settlings.what_is_in_play_is_valid(groups.grouping(), whole, standing)
+  proof settlings.withdrawals_add_up(groups.grouping(), whole, standing, standing)
   Cascade {
     parts: Parts.new(cells, proposals, count),
     links: Links.of(cells, proposals, count),
@@ -259,7 +260,8 @@ fn strike_failed(
     and has_all_failures(grouping, numbers, outcomes, survivors)
   proved require every number in numbers { number < outcomes.size }
   claim never panics
-  claim grouping.are_survivors(survivors, outcomes) and are_struck(result, old survivors, survivors)
+  claim are_survivors(grouping, survivors, outcomes)
+    and are_struck(result, old survivors, survivors)
 
   var failed = List<Size>()
   for done, number in numbers {

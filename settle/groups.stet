@@ -5,8 +5,9 @@
 import ./cascade { Follower }
 import ./merging { Merged }
 import ./outcomes { Outcome }
+import ./proofs/settlings { are_survivors, awaits, withdraws }
 import ./round { Proposals }
-import ./withdrawals { Grouping, Settling }
+import ./rules/withdrawals { Grouping, Settling }
 
 pub type Groups {
   // How many have been started.
@@ -64,9 +65,9 @@ internal fn Groups.settle<T: Owned + Copy, Amount: Owned + Copy>(
 
   // No group can fail, so there's no need to keep the cells and the proposals for another settling.
   happened = List.filled(@count, true)
-  proof withdrawals.all_is_in_play(grouping, whole, happened)
+  proof settlings.all_is_in_play(grouping, whole, happened)
   round.settle(edit cells, proposals, merge, edit outcomes)
-  proof withdrawals.settle_again(
+  proof settlings.settle_again(
     grouping,
     whole,
     Settling { standing: happened, outcomes: old outcomes },
@@ -94,20 +95,20 @@ fn Groups.settle_until_none_fails<T: Owned + Copy, Amount: Owned + Copy>(
   claim grouping.ends_as(whole, cells, outcomes, result, merge)
 
   var standing = List.filled(@count, true), follower = Follower<T, Amount>.new()
-  proof withdrawals.all_is_in_play(grouping, whole, standing)
+  proof settlings.all_is_in_play(grouping, whole, standing)
   loop {
     decreases standing.count(stands => stands)
     invariant identical(proposals.on(cells, outcomes.size), grouping.in_play(whole, standing))
 
     // The settlings so far followed the rules, and this is the one that they lead to.
-    invariant grouping.awaits(whole, Settling { standing, outcomes }, merge)
+    invariant awaits(grouping, whole, Settling { standing, outcomes }, merge)
     invariant follower.is_at(grouping, whole, standing)
 
     spec before = Settling { standing, outcomes }
-    proof withdrawals.what_is_in_play_is_valid(grouping, whole, standing)
+    proof settlings.what_is_in_play_is_valid(grouping, whole, standing)
     var settled = copy cells
     round.settle(edit settled, proposals, merge, edit outcomes)
-    proof withdrawals.settle_again(grouping, whole, before, outcomes, merge)
+    proof settlings.settle_again(grouping, whole, before, outcomes, merge)
     var survivors = @survivors(outcomes)
     prove every group, stands in survivors {
       if stands { standing[group] }
@@ -129,10 +130,10 @@ fn Groups.settle_until_none_fails<T: Owned + Copy, Amount: Owned + Copy>(
       proof_only(whole),
     )
     spec last = Settling { standing, outcomes }
-    proof withdrawals.withdrawals_add_up(grouping, whole, before.standing, survivors)
+    proof settlings.withdrawals_add_up(grouping, whole, before.standing, survivors)
     standing = survivors
     @withdraw(standing, edit proposals, edit outcomes)
-    proof withdrawals.withdraw_failed(grouping, whole, last, Settling { standing, outcomes }, merge)
+    proof settlings.withdraw_failed(grouping, whole, last, Settling { standing, outcomes }, merge)
   }
 }
 
@@ -141,7 +142,7 @@ fn Groups.settle_until_none_fails<T: Owned + Copy, Amount: Owned + Copy>(
 fn Groups.survivors(self, outcomes: [Outcome]) -> List<Bool> {
   proved require @members.size <= outcomes.size
   claim never panics
-  claim @grouping().are_survivors(result, outcomes)
+  claim are_survivors(@grouping(), result, outcomes)
 
   var survives = List.filled(@count, true)
   for number, member in @members {
@@ -163,7 +164,7 @@ fn Groups.withdraw<T: Owned + Copy, Amount: Owned + Copy>(
 
   // What's in play doesn't depend on the cells or the count, so any will do.
   claim identical(proposals.on([], 0), @grouping().in_play((old proposals).on([], 0), standing))
-  claim @grouping().withdraws(standing, old outcomes, outcomes)
+  claim withdraws(@grouping(), standing, old outcomes, outcomes)
 
   proposals.writes.retain(write => @is_in_play(write.number, standing))
   proposals.moves.retain(move => @is_in_play(move.number, standing))

@@ -8,6 +8,7 @@ import ./renumbering { Numbering }
 import ./rules { Round }
 import ./rules/lists { is_marked }
 import ./rules/traffic { Step, Traffic, forth }
+import ./rules/writing
 import ./writes { Write }
 
 spec fn has_all_moves_of(a: Traffic, b: Traffic) -> Bool {
@@ -102,7 +103,7 @@ spec fn is_won_by_clear<T: Owned>(proposed: [Write<T>], at: Int) -> Bool {
 
 proof fn only_clears_are_on_top<T: Owned>(proposed: [Write<T>], at: Int) {
   require is_won_by_clear(proposed, at)
-  claim writes.top_of(proposed, at) is some(top) and top.values.size == 0
+  claim writing.top_of(proposed, at) is some(top) and top.values.size == 0
 }
 
 // The highest clears are applied, and the cell's other writes and clears are outranked.

@@ -36,14 +36,3 @@ pub fn sort_fully<T: Owned + Equal, K: Ordered>(edit values: [T], key: fn(T) -> 
 
   true
 }
-
-// What `merge` makes of these values. A list in code never has more than 2^48.
-pub spec fn result_of<T: Owned + Copy>(values: [T], merge: fn(edit [T]) -> Merged<T>) -> Merged<T> {
-  if 2 <= values.size <= 1 << 48 { merge_a_copy(values, merge) else :conflict } else { :conflict }
-}
-
-// A claim can't call a function that edits. To a proof, this is none if `merge` doesn't return.
-fn merge_a_copy<T: Owned + Copy>(values: [T], merge: fn(edit [T]) -> Merged<T>) -> Merged<T>? {
-  var copied = copy values
-  merge(edit copied)
-}

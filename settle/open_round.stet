@@ -7,11 +7,11 @@ import ./groups { Groups }
 import ./merging { Merged }
 import ./moves { Move }
 import ./outcomes { Outcome }
+import ./proofs/settlings
 import ./renumbering
 import ./round { Proposals }
 import ./rules { Round }
 import ./sites { Sites, is_exact_change }
-import ./withdrawals
 import ./writes { Write }
 
 // Proposals refer to cells by their sites, and not by their positions.
@@ -133,7 +133,7 @@ pub fn OpenRound.close(
 
   changed = @sites.scatter(named, may_differ, edit cells)
   proof renumbering.acting_agrees(numbering, by_site, by_position, outcomes)
-  proof withdrawals.ending_agrees(
+  proof settlings.ending_agrees(
     grouping, numbering, by_site, by_position, settled, cells, outcomes, happened, merge,
   )
   @sites.clear()

@@ -5,11 +5,12 @@ import ./links { Link, are_links_of, traffic_at, value_at }
 import ./merging { Merged }
 import ./outcomes { Outcome }
 import ./proofs/filters
+import ./proofs/tops
 import ./rules { Round }
 import ./rules/lists { is_marked }
 import ./rules/serving
 import ./rules/traffic { Step, Traffic }
-import ./writes
+import ./rules/writing
 
 // Either these topics, or all of the others.
 spec data Region { topics: List<Size>, is_listed: Bool }
@@ -147,12 +148,12 @@ proof fn the_outside_is_unseen<T: Owned + Copy, Amount: Owned + Copy>(
   traffic_agrees(part.traffic(), round.traffic(), inside)
   prove every at in 0..round.cells.size {
     if region.has(value_at(at)) {
-      writes.top_priority(part.writes, at) == writes.top_priority(round.writes, at)
+      writing.top_priority(part.writes, at) == writing.top_priority(round.writes, at)
         and identical(part.written(at, merge), round.written(at, merge))
         and identical(serving.offers_at(part.additions, at), serving.offers_at(round.additions, at))
     }
   } by {
-    writes.filter_keeps_top(round.writes, write => is_kept(write.number), at)
+    tops.filter_keeps_top(round.writes, write => is_kept(write.number), at)
     filters.filter_twice(
       round.additions,
       addition => is_kept(addition.number),
@@ -183,11 +184,11 @@ proof fn ground_agrees<T: Owned + Copy, Amount: Owned + Copy>(
   claim part.ground(at) == round.ground(at)
 
   if region.has(value_at(at)) {
-    writes.filter_keeps_top(round.writes, write => is_kept(write.number), at)
+    tops.filter_keeps_top(round.writes, write => is_kept(write.number), at)
   } else {
     // Any writes here only replace an item.
-    writes.top_has_an_item(round.writes, at)
-    writes.top_has_an_item(part.writes, at)
+    tops.top_has_an_item(round.writes, at)
+    tops.top_has_an_item(part.writes, at)
   }
 }
 

@@ -10,6 +10,7 @@ import ./rules { Round }
 import ./rules/lists { is_marked }
 import ./rules/serving
 import ./rules/traffic { Step, Traffic, forth }
+import ./rules/writing
 import ./writes { Write }
 
 // Each site's position, and the site at each of those positions.
@@ -230,20 +231,20 @@ proof fn tops_agree<T: Owned>(map: Numbering, proposed: [Write<T>], position: In
   spec placed = map.placed_writes(proposed)
   spec site = map.site(position)
   claim identical(
-    writes.top_of(placed, position),
-    if map.is_named(position) { writes.top_of(proposed, site) } else { none },
+    writing.top_of(placed, position),
+    if map.is_named(position) { writing.top_of(proposed, site) } else { none },
   )
 
   if not map.is_named(position) { return }
-  prove writes.top_priority(placed, position) == writes.top_priority(proposed, site)
-  if writes.top_priority(proposed, site) is some(top) {
+  prove writing.top_priority(placed, position) == writing.top_priority(proposed, site)
+  if writing.top_priority(proposed, site) is some(top) {
     filters.picks_agree(
       proposed,
       placed,
-      write => writes.value_at(write, site, top),
-      write => writes.value_at(write, position, top),
+      write => writing.value_at(write, site, top),
+      write => writing.value_at(write, position, top),
     )
-    prove writes.has_clear(placed, position, top) == writes.has_clear(proposed, site, top)
+    prove writing.has_clear(placed, position, top) == writing.has_clear(proposed, site, top)
   }
 }
 
@@ -291,7 +292,7 @@ proof fn cell_agrees<T: Owned + Copy, Amount: Owned + Copy>(
 
   spec site = map.site(position)
   claim if map.is_named(position) {
-    writes.top_priority(big.writes, position) == writes.top_priority(small.writes, site)
+    writing.top_priority(big.writes, position) == writing.top_priority(small.writes, site)
       and identical(big.written(position, merge), small.written(site, merge))
       and identical(big.summed(position, merge), small.summed(site, merge))
       and identical(

@@ -12,9 +12,11 @@ import ./merging { Merged }
 import ./moves { Move }
 import ./outcomes { Outcome }
 import ./proofs/filters
+import ./proofs/tops
 import ./rules { Round }
 import ./rules/lists { is_marked }
 import ./rules/traffic { Step, Traffic }
+import ./rules/writing
 import ./writes { Write }
 
 // Each proposal has a number, which is its place in the list of outcomes and decides nothing.
@@ -102,7 +104,7 @@ fn write_to_items<T: Owned + Copy, Amount: Owned + Copy>(
   claim identical(result, gap_writes(round)) and moves.has_items_of(round.traffic(), cells)
   claim are_items_written(round, cells, outcomes, merge)
   claim every number, outcome in outcomes {
-    outcome == (old outcomes)[number] or writes.has_number(round.writes, number)
+    outcome == (old outcomes)[number] or writing.has_number(round.writes, number)
   }
 
   var to_items = List<Write<T>>(), to_gaps = List<Write<T>>()
@@ -124,12 +126,12 @@ fn write_to_items<T: Owned + Copy, Amount: Owned + Copy>(
   )
   prove every at, cell in cells {
     identical(
-      writes.top_of(to_items, at),
-      if cell is none { none } else { writes.top_of(round.writes, at) },
+      writing.top_of(to_items, at),
+      if cell is none { none } else { writing.top_of(round.writes, at) },
     )
   } by {
     if cell is not none {
-      writes.filter_keeps_top(round.writes, write => round.cell(write.at) is not none, at)
+      tops.filter_keeps_top(round.writes, write => round.cell(write.at) is not none, at)
     }
   }
 
@@ -198,7 +200,7 @@ fn make_room<T: Owned + Copy, Amount: Owned + Copy>(
         contest is :open
       }
   } by {
-    writes.top_has_an_item(round.writes, at)
+    tops.top_has_an_item(round.writes, at)
   }
 
   is_cleared
@@ -229,7 +231,7 @@ fn write_to_gaps<T: Owned + Copy, Amount: Owned + Copy>(
   claim every at, cell in cells { identical(cell, round.written(at, merge).item) }
   claim every write in round.writes { outcomes[write.number] == round.write_outcome(write, merge) }
   claim every number, outcome in outcomes {
-    outcome == (old outcomes)[number] or writes.has_number(round.writes, number)
+    outcome == (old outcomes)[number] or writing.has_number(round.writes, number)
   }
 
   claim leaves_room(round.traffic(), cells)
@@ -243,7 +245,7 @@ fn write_to_gaps<T: Owned + Copy, Amount: Owned + Copy>(
     if round.cell(write.at) is none {
       any other in to_gaps { identical(other, write) }
     } else {
-      not writes.has_number(to_gaps, write.number)
+      not writing.has_number(to_gaps, write.number)
     }
   }
 
@@ -280,7 +282,7 @@ fn keep_winners<T: Owned>(
   }
 
   claim every number, outcome in outcomes {
-    outcome == (old outcomes)[number] or writes.has_number(old to_gaps, number)
+    outcome == (old outcomes)[number] or writing.has_number(old to_gaps, number)
   }
 
   for write in to_gaps {

@@ -10,6 +10,7 @@ import ./proofs/turns
 import ./rules/lists { is_ascending }
 import ./rules/serving
 import ./rules/traffic { Ground, Step, Traffic }
+import ./rules/writing
 import ./writes { Write }
 
 // The cells as a round found them, and all that was proposed in it.
@@ -24,7 +25,7 @@ pub spec data Round<T: Owned + Copy, Amount: Owned + Copy> {
 }
 
 pub spec fn Round.has_number(self, number: Int) -> Bool {
-  writes.has_number(@writes, number)
+  writing.has_number(@writes, number)
     or traffic.has_number(@moves, number)
     or serving.has_number(@additions, number)
 }
@@ -69,7 +70,7 @@ pub spec fn Round.cell(self, at: Int) -> T? {
 // A clear that wins makes room for the moves, whatever the cell held. A new item has to compete
 // with them.
 pub spec fn Round.ground(self, at: Int) -> Ground {
-  top = writes.top_of(@writes, at) else return if @cell(at) is none { :empty } else { :occupied }
+  top = writing.top_of(@writes, at) else return if @cell(at) is none { :empty } else { :occupied }
   if top.values.size == 0 { return :empty }
   if @cell(at) is none { :wanted(top.priority) } else { :occupied }
 }
@@ -94,14 +95,14 @@ pub spec fn Round.write_outcome(
   write: Write<T>,
   merge: fn(edit [T]) -> Merged<T>,
 ) -> Outcome {
-  if writes.top_priority(@writes, write.at) != write.priority { return :outranked }
+  if writing.top_priority(@writes, write.at) != write.priority { return :outranked }
   @written(write.at, merge).outcome
 }
 
 // A cell after its writes.
 pub spec fn Round.written(self, at: Size, merge: fn(edit [T]) -> Merged<T>) -> Verdict<T> {
   if @entry(at) is not :applied { return Verdict { item: @cell(at), outcome: @entry(at) } }
-  writes.verdict(@writes, at, @cell(at), merge)
+  writing.verdict(@writes, at, @cell(at), merge)
 }
 
 // A cell after its writes and additions.

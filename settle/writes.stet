@@ -1,10 +1,13 @@
 // Settles the writes that compete for each cell.
 
 import ./merging { Merged }
-import ./outcomes { Outcome, Verdict }
+import ./outcomes { Outcome }
 import ./proofs/filters
 import ./proofs/sorting
 import ./rules/lists
+import ./rules/writing {
+  has_clear, has_number, outcome_of, top_priority, value_at, values_at, verdict, verdict_on,
+}
 
 // A write of none clears its cell.
 pub data Write<T: Owned> { number: Size, at: Size, value: T?, priority: Int }
@@ -173,121 +176,4 @@ fn settle_cell<T: Owned + Copy>(
     }
     :conflict => :tied
   }
-}
-
-// The rules for writes, as claims use them.
-
-pub spec fn has_number<T: Owned>(writes: [Write<T>], number: Int) -> Bool {
-  any write in writes { write.number == number }
-}
-
-pub spec fn top_priority<T: Owned>(writes: [Write<T>], at: Int) -> Int? {
-  opaque
-
-  claim every write in writes {
-    write.at != at or (result is some(top) and write.priority <= top)
-  }
-
-  claim if result is some(top) {
-    any write in writes { write.at == at and write.priority == top }
-  }
-
-  last = try writes.last()
-  earlier = top_priority(writes[..writes.size - 1], at)
-  if last.at == at { max(last.priority, earlier else last.priority) } else { earlier }
-}
-
-pub spec fn value_at<T: Owned>(write: Write<T>, at: Int, priority: Int) -> T? {
-  if write.at == at and write.priority == priority { write.value } else { none }
-}
-
-pub spec fn values_at<T: Owned>(writes: [Write<T>], at: Int, priority: Int) -> List<T> {
-  writes.filter_map(write => value_at(write, at, priority))
-}
-
-pub spec fn has_clear<T: Owned>(writes: [Write<T>], at: Int, priority: Int) -> Bool {
-  any write in writes {
-    write.at == at and write.priority == priority and write.value is none
-  }
-}
-
-// The writes that share a cell's highest priority.
-pub spec data Top<T: Exact> { priority: Int, values: List<T>, is_cleared: Bool }
-
-pub spec fn top_of<T: Owned>(writes: [Write<T>], at: Int) -> Top<T>? {
-  opaque
-
-  claim result?.priority == top_priority(writes, at)
-
-  priority = try top_priority(writes, at)
-  Top {
-    priority,
-    values: values_at(writes, at, priority),
-    is_cleared: has_clear(writes, at, priority),
-  }
-}
-
-pub proof fn top_has_an_item<T: Owned>(writes: [Write<T>], at: Int) {
-  claim if top_of(writes, at) is some(top) {
-    (top.values.size > 0) == any write in writes {
-      write.at == at and write.priority == top.priority and write.value is not none
-    }
-  }
-}
-
-// Leaving out other writes doesn't change a cell's highest.
-pub proof fn filter_keeps_top<T: Owned>(writes: [Write<T>], keep: fn(Write<T>) -> Bool, at: Int) {
-  require every write in writes {
-    if write.at == at and top_priority(writes, at) == write.priority { keep(write) }
-  }
-
-  claim identical(top_of(writes.filter(keep), at), top_of(writes, at))
-
-  if top_priority(writes, at) is some(top) {
-    filters.filter_keeps_picks(writes, keep, write => value_at(write, at, top))
-    prove has_clear(writes.filter(keep), at, top) == has_clear(writes, at, top)
-  }
-}
-
-pub spec fn verdict_on<T: Owned + Copy>(
-  cell: T?,
-  values: [T],
-  is_cleared: Bool,
-  merge: fn(edit [T]) -> Merged<T>,
-) -> Verdict<T> {
-  opaque
-
-  claim if cell is not none { (result.item is none) == (values.size == 0) }
-  claim if values.size == 0 { result.item is none and result.outcome is :applied }
-  claim result.outcome is :applied | :combined or identical(result.item, cell)
-  claim result.outcome is not :withdrawn
-
-  if is_cleared and values.size > 0 { return Verdict { item: cell, outcome: :tied } }
-  if values.size <= 1 { return Verdict { item: values.first(), outcome: :applied } }
-  match merging.result_of(values, merge) {
-    :agreed(value) => Verdict { item: some(value), outcome: :applied }
-    :combined(value) => Verdict { item: some(value), outcome: :combined }
-    :conflict => Verdict { item: cell, outcome: :tied }
-  }
-}
-
-// What the writes with the highest priority make of a cell.
-pub spec fn verdict<T: Owned + Copy>(
-  writes: [Write<T>],
-  at: Int,
-  cell: T?,
-  merge: fn(edit [T]) -> Merged<T>,
-) -> Verdict<T> {
-  top = top_of(writes, at) else return Verdict { item: cell, outcome: :applied }
-  verdict_on(cell, top.values, top.is_cleared, merge)
-}
-
-pub spec fn outcome_of<T: Owned + Copy>(
-  writes: [Write<T>],
-  write: Write<T>,
-  cell: T?,
-  merge: fn(edit [T]) -> Merged<T>,
-) -> Outcome {
-  if top_priority(writes, write.at) != write.priority { return :outranked }
-  verdict(writes, write.at, cell, merge).outcome
 }

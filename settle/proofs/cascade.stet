@@ -1,4 +1,4 @@
-// Why a step of a cascade is one of the settlings in withdrawals.stet.
+// Why a step of a cascade is one of the settlings in rules/withdrawals.stet.
 part of cascade
 
 spec fn are_members_of(members: [Size], failed: [Size], by_group: [List<Size>]) -> Bool {
@@ -61,7 +61,7 @@ spec fn is_settled<T: Owned + Copy, Amount: Owned + Copy>(
     and outcomes.size == whole.count
     and grouping.reaches(whole, Settling { standing, outcomes }, merge)
     and grouping.accounts_for(outcomes, standing)
-    and grouping.are_survivors(survivors, outcomes)
+    and are_survivors(grouping, survivors, outcomes)
 }
 
 // `survivors` is `standing` without just these groups.
@@ -170,15 +170,15 @@ proof fn a_step_is_a_settling<T: Owned + Copy, Amount: Owned + Copy>(
   claim is_settled_in_part(grouping, whole, next.standing, affected, outcomes, merge)
 
   a_part_is_in_play(grouping, known, affected, next.standing)
-  withdrawals.withdraw_failed(grouping, whole, last, next, merge)
+  settlings.withdraw_failed(grouping, whole, last, next, merge)
   prove every number, outcome in outcomes {
     outcome == next.outcomes[number] or (in_play.has_number(number) and affected.has(number))
   }
 
-  withdrawals.what_is_in_play_is_valid(grouping, whole, last.standing)
+  settlings.what_is_in_play_is_valid(grouping, whole, last.standing)
   withdrawing_is_removing(grouping, whole, members, last.standing, next.standing)
   regions.a_part_is_enough(before, all, topics, members, affected, last.outcomes, outcomes, merge)
-  withdrawals.settle_again(grouping, whole, next, outcomes, merge)
+  settlings.settle_again(grouping, whole, next, outcomes, merge)
 }
 
 proof fn members_are_withdrawn(

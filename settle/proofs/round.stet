@@ -56,7 +56,7 @@ spec fn is_cleared_gap<T: Owned + Copy, Amount: Owned + Copy>(
   round: Round<T, Amount>,
   at: Int,
 ) -> Bool {
-  round.cell(at) is none and writes.top_of(round.writes, at) is some(top) and top.values.size == 0
+  round.cell(at) is none and writing.top_of(round.writes, at) is some(top) and top.values.size == 0
 }
 
 spec fn are_cleared_gaps<T: Owned + Copy, Amount: Owned + Copy>(
@@ -76,7 +76,7 @@ spec fn gap_outcome<T: Owned + Copy, Amount: Owned + Copy>(
   write: Write<T>,
 ) -> Outcome {
   if is_cleared_gap(round, write.at) { return :applied }
-  if writes.top_priority(round.writes, write.at) == write.priority {
+  if writing.top_priority(round.writes, write.at) == write.priority {
     round.entry(write.at)
   } else {
     :outranked
@@ -126,23 +126,23 @@ proof fn winners_are_the_top<T: Owned + Copy, Amount: Owned + Copy>(
     if is_winner(round, write) {
       any other in winners { identical(other, write) }
     } else {
-      not writes.has_number(winners, write.number)
+      not writing.has_number(winners, write.number)
     }
   }
 
   claim every at: Size {
     identical(
-      writes.top_of(winners, at),
+      writing.top_of(winners, at),
       if round.cell(at) is none and round.entry(at) is :applied {
-        writes.top_of(round.writes, at)
+        writing.top_of(round.writes, at)
       } else {
         none
       },
     )
   } by {
     if round.cell(at) is none and round.entry(at) is :applied {
-      writes.filter_keeps_top(round.writes, write => round.cell(write.at) is none, at)
-      writes.filter_keeps_top(gap_writes(round), write => gap_outcome(round, write) is :applied, at)
+      tops.filter_keeps_top(round.writes, write => round.cell(write.at) is none, at)
+      tops.filter_keeps_top(gap_writes(round), write => gap_outcome(round, write) is :applied, at)
     }
   }
 }
