@@ -9,16 +9,13 @@
 
 pub module
 
-import ./settle/additions { Addition }
 import ./settle/adds
 import ./settle/merging { Merged }
-import ./settle/moves { Move }
 import ./settle/open_round { OpenRound }
 import ./settle/outcomes
-import ./settle/rules
-import ./settle/sites { is_exact_change }
+import ./settle/proposals { Addition, Move, Write }
+import ./settle/rules/round { Round, is_exact_change }
 import ./settle/rules/withdrawals { Grouping }
-import ./settle/writes { Write }
 
 pub type Outcome = outcomes.Outcome
 pub trait Adds<Amount> = adds.Adds<Amount>
@@ -337,12 +334,12 @@ fn out_of_rounds() -> never { panic("an array can only close 2^56 rounds") }
 pub spec fn RoundArray.has_only_moves(self) -> Bool { @open.has_only_moves() }
 
 // The cells, and all that has been proposed in the open round.
-internal spec fn RoundArray.proposed(self) -> rules.Round<T, Amount> { @open.on(@cells) }
+internal spec fn RoundArray.proposed(self) -> Round<T, Amount> { @open.on(@cells) }
 
 internal spec fn RoundArray.grouping(self) -> Grouping { @open.groups.grouping() }
 
 // The same round, without the groups that the report says were withdrawn.
-internal spec fn RoundArray.without_withdrawn(self, report: Report) -> rules.Round<T, Amount> {
+internal spec fn RoundArray.without_withdrawn(self, report: Report) -> Round<T, Amount> {
   @grouping().in_play(@proposed(), report.groups)
 }
 

@@ -4,13 +4,12 @@ import ./adder { Adder }
 import ./outcomes { Outcome }
 import ./proofs/sorting
 import ./proofs/turns
+import ./proposals { Addition }
 import ./rules/lists
 import ./rules/serving {
   amounts_of, has_number, item_after, offers_at, offers_of, outcome_at, outcome_of, served_from,
   turn, verdict_on,
 }
-
-pub data Addition<Amount: Owned> { number: Size, at: Size, amount: Amount, priority: Int }
 
 internal fn settle<T: Owned, Amount: Owned + Copy>(
   edit cells: [T?],

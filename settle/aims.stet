@@ -2,8 +2,8 @@
 // items isn't enough to tell, since one with a NaN in it differs even from itself.
 
 import ./outcomes { Outcome }
-import ./round { Proposals }
-import ./rules { took_effect }
+import ./proposals { Proposals }
+import ./rules/round { took_effect }
 
 // The cells that a proposal would alter. Only a move or a swap has two.
 pub data Aim { number: Size, first: Size, second: Size }

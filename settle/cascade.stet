@@ -10,9 +10,9 @@ import ./outcomes { Outcome }
 import ./parts { Parts }
 import ./proofs/filters
 import ./proofs/settlings { are_survivors }
+import ./proposals { Proposals }
 import ./regions
-import ./round { Proposals }
-import ./rules { Round, took_effect }
+import ./rules/round { Round, took_effect }
 import ./rules/withdrawals { Grouping, Settling }
 
 // Getting ready to follow a cascade costs a few settlings, which only pays off in a long one. So

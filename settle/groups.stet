@@ -6,8 +6,9 @@ import ./cascade { Follower }
 import ./merging { Merged }
 import ./outcomes { Outcome }
 import ./proofs/settlings { are_survivors, awaits, withdraws }
-import ./round { Proposals }
+import ./proposals { Proposals }
 import ./rules/withdrawals { Grouping, Settling }
+import ./stages
 
 pub type Groups {
   // How many have been started.
@@ -66,7 +67,7 @@ internal fn Groups.settle<T: Owned + Copy, Amount: Owned + Copy>(
   // No group can fail, so there's no need to keep the cells and the proposals for another settling.
   happened = List.filled(@count, true)
   proof settlings.all_is_in_play(grouping, whole, happened)
-  round.settle(edit cells, proposals, merge, edit outcomes)
+  stages.settle(edit cells, proposals, merge, edit outcomes)
   proof settlings.settle_again(
     grouping,
     whole,
@@ -107,7 +108,7 @@ fn Groups.settle_until_none_fails<T: Owned + Copy, Amount: Owned + Copy>(
     spec before = Settling { standing, outcomes }
     proof settlings.what_is_in_play_is_valid(grouping, whole, standing)
     var settled = copy cells
-    round.settle(edit settled, proposals, merge, edit outcomes)
+    stages.settle(edit settled, proposals, merge, edit outcomes)
     proof settlings.settle_again(grouping, whole, before, outcomes, merge)
     var survivors = @survivors(outcomes)
     prove every group, stands in survivors {

@@ -1,15 +1,14 @@
 // What a user relies on, as it follows from the rules that closing a round is proved to keep.
 
 import ./merging { Merged }
-import ./moves { Move }
 import ./outcomes { Outcome }
 import ./proofs/loops
+import ./proposals { Move, Write }
 import ./renumbering { Numbering }
-import ./rules { Round }
 import ./rules/lists { is_marked }
+import ./rules/round { Round }
 import ./rules/traffic { Step, Traffic, forth }
 import ./rules/writing
-import ./writes { Write }
 
 spec fn has_all_moves_of(a: Traffic, b: Traffic) -> Bool {
   every move in b.moves {

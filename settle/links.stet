@@ -4,13 +4,10 @@
 // proposal links the one or two topics that it bears on, and its outcome only depends on the
 // proposals that some path of links leads to.
 
-import ./additions { Addition }
-import ./moves { Move }
 import ./ordered_set { OrderedSet }
-import ./round { Proposals }
-import ./rules { Round }
+import ./proposals { Addition, Move, Proposals, Write }
 import ./rules/lists
-import ./writes { Write }
+import ./rules/round { Round }
 
 pub data Link { first: Int, second: Int }
 

@@ -7,13 +7,9 @@ import ./chains { has_room, is_one_to_one }
 import ./contest { Contest }
 import ./outcomes { Outcome }
 import ./proofs/loops { lists_just }
+import ./proposals { Move }
 import ./rules/lists { is_marked }
 import ./rules/traffic { Step, Traffic, back, forth, has_number }
-
-// A swap also moves the item at `to` back to `from`, and both halves happen or neither does.
-pub data Move { number: Size, from: Size, to: Size, priority: Int, is_swap: Bool }
-
-fn Move.reversed(self) -> Move { Move { ..self, from: @to, to: @from } }
 
 // Returns where each cell's item goes. `arrivals` has the contest for each cell, which may already
 // hold the bids of writes.

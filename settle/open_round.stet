@@ -1,18 +1,16 @@
 // Collects a round's proposals, and closes it on just the cells that they name.
 
-import ./additions { Addition }
 import ./adds { Adds }
 import ./aims
 import ./groups { Groups }
 import ./merging { Merged }
-import ./moves { Move }
 import ./outcomes { Outcome }
 import ./proofs/settlings
+import ./proofs/untouched
+import ./proposals { Addition, Move, Proposals, Write }
 import ./renumbering
-import ./round { Proposals }
-import ./rules { Round }
-import ./sites { Sites, is_exact_change }
-import ./writes { Write }
+import ./rules/round { Round, is_exact_change, is_well_formed }
+import ./sites { Sites }
 
 // Proposals refer to cells by their sites, and not by their positions.
 pub type OpenRound<T: Owned + Copy + Equal, Amount: Owned + Copy> {
@@ -20,7 +18,7 @@ pub type OpenRound<T: Owned + Copy + Equal, Amount: Owned + Copy> {
   proposals: Proposals<T, Amount>,
   pub readonly groups: Groups,
 }
-  claim rules.is_well_formed(
+  claim is_well_formed(
     @sites.count(),
     @proposals.count(),
     @proposals.writes,
@@ -118,12 +116,12 @@ pub fn OpenRound.close(
     groups.settle(edit named, replace(edit @proposals, Proposals.new()), merge, edit outcomes)
   spec settled = named
   spec in_play = grouping.in_play(by_site, happened)
-  proof rules.moves_change_no_item(in_play, merge)
+  proof untouched.moves_change_no_item(in_play, merge)
   proof aims.reaching_is_acting(proposed, by_site.cells, outcomes)
   prove every site, cell in named {
     by_site.acts_on(site, outcomes) or identical(cell, by_site.cells[site])
   } by {
-    rules.other_cells_are_untouched(in_play, named, outcomes, merge, site)
+    untouched.other_cells_are_untouched(in_play, named, outcomes, merge, site)
   }
 
   may_differ = match aimed {

@@ -3,11 +3,12 @@
 
 import ./merging { Merged }
 import ./outcomes { Outcome }
+import ./proposals { Proposals }
 import ./renumbering
-import ./round { Proposals }
-import ./rules { Round }
 import ./rules/lists { is_ascending }
+import ./rules/round { Round }
 import ./sites { Sites }
+import ./stages
 
 pub type Parts<T: Owned + Copy, Amount: Owned + Copy> {
   cells: List<T?>,
@@ -79,7 +80,7 @@ internal fn Parts.settle(
   spec by_site = part.on(named, outcomes.size)
   prove by_site.is_valid()
   prove numbering.is_same_round(by_site, chosen)
-  round.settle(edit named, part, merge, edit outcomes)
+  stages.settle(edit named, part, merge, edit outcomes)
   proof renumbering.reports_agree(numbering, by_site, chosen, outcomes, merge)
 }
 

@@ -6,8 +6,8 @@ import ./merging { Merged }
 import ./outcomes { Outcome }
 import ./proofs/filters
 import ./proofs/tops
-import ./rules { Round }
 import ./rules/lists { is_marked }
+import ./rules/round { Round }
 import ./rules/serving
 import ./rules/traffic { Step, Traffic }
 import ./rules/writing

@@ -3,6 +3,7 @@
 
 import ./ordered_set { OrderedSet }
 import ./renumbering { Numbering }
+import ./rules/round { is_exact_change }
 
 // The members are the positions that have been named, and a position's place among them is its
 // site.
@@ -87,14 +88,4 @@ internal fn Sites.scatter<T: Owned + Equal>(
 
   changed.sort_by_int(position => position)
   changed
-}
-
-// The list has each position whose cell differs, in ascending order, and no others.
-pub spec fn is_exact_change<T: Exact + Equal>(before: [T?], after: [T?], changed: [Size]) -> Bool {
-  after.size == before.size
-    and (every at in changed { at < before.size and after[at] != before[at] })
-    and (every at, cell in after {
-      changed.has(at) or cell == before[at] or identical(cell, before[at])
-    })
-    and every i in 1..changed.size { changed[i - 1] < changed[i] }
 }

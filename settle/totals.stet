@@ -2,10 +2,10 @@
 // It follows from the rules and from how an Int is added to.
 
 import ./adder { Adder }
-import ./additions { Addition }
 import ./merging { Merged }
 import ./outcomes { Outcome }
-import ./rules { Round }
+import ./proposals { Addition }
+import ./rules/round { Round }
 import ./rules/serving { amounts_of, amounts_with, offers_at }
 
 // The total of a cell's applied additions that have at least this priority.

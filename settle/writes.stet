@@ -4,13 +4,11 @@ import ./merging { Merged }
 import ./outcomes { Outcome }
 import ./proofs/filters
 import ./proofs/sorting
+import ./proposals { Write }
 import ./rules/lists
 import ./rules/writing {
   has_clear, has_number, outcome_of, top_priority, value_at, values_at, verdict, verdict_on,
 }
-
-// A write of none clears its cell.
-pub data Write<T: Owned> { number: Size, at: Size, value: T?, priority: Int }
 
 // Priority comes first, and `merge` gets the values that share the highest.
 internal fn settle<T: Owned + Copy>(

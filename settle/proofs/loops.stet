@@ -1,7 +1,7 @@
 // What follows from the rules in rules/traffic.stet, mostly about closed loops.
 
 import ../chains
-import ../moves { Move }
+import ../proposals { Move }
 import ../rules/lists { is_marked }
 import ../rules/traffic { Step, Traffic, back, forth }
 

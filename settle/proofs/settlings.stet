@@ -1,14 +1,12 @@
 // Why the loop in groups.stet makes the settlings that rules/withdrawals.stet calls for.
 
-import ../additions { Addition }
 import ../merging { Merged }
-import ../moves { Move }
 import ../outcomes { Outcome }
+import ../proposals { Addition, Move, Write }
 import ../renumbering { Numbering }
-import ../rules { Round, took_effect }
 import ../rules/lists { is_marked }
+import ../rules/round { Round, took_effect }
 import ../rules/withdrawals { Grouping, History, Settling }
-import ../writes { Write }
 import ./filters
 
 // If no group is withdrawn, as when there are none, the whole round is in play.
@@ -89,6 +87,18 @@ pub proof fn withdraw_failed<T: Owned + Copy, Amount: Owned + Copy>(
   claim awaits(grouping, round, next, merge)
 }
 
+// Only a group's failure withdraws a proposal.
+proof fn settling_withdraws_nothing<T: Owned + Copy, Amount: Owned + Copy>(
+  round: Round<T, Amount>,
+  outcomes: [Outcome],
+  merge: fn(edit [T]) -> Merged<T>,
+) {
+  require round.reports(outcomes, merge)
+  claim every number, outcome in outcomes {
+    outcome is not :withdrawn or not round.has_number(number)
+  }
+}
+
 // Settling what's in play gives the next settling, since it leaves the withdrawn outcomes alone.
 pub proof fn settle_again<T: Owned + Copy, Amount: Owned + Copy>(
   grouping: Grouping,
@@ -109,7 +119,7 @@ pub proof fn settle_again<T: Owned + Copy, Amount: Owned + Copy>(
   claim grouping.reaches(round, next, merge)
   claim grouping.accounts_for(outcomes, before.standing)
 
-  rules.settling_withdraws_nothing(in_play, outcomes, merge)
+  settling_withdraws_nothing(in_play, outcomes, merge)
   what_is_in_play_is_valid(grouping, round, before.standing)
   if grouping.is_first(before.standing) {
     prove grouping.are_settlings(round, History { settlings: [next] }.settlings, merge)

@@ -1,8 +1,8 @@
 // What follows from the rules in rules/writing.stet, about the writes with a cell's highest
 // priority.
 
+import ../proposals { Write }
 import ../rules/writing { has_clear, top_of, top_priority, value_at }
-import ../writes { Write }
 import ./filters
 
 pub proof fn top_has_an_item<T: Owned>(writes: [Write<T>], at: Int) {

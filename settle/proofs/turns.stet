@@ -1,7 +1,7 @@
 // What follows from serving additions in turn, by the rules in rules/serving.stet.
 
 import ../adder { Adder }
-import ../additions { Addition }
+import ../proposals { Addition }
 import ../rules/serving {
   Offer, amounts_of, amounts_with, item_after, offers_of, outcome_at, served_from, turn, verdict_on,
 }

@@ -1,8 +1,8 @@
 // The rules for additions, as claims use them. Nothing here runs.
 
 import ../adder { Adder }
-import ../additions { Addition }
 import ../outcomes { Outcome, Verdict }
+import ../proposals { Addition }
 
 pub spec fn has_number<Amount: Owned>(additions: [Addition<Amount>], number: Int) -> Bool {
   any addition in additions { addition.number == number }

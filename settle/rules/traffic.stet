@@ -1,8 +1,8 @@
 // The rules for moves and swaps, as claims use them. Nothing here runs. The rules only ask whether
 // some move was proposed, so they can't tell in which order that was.
 
-import ../moves { Move }
 import ../outcomes { Outcome }
+import ../proposals { Move }
 import ./lists { is_marked }
 
 // A cell, as the moves find it. One that's wanted is empty, and an item is written to it at this

@@ -2,8 +2,8 @@
 
 import ../merging { Merged }
 import ../outcomes { Outcome }
-import ../rules { Round, took_effect }
 import ./lists { is_marked }
+import ./round { Round, took_effect }
 
 // How many groups there are, and the group of each proposal by its number. Any past the end of the
 // list are lone.

@@ -2,7 +2,7 @@
 
 import ../merging { Merged }
 import ../outcomes { Outcome, Verdict }
-import ../writes { Write }
+import ../proposals { Write }
 
 pub spec fn has_number<T: Owned>(writes: [Write<T>], number: Int) -> Bool {
   any write in writes { write.number == number }

@@ -1,49 +1,22 @@
 // Runs the stages that settle a round. In all of them, `cells` has only the cells that some
 // proposal names, and a position is an index into that list.
 
-part proofs/round
+part proofs/stages
 
-import ./adder { Adder }
-import ./additions { Addition }
-import ./adds { Adds }
+import ./additions
 import ./chains
 import ./contest { Contest }
 import ./merging { Merged }
-import ./moves { Move }
+import ./moves
 import ./outcomes { Outcome }
 import ./proofs/filters
 import ./proofs/tops
-import ./rules { Round }
+import ./proposals { Proposals, Write }
 import ./rules/lists { is_marked }
+import ./rules/round { Round }
 import ./rules/traffic { Step, Traffic }
 import ./rules/writing
-import ./writes { Write }
-
-// Each proposal has a number, which is its place in the list of outcomes and decides nothing.
-pub data Proposals<T: Owned + Copy, Amount: Owned + Copy> {
-  writes: List<Write<T>> = [],
-  moves: List<Move> = [],
-  additions: List<Addition<Amount>> = [],
-  adder: Adder<T, Amount>,
-}
-
-pub fn Proposals.new() -> Proposals<T, Amount> { Proposals { adder: Adder.new() } }
-
-pub fn Proposals.count(self) -> Size { @writes.size + @moves.size + @additions.size }
-
-pub fn Proposals.add<T: Owned + Copy + Adds<Amount>, Amount: Owned + Copy + Ordered>(
-  edit self,
-  take addition: Addition<Amount>,
-) {
-  @additions.push(addition)
-  @adder.prepare()
-}
-
-pub spec fn Proposals.has_only_moves(self) -> Bool { @writes.size == 0 and @additions.size == 0 }
-
-pub spec fn Proposals.on(self, cells: [T?], count: Int) -> Round<T, Amount> {
-  Round { cells, writes: @writes, moves: @moves, additions: @additions, adder: @adder, count }
-}
+import ./writes
 
 // Puts each proposal's outcome at its number, and leaves any other outcomes alone.
 internal fn settle<T: Owned + Copy, Amount: Owned + Copy>(

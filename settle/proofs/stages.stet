@@ -1,5 +1,5 @@
-// Why the stages add up to the rules in rules.stet.
-part of round
+// Why the stages add up to the rules in rules/round.stet.
+part of stages
 
 spec fn gap_writes<T: Owned + Copy, Amount: Owned + Copy>(
   round: Round<T, Amount>,

@@ -1,17 +1,13 @@
 // The rules for a whole round, as claims use them. Nothing here runs.
 
-import ./adder { Adder }
-import ./additions { Addition }
-import ./merging { Merged }
-import ./moves { Move }
-import ./outcomes { Outcome, Verdict }
-import ./proofs/loops
-import ./proofs/turns
-import ./rules/lists { is_ascending }
-import ./rules/serving
-import ./rules/traffic { Ground, Step, Traffic }
-import ./rules/writing
-import ./writes { Write }
+import ../adder { Adder }
+import ../merging { Merged }
+import ../outcomes { Outcome, Verdict }
+import ../proposals { Addition, Move, Write }
+import ./lists { is_ascending }
+import ./serving
+import ./traffic { Ground, Step, Traffic }
+import ./writing
 
 // The cells as a round found them, and all that was proposed in it.
 pub spec data Round<T: Owned + Copy, Amount: Owned + Copy> {
@@ -169,58 +165,12 @@ pub spec fn took_effect(outcomes: [Outcome], number: Int) -> Bool {
   outcomes.get(number) is some(:applied | :combined)
 }
 
-// Only a group's failure withdraws a proposal.
-pub proof fn settling_withdraws_nothing<T: Owned + Copy, Amount: Owned + Copy>(
-  round: Round<T, Amount>,
-  outcomes: [Outcome],
-  merge: fn(edit [T]) -> Merged<T>,
-) {
-  require round.reports(outcomes, merge)
-  claim every number, outcome in outcomes {
-    outcome is not :withdrawn or not round.has_number(number)
-  }
-}
-
-// A cell that no proposal took effect on ends the round just as it began.
-pub proof fn other_cells_are_untouched<T: Owned + Copy, Amount: Owned + Copy>(
-  round: Round<T, Amount>,
-  after: [T?],
-  outcomes: [Outcome],
-  merge: fn(edit [T]) -> Merged<T>,
-  at: Size,
-) {
-  require round.ends_as(after, outcomes, merge), at < round.cells.size
-  claim round.acts_on(at, outcomes) or identical(after[at], round.cells[at])
-
-  if round.acts_on(at, outcomes) { return }
-
-  // Its writes and additions left it alone.
-  turns.refusals_change_nothing(
-    round.written(at, merge).item,
-    serving.offers_at(round.additions, at),
-    round.adder,
-  )
-  prove identical(round.summed(at, merge), round.cells[at])
-
-  // No move or swap took an item out of it, or brought one in.
-  flow = round.traffic()
-  prove every move in flow.moves {
-    if flow.is_exchange(move) and flow.choice(move) is :applied { flow.outcome(move) is :applied }
-  } by {
-    loops.an_exchange_is_a_loop(flow, move)
-  }
-
-  prove every step: Step {
-    if flow.is_taken(step) { (step.from == at) == (step.to == at) }
-  }
-}
-
-pub proof fn moves_change_no_item<T: Owned + Copy, Amount: Owned + Copy>(
-  round: Round<T, Amount>,
-  merge: fn(edit [T]) -> Merged<T>,
-) {
-  require round.is_valid()
-  claim if round.writes.size == 0 and round.additions.size == 0 {
-    identical(round.unmoved(merge), round.cells)
-  }
+// The list has each position whose cell differs, in ascending order, and no others.
+pub spec fn is_exact_change<T: Exact + Equal>(before: [T?], after: [T?], changed: [Size]) -> Bool {
+  after.size == before.size
+    and (every at in changed { at < before.size and after[at] != before[at] })
+    and (every at, cell in after {
+      changed.has(at) or cell == before[at] or identical(cell, before[at])
+    })
+    and every i in 1..changed.size { changed[i - 1] < changed[i] }
 }
