@@ -9,9 +9,9 @@ import ./merging { Merged }
 import ./outcomes { Outcome }
 import ./parts { Parts }
 import ./proofs/filters
+import ./proofs/regions
 import ./proofs/settlings { are_survivors }
 import ./proposals { Proposals }
-import ./regions
 import ./rules/round { Round, took_effect }
 import ./rules/withdrawals { Grouping, Settling }
 

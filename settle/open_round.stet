@@ -5,10 +5,10 @@ import ./aims
 import ./groups { Groups }
 import ./merging { Merged }
 import ./outcomes { Outcome }
+import ./proofs/renumbering
 import ./proofs/settlings
 import ./proofs/untouched
 import ./proposals { Addition, Move, Proposals, Write }
-import ./renumbering
 import ./rules/round { Round, is_exact_change, is_well_formed }
 import ./sites { Sites }
 

@@ -19,6 +19,3 @@ pub type Outcome =
 
 // The rules say this for themselves, so that the proofs check it.
 internal fn Outcome.took_effect(self) -> Bool { self is :applied | :combined }
-
-// What a cell's writes or additions leave in it, and the outcome that they share.
-pub spec data Verdict<T: Exact> { item: T?, outcome: Outcome }

@@ -3,8 +3,8 @@
 
 import ./merging { Merged }
 import ./outcomes { Outcome }
+import ./proofs/renumbering
 import ./proposals { Proposals }
-import ./renumbering
 import ./rules/lists { is_ascending }
 import ./rules/round { Round }
 import ./sites { Sites }

@@ -2,7 +2,7 @@
 // list of just those cells, so its cost doesn't depend on the size of the array.
 
 import ./ordered_set { OrderedSet }
-import ./renumbering { Numbering }
+import ./proofs/renumbering { Numbering }
 import ./rules/round { is_exact_change }
 
 // The members are the positions that have been named, and a position's place among them is its

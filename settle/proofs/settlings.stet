@@ -3,11 +3,11 @@
 import ../merging { Merged }
 import ../outcomes { Outcome }
 import ../proposals { Addition, Move, Write }
-import ../renumbering { Numbering }
 import ../rules/lists { is_marked }
 import ../rules/round { Round, took_effect }
 import ../rules/withdrawals { Grouping, History, Settling }
 import ./filters
+import ./renumbering { Numbering }
 
 // If no group is withdrawn, as when there are none, the whole round is in play.
 pub proof fn all_is_in_play<T: Owned + Copy, Amount: Owned + Copy>(

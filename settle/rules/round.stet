@@ -2,7 +2,7 @@
 
 import ../adder { Adder }
 import ../merging { Merged }
-import ../outcomes { Outcome, Verdict }
+import ../outcomes { Outcome }
 import ../proposals { Addition, Move, Write }
 import ./lists { is_ascending }
 import ./serving
@@ -19,6 +19,9 @@ pub spec data Round<T: Owned + Copy, Amount: Owned + Copy> {
   // How many numbers were given out. If some proposals are left out, the rest keep theirs.
   count: Int,
 }
+
+// What a cell's writes or additions leave in it, and the outcome that they share.
+pub spec data Verdict<T: Exact> { item: T?, outcome: Outcome }
 
 pub spec fn Round.has_number(self, number: Int) -> Bool {
   writing.has_number(@writes, number)

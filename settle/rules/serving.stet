@@ -1,8 +1,9 @@
 // The rules for additions, as claims use them. Nothing here runs.
 
 import ../adder { Adder }
-import ../outcomes { Outcome, Verdict }
+import ../outcomes { Outcome }
 import ../proposals { Addition }
+import ./round { Verdict }
 
 pub spec fn has_number<Amount: Owned>(additions: [Addition<Amount>], number: Int) -> Bool {
   any addition in additions { addition.number == number }

@@ -1,8 +1,9 @@
 // The rules for writes, as claims use them. Nothing here runs.
 
 import ../merging { Merged }
-import ../outcomes { Outcome, Verdict }
+import ../outcomes { Outcome }
 import ../proposals { Write }
+import ./round { Verdict }
 
 pub spec fn has_number<T: Owned>(writes: [Write<T>], number: Int) -> Bool {
   any write in writes { write.number == number }

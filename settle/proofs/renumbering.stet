@@ -1,15 +1,15 @@
 // The rules don't care how the cells are numbered, or about those that no proposal names. That's
 // why a round can be settled on its sites, though those are numbered in the order of submission.
 
-import ./merging { Merged }
-import ./outcomes { Outcome }
-import ./proofs/filters
-import ./proposals { Addition, Move, Write }
-import ./rules/lists { is_marked }
-import ./rules/round { Round }
-import ./rules/serving
-import ./rules/traffic { Step, Traffic, forth }
-import ./rules/writing
+import ../merging { Merged }
+import ../outcomes { Outcome }
+import ../proposals { Addition, Move, Write }
+import ../rules/lists { is_marked }
+import ../rules/round { Round }
+import ../rules/serving
+import ../rules/traffic { Step, Traffic, forth }
+import ../rules/writing
+import ./filters
 
 // Each site's position, and the site at each of those positions.
 pub spec data Numbering { positions: List<Size>, sites: List<Size> }

@@ -1,12 +1,12 @@
 // What a user relies on of additions, in plain sums of the amounts that a report lists as applied.
 // It follows from the rules and from how an Int is added to.
 
-import ./adder { Adder }
-import ./merging { Merged }
-import ./outcomes { Outcome }
-import ./proposals { Addition }
-import ./rules/round { Round }
-import ./rules/serving { amounts_of, amounts_with, offers_at }
+import ../adder { Adder }
+import ../merging { Merged }
+import ../outcomes { Outcome }
+import ../proposals { Addition }
+import ../rules/round { Round }
+import ../rules/serving { amounts_of, amounts_with, offers_at }
 
 // The total of a cell's applied additions that have at least this priority.
 spec fn applied(proposed: [Addition<Int>], at: Int, lowest: Int, outcomes: [Outcome]) -> Int {
@@ -76,6 +76,8 @@ pub proof fn what_fits_is_applied(
     an_int_takes_what_fits(item + higher, amounts_with(offers, addition.priority))
   }
 }
+
+// The rest only helps to prove those two.
 
 proof fn turns_add_up(
   proposed: [Addition<Int>],

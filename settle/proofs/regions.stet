@@ -1,16 +1,16 @@
 // A proposal's outcome doesn't depend on the proposals that aren't linked to it. That's why a step
 // of a cascade need only settle a part of the round. Nothing here runs.
 
-import ./links { Link, are_links_of, traffic_at, value_at }
-import ./merging { Merged }
-import ./outcomes { Outcome }
-import ./proofs/filters
-import ./proofs/tops
-import ./rules/lists { is_marked }
-import ./rules/round { Round }
-import ./rules/serving
-import ./rules/traffic { Step, Traffic }
-import ./rules/writing
+import ../links { Link, are_links_of, traffic_at, value_at }
+import ../merging { Merged }
+import ../outcomes { Outcome }
+import ../rules/lists { is_marked }
+import ../rules/round { Round }
+import ../rules/serving
+import ../rules/traffic { Step, Traffic }
+import ../rules/writing
+import ./filters
+import ./tops
 
 // Either these topics, or all of the others.
 spec data Region { topics: List<Size>, is_listed: Bool }
