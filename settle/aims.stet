@@ -1,6 +1,8 @@
 // Finds the cells that some proposal took effect on. Only those can have changed, and comparing
 // items isn't enough to tell, since one with a NaN in it differs even from itself.
 
+part proofs/aims
+
 import ./outcomes { Outcome }
 import ./proposals { Proposals }
 import ./rules/round { took_effect }
@@ -36,28 +38,4 @@ internal fn reached(aims: [Aim], outcomes: [Outcome], size: Size) -> List<Bool> 
   }
 
   is_reached
-}
-
-pub spec fn are_in_bounds(aims: [Aim], count: Int, size: Int) -> Bool {
-  every aim in aims {
-    aim.number < count and aim.first < size and aim.second < size
-  }
-}
-
-pub spec fn reaches(aims: [Aim], outcomes: [Outcome], at: Int) -> Bool {
-  any aim in aims {
-    (aim.first == at or aim.second == at) and took_effect(outcomes, aim.number)
-  }
-}
-
-pub proof fn reaching_is_acting<T: Owned + Copy, Amount: Owned + Copy>(
-  proposals: Proposals<T, Amount>,
-  cells: [T?],
-  outcomes: [Outcome],
-) {
-  require proposals.on(cells, outcomes.size).is_valid()
-  claim are_in_bounds(of(proposals), outcomes.size, cells.size)
-  claim every at in 0..cells.size {
-    reaches(of(proposals), outcomes, at) == proposals.on(cells, outcomes.size).acts_on(at, outcomes)
-  }
 }

@@ -282,19 +282,3 @@ fn strike_failed(
 
   failed
 }
-
-// The cascade knows just what's in play while these groups are standing.
-spec fn Cascade.is_at(self, grouping: Grouping, whole: Round<T, Amount>, standing: [Bool]) -> Bool {
-  identical(grouping.in_play(@parts.whole(), standing), grouping.in_play(whole, standing))
-    and are_links_in_play(@links.all, grouping, whole, standing)
-    and are_members(@by_group, grouping)
-}
-
-pub spec fn Follower.is_at(
-  self,
-  grouping: Grouping,
-  whole: Round<T, Amount>,
-  standing: [Bool],
-) -> Bool {
-  self is not :following(cascade) or cascade.is_at(grouping, whole, standing)
-}

@@ -1,6 +1,8 @@
 // Settles a few of a round's proposals as if there were no others, at a cost that doesn't depend on
 // the size of the round.
 
+part proofs/parts
+
 import ./merging { Merged }
 import ./outcomes { Outcome }
 import ./proofs/renumbering
@@ -24,12 +26,6 @@ pub type Parts<T: Owned + Copy, Amount: Owned + Copy> {
   claim are_places(@places, @proposals.additions, addition => addition.number)
 
 pub spec fn Parts.whole(self) -> Round<T, Amount> { @proposals.on(@cells, @places.size) }
-
-spec fn are_places<P: Exact>(places: [Size], all: [P], number_of: fn(P) -> Size) -> Bool {
-  every place, one in all {
-    number_of(one) < places.size and places[number_of(one)] == place
-  }
-}
 
 internal fn Parts.new(
   cells: [T?],
@@ -141,13 +137,4 @@ fn renumber<T: Owned + Copy, Amount: Owned + Copy>(
   }
 
   for edit addition in part.additions { addition.at = sites.at(addition.at) }
-}
-
-spec fn are_below<T: Owned + Copy, Amount: Owned + Copy>(
-  part: Proposals<T, Amount>,
-  size: Int,
-) -> Bool {
-  (every write in part.writes { write.at < size })
-    and (every move in part.moves { move.from < size and move.to < size })
-    and every addition in part.additions { addition.at < size }
 }

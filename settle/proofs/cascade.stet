@@ -1,6 +1,22 @@
 // Why a step of a cascade is one of the settlings in rules/withdrawals.stet.
 part of cascade
 
+// The cascade knows just what's in play while these groups are standing.
+spec fn Cascade.is_at(self, grouping: Grouping, whole: Round<T, Amount>, standing: [Bool]) -> Bool {
+  identical(grouping.in_play(@parts.whole(), standing), grouping.in_play(whole, standing))
+    and are_links_in_play(@links.all, grouping, whole, standing)
+    and are_members(@by_group, grouping)
+}
+
+pub spec fn Follower.is_at(
+  self,
+  grouping: Grouping,
+  whole: Round<T, Amount>,
+  standing: [Bool],
+) -> Bool {
+  self is not :following(cascade) or cascade.is_at(grouping, whole, standing)
+}
+
 spec fn are_members_of(members: [Size], failed: [Size], by_group: [List<Size>]) -> Bool {
   opaque
   every number: Size {
