@@ -243,23 +243,11 @@ proof fn withdrawing_is_removing<T: Owned + Copy, Amount: Owned + Copy>(
     grouping.in_play(whole, survivors),
   )
 
-  filters.filters_join(
-    whole.writes,
-    write => grouping.is_in_play(write.number, standing),
-    write => not members.has(write.number),
-    write => grouping.is_in_play(write.number, survivors),
-  )
-  filters.filters_join(
-    whole.moves,
-    move => grouping.is_in_play(move.number, standing),
-    move => not members.has(move.number),
-    move => grouping.is_in_play(move.number, survivors),
-  )
-  filters.filters_join(
-    whole.additions,
-    addition => grouping.is_in_play(addition.number, standing),
-    addition => not members.has(addition.number),
-    addition => grouping.is_in_play(addition.number, survivors),
+  filters.keepings_join(
+    whole,
+    number => grouping.is_in_play(number, standing),
+    number => not members.has(number),
+    number => grouping.is_in_play(number, survivors),
   )
 }
 
@@ -275,19 +263,10 @@ proof fn a_part_is_in_play<T: Owned + Copy, Amount: Owned + Copy>(
     round.keeping(number => numbers.has(number)),
   )
 
-  filters.filter_twice(
-    round.writes,
-    write => grouping.is_in_play(write.number, survivors),
-    write => numbers.has(write.number),
-  )
-  filters.filter_twice(
-    round.moves,
-    move => grouping.is_in_play(move.number, survivors),
-    move => numbers.has(move.number),
-  )
-  filters.filter_twice(
-    round.additions,
-    addition => grouping.is_in_play(addition.number, survivors),
-    addition => numbers.has(addition.number),
+  filters.keepings_join(
+    round,
+    number => grouping.is_in_play(number, survivors),
+    number => numbers.has(number),
+    number => numbers.has(number),
   )
 }

@@ -1,6 +1,7 @@
 // Facts about filtering a list, for proofs that leave some proposals out.
 
 import ../rules/lists { is_ascending }
+import ../rules/round { Round }
 
 pub proof fn filter_is_ascending<T: Exact>(items: [T], keep: fn(T) -> Bool, number: fn(T) -> Size) {
   require every j in 0..items.size {
@@ -39,13 +40,6 @@ pub proof fn filter_keeps_picks<T: Exact, V: Exact>(
   if items.size > 0 { filter_keeps_picks(items[..items.size - 1], keep, pick) }
 }
 
-pub proof fn filter_twice<T: Exact>(items: [T], wide: fn(T) -> Bool, narrow: fn(T) -> Bool) {
-  require every item in items { wide(item) or not narrow(item) }
-  claim identical(items.filter(wide).filter(narrow), items.filter(narrow))
-
-  if items.size > 0 { filter_twice(items[..items.size - 1], wide, narrow) }
-}
-
 pub proof fn filters_join<T: Exact>(
   items: [T],
   first: fn(T) -> Bool,
@@ -56,6 +50,36 @@ pub proof fn filters_join<T: Exact>(
   claim identical(items.filter(first).filter(second), items.filter(both))
 
   if items.size > 0 { filters_join(items[..items.size - 1], first, second, both) }
+}
+
+// Leaving out some proposals and then some more is the same as leaving them all out at once.
+pub proof fn keepings_join<T: Owned + Copy, Amount: Owned + Copy>(
+  round: Round<T, Amount>,
+  first: fn(Size) -> Bool,
+  second: fn(Size) -> Bool,
+  both: fn(Size) -> Bool,
+) {
+  require every number: Size { both(number) == (first(number) and second(number)) }
+  claim identical(round.keeping(first).keeping(second), round.keeping(both))
+
+  filters_join(
+    round.writes,
+    write => first(write.number),
+    write => second(write.number),
+    write => both(write.number),
+  )
+  filters_join(
+    round.moves,
+    move => first(move.number),
+    move => second(move.number),
+    move => both(move.number),
+  )
+  filters_join(
+    round.additions,
+    addition => first(addition.number),
+    addition => second(addition.number),
+    addition => both(addition.number),
+  )
 }
 
 pub proof fn filter_agrees<T: Exact>(items: [T], change: fn(T) -> T, keep: fn(T) -> Bool) {

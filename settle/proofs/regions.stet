@@ -154,9 +154,10 @@ proof fn the_outside_is_unseen<T: Owned + Copy, Amount: Owned + Copy>(
     }
   } by {
     tops.filter_keeps_top(round.writes, write => is_kept(write.number), at)
-    filters.filter_twice(
+    filters.filters_join(
       round.additions,
       addition => is_kept(addition.number),
+      addition => addition.at == at,
       addition => addition.at == at,
     )
   }

@@ -154,20 +154,11 @@ pub proof fn withdrawals_add_up<T: Owned + Copy, Amount: Owned + Copy>(
     grouping.in_play(round, fewer),
   )
 
-  filters.filter_twice(
-    round.writes,
-    write => grouping.is_in_play(write.number, more),
-    write => grouping.is_in_play(write.number, fewer),
-  )
-  filters.filter_twice(
-    round.moves,
-    move => grouping.is_in_play(move.number, more),
-    move => grouping.is_in_play(move.number, fewer),
-  )
-  filters.filter_twice(
-    round.additions,
-    addition => grouping.is_in_play(addition.number, more),
-    addition => grouping.is_in_play(addition.number, fewer),
+  filters.keepings_join(
+    round,
+    number => grouping.is_in_play(number, more),
+    number => grouping.is_in_play(number, fewer),
+    number => grouping.is_in_play(number, fewer),
   )
 }
 
