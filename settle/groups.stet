@@ -120,6 +120,8 @@ fn Groups.settle_until_none_fails<T: Owned + Copy, Amount: Owned + Copy>(
       return standing
     }
 
+    spec outlasting = survivors.count(stands => stands)
+    prove outlasting < standing.count(stands => stands)
     follower.skip_ahead(
       self,
       cells,
@@ -130,6 +132,7 @@ fn Groups.settle_until_none_fails<T: Owned + Copy, Amount: Owned + Copy>(
       edit outcomes,
       proof_only(whole),
     )
+    prove survivors.count(stands => stands) <= outlasting
     spec last = Settling { standing, outcomes }
     proof settlings.withdrawals_add_up(grouping, whole, before.standing, survivors)
     standing = survivors
