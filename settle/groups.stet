@@ -103,6 +103,8 @@ fn Groups.settle_until_none_fails<T: Owned + Copy, Amount: Owned + Copy>(
 
     // The settlings so far followed the rules, and this is the one that they lead to.
     invariant awaits(grouping, whole, Settling { standing, outcomes }, merge)
+
+    // Once it's following a cascade, the follower keeps up with the withdrawals.
     invariant follower.is_at(grouping, whole, standing)
 
     spec before = Settling { standing, outcomes }

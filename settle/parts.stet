@@ -101,6 +101,7 @@ fn picked<P: Owned + Copy>(
       numbers[..done].has(number_of(one)) and any other in all { identical(other, one) }
     }
 
+    // None of those that are wanted has been missed.
     invariant every one in all {
       not numbers[..done].has(number_of(one)) or any other in found { identical(other, one) }
     }
