@@ -8,7 +8,7 @@ The files in this folder run. Those in its three subfolders never do.
 | laws/ | What follows from the rules for a user | trust the claims |
 | proofs/ | Lemmas, and terms that only proofs use | mend a proof |
 
-To see a file without its claims and steps, run `stet doc settle/moves.stet --code`. The folder ../proofs/found/ isn't for reading: `stet prove` saves there the proofs that took it a long search.
+To see a file without its claims and steps, run `stet doc settle/moves.stet --code`.
 
 ## What runs, in order
 ../rounds.stet has the public calls. Each proposal goes to open_round.stet, which keeps it in the lists of proposals.stet. sites.stet numbers the cells that they name, so that closing never visits the others. Closing then goes like this:

@@ -68,13 +68,23 @@ pub proof fn a_part_is_enough<T: Owned + Copy, Amount: Owned + Copy>(
   the_outside_is_unseen(round, outside, number => not removed.has(number), merge)
   the_outside_is_unseen(rest, inside, number => affected.has(number), merge)
   part = rest.keeping(number => affected.has(number))
-  prove every write in rest.writes { after.get(write.number) == rest.write_outcome(write, merge) }
+  prove every write in rest.writes {
+    after.get(write.number) == rest.write_outcome(write, merge)
+  } by {
+    if not affected.has(write.number) {
+      // It keeps the outcome that it had. Without this step, the proof takes a long search.
+      prove before.get(write.number) == round.write_outcome(write, merge)
+    }
+  }
 
   prove every addition in rest.additions {
     after.get(addition.number) == rest.addition_outcome(addition, merge)
   } by {
     if affected.has(addition.number) {
       prove after.get(addition.number) == part.addition_outcome(addition, merge)
+    } else {
+      // So does this.
+      prove before.get(addition.number) == round.addition_outcome(addition, merge)
     }
   }
 }
