@@ -238,7 +238,7 @@ Values that are `==` count as one. 0.0 and -0.0 are such values, and so are two 
 **A function that tells them apart can show the order.** For example, combining 0.0 and -0.0 by `atan2` gives π or 0. To avoid that, use a key that tells them apart too, as in `close_combining_by(x => (x, x.bits()), f)`, or `set => set.keys()` for Sets. `close` and `plus` have no key, so if it matters there, make such values the same before you propose them.
 
 ### Programs that mustn't panic
-Positions, and the round of a ticket or a group, are checked at run time. So `stet add` warns of unproved guards and loops, and a program that says `must not panic` can't use the package. One that says `must only panic explicitly` can, and only has to show that its positions are inside the array (test/careful/).
+Calls other than closing can panic. For example, they check positions, and the round of a ticket or a group, at run time. So `stet add` warns of unproved guards and loops, and a program that says `must not panic` can't use the package. One that says `must only panic explicitly` can, and only has to show that its positions are inside the array (test/careful/).
 
 ## Speed
 A round takes time and memory for its proposals, and not for the size of the array. Closing copies and compares each item that a proposal names, and keeping a large one in a `Frozen` saves the copy.
